@@ -1,38 +1,64 @@
-// The routes that take files from builds.
-import codec
+// The routes that take files from builds and serve them to shoppers.
 import error
 import json { Json }
-import sha256
 import server/http { Anyone, NoLimit, Request, Response }
 import server/rules
 import server/verbs { Verbs }
+import ./formats { format_of, Format }
 import ./names { Name }
-import ./state { database, File }
+import ./state { database, State }
 
 const max_file_bytes = 32 << 20
 
 pub fn add_routes(edit router: http.Router<()>) {
-  router.with(http.Options { max_body: max_file_bytes }, group => {
+  // The storefront is on another origin, and its modules and fonts are fetched under CORS.
+  router.any_origin(group => group.read("GET /assets/*", download))
+  router.with(http.Options { max_body: max_file_bytes, cpu: 10s }, group => {
     group.write("PUT /assets/*", upload)
   })
 }
 
 data FileView is Json { name: Text, sha256: Text, size: Size }
 
+fn view_of(state: State, name: Str) -> FileView {
+  file = error.found(state.files.get(name))
+  FileView { name, sha256: file.sha256, size: file.size }
+}
+
 fn upload(_: Anyone<NoLimit>, request: Request, path: http.Rest, body: http.Body) -> Response {
   name =
     Name.of(path.text) else fail error.bad_request("That can't be a file's name.", code: "bad_name")
-  file = request.compute(() => File {
-    sha256: codec.hex(sha256.sha256(body.bytes)),
-    size: body.bytes.size,
-  })
-
-  view = FileView { name, sha256: file.sha256, size: file.size }
   database.write(request, rules.no_caller(), (state, _) => {
-    match state.upload(name, file) {
-      :stored => http.json_of(201, view)
-      :already_stored => http.json_of(200, view)
+    match state.upload(name, body.bytes) {
+      :stored => http.json_of(201, view_of(state, name))
+      :already_stored => http.json_of(200, view_of(state, name))
       :name_taken => fail error.conflict("That name stands for other bytes.", code: "name_taken")
     }
   })
+}
+
+// Pages and workers are the retailer's own code, and run as they were built. This origin has no
+// cookies for them to use.
+const run_as_built =
+  "script-src * blob: data: 'unsafe-inline' 'unsafe-eval'; base-uri *; frame-ancestors *"
+
+fn response_for(format: Format, take bytes: List<u8>) -> Response {
+  if format is :script | :page {
+    http.any_asset(format.media_type, bytes).script_policy(http.any_script_policy(run_as_built))
+  } else {
+    http.bytes(200, format.media_type, bytes)
+  }
+}
+
+fn download(_: Anyone, request: Request, path: http.Rest) -> Response {
+  name = path.text
+  (sha256, bytes) = database.read(request, state => {
+    (error.found(state.files.get(name)).sha256, error.found(state.contents.get(name)))
+  })
+
+  var response = response_for(format_of(name), bytes)
+    .header("cache-control", "public, max-age=31536000, immutable")
+    .header("etag", "\"{sha256}\"")
+  response.apply_conditions(request)
+  response
 }

@@ -40,3 +40,37 @@ test "when two builds want one name, only one gets it" {
     expect statuses.sorted() == [201, 409]
   })
 }
+
+test "a file is served with its type, to any site, and can be cached for good" {
+  with_server(() => {
+    expect anonymous().get("/assets/a.js").status() == 404
+    sha256 = upload("a.js", "let a").text_at("sha256")
+    reply = anonymous().with_header("origin", "https://shop.example").get("/assets/a.js?v=2")
+    expect reply.body == "let a"
+    expect reply.header("content-type") == "text/javascript; charset=utf-8"
+    expect reply.header("cache-control") == "public, max-age=31536000, immutable"
+    expect reply.header("access-control-allow-origin") == "*"
+
+    cached = anonymous().with_header("if-none-match", "\"{sha256}\"")
+    expect cached.get("/assets/a.js").status() == 304
+  })
+}
+
+test "every kind of file comes back as it was sent" {
+  with_server(() => {
+    for name in [
+      "a.html", "a.svg", "a.css", "a.xml", "a.wasm", "caf%C3%A9%202x.png", "100%25.png", "LICENSE",
+    ] {
+      expect upload(name, name).status() == 201
+      expect anonymous().get("/assets/{name}").body == name
+    }
+
+    every_byte = List.filled_by(256, i => u8(i))
+    _ = anonymous().call_with_bytes("PUT", "/assets/a.mp4", every_byte)
+    expect anonymous().get("/assets/a.mp4").bytes() == every_byte
+    expect anonymous().with_header("range", "bytes=1-2").get("/assets/a.mp4").bytes() == [1, 2]
+
+    expect upload("empty.css", "").status() == 201
+    expect anonymous().get("/assets/empty.css").status() == 200
+  })
+}
