@@ -1,16 +1,16 @@
 // The routes that take files from builds and serve them to shoppers.
 import error
 import json { Json }
-import server/http { Anyone, NoLimit, Request, Response }
-import server/rules
+import server/http { Anyone, Request, Response }
 import server/verbs { Verbs }
+import ./access { Builder }
 import ./formats { format_of, Format }
 import ./names { Name }
 import ./state { database, State }
 
 const max_file_bytes = 32 << 20
 
-pub fn add_routes(edit router: http.Router<()>) {
+pub fn add_routes(edit router: http.Router<Text>) {
   // The storefront is on another origin, and its modules and fonts are fetched under CORS.
   router.any_origin(group => group.read("GET /assets/*", download))
   router.with(http.Options { max_body: max_file_bytes, cpu: 10s }, group => {
@@ -25,10 +25,10 @@ fn view_of(state: State, name: Str) -> FileView {
   FileView { name, sha256: file.sha256, size: file.size }
 }
 
-fn upload(_: Anyone<NoLimit>, request: Request, path: http.Rest, body: http.Body) -> Response {
+fn upload(by: Builder, request: Request, path: http.Rest, body: http.Body) -> Response {
   name =
     Name.of(path.text) else fail error.bad_request("That can't be a file's name.", code: "bad_name")
-  database.write(request, rules.no_caller(), (state, _) => {
+  database.write(request, by.caller, (state, _) => {
     match state.upload(name, body.bytes) {
       :stored => http.json_of(201, view_of(state, name))
       :already_stored => http.json_of(200, view_of(state, name))

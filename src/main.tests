@@ -1,13 +1,29 @@
 // These tests run the real server on a simulated network, disk and clock.
 import tasks
-import server/scenarios { Reply, anonymous, power_loss, start }
+import server/scenarios { anonymous, power_loss, start }
+import ./clients { builder, operator, signed_in, storefront, token_settings, upload }
 
 with scenarios
 
-fn with_server(scene: fn()) { scenarios.run(main, scene) }
+fn with_server(scene: fn()) { scenarios.run(main, settings: token_settings, scene) }
 
-fn upload(name: Str, contents: Str) -> Reply {
-  anonymous().call_with_bytes("PUT", "/assets/{name}", contents)
+// ## Access
+
+// Each route, with the first of `callers` who may use it.
+const guarded_routes: List<(Text, Text, Int)> = [("PUT", "/assets/a.js", 1)]
+
+test "each route is for its own role and those above it" {
+  with_server(() => {
+    callers = [storefront(), builder(), operator()]
+    for (method, path, least) in guarded_routes {
+      expect anonymous().call(method, path, "").status() == 401
+      expect signed_in("stranger").call(method, path, "").status() == 401
+      for rank, caller in callers {
+        status = caller.call(method, path, "").status()
+        expect status != 401 and status < 500 and (status == 403) == (rank < least)
+      }
+    }
+  })
 }
 
 // ## Files
@@ -66,7 +82,7 @@ test "every kind of file comes back as it was sent" {
     }
 
     every_byte = List.filled_by(256, i => u8(i))
-    _ = anonymous().call_with_bytes("PUT", "/assets/a.mp4", every_byte)
+    _ = builder().call_with_bytes("PUT", "/assets/a.mp4", every_byte)
     expect anonymous().get("/assets/a.mp4").bytes() == every_byte
     expect anonymous().with_header("range", "bytes=1-2").get("/assets/a.mp4").bytes() == [1, 2]
 

@@ -1,0 +1,20 @@
+// The callers that the scenes share.
+import server/scenarios { Reply, TestClient, as_user }
+
+pub const token_settings: List<Text> = [
+  "STOREFRONT_TOKENS=storefront:storefront-token-for-tests",
+  "BUILDER_TOKENS=builder:builder-token-for-tests",
+  "OPERATOR_TOKENS=operator:operator-token-for-tests",
+]
+
+pub fn signed_in(name: Str) -> TestClient {
+  as_user(name).with_header("authorization", "Bearer {name}-token-for-tests")
+}
+
+pub fn storefront() -> TestClient { signed_in("storefront") }
+pub fn builder() -> TestClient { signed_in("builder") }
+pub fn operator() -> TestClient { signed_in("operator") }
+
+pub fn upload(name: Str, contents: Str) -> Reply {
+  builder().call_with_bytes("PUT", "/assets/{name}", contents)
+}
