@@ -1,0 +1,71 @@
+// Works out where a URL in a file leads, as a browser would. The url library refuses much that
+// browsers accept, such as spaces and backslashes, and a refused URL here would be a lost file.
+import url
+
+// A URL without its scheme, port, query and fragment. `path` is still percent-encoded. `host` is
+// none for whichever host served the file.
+pub data Address { host: Text? = none, path: Text }
+
+// The path that files are served under.
+const mount = "/assets/"
+
+pub fn Address.of_file(name: Str) -> Address {
+  Address { path: "{mount}{name.replace("%", "%25")}" }
+}
+
+const padding = ascii_set_where(byte => byte <= ' ')
+const line_breaks_and_tabs = ascii_set("\t\r\n")
+const query_or_fragment = ascii_set("?#")
+
+const scheme_bytes =
+  ascii_set_where(byte => byte.is_letter() or byte.is_digit() or byte is '+' | '-' | '.')
+
+// Returns none if `reference` fetches nothing over HTTP, as with `data:…` or `#top`.
+pub fn Address.resolve(self, reference: Str) -> Address? {
+  (before_query, _) = reference.trim_chars(padding).cut_in(query_or_fragment)
+  cleaned = before_query.split_in(line_breaks_and_tabs).join("").replace("\\", "/")
+  target = try without_web_scheme(cleaned)
+  if target == "" { return none }
+
+  if target.starts_with("//") {
+    (authority, path) = target.trim_start_chars("/").cut('/')
+    return Address { host: host_in(authority), path: url.remove_dot_segments("/{path else ""}") }
+  }
+
+  (folder, _) = @path.cut_last('/')
+  path = if target.starts_with("/") { copy target } else { "{folder}/{target}" }
+  Address { host: @host, path: url.remove_dot_segments(path) }
+}
+
+// Returns none if there's a scheme other than http and https.
+fn without_web_scheme(reference: Str) -> Str? {
+  (scheme, rest) = reference.cut(':')
+  is_scheme =
+    scheme.get(0)?.is_letter() == true and scheme.bytes.all(byte => scheme_bytes.has(byte))
+  if rest is none or not is_scheme { return reference }
+  if scheme.equals_no_case_ascii("http") or scheme.equals_no_case_ascii("https") {
+    rest
+  } else {
+    none
+  }
+}
+
+fn host_in(authority: Str) -> Text {
+  (before_at, after_at) = authority.cut_last('@')
+  (after_at else before_at).cut(':').0.lower_ascii()
+}
+
+// Returns the name of the file that this path asks the store for.
+pub fn Address.file_name(self) -> Text? { decoded_name(try @path.strip_prefix(mount)) }
+
+// Returns the names that this path could have behind a proxy that adds a prefix, or drops the
+// mount.
+pub fn Address.possible_names(self) -> List<Text> {
+  [@path.cut_text(mount).1, @path.strip_prefix("/")].filter_map(rest => decoded_name(try rest))
+}
+
+// A folder isn't a file. A bad escape stays as it is, so that it's reported as it was written.
+fn decoded_name(path: Str) -> Text? {
+  if path == "" or path.ends_with("/") { return none }
+  path.percent_decode() else copy path
+}
