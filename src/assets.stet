@@ -1,14 +1,29 @@
 // The routes that take files from builds and serve them to shoppers.
 import error
 import json { Json }
+import settings
 import server/http { Anyone, Request, Response }
 import server/verbs { Verbs }
 import ./access { Builder }
 import ./formats { format_of, Format }
 import ./names { Name }
+import ./references/finder { References, TooManyReferences }
+import ./references/references { NotPlainText }
 import ./state { database, State }
 
 const max_file_bytes = 32 << 20
+
+// The hosts that shoppers fetch this store's files from, such as a CDN's, in lower case.
+pub data OwnHosts { names: List<Text> }
+
+pub fn OwnHosts.from_settings() -> OwnHosts {
+  names = settings.list("ASSET_HOSTS") else []
+  if names.any(name => name.has('/') or name.has(':')) {
+    fail settings.invalid("ASSET_HOSTS", "must be host names, with no scheme, port or path")
+  }
+
+  OwnHosts { names: names.map(name => name.lower_ascii()) }
+}
 
 pub fn add_routes(edit router: http.Router<Text>) {
   // The storefront is on another origin, and its modules and fonts are fetched under CORS.
@@ -18,18 +33,31 @@ pub fn add_routes(edit router: http.Router<Text>) {
   })
 }
 
-data FileView is Json { name: Text, sha256: Text, size: Size }
+data FileView is Json { name: Text, sha256: Text, size: Size, needs: List<Text> }
 
 fn view_of(state: State, name: Str) -> FileView {
   file = error.found(state.files.get(name))
-  FileView { name, sha256: file.sha256, size: file.size }
+  FileView { name, sha256: file.sha256, size: file.size, needs: file.references.needs }
+}
+
+fn scan(name: Str, bytes: [u8], own_hosts: OwnHosts) -> References {
+  references.find(name, bytes, own_hosts.names) catch e {
+    match e {
+      NotPlainText(_) =>
+        fail error.new(422, "Send text as UTF-8, and uncompressed.", code: "not_plain_text")
+      TooManyReferences(_) =>
+        fail error.new(422, "It names too many files.", code: "too_many_references")
+    }
+  }
 }
 
 fn upload(by: Builder, request: Request, path: http.Rest, body: http.Body) -> Response {
   name =
     Name.of(path.text) else fail error.bad_request("That can't be a file's name.", code: "bad_name")
+  own_hosts = settings.Given<OwnHosts>.get()
+  found = request.compute(() => scan(name, body.bytes, own_hosts))
   database.write(request, by.caller, (state, _) => {
-    match state.upload(name, body.bytes) {
+    match state.upload(name, body.bytes, found) {
       :stored => http.json_of(201, view_of(state, name))
       :already_stored => http.json_of(200, view_of(state, name))
       :name_taken => fail error.conflict("That name stands for other bytes.", code: "name_taken")

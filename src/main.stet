@@ -22,11 +22,13 @@ fn main() {
   host = settings.host("HOST") else "127.0.0.1"
   port = settings.port("PORT") else 8080
   callers = access.Callers.from_settings()
+  own_hosts = assets.OwnHosts.from_settings()
   http_config = http.Config { max_body: 65_536, staff_role: access.operator_role }
 
   // Check the settings first, since opening the data may upgrade it, and that can't be undone.
   http_config.validate(host)
-  with saved_state.Store = saved_state_disk.open(database) {
+  with saved_state.Store = saved_state_disk.open(database),
+      settings.Given = settings.give(own_hosts) {
     cores.each(config.core_count(port), _ => {
       http.serve(
         host,

@@ -90,3 +90,11 @@ test "every kind of file comes back as it was sent" {
     expect anonymous().get("/assets/empty.css").status() == 200
   })
 }
+
+test "text that can't be scanned is refused, and leaves its name free" {
+  with_server(() => {
+    reply = builder().call_with_bytes("PUT", "/assets/a.css", [0xff, 0xfe, 'a', 0])
+    expect reply.status() == 422 and reply.text_at("error") == "not_plain_text"
+    expect upload("a.css", "a").status() == 201
+  })
+}

@@ -3,9 +3,10 @@ import codec
 import sha256
 import server/saved_state { Tx }
 import server/store
+import ./references/finder { References }
 
 // What a name stands for. It's written once, and outlives the file's bytes.
-pub data File { sha256: Text, size: Size }
+pub data File { sha256: Text, size: Size, references: References }
 
 pub type State {
   // Every name that was ever uploaded. It only grows, so it's on disk.
@@ -37,8 +38,8 @@ pub type Uploaded = stored | already_stored | name_taken
 
 fn hash_of(bytes: [u8]) -> Text { codec.hex(sha256.sha256(bytes)) }
 
-pub fn State.upload(edit self, name: Str, bytes: [u8]) -> Uploaded {
-  file = File { sha256: hash_of(bytes), size: bytes.size }
+pub fn State.upload(edit self, name: Str, bytes: [u8], references: References) -> Uploaded {
+  file = File { sha256: hash_of(bytes), size: bytes.size, references }
   if @files.get(name) is some(known) {
     return if known.sha256 == file.sha256 { :already_stored } else { :name_taken }
   }

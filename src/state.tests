@@ -10,15 +10,25 @@ fn is_allowed(before: State, change: fn(edit State)) -> Bool {
 
 test "a name is never given up or changed" {
   var before = State {}
-  _ = before.upload("a.js", "a")
-  expect is_allowed(before, state => state.files.put("b.js", File { sha256: "2", size: 1 }))
-  expect not is_allowed(before, state => state.files.put("a.js", File { sha256: "2", size: 1 }))
+  _ = before.upload("a.js", "a", References {})
+  expect is_allowed(before, state => state.files.put("b.js", File {
+    sha256: "2",
+    size: 1,
+    references: References {},
+  }))
+
+  expect not is_allowed(before, state => state.files.put("a.js", File {
+    sha256: "2",
+    size: 1,
+    references: References {},
+  }))
+
   expect not is_allowed(before, state => state.files.remove("a.js"))
 }
 
 test "a name only holds the bytes that it stands for" {
   var before = State {}
-  _ = before.upload("a.js", "a")
+  _ = before.upload("a.js", "a", References {})
   before.contents.remove("a.js")
   expect is_allowed(before, state => state.contents.put("a.js", ['a']))
   expect not is_allowed(before, state => state.contents.put("a.js", ['b']))

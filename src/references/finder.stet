@@ -1,0 +1,63 @@
+// Collects the names that one file refers to. The scanners say how sure they are of each URL.
+import /src/formats { extension_of }
+import /src/names { is_name }
+import ./address { Address }
+
+// A file's references, sorted. A browser is sure to fetch those in `needs`. Those in `mentions` are
+// guesses, which only count if a file has been uploaded under that name.
+pub data References { needs: List<Text> = [], mentions: List<Text> = [] }
+
+pub const max_references = 200_000
+pub data TooManyReferences {}
+
+pub type Finder {
+  name: Str,
+  own_hosts: [Text],
+  pub base: Address,
+  needs: Set<Text> = Set(),
+  mentions: Set<Text> = Set(),
+}
+
+// `own_hosts` are the hosts, in lower case, that serve this store's files.
+pub fn Finder.new(name: Str, own_hosts: [Text]) -> Finder {
+  Finder { name, own_hosts, base: Address.of_file(name) }
+}
+
+// Notes a URL that a browser fetches.
+pub fn Finder.need(edit self, reference: Str) {
+  name = @own_file(reference) else return @mention(reference)
+  @needs.add(name)
+  @check_size()
+}
+
+// Notes text that may be a URL. A script can join it to any prefix, so it's tried from the top of
+// the store as well as from this file's folder.
+pub fn Finder.mention(edit self, text: Str) {
+  if not text.has('.') { return }
+  from_file = @base.resolve(text)?.file_name()
+  from_top = Address { path: "/" }.resolve(text)?.possible_names() else []
+  if from_file is some(name) { @add_mention(name) }
+  for name in from_top { @add_mention(name) }
+}
+
+fn Finder.add_mention(edit self, name: Str) {
+  if extension_of(name) is not none and is_name(name) { @mentions.add(name) }
+  @check_size()
+}
+
+fn Finder.own_file(self, reference: Str) -> Text? {
+  address = try @base.resolve(reference)
+  if address.host is some(host) and not @own_hosts.has(host) { return none }
+  address.file_name()
+}
+
+fn Finder.check_size(self) {
+  if @needs.size + @mentions.size > max_references { fail TooManyReferences {} }
+}
+
+pub fn Finder.references(self) -> References {
+  References {
+    needs: @needs.keys().filter(name => name != @name).sorted(),
+    mentions: @mentions.difference(@needs).keys().filter(name => name != @name).sorted(),
+  }
+}

@@ -1,0 +1,42 @@
+// Finds the files that a file refers to.
+import /src/formats { format_of, Format }
+import ./finder { Finder, References }
+
+// The file's name says that it's text, but its bytes would hide any references.
+pub data NotPlainText {}
+
+const utf16_and_gzip_marks: [[u8; 2]] = [[0xff, 0xfe], [0xfe, 0xff], [0x1f, 0x8b]]
+
+// A source map is text too, but the names in it are of source files, which shoppers never load.
+fn is_scanned(format: Format) -> Bool {
+  format is :script | :style_sheet | :page | :svg | :json | :web_manifest | :xml | :plain_text
+    | :captions
+}
+
+pub fn find(name: Str, bytes: [u8], own_hosts: [Text]) -> References {
+  format = format_of(name)
+  if not is_scanned(format) { return References {} }
+  if utf16_and_gzip_marks.any(mark => bytes.starts_with(mark)) { fail NotPlainText {} }
+
+  text = bytes.utf8_lossy()
+  var finder = Finder(name, own_hosts)
+  mention_paths(edit finder, text)
+  finder.references()
+}
+
+const separators = ascii_set_where(byte => {
+  not (byte.is_letter() or byte.is_digit() or "-._~/@%".has(byte))
+})
+
+// Mentions whatever looks like a file's path, wherever it is. This knows no syntax, so a file that
+// a scanner misreads still keeps what it names.
+fn mention_paths(edit finder: Finder, text: Str) {
+  var rest = text
+  while rest != "" {
+    end = rest.find_in_or_end(separators)
+    word = rest[..end].trim_end_chars(".")
+    is_call = rest.get(end) == '('  // as in `items.map(…)`
+    if not is_call and format_of(word) != :unknown { finder.mention(word) }
+    rest = rest[end..].trim_start_chars(separators)
+  }
+}

@@ -1,0 +1,30 @@
+import ./finder { TooManyReferences }
+
+fn found(name: Str, text: Str) -> References { find(name, text, ["cdn.example"]) }
+
+test "a path in any text is a mention, from the file's folder and from the top" {
+  expect found("docs/a.txt", "See img/b.png.")
+    == References { mentions: ["docs/img/b.png", "img/b.png"] }
+  expect found("a.xml", "<loc>https://any.example/v2/assets/b.png</loc>").mentions.has("b.png")
+  expect found("js/a.js", "//# sourceMappingURL=a.js.map").mentions.has("js/a.js.map")
+}
+
+test "other text, and a file's own name, aren't mentions" {
+  expect found("a.js", "items.map(item => item.price) // a.js") == References {}
+}
+
+test "pictures and source maps aren't scanned" {
+  expect found(each("a.png", "a.js.map", "LICENSE"), "b.png") == References {}
+}
+
+test "text that can't be read is refused, but a stray byte isn't" {
+  expect find("a.css", [0xff, 0xfe, 'a', 0], []) fails NotPlainText {}
+  expect find("a.js", [0x1f, 0x8b, 8], []) fails NotPlainText {}
+  expect find("a.css", concat([[0xe9], " b.png"]), []).mentions == ["b.png"]
+}
+
+test "a file with too many references is refused, and not cut short" {
+  set_time_limit(120s)
+  text = List.filled_by(200_001, i => "{i}.png").join(" ")
+  expect find("a.txt", text, []) fails TooManyReferences {}
+}
