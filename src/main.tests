@@ -5,7 +5,9 @@ import ./clients { builder, operator, signed_in, storefront, token_settings, upl
 
 with scenarios
 
-fn with_server(scene: fn()) { scenarios.run(main, settings: token_settings, scene) }
+fn with_server(scene: fn()) {
+  scenarios.run(main, settings: token_settings + ["ASSET_HOSTS=CDN.example"], scene)
+}
 
 // ## Access
 
@@ -96,5 +98,12 @@ test "text that can't be scanned is refused, and leaves its name free" {
     reply = builder().call_with_bytes("PUT", "/assets/a.css", [0xff, 0xfe, 'a', 0])
     expect reply.status() == 422 and reply.text_at("error") == "not_plain_text"
     expect upload("a.css", "a").status() == 201
+  })
+}
+
+test "an upload's reply lists what the file needs" {
+  with_server(() => {
+    reply = upload("css/a.css", "@import 'b.css'; @import url(https://cdn.example/assets/c.css);")
+    expect reply.json_at("needs") == `["c.css","css/b.css"]`
   })
 }

@@ -1,0 +1,79 @@
+// Finds the URLs in CSS.
+import scan { Scanner }
+import ./finder { Finder }
+
+const spaces = ascii_set(" \t\r\n\u{c}")
+
+fn is_name_char(char: Char) -> Bool {
+  char is 'a'..='z' | 'A'..='Z' | '0'..='9' | '-' | '_' | '@' or Int(char) >= 128
+}
+
+// Whether a string that's directly inside this function is a URL.
+fn takes_urls(function: Str) -> Bool {
+  function is "url" | "src" | "image-set" | "-webkit-image-set"
+}
+
+pub fn find_in_style(edit finder: Finder, css: Str) {
+  var scanner = scan.new(css, scan.Comments { open: "/*", close: "*/" })
+  var open_functions = List<Bool>()  // whether each takes URLs, with the innermost last
+  var previous_word = ""
+  while scanner.skip_to_token() is not none {
+    word = scanner.eat_chars_while(is_name_char).lower_ascii()
+    if scanner.eat("(") {
+      if word == "url" and not is_at_string(edit scanner) {
+        finder.need(read_until(edit scanner, ')'))
+      } else {
+        open_functions.push(takes_urls(word))
+      }
+    } else if word == "" {
+      match scanner.next() {
+        some(quote) if quote is '"' | '\'' => {
+          text = read_until(edit scanner, quote)
+          is_url = previous_word == "@import" or open_functions.last() == true
+          if is_url { finder.need(text) } else { finder.mention(text) }
+        }
+        some(')') => _ = open_functions.pop()
+        some('\\') => _ = scanner.next()  // as in the class name `w-1\/2` or `before\'`
+        else => {}
+      }
+    }
+
+    previous_word = word
+  }
+}
+
+fn is_at_string(edit scanner: Scanner) -> Bool {
+  scanner.skip_while(spaces)
+  scanner.peek_byte() is some('"' | '\'')
+}
+
+// Reads through `closer`, and returns what came before it, unescaped. A line break ends a string
+// that was left open.
+fn read_until(edit scanner: Scanner, closer: Char) -> Text {
+  var text = ""
+  while scanner.next() is some(char) and char != closer and (char != '\n' or closer == ')') {
+    if char != '\\' {
+      text.push_char(char)
+    } else if read_escape(edit scanner) is some(escaped) {
+      text.push_char(escaped)
+    }
+  }
+
+  text
+}
+
+// Reads what follows a backslash. Returns none for a line break, which only continues the string.
+fn read_escape(edit scanner: Scanner) -> Char? {
+  if scanner.eat("\r\n") or scanner.eat("\n") { return none }
+
+  var code: u32 = 0, digit_count = 0
+  while digit_count < 6 and scanner.peek()?.to_digit(16) is some(digit) {
+    code = code * 16 + u32(digit)
+    digit_count += 1
+    _ = scanner.next()
+  }
+
+  if digit_count == 0 { return scanner.next() }
+  if scanner.peek_byte() is some(byte) and spaces.has(byte) { _ = scanner.next() }
+  Char.of(code) else '\u{fffd}'
+}
