@@ -1,0 +1,152 @@
+// Splits JavaScript or JSON into tokens, exactly enough to tell its strings from its comments,
+// regular expressions and templates.
+import scan { Scanner }
+
+// A `word` is a name, a keyword or a number. A template with no `${…}` is a `string`. `other_value`
+// is a regular expression, or the end of any other template.
+pub type Token = word(Str) | mark(Str) | string(Text) | other_value
+
+// What a `(` or a `{` began.
+type Bracket = condition | substitution | plain
+
+pub type Lexer {
+  scanner: Scanner,
+  open_brackets: List<Bracket> = [],
+  slash_divides: Bool = false,  // If not, a slash here begins a regular expression.
+  follows_dot: Bool = false,
+  awaits_condition: Bool = false,
+}
+
+pub fn Lexer.new(source: Str) -> Lexer {
+  comments = scan.Comments { line: "//", open: "/*", close: "*/" }
+  Lexer { scanner: scan.new(source.trim_prefix("\u{feff}"), comments) }
+}
+
+// Returns whether these words and marks come next.
+pub fn Lexer.is_before(self, tokens: [Str]) -> Bool {
+  var ahead = copy @scanner
+  for token in tokens {
+    if not ahead.eat_token(token) { return false }
+  }
+
+  true
+}
+
+fn is_word_char(char: Char) -> Bool {
+  char is 'a'..='z' | 'A'..='Z' | '0'..='9' | '_' | '$' | '#'
+    or (Int(char) >= 128 and not char.is_space())
+}
+
+fn expects_value(keyword: Str) -> Bool {
+  keyword is "return" | "typeof" | "case" | "in" | "of" | "instanceof" | "new" | "delete" | "void"
+    | "throw" | "do" | "else" | "yield" | "await" | "default"
+}
+
+pub fn Lexer.next(edit self) -> Token? {
+  _ = try @scanner.skip_to_token()
+  is_property = replace(edit @follows_dot, false)
+  begins_condition = replace(edit @awaits_condition, false)
+
+  word = @scanner.eat_chars_while(is_word_char)
+  if word != "" {
+    @slash_divides = is_property or not expects_value(word)
+    @awaits_condition = not is_property and word is "if" | "while" | "for" | "with"
+    return :word(word)
+  }
+
+  // `++` and `--` leave it as it was, since `i++` is a value and `++` alone expects one.
+  start = @scanner.offset()
+  if @scanner.eat("++") or @scanner.eat("--") { return :mark(@scanner.text_since(start)) }
+  is_division = replace(edit @slash_divides, false)
+  if @scanner.eat("...") { return :mark("...") }
+
+  match try @scanner.next() {
+    '"' => return @read_string('"')
+    '\'' => return @read_string('\'')
+    '`' => return @read_template(is_start: true)
+    '/' => if not is_division { return @skip_regular_expression() }
+    '.' => @follows_dot = true
+    '(' => @open_brackets.push(if begins_condition { :condition } else { :plain })
+    ')' => @slash_divides = @open_brackets.pop() != :condition
+    ']' => @slash_divides = true
+    '{' => @open_brackets.push(:plain)
+    '}' => if @open_brackets.pop() == :substitution { return @read_template(is_start: false) }
+    else => {}
+  }
+
+  :mark(@scanner.text_since(start))
+}
+
+// A line break ends a string that was left open.
+fn Lexer.read_string(edit self, quote: Char) -> Token {
+  var text = ""
+  while @scanner.next() is some(char) and char != quote and char != '\n' {
+    if char == '\\' { @read_escape(edit text) } else { text.push_char(char) }
+  }
+
+  @slash_divides = true
+  :string(text)
+}
+
+fn Lexer.read_template(edit self, is_start: Bool) -> Token {
+  var text = ""
+  while @scanner.next() is some(char) and char != '`' {
+    if char == '$' and @scanner.eat("\{") {
+      @open_brackets.push(:substitution)
+      return :mark("$\{")
+    }
+
+    if char == '\\' { @read_escape(edit text) } else { text.push_char(char) }
+  }
+
+  @slash_divides = true
+  if is_start { :string(text) } else { :other_value }
+}
+
+// Adds what the escape after a backslash stands for.
+fn Lexer.read_escape(edit self, edit text: Text) {
+  match @scanner.next() else return {
+    '\n' => {}
+    '\r' => _ = @scanner.eat("\n")
+    'n' => text.push('\n')
+    'r' => text.push('\r')
+    't' => text.push('\t')
+    'x' => text.push_char(Char.of(@read_hex(2)) else '\u{fffd}')
+    'u' => text.push_char(Char.of(@read_code_point()) else '\u{fffd}')
+    char => text.push_char(char)
+  }
+}
+
+// Reads what follows `\u`, including the second half of a surrogate pair.
+fn Lexer.read_code_point(edit self) -> u32 {
+  if @scanner.eat("\{") {
+    code = @read_hex(6)
+    _ = @scanner.eat("}")
+    return code
+  }
+
+  high = @read_hex(4)
+  if not (0xd800 <= high < 0xdc00 and @scanner.eat("\\u")) { return high }
+  0x10000 + ((high - 0xd800) << 10) + (@read_hex(4) & 0x3ff)
+}
+
+fn Lexer.read_hex(edit self, max_digits: Int) -> u32 {
+  var code: u32 = 0
+  for _ in 0..max_digits {
+    code = code * 16 + u32(@scanner.peek()?.to_digit(16) else break)
+    _ = @scanner.next()
+  }
+
+  code
+}
+
+fn Lexer.skip_regular_expression(edit self) -> Token {
+  var is_in_class = false
+  while @scanner.next() is some(char) and char != '\n' and (char != '/' or is_in_class) {
+    if char == '\\' { _ = @scanner.next() }
+    if char is '[' | ']' { is_in_class = char == '[' }
+  }
+
+  @slash_divides = true
+  :other_value
+}
