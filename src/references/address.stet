@@ -15,7 +15,7 @@ pub fn Address.of_file(name: Str) -> Address {
 
 const padding = ascii_set_where(byte => byte <= ' ')
 const line_breaks_and_tabs = ascii_set("\t\r\n")
-const query_or_fragment = ascii_set("?#")
+pub const query_or_fragment = ascii_set("?#")
 
 const scheme_bytes =
   ascii_set_where(byte => byte.is_letter() or byte.is_digit() or byte is '+' | '-' | '.')

@@ -1,7 +1,7 @@
 // Collects the names that one file refers to. The scanners say how sure they are of each URL.
-import /src/formats { extension_of }
+import /src/formats { extension_of, format_of }
 import /src/names { is_name }
-import ./address { Address }
+import ./address { Address, query_or_fragment }
 
 // A file's references, sorted. A browser is sure to fetch those in `needs`. Those in `mentions` are
 // guesses, which only count if a file has been uploaded under that name.
@@ -30,10 +30,29 @@ pub fn Finder.need(edit self, reference: Str) {
   @check_size()
 }
 
+const pattern_marks = ascii_set(" *:%$\{}[]()<>|,")
+
+// Notes a whole string or attribute, whatever it's for. If it spells out a path into the store,
+// it's taken to be fetched, unless it looks like a pattern or a list.
+pub fn Finder.note_string(edit self, text: Str) {
+  is_absolute = ["/", "http://", "https://"].any(prefix => text.starts_with(prefix))
+  if is_absolute
+      and @own_file(text) is some(name)
+      and format_of(name) != :unknown
+      and name.find_in(pattern_marks) is none {
+    @need(text)
+  } else {
+    @mention(text)
+  }
+}
+
 // Notes text that may be a URL. A script can join it to any prefix, so it's tried from the top of
 // the store as well as from this file's folder.
 pub fn Finder.mention(edit self, text: Str) {
-  if not text.has('.') { return }
+  (path, _) = text.trim().cut_in(query_or_fragment)
+  is_path = extension_of(path) is not none and (path.has('/') or format_of(path) != :unknown)
+  if not is_path { return }
+
   from_file = @base.resolve(text)?.file_name()
   from_top = Address { path: "/" }.resolve(text)?.possible_names() else []
   if from_file is some(name) { @add_mention(name) }
@@ -41,7 +60,7 @@ pub fn Finder.mention(edit self, text: Str) {
 }
 
 fn Finder.add_mention(edit self, name: Str) {
-  if extension_of(name) is not none and is_name(name) { @mentions.add(name) }
+  if is_name(name) { @mentions.add(name) }
   @check_size()
 }
 

@@ -1,6 +1,7 @@
 // Finds the files that a file refers to.
 import /src/formats { format_of, Format }
 import ./finder { Finder, References }
+import ./script { find_in_script }
 import ./style { find_in_style }
 
 // The file's name says that it's text, but its bytes would hide any references.
@@ -22,7 +23,13 @@ pub fn find(name: Str, bytes: [u8], own_hosts: [Text]) -> References {
   text = bytes.utf8_lossy()
   var finder = Finder(name, own_hosts)
   mention_paths(edit finder, text)
-  if format is :style_sheet { find_in_style(edit finder, text) }
+  match format {
+    :style_sheet => find_in_style(edit finder, text)
+    :script | :json => find_in_script(edit finder, text, :code)
+    :web_manifest => find_in_script(edit finder, text, :web_manifest)
+    else => {}
+  }
+
   finder.references()
 }
 

@@ -1,0 +1,60 @@
+// Finds the URLs in JavaScript and JSON.
+import /src/formats { extension_of }
+import ./address { query_or_fragment }
+import ./finder { Finder }
+import ./script_lexer { Lexer }
+
+// `code` also covers any JSON whose fields have no known meaning.
+pub type Dialect = code | import_map | web_manifest
+
+// What a string is, going by the tokens around it.
+type Use = module | url | whole_string | part_of_string
+
+pub fn find_in_script(edit finder: Finder, source: Str, dialect: Dialect) {
+  var lexer = Lexer(source)
+  var before = ["", "", ""]  // the last three tokens, with the latest last
+  while lexer.next() is some(token) {
+    if token is :string(text) {
+      match use_of(text, before, lexer, dialect) {
+        :module => if is_url_specifier(text) { finder.need(text) } else { finder.mention(text) }
+        :url => finder.need(text)
+        :whole_string => finder.note_string(text)
+        :part_of_string => finder.mention(text)
+      }
+    }
+
+    before = [
+      before[1],
+      before[2],
+      match token {
+        :word(text) | :mark(text) => text
+        :string(text) => if text == "src" { `"src"` } else { "" }
+        :other_value => ""
+      },
+    ]
+  }
+}
+
+fn use_of(text: Str, before: [Str; 3], lexer: Lexer, dialect: Dialect) -> Use {
+  if before[2] == "+" or lexer.is_before(["+"]) { return :part_of_string }
+
+  match (dialect, before) {
+    (:code, [_, _, "import" | "from"]) => :module
+    (:code, [owner, "import", "("]) if owner != "." => {
+      if lexer.is_before([")"]) or lexer.is_before([","]) { :module } else { :part_of_string }
+    }
+    (:code, ["new", "URL", "("]) if lexer.is_before([",", "import", ".", "meta", ".", "url"]) => {
+      // Without an extension it's a folder, for other URLs to start from.
+      if extension_of(text.cut_in(query_or_fragment).0) is none { :part_of_string } else { :url }
+    }
+    (:import_map, [_, _, ":"]) => :module
+    (:import_map, _) => :part_of_string  // A key is replaced, and not fetched.
+    (:web_manifest, [_, `"src"`, ":"]) => :url
+    else => :whole_string
+  }
+}
+
+// Any other specifier, such as "react", is looked up in the page's import map.
+fn is_url_specifier(specifier: Str) -> Bool {
+  ["/", "./", "../", "http://", "https://"].any(prefix => specifier.starts_with(prefix))
+}

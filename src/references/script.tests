@@ -1,0 +1,61 @@
+import ./finder { References }
+
+fn found(source: Str, dialect: Dialect = :code) -> References {
+  var finder = Finder("js/a.js", ["cdn.example"])
+  find_in_script(edit finder, source, dialect)
+  finder.references()
+}
+
+test "every way of loading a module or a URL is needed" {
+  source = each(
+    `import "./b.js"`,
+    `import{a as b}from"./b.js";`,
+    `import data from '../js/b.js' with { type: "json" }`,
+    `export * from /* all */ "/assets/js/b.js"`,
+    `const b = await import("./b.js")`,
+    "import(/* webpackIgnore: true */ `./b.js`, options)",
+    `new Worker(new URL("b.js?worker", import.meta.url))`,
+    `picture.src = "/assets/js/b.js"`,
+    `load("https://cdn.example/assets/js/b.js#x")`,
+    `{"script": "\/assets\/js\/b.js"}`,
+  )
+
+  expect found(source).needs == ["js/b.js"]
+}
+
+test "what a browser may never fetch isn't needed" {
+  source = each(
+    `// import "./b.js"`,
+    `log("import './b.js'")`,
+    `import React from "react"`,
+    `import "https://other.example/assets/b.js"`,
+    `loader.import("./b.js")`,
+    `import("./b.js".replace("b", name))`,
+    `import("./b." + locale + ".js")`,
+    "import(`./$\{name}.js`)",
+    `new URL("b.js", base)`,
+    `new URL("../img", import.meta.url)`,
+    `modules["./src/b.js"]`,
+    `otherSite + "/assets/b.png"`,
+    `"/assets/b.js" + ".map"`,
+    `["/assets/{id}.png", "/assets/*.js", "/assets/b.png 1x, /assets/c.png", "/assets/v1.2"]`,
+    `{ "src": "b.png" }`,
+  )
+
+  expect found(source).needs == []
+}
+
+test "the lists that bundlers write are mentions" {
+  expect found(`const deps = ["assets/b-1f.js"]`).mentions.has("b-1f.js")
+  expect found(`e.exports = r.p + "img/summer sale.png"`).mentions.has("img/summer sale.png")
+  expect found(`load("models/shoe.glb")`).mentions.has("models/shoe.glb")
+}
+
+test "a message's key isn't a mention" { expect found(`{"cart.title": "Cart"}`) == References {} }
+
+test "an import map needs its targets, and a web manifest its pictures" {
+  import_map = `{"imports": {"b": "./b.js", "/assets/old.js": "./c.js", "lib/": "./lib/"}}`
+  expect found(import_map, :import_map).needs == ["js/b.js", "js/c.js"]
+  manifest = `{"name": "shop.png", "icons": [{"src": "b.png", "sizes": "48x48"}]}`
+  expect found(manifest, :web_manifest).needs == ["js/b.png"]
+}
