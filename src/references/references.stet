@@ -1,6 +1,7 @@
 // Finds the files that a file refers to.
 import /src/formats { format_of, Format }
 import ./finder { Finder, References }
+import ./markup { find_in_markup }
 import ./script { find_in_script }
 import ./style { find_in_style }
 
@@ -27,6 +28,7 @@ pub fn find(name: Str, bytes: [u8], own_hosts: [Text]) -> References {
     :style_sheet => find_in_style(edit finder, text)
     :script | :json => find_in_script(edit finder, text, :code)
     :web_manifest => find_in_script(edit finder, text, :web_manifest)
+    :page | :svg => find_in_markup(edit finder, text)
     else => {}
   }
 

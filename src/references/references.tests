@@ -9,6 +9,19 @@ test "a path in any text is a mention, from the file's folder and from the top" 
   expect found("js/a.js", "//# sourceMappingURL=a.js.map").mentions.has("js/a.js.map")
 }
 
+test "a file's extension chooses its scanner" {
+  (name, text) = each(
+    ("a.css", "@import 'b';"),
+    ("a.mjs", "import './b'"),
+    ("a.html", "<img src=b>"),
+    ("a.svg", "<svg><image href='b'/></svg>"),
+    ("a.webmanifest", `{"icons": [{"src": "b"}]}`),
+  )
+
+  expect found(name, text).needs == ["b"]
+  expect found("a.json", `["/assets/b.png"]`).needs == ["b.png"]
+}
+
 test "other text, and a file's own name, aren't mentions" {
   expect found("a.js", "items.map(item => item.price) // a.js") == References {}
 }

@@ -1,0 +1,96 @@
+// Finds the URLs in HTML and SVG.
+import html { Tag }
+import scan
+import ./finder { Finder }
+import ./script { find_in_script }
+import ./style { find_in_style }
+
+type Use = url | url_list | css | other
+
+table use_of(element: Str, attribute: Str) -> Use {
+  "script" or "img" or "source" or "video" or "audio" or "track" | "src" => :url
+  "iframe" or "embed" or "input"            | "src"                      => :url
+  "video"                                   | "poster"                   => :url
+  "object"                                  | "data"                     => :url
+  "image" or "use" or "feimage" or "script" | "href" or "xlink:href"     => :url
+  "img" or "source"                         | "srcset"                   => :url_list
+  "link"                                    | "imagesrcset"              => :url_list
+  _                                         | "style" or "fill" or "stroke" or "filter" or "mask" or "clip-path" => :css
+  _                                         | _                          => :other
+}
+
+// Other links, such as `canonical`, only point somewhere.
+const fetched_relations: [Str] = [
+  "stylesheet", "icon", "apple-touch-icon", "manifest", "preload", "modulepreload", "prefetch",
+]
+
+pub fn find_in_markup(edit finder: Finder, source: Str) {
+  var has_base = false
+  var open_code: Tag? = none, code = ""  // the script or style element that's being read
+  for token in html.tokenizer(source) {
+    match token {
+      :start(tag) => {
+        if tag.name == "base" and not has_base and tag.get("href") is some(href) {
+          has_base = true
+          if finder.base.resolve(href) is some(base) { finder.base = base }
+        }
+
+        find_in_tag(edit finder, tag)
+        is_empty = tag.foreign and tag.is_self_closing
+        if tag.name is "script" | "style" and not is_empty { open_code = tag }
+      }
+      :text(text) => if open_code is not none { code.add(text) }
+      :end(_) => if open_code.take() is some(tag) {
+        find_in_code(edit finder, tag, replace(edit code, ""))
+      }
+      :comment(_) => {}
+    }
+  }
+
+  if open_code is some(tag) { find_in_code(edit finder, tag, code) }
+}
+
+fn find_in_tag(edit finder: Finder, tag: Tag) {
+  relations = (tag.get("rel") else "").lower_ascii()
+  is_fetched_link =
+    tag.name == "link" and relations.words().any(word => fetched_relations.has(word))
+  for (attribute, value) in tag.attributes {
+    // A template's placeholder is filled in later.
+    if value.contains("\{\{") or value.contains("$\{") { continue }
+
+    match if is_fetched_link and attribute == "href" {
+      Use.url
+    } else {
+      use_of(tag.name, attribute)
+    } {
+      :url => finder.need(value)
+      :url_list => find_in_srcset(edit finder, value)
+      :css => find_in_style(edit finder, value)
+      :other => finder.note_string(value)
+    }
+  }
+}
+
+const srcset_separators = ascii_set(", \t\r\n\u{c}")
+
+// A URL in a srcset may have commas in it, so only a space ends one.
+fn find_in_srcset(edit finder: Finder, srcset: Str) {
+  var scanner = scan.new(srcset)
+  while not scanner.is_at_end() {
+    scanner.skip_while(srcset_separators)
+    candidate = scanner.eat_until_one_of(srcset_separators.without(","))
+    finder.need(candidate.trim_end_chars(","))
+    if not candidate.ends_with(",") { _ = scanner.eat_until(',') }  // its width or density
+  }
+}
+
+fn find_in_code(edit finder: Finder, tag: Tag, code: Str) {
+  if tag.name == "style" { return find_in_style(edit finder, code) }
+
+  kind = (tag.get("type") else "").trim().lower_ascii()
+  if kind == "importmap" {
+    find_in_script(edit finder, code, :import_map)
+  } else if kind == "" or kind == "module" or kind.contains("script") or kind.contains("json") {
+    find_in_script(edit finder, code, :code)
+  }
+}

@@ -1,0 +1,67 @@
+import ./finder { References }
+
+fn found(source: Str) -> References {
+  var finder = Finder("index.html", ["cdn.example"])
+  find_in_markup(edit finder, source)
+  finder.references()
+}
+
+test "every way that a page loads a file is needed" {
+  source = each(
+    `<IMG SRC=b.png>`,
+    `<img src="&#98;.png?a=1&amp;b=2">`,
+    `<script type="module" src="/assets/b.png"></script>`,
+    `<link href="b.png" rel="Shortcut Icon">`,
+    `<video poster="b.png"></video>`,
+    `<p style="background: url(&quot;b.png&quot;)">`,
+    `<style>p { background: url(b.png) }</style>`,
+    `<style>p { background: url(b.png) }`,
+    `<script>if (a < b) import("./b.png")</script>`,
+    `<script type="importmap">{"imports": {"b": "./b.png"}}</script>`,
+    `<noscript><img src="b.png"></noscript>`,
+    `<meta property="og:image" content="https://cdn.example/assets/b.png">`,
+    `<img data-src="/assets/b.png">`,
+    `<base href="/"><base href="/other/"><img src="assets/b.png">`,
+  )
+
+  expect found(source).needs == ["b.png"]
+}
+
+test "so is every way that an SVG does" {
+  element = each(
+    `<image href="b.png"/>`,
+    `<use xlink:href="b.png#cart"/>`,
+    `<path fill="url(b.png#shade)" mask="url(#hole)"/>`,
+    `<style><![CDATA[ a > b { fill: url(b.png) } ]]></style>`,
+    `<style/><text>url(c.png)</text><feImage href="b.png"/>`,
+  )
+
+  expect found("<?xml version=\"1.0\"?><svg>{element}</svg>").needs == ["b.png"]
+}
+
+test "each picture of a srcset is needed" {
+  expect found(`<img srcset=" a.png 1x,b,c.png 640w , d.png, data:image/png,AA 3x,">`).needs
+    == ["a.png", "b,c.png", "d.png"]
+}
+
+test "links, comments and placeholders aren't needed" {
+  source = each(
+    `<a href="checkout">`,
+    `<a href="b.html">`,
+    `<link rel="canonical" href="b.html">`,
+    `<!-- <img src="b.png"> -->`,
+    `<textarea><img src="b.png"></textarea>`,
+    `<script type="text/template">import "./b.js"</script>`,
+    `<template><img src="{{ picture }}"></template>`,
+    `<base href="https://other.example/assets/"><img src="b.png">`,
+    `<img src="">`,
+  )
+
+  expect found(source).needs == []
+}
+
+test "a link to a file is a mention" {
+  expect found(`<a href="size guide.pdf">`).mentions == ["size guide.pdf"]
+}
+
+test "any text can be scanned" (text: Text) { _ = found("<img srcset='{text}'><style>{text}") }
