@@ -3,14 +3,12 @@ import codec
 import sha256
 import server/saved_state { Tx }
 import server/store
+import ./reach { File, Files }
 import ./references/finder { References }
-
-// What a name stands for. It's written once, and outlives the file's bytes.
-pub data File { sha256: Text, size: Size, references: References }
 
 pub type State {
   // Every name that was ever uploaded. It only grows, so it's on disk.
-  pub readonly files: store.Table<Text, File, store.OnDisk> = store.Table(),
+  pub readonly files: Files = store.Table(),
   pub readonly contents: store.Table<Text, List<u8>, store.OnDisk> = store.Table(),
 }
 
