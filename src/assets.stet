@@ -56,11 +56,11 @@ fn upload(by: Builder, request: Request, path: http.Rest, body: http.Body) -> Re
     Name.of(path.text) else fail error.bad_request("That can't be a file's name.", code: "bad_name")
   own_hosts = settings.Given<OwnHosts>.get()
   found = request.compute(() => scan(name, body.bytes, own_hosts))
-  database.write(request, by.caller, (state, _) => {
-    match state.upload(name, body.bytes, found) {
-      :stored => http.json_of(201, view_of(state, name))
-      :already_stored => http.json_of(200, view_of(state, name))
-      :name_taken => fail error.conflict("That name stands for other bytes.", code: "name_taken")
+  database.write(request, by.caller, (state, tx) => {
+    match state.upload(name, body.bytes, found, tx.now) {
+      :created => http.json_of(201, view_of(state, name))
+      :repeated => http.json_of(200, view_of(state, name))
+      :taken => fail error.conflict("That name stands for other bytes.", code: "name_taken")
     }
   })
 }

@@ -1,4 +1,5 @@
 // The callers that the scenes share.
+import json
 import server/scenarios { Reply, TestClient, as_user }
 
 pub const token_settings: List<Text> = [
@@ -17,4 +18,8 @@ pub fn operator() -> TestClient { signed_in("operator") }
 
 pub fn upload(name: Str, contents: Str) -> Reply {
   builder().call_with_bytes("PUT", "/assets/{name}", contents)
+}
+
+pub fn declare(id: Str, entries: [Text]) -> Reply {
+  builder().put("/releases/{id}", json.object().put("entries", entries).finish())
 }

@@ -10,10 +10,12 @@ import server/saved_state
 import server/saved_state_disk
 import ./access
 import ./assets
+import ./releases
 import ./state { database }
 
 fn add_routes(edit router: http.Router<Text>) {
   assets.add_routes(edit router)
+  releases.add_routes(edit router)
   router.health("/healthz", () => true)
 }
 

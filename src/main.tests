@@ -1,7 +1,7 @@
 // These tests run the real server on a simulated network, disk and clock.
 import tasks
 import server/scenarios { anonymous, power_loss, start }
-import ./clients { builder, operator, signed_in, storefront, token_settings, upload }
+import ./clients { builder, declare, operator, signed_in, storefront, token_settings, upload }
 
 with scenarios
 
@@ -12,7 +12,11 @@ fn with_server(scene: fn()) {
 // ## Access
 
 // Each route, with the first of `callers` who may use it.
-const guarded_routes: List<(Text, Text, Int)> = [("PUT", "/assets/a.js", 1)]
+const guarded_routes: List<(Text, Text, Int)> = [
+  ("PUT", "/assets/a.js", 1),
+  ("PUT", "/releases/r1", 1),
+  ("GET", "/releases/r1", 1),
+]
 
 test "each route is for its own role and those above it" {
   with_server(() => {
@@ -105,5 +109,42 @@ test "an upload's reply lists what the file needs" {
   with_server(() => {
     reply = upload("css/a.css", "@import 'b.css'; @import url(https://cdn.example/assets/c.css);")
     expect reply.json_at("needs") == `["c.css","css/b.css"]`
+  })
+}
+
+// ## Releases
+
+test "a release lists its missing files until they're uploaded" {
+  with_server(() => {
+    expect declare("r1", ["a.js"]).json_at("missing") == `[{"name":"a.js","needed_by":null}]`
+    _ = upload("a.js", `import "./b.js"`)
+    expect builder().get("/releases/r1").json_at("missing")
+      == `[{"name":"b.js","needed_by":"a.js"}]`
+    _ = upload("b.js", `import "./a.js"`)
+    expect builder().get("/releases/r1").json_at("missing") == "[]"
+    expect builder().get("/releases/r2").status() == 404
+  })
+}
+
+test "a release can be declared again, but only with the same entries" {
+  with_server(() => {
+    expect declare("r1", ["b.js", "a.js"]).status() == 201
+    expect declare("r1", ["a.js", "b.js", "a.js"]).status() == 200
+    expect declare("r1", ["a.js"]).text_at("error") == "release_taken"
+  })
+}
+
+test "a bad declaration is refused" {
+  with_server(() => {
+    expect declare("r1", []).status() == 400
+    expect declare("r1", ["/a.js"]).status() == 400
+    expect declare("r%201", ["a.js"]).status() == 400
+  })
+}
+
+test "a reference that's too long to be a name is missing" {
+  with_server(() => {
+    _ = upload("a.css", "@import '{"x".repeat(70_000)}';")
+    expect declare("r1", ["a.css"]).int_at("missing.size") == 1
   })
 }

@@ -14,3 +14,10 @@ pub fn is_name(text: Str) -> Bool {
 expect is_name("js/app.3f9a.js") and is_name("img/café 2x.png")
 expect not is_name(each("", "/a.js", "a/", "a//b", "./a", "a/../b", "a\\b", "a\nb"))
 expect is_name("a".repeat(1024)) and not is_name("a".repeat(1025))
+
+const release_id_bytes =
+  ascii_set_where(byte => byte.is_letter() or byte.is_digit() or "-._+:".has(byte))
+
+pub type ReleaseId = Text
+  where 1 <= it.size <= 128 and it.bytes.all(byte => release_id_bytes.has(byte)),
+    "must be up to 128 letters, digits and -._+:"

@@ -1,15 +1,27 @@
-// The stored data, and the rules that every change to it has to follow.
+// The stored data, the changes that can be made to it, and the rules that they all have to follow.
 import codec
+import json { Json }
 import sha256
 import server/saved_state { Tx }
 import server/store
-import ./reach { File, Files }
+import ./reach { File, Files, reachable }
 import ./references/finder { References }
 
+// Each time is the latest at which that happened.
+pub data StoredFile { size: Size, uploaded_at: Moment }
+pub data Release { declared_at: Moment }
+
 pub type State {
-  // Every name that was ever uploaded. It only grows, so it's on disk.
+  // Every name that was ever uploaded.
   pub readonly files: Files = store.Table(),
+
+  // The files that are here now, and their bytes, by name.
+  pub readonly stored: store.Table<Text, StoredFile> = store.Table(),
   pub readonly contents: store.Table<Text, List<u8>, store.OnDisk> = store.Table(),
+
+  // Every release that was ever declared, and its entry files, by id.
+  pub readonly releases: store.Table<Text, Release> = store.Table(),
+  entries: store.Table<Text, List<Text>, store.OnDisk> = store.Table(),
 }
 
 pub State is store.Tables
@@ -18,7 +30,7 @@ pub const database = saved_state.Database<State>.new()
 
 pub State is saved_state.Stored {
   fn rules(before: State, after: State, edit tx: Tx) {
-    State { files, contents } = after
+    State { files, stored, contents, releases, entries } = after
 
     names_are_permanent = files.all_old_rows(before.files, _ => false)
     tx.guard_rule("a name is never given up or changed", names_are_permanent)
@@ -29,20 +41,80 @@ pub State is saved_state.Stored {
     })
 
     tx.guard_rule("a name only holds the bytes that it stands for", bytes_match)
+
+    stored_means_bytes = stored.all_changes(
+      before.stored,
+      (name, _, _) => stored.has(name) == contents.has(name),
+    )
+      and contents.all_changes(
+        before.contents,
+        (name, _, _) => stored.has(name) == contents.has(name),
+      )
+    tx.guard_rule("a file counts as stored just when its bytes are here", stored_means_bytes)
+
+    releases_are_permanent = entries.all_old_rows(before.entries, _ => false)
+      and releases.all_changes(before.releases, (id, _, _) => releases.has(id) and entries.has(id))
+    tx.guard_rule("a release is never forgotten or given other entries", releases_are_permanent)
   }
 }
 
-pub type Uploaded = stored | already_stored | name_taken
+// What became of an upload or a declaration. `taken` means that its name stands for something else.
+pub type Outcome = created | repeated | taken
+
+// ## Files
 
 fn hash_of(bytes: [u8]) -> Text { codec.hex(sha256.sha256(bytes)) }
 
-pub fn State.upload(edit self, name: Str, bytes: [u8], references: References) -> Uploaded {
-  file = File { sha256: hash_of(bytes), size: bytes.size, references }
-  if @files.get(name) is some(known) {
-    return if known.sha256 == file.sha256 { :already_stored } else { :name_taken }
+pub fn State.upload(
+  edit self,
+  name: Str,
+  bytes: [u8],
+  references: References,
+  now: Moment,
+) -> Outcome {
+  hash = hash_of(bytes)
+  match @files.get(name) {
+    some(known) => if known.sha256 != hash { return :taken }
+    none => @files.insert(name, File { sha256: hash, size: bytes.size, references })
   }
 
-  @files.insert(name, file)
-  @contents.insert(name, copy bytes)
-  :stored
+  earlier = @stored.get(name)
+  @stored.put(name, StoredFile { size: bytes.size, uploaded_at: now })
+  if earlier is not none { return :repeated }
+
+  @contents.put(name, copy bytes)
+  :created
+}
+
+// ## Releases
+
+pub fn State.declare(edit self, id: Str, names: [Text], now: Moment) -> Outcome {
+  var entries = names.sorted()
+  entries.dedup()
+  if @entries.get(id) is some(known) {
+    if known != entries { return :taken }
+    _ = @releases.update(id, release => { release.declared_at = now })
+    return :repeated
+  }
+
+  @entries.insert(id, entries)
+  @releases.insert(id, Release { declared_at: now })
+  :created
+}
+
+pub fn State.entries_of(self, id: Str) -> List<Text> {
+  @entries.get(id) else panic("a declared release has entries")
+}
+
+// `needed_by` is a file that refers to it, or none for an entry.
+pub data Missing { name: Text, needed_by: Text? }
+pub Missing is Json { writes_null = true }
+
+pub fn State.missing_from(self, id: Str) -> List<Missing> {
+  var missing = List<Missing>()
+  for name, trail in reachable(@files, @entries_of(id)) {
+    if not @stored.has(name) { missing.push(Missing { name, needed_by: trail.via }) }
+  }
+
+  missing
 }

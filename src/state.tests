@@ -1,36 +1,55 @@
 // Each test breaks a rule in `State.rules` on purpose, so that it's noticed if the rule is
 // weakened.
 
-fn is_allowed(before: State, change: fn(edit State)) -> Bool {
-  var after = copy before, tx = saved_state.fake_tx("", Moment.epoch())
+const dawn = Moment.epoch()
+
+fn State.add_file(edit self, name: Str, needs: List<Text> = []) {
+  expect @upload(name, name, References { needs }, dawn) != :taken
+}
+
+// Release r1 has the entry "a", which needs "b".
+fn shop() -> State {
+  var state = State {}
+  state.add_file("a", ["b"])
+  state.add_file("b")
+  _ = state.declare("r1", ["a"], dawn)
+  state
+}
+
+// Returns the name of the rule that a change breaks, or "" if it's allowed.
+fn broken_rule(before: State, change: fn(edit State), now: Moment = dawn) -> Text {
+  var after = copy before, tx = saved_state.fake_tx("", now)
   change(edit after)
   saved_state.run_rules(before, after, edit tx)
-  tx.broken_rule is none
+  tx.broken_rule?.text() else ""
 }
 
 test "a name is never given up or changed" {
-  var before = State {}
-  _ = before.upload("a.js", "a", References {})
-  expect is_allowed(before, state => state.files.put("b.js", File {
-    sha256: "2",
-    size: 1,
-    references: References {},
-  }))
-
-  expect not is_allowed(before, state => state.files.put("a.js", File {
-    sha256: "2",
-    size: 1,
-    references: References {},
-  }))
-
-  expect not is_allowed(before, state => state.files.remove("a.js"))
+  rule = "a name is never given up or changed"
+  other = File { sha256: "2", size: 1, references: References {} }
+  expect broken_rule(shop(), state => state.add_file("c")) == ""
+  expect broken_rule(shop(), state => state.files.put("a", other)) == rule
+  expect broken_rule(shop(), state => state.files.remove("a")) == rule
 }
 
 test "a name only holds the bytes that it stands for" {
-  var before = State {}
-  _ = before.upload("a.js", "a", References {})
-  before.contents.remove("a.js")
-  expect is_allowed(before, state => state.contents.put("a.js", ['a']))
-  expect not is_allowed(before, state => state.contents.put("a.js", ['b']))
-  expect not is_allowed(before, state => state.contents.put("b.js", ['a']))
+  rule = "a name only holds the bytes that it stands for"
+  expect broken_rule(shop(), state => state.contents.put("a", ['b'])) == rule
+  expect broken_rule(shop(), state => state.contents.put("c", ['c'])) == rule
+}
+
+test "a file counts as stored just when its bytes are here" {
+  rule = "a file counts as stored just when its bytes are here"
+  expect broken_rule(shop(), state => state.contents.remove("a")) == rule
+  expect broken_rule(shop(), state => state.stored.put("c", StoredFile {
+    size: 1,
+    uploaded_at: dawn,
+  })) == rule
+}
+
+test "a release is never forgotten or given other entries" {
+  rule = "a release is never forgotten or given other entries"
+  expect broken_rule(shop(), state => { _ = state.declare("r2", ["b"], dawn) }) == ""
+  expect broken_rule(shop(), state => state.entries.put("r1", ["b"])) == rule
+  expect broken_rule(shop(), state => state.releases.remove("r1")) == rule
 }
