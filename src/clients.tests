@@ -23,3 +23,7 @@ pub fn upload(name: Str, contents: Str) -> Reply {
 pub fn declare(id: Str, entries: [Text]) -> Reply {
   builder().put("/releases/{id}", json.object().put("entries", entries).finish())
 }
+
+pub fn go_live(id: Str) -> Reply {
+  builder().put("/live", json.object().put("release", id).finish())
+}

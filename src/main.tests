@@ -1,7 +1,9 @@
 // These tests run the real server on a simulated network, disk and clock.
 import tasks
 import server/scenarios { anonymous, power_loss, start }
-import ./clients { builder, declare, operator, signed_in, storefront, token_settings, upload }
+import ./clients {
+  builder, declare, go_live, operator, signed_in, storefront, token_settings, upload,
+}
 
 with scenarios
 
@@ -16,6 +18,8 @@ const guarded_routes: List<(Text, Text, Int)> = [
   ("PUT", "/assets/a.js", 1),
   ("PUT", "/releases/r1", 1),
   ("GET", "/releases/r1", 1),
+  ("PUT", "/live", 1),
+  ("GET", "/live", 0),
 ]
 
 test "each route is for its own role and those above it" {
@@ -146,5 +150,40 @@ test "a reference that's too long to be a name is missing" {
   with_server(() => {
     _ = upload("a.css", "@import '{"x".repeat(70_000)}';")
     expect declare("r1", ["a.css"]).int_at("missing.size") == 1
+  })
+}
+
+// ## Going live
+
+fn live() -> Text { storefront().get("/live").text_at("release") }
+
+// Makes a release live that has one script, which needs one picture.
+fn deploy(id: Str) {
+  _ = upload("{id}.js", "show('/assets/{id}.png')")
+  _ = upload("{id}.png", id)
+  _ = declare(id, ["{id}.js"])
+  expect go_live(id).status() == 200
+}
+
+test "a release can't go live while a file is missing, however deep it is" {
+  with_server(() => {
+    expect storefront().get("/live").status() == 404
+    deploy("r1")
+    _ = upload("index.html", `<script src="js/app.js"></script>`)
+    _ = upload("js/app.js", `addStyles(publicPath + "css/cart.css")`)
+    _ = upload("css/cart.css", `@font-face { src: url(../shop.woff2) }`)
+    _ = declare("r2", ["index.html"])
+
+    refusal = go_live("r2")
+    expect refusal.status() == 409 and refusal.text_at("error") == "incomplete"
+    expect refusal.json_at("missing") == `[{"name":"shop.woff2","needed_by":"css/cart.css"}]`
+    expect go_live("r3").status() == 404
+    expect live() == "r1"
+
+    _ = upload("shop.woff2", "font")
+    expect go_live("r2").status() == 200
+    power_loss()
+    start([])
+    expect live() == "r2"
   })
 }

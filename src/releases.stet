@@ -1,9 +1,9 @@
-// The routes that declare releases and show them.
+// The routes that declare releases, show them and make them live.
 import error
 import json { Json }
 import server/http { Request, Response }
 import server/verbs { Verbs }
-import ./access { Builder }
+import ./access { Builder, Storefront }
 import ./names { Name, ReleaseId }
 import ./state { database, Missing, State }
 
@@ -12,17 +12,30 @@ pub fn add_routes(edit router: http.Router<Text>) {
   router.with(http.Options { max_body: 4 << 20, cpu: 10s }, group => {
     group.write("PUT /releases/:id", declare)
     group.read("GET /releases/:id", show)
+    group.write("PUT /live", go_live)
   })
+
+  router.read("GET /live", show_live)
 }
 
-data ReleaseView { id: Text, declared_at: Moment, entries: List<Text>, missing: List<Missing> }
+data ReleaseView {
+  id: Text,
+  is_live: Bool,
+  declared_at: Moment,
+  went_live_at: Moment?,
+  entries: List<Text>,
+  missing: List<Missing>,
+}
+
 ReleaseView is Json { writes_null = true }
 
 fn view_of(state: State, id: Str) -> ReleaseView {
   release = error.found(state.releases.get(id))
   ReleaseView {
     id,
+    is_live: state.live == id,
     declared_at: release.declared_at,
+    went_live_at: release.went_live_at,
     entries: state.entries_of(id),
     missing: state.missing_from(id),
   }
@@ -42,6 +55,25 @@ fn declare(by: Builder, request: Request, id: Str, declaration: Declaration) -> 
       :created => http.json_of(201, view_of(state, id))
       :repeated => http.json_of(200, view_of(state, id))
       :taken => fail error.conflict("That release has other entries.", code: "release_taken")
+    }
+  })
+}
+
+data Live is Json { release: Text }
+data Incomplete { code: Text, message: Text, missing: List<Missing> }
+Incomplete is Json { code as "error" }
+
+fn show_live(_: Storefront) -> Live { Live { release: error.found(database.state().live) } }
+
+fn go_live(by: Builder, request: Request, wanted: Live) -> Response {
+  database.write(request, by.caller, (state, tx) => {
+    match state.go_live(wanted.release, tx.now) {
+      :done => http.json_of(200, wanted)
+      :unknown_release => fail error.not_found("No such release has been declared.")
+      :incomplete(missing) => {
+        message = "That release can reach files that aren't here."
+        http.json(409, json.encode(Incomplete { code: "incomplete", message, missing }))
+      }
     }
   })
 }

@@ -9,7 +9,7 @@ import ./references/finder { References }
 
 // Each time is the latest at which that happened.
 pub data StoredFile { size: Size, uploaded_at: Moment }
-pub data Release { declared_at: Moment }
+pub data Release { declared_at: Moment, went_live_at: Moment? = none }
 
 pub type State {
   // Every name that was ever uploaded.
@@ -22,6 +22,8 @@ pub type State {
   // Every release that was ever declared, and its entry files, by id.
   pub readonly releases: store.Table<Text, Release> = store.Table(),
   entries: store.Table<Text, List<Text>, store.OnDisk> = store.Table(),
+
+  pub readonly live: Text? = none,
 }
 
 pub State is store.Tables
@@ -30,7 +32,7 @@ pub const database = saved_state.Database<State>.new()
 
 pub State is saved_state.Stored {
   fn rules(before: State, after: State, edit tx: Tx) {
-    State { files, stored, contents, releases, entries } = after
+    State { files, stored, contents, releases, entries, live } = after
 
     names_are_permanent = files.all_old_rows(before.files, _ => false)
     tx.guard_rule("a name is never given up or changed", names_are_permanent)
@@ -55,6 +57,10 @@ pub State is saved_state.Stored {
     releases_are_permanent = entries.all_old_rows(before.entries, _ => false)
       and releases.all_changes(before.releases, (id, _, _) => releases.has(id) and entries.has(id))
     tx.guard_rule("a release is never forgotten or given other entries", releases_are_permanent)
+
+    goes_live_whole = live == before.live
+      or (live is some(id) and releases.has(id) and after.missing_from(id).is_empty())
+    tx.guard_rule("a release only goes live with all of its files", goes_live_whole)
   }
 }
 
@@ -117,4 +123,18 @@ pub fn State.missing_from(self, id: Str) -> List<Missing> {
   }
 
   missing
+}
+
+pub type Deploy = done | unknown_release | incomplete(List<Missing>)
+
+// A rollback is the same as any other deploy.
+pub fn State.go_live(edit self, id: Str, now: Moment) -> Deploy {
+  if not @releases.has(id) { return :unknown_release }
+  missing = @missing_from(id)
+  if not missing.is_empty() { return :incomplete(missing) }
+  if @live == id { return :done }
+
+  _ = @releases.update(id, release => { release.went_live_at = now })
+  @live = id
+  :done
 }

@@ -53,3 +53,12 @@ test "a release is never forgotten or given other entries" {
   expect broken_rule(shop(), state => state.entries.put("r1", ["b"])) == rule
   expect broken_rule(shop(), state => state.releases.remove("r1")) == rule
 }
+
+test "a release only goes live with all of its files" {
+  rule = "a release only goes live with all of its files"
+  var before = shop()
+  _ = before.declare("r2", ["a", "lost"], dawn)
+  expect broken_rule(before, state => state.live = "r1") == ""
+  expect broken_rule(before, state => state.live = "r2") == rule
+  expect broken_rule(before, state => state.live = "r3") == rule
+}
