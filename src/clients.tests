@@ -27,3 +27,7 @@ pub fn declare(id: Str, entries: [Text]) -> Reply {
 pub fn go_live(id: Str) -> Reply {
   builder().put("/live", json.object().put("release", id).finish())
 }
+
+pub fn report_visits(ids: [Text]) -> Reply {
+  storefront().post("/visits", json.object().put("releases", ids).finish())
+}

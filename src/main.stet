@@ -12,10 +12,12 @@ import ./access
 import ./assets
 import ./releases
 import ./state { database }
+import ./visits
 
 fn add_routes(edit router: http.Router<Text>) {
   assets.add_routes(edit router)
   releases.add_routes(edit router)
+  visits.add_routes(edit router)
   router.health("/healthz", () => true)
 }
 

@@ -1,8 +1,8 @@
 // These tests run the real server on a simulated network, disk and clock.
 import tasks
-import server/scenarios { anonymous, power_loss, start }
+import server/scenarios { anonymous, move_clock, power_loss, start }
 import ./clients {
-  builder, declare, go_live, operator, signed_in, storefront, token_settings, upload,
+  builder, declare, go_live, operator, report_visits, signed_in, storefront, token_settings, upload,
 }
 
 with scenarios
@@ -20,6 +20,7 @@ const guarded_routes: List<(Text, Text, Int)> = [
   ("GET", "/releases/r1", 1),
   ("PUT", "/live", 1),
   ("GET", "/live", 0),
+  ("POST", "/visits", 0),
 ]
 
 test "each route is for its own role and those above it" {
@@ -185,5 +186,52 @@ test "a release can't go live while a file is missing, however deep it is" {
     power_loss()
     start([])
     expect live() == "r2"
+  })
+}
+
+// ## Holds
+
+fn reasons_to_keep(id: Str) -> List<Text> {
+  reply = operator().get("/releases/{id}")
+  List.filled_by(reply.int_at("kept_by.size"), i => reply.text_at("kept_by.{i}.reason"))
+}
+
+test "a replaced release counts as visited, and the last ten are for rollback" {
+  with_server(() => {
+    for n in 0..=11 { deploy("r{n}") }
+    expect reasons_to_keep("r11") == ["live", "declared"]
+    expect reasons_to_keep("r1") == ["rollback", "visited", "declared"]
+    move_clock(6h)
+    expect reasons_to_keep("r0") == ["visited"]
+    move_clock(18h)
+    expect reasons_to_keep("r0") == [] and reasons_to_keep("r1") == ["rollback"]
+
+    // Going back and forth between two releases pushes no other one out.
+    for id in ["r10", "r11", "r11", "r10"] { expect go_live(id).status() == 200 }
+    expect reasons_to_keep("r1") == ["rollback"] and reasons_to_keep("r11").has("rollback")
+  })
+}
+
+test "a report keeps a release for a day, even beside an unknown id" {
+  with_server(() => {
+    _ = declare("canary", ["a.js"])
+    expect report_visits(["junk", "canary"]).json_at("unknown") == `["junk"]`
+    power_loss()
+    start([])
+    move_clock(23h)
+    expect reasons_to_keep("canary") == ["visited"]
+    move_clock(1h)
+    expect reasons_to_keep("canary") == []
+  })
+}
+
+test "a report under a slow clock doesn't shorten a hold" {
+  with_server(() => {
+    _ = declare("canary", ["a.js"])
+    _ = report_visits(["canary"])
+    move_clock(-48h)
+    _ = report_visits(["canary"])
+    move_clock(60h)
+    expect reasons_to_keep("canary") == ["visited"]
   })
 }

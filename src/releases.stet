@@ -5,6 +5,7 @@ import server/http { Request, Response }
 import server/verbs { Verbs }
 import ./access { Builder, Storefront }
 import ./names { Name, ReleaseId }
+import ./retention { Hold }
 import ./state { database, Missing, State }
 
 pub fn add_routes(edit router: http.Router<Text>) {
@@ -20,29 +21,32 @@ pub fn add_routes(edit router: http.Router<Text>) {
 
 data ReleaseView {
   id: Text,
-  is_live: Bool,
   declared_at: Moment,
   went_live_at: Moment?,
+  visited_at: Moment?,
+  kept_by: List<Hold>,
   entries: List<Text>,
   missing: List<Missing>,
 }
 
 ReleaseView is Json { writes_null = true }
 
-fn view_of(state: State, id: Str) -> ReleaseView {
+fn view_of(state: State, id: Str, now: Moment) -> ReleaseView {
   release = error.found(state.releases.get(id))
   ReleaseView {
     id,
-    is_live: state.live == id,
     declared_at: release.declared_at,
     went_live_at: release.went_live_at,
+    visited_at: release.visited_at,
+    kept_by: state.holds_on(id, release, now),
     entries: state.entries_of(id),
     missing: state.missing_from(id),
   }
 }
 
 fn show(_: Builder, request: Request, id: Str) -> ReleaseView {
-  database.read(request, state => view_of(state, id))
+  now = Clock.now()
+  database.read(request, state => view_of(state, id, now))
 }
 
 type Entries = List<Name> where not it.is_empty(), "must name at least one file"
@@ -52,8 +56,8 @@ fn declare(by: Builder, request: Request, id: Str, declaration: Declaration) -> 
   _ = error.check_field("id", ReleaseId.of(id), "must be up to 128 letters, digits and -._+:")
   database.write(request, by.caller, (state, tx) => {
     match state.declare(id, declaration.entries, tx.now) {
-      :created => http.json_of(201, view_of(state, id))
-      :repeated => http.json_of(200, view_of(state, id))
+      :created => http.json_of(201, view_of(state, id, tx.now))
+      :repeated => http.json_of(200, view_of(state, id, tx.now))
       :taken => fail error.conflict("That release has other entries.", code: "release_taken")
     }
   })

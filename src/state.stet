@@ -6,10 +6,11 @@ import server/saved_state { Tx }
 import server/store
 import ./reach { File, Files, reachable }
 import ./references/finder { References }
+import ./retention { default_policy, Hold, max_rollback_releases, Policy, timed_hold }
 
 // Each time is the latest at which that happened.
 pub data StoredFile { size: Size, uploaded_at: Moment }
-pub data Release { declared_at: Moment, went_live_at: Moment? = none }
+pub data Release { declared_at: Moment, went_live_at: Moment? = none, visited_at: Moment? = none }
 
 pub type State {
   // Every name that was ever uploaded.
@@ -24,6 +25,11 @@ pub type State {
   entries: store.Table<Text, List<Text>, store.OnDisk> = store.Table(),
 
   pub readonly live: Text? = none,
+
+  // The other releases that have been live, most recent first, and as many as a policy can keep.
+  replaced: List<Text> = [],
+
+  pub policy: Policy = default_policy,
 }
 
 pub State is store.Tables
@@ -32,7 +38,7 @@ pub const database = saved_state.Database<State>.new()
 
 pub State is saved_state.Stored {
   fn rules(before: State, after: State, edit tx: Tx) {
-    State { files, stored, contents, releases, entries, live } = after
+    State { files, stored, contents, releases, entries, live, replaced: _, policy: _ } = after
 
     names_are_permanent = files.all_old_rows(before.files, _ => false)
     tx.guard_rule("a name is never given up or changed", names_are_permanent)
@@ -135,6 +141,37 @@ pub fn State.go_live(edit self, id: Str, now: Moment) -> Deploy {
   if @live == id { return :done }
 
   _ = @releases.update(id, release => { release.went_live_at = now })
-  @live = id
+  @replaced.retain(other => other != id)
+  if replace(edit @live, id) is some(outgoing) {
+    // Shoppers have it open at this moment, whether or not a storefront has said so yet.
+    _ = @record_visit(outgoing, now)
+    @replaced.insert(0, outgoing)
+    @replaced.truncate(max_rollback_releases)
+  }
+
   :done
+}
+
+// Returns false if there's no such release.
+pub fn State.record_visit(edit self, id: Str, now: Moment) -> Bool {
+  @releases.update(id, release => { release.visited_at = max(release.visited_at else now, now) })
+}
+
+pub fn State.holds_on(self, id: Str, release: Release, now: Moment) -> List<Hold> {
+  var holds = List<Hold>()
+  if @live == id { holds.push(Hold { reason: :live }) }
+  if @replaced.first_items(@policy.rollback_releases).has(id) {
+    holds.push(Hold { reason: :rollback })
+  }
+
+  if release.visited_at is some(at)
+      and timed_hold(:visited, at, @policy.visit_window_seconds, now) is some(hold) {
+    holds.push(hold)
+  }
+
+  if timed_hold(:declared, release.declared_at, @policy.build_grace_seconds, now) is some(hold) {
+    holds.push(hold)
+  }
+
+  holds
 }
