@@ -31,3 +31,11 @@ pub fn go_live(id: Str) -> Reply {
 pub fn report_visits(ids: [Text]) -> Reply {
   storefront().post("/visits", json.object().put("releases", ids).finish())
 }
+
+pub fn set_policy(visit_seconds: Int, rollbacks: Int, grace_seconds: Int) -> Reply {
+  policy = json.object()
+    .put("visit_window_seconds", visit_seconds)
+    .put("rollback_releases", rollbacks)
+    .put("build_grace_seconds", grace_seconds)
+  operator().put("/policy", policy.finish())
+}

@@ -10,6 +10,7 @@ import server/saved_state
 import server/saved_state_disk
 import ./access
 import ./assets
+import ./cleanup
 import ./releases
 import ./state { database }
 import ./visits
@@ -18,6 +19,7 @@ fn add_routes(edit router: http.Router<Text>) {
   assets.add_routes(edit router)
   releases.add_routes(edit router)
   visits.add_routes(edit router)
+  cleanup.add_routes(edit router)
   router.health("/healthz", () => true)
 }
 

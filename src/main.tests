@@ -2,7 +2,8 @@
 import tasks
 import server/scenarios { anonymous, move_clock, power_loss, start }
 import ./clients {
-  builder, declare, go_live, operator, report_visits, signed_in, storefront, token_settings, upload,
+  builder, declare, go_live, operator, report_visits, set_policy, signed_in, storefront,
+  token_settings, upload,
 }
 
 with scenarios
@@ -21,6 +22,8 @@ const guarded_routes: List<(Text, Text, Int)> = [
   ("PUT", "/live", 1),
   ("GET", "/live", 0),
   ("POST", "/visits", 0),
+  ("GET", "/policy", 2),
+  ("PUT", "/policy", 2),
 ]
 
 test "each route is for its own role and those above it" {
@@ -233,5 +236,20 @@ test "a report under a slow clock doesn't shorten a hold" {
     _ = report_visits(["canary"])
     move_clock(60h)
     expect reasons_to_keep("canary") == ["visited"]
+  })
+}
+
+test "a new policy applies at once to what has already happened, and is saved" {
+  with_server(() => {
+    for id in ["r1", "r2", "r3"] { deploy(id) }
+    move_clock(30h)
+    expect set_policy(48 * 3600, 1, 0).status() == 200
+    power_loss()
+    start([])
+    expect operator().get("/policy").int_at("rollback_releases") == 1
+    expect reasons_to_keep("r2") == ["rollback", "visited"] and reasons_to_keep("r1") == ["visited"]
+
+    expect set_policy(-1, 1, 0).status() == 400 and set_policy(60, 101, 0).status() == 400
+    expect operator().put("/policy", `{"rollback_releases": 3}`).status() == 400
   })
 }
