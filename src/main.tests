@@ -22,6 +22,7 @@ const guarded_routes: List<(Text, Text, Int)> = [
   ("PUT", "/live", 1),
   ("GET", "/live", 0),
   ("POST", "/visits", 0),
+  ("GET", "/cleanup", 2),
   ("GET", "/policy", 2),
   ("PUT", "/policy", 2),
 ]
@@ -251,5 +252,45 @@ test "a new policy applies at once to what has already happened, and is saved" {
 
     expect set_policy(-1, 1, 0).status() == 400 and set_policy(60, 101, 0).status() == 400
     expect operator().put("/policy", `{"rollback_releases": 3}`).status() == 400
+  })
+}
+
+// ## The plan
+
+fn planned(action: Str) -> List<Text> {
+  reply = operator().get("/cleanup?action={action}")
+  List.filled_by(reply.int_at("files.size"), i => reply.text_at("files.{i}.name"))
+}
+
+test "the plan gives the strongest reason for each file, and none for a stray cycle" {
+  with_server(() => {
+    deploy("r1")
+    _ = upload("r2.js", `import "./r1.js"`)
+    _ = declare("r2", ["r2.js"])
+    _ = go_live("r2")
+    _ = upload("x.css", "@import 'y.css';")
+    _ = upload("y.css", "@import 'x.css';")
+    expect planned("collect") == []
+    expect operator().get("/cleanup").text_at("files.4.kept_by.holds.0.reason") == "uploaded"
+
+    move_clock(6h)
+    expect planned("collect") == ["x.css", "y.css"]
+    reply = operator().get("/cleanup")
+    expect reply.json_at("collect") == `{"files":2,"bytes":32}` and reply.int_at("keep.files") == 3
+    expect reply.text_at("files.1.name") == "r1.png"
+    expect reply.json_at("files.1.kept_by")
+      == `{"release":"r2","holds":[{"reason":"live"}],"root":"r2.js","via":"r1.js"}`
+    expect reply.json_at("files.3")
+      == `{"name":"x.css","size":16,"action":"collect","kept_by":null}`
+  })
+}
+
+test "the plan comes in pages" {
+  with_server(() => {
+    for name in ["a", "b", "c"] { _ = upload(name, name) }
+    first = operator().get("/cleanup?limit=2")
+    expect first.int_at("files.size") == 2 and first.int_at("keep.files") == 3
+    second = operator().get("/cleanup?limit=2&from={first.text_at("next")}")
+    expect second.text_at("files.0.name") == "c" and second.json_at("next") == "null"
   })
 }

@@ -4,7 +4,7 @@ import json { Json }
 import sha256
 import server/saved_state { Tx }
 import server/store
-import ./reach { File, Files, reachable }
+import ./reach { File, Files, reachable, Trail }
 import ./references/finder { References }
 import ./retention { default_policy, Hold, max_rollback_releases, Policy, timed_hold }
 
@@ -157,6 +157,8 @@ pub fn State.record_visit(edit self, id: Str, now: Moment) -> Bool {
   @releases.update(id, release => { release.visited_at = max(release.visited_at else now, now) })
 }
 
+// ## What's kept
+
 pub fn State.holds_on(self, id: Str, release: Release, now: Moment) -> List<Hold> {
   var holds = List<Hold>()
   if @live == id { holds.push(Hold { reason: :live }) }
@@ -174,4 +176,32 @@ pub fn State.holds_on(self, id: Str, release: Release, now: Moment) -> List<Hold
   }
 
   holds
+}
+
+// A release that has holds, with its entries as the roots, or else one recent upload.
+pub data Keeper { release: Text?, holds: List<Hold>, roots: List<Text> }
+
+// Returns the keepers in the order of their first reasons, and then with the longest hold first.
+pub fn State.keepers(self, now: Moment) -> List<Keeper> {
+  var keepers = List<Keeper>()
+  for row in @releases.all() {
+    holds = @holds_on(row.key(), row.value(), now)
+    if not holds.is_empty() {
+      keepers.push(Keeper { release: row.key(), holds, roots: @entries_of(row.key()) })
+    }
+  }
+
+  for row in @stored.all() {
+    if timed_hold(:uploaded, row.value().uploaded_at, @policy.build_grace_seconds, now)
+        is some(hold) {
+      keepers.push(Keeper { release: none, holds: [hold], roots: [row.key()] })
+    }
+  }
+
+  keepers.sort_by(keeper => (Int(keeper.holds[0].reason), now - (keeper.holds[0].until else now)))
+  keepers
+}
+
+pub fn State.kept_by(self, keepers: [Keeper]) -> Map<Text, Trail> {
+  reachable(@files, keepers.flat_map(keeper => copy keeper.roots))
 }
