@@ -81,7 +81,11 @@ fn response_for(format: Format, take bytes: List<u8>) -> Response {
 fn download(_: Anyone, request: Request, path: http.Rest) -> Response {
   name = path.text
   (sha256, bytes) = database.read(request, state => {
-    (error.found(state.files.get(name)).sha256, error.found(state.contents.get(name)))
+    file = error.found(state.files.get(name))
+    (
+      file.sha256,
+      state.contents.get(name) else fail error.new(410, "It was cleaned up.", code: "collected"),
+    )
   })
 
   var response = response_for(format_of(name), bytes)

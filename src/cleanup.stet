@@ -1,10 +1,11 @@
 // The operators' routes for what's kept and what's cleaned up.
+import json { Json }
 import server/http { Request, Response }
 import server/verbs { Verbs }
 import ./access { Operator }
 import ./plan { Action, Plan }
 import ./retention { Policy }
-import ./state { database }
+import ./state { database, Tally }
 
 pub fn add_routes(edit router: http.Router<Text>) {
   router.read("GET /policy", show_policy)
@@ -13,8 +14,9 @@ pub fn add_routes(edit router: http.Router<Text>) {
   router.write("PUT /policy", set_policy)
 
   // Each of these follows the references of every file that's kept.
-  router.with(http.Options { cpu: 30s, memory: 1 << 30 }, group => {
+  router.with(http.Options { cpu: 30s, memory: 1 << 30, time_limit: 30m }, group => {
     group.read("GET /cleanup", show_plan)
+    group.write("POST /cleanup", clean_up)
   })
 }
 
@@ -33,4 +35,25 @@ data Wanted is http.Query { action: Action? = none, from: Text = "", limit: Page
 fn show_plan(_: Operator, request: Request, wanted: Wanted) -> Plan {
   now = Clock.now()
   database.read(request, state => plan.make(state, now, wanted.action, wanted.from, wanted.limit))
+}
+
+// Other writers wait for a batch, which reads the bytes that it removes.
+const batch_limit = Tally { files: 5000, bytes: 64 << 20 }
+
+data Cleaned is Json { collected: Tally }
+
+// Each batch works out afresh what's kept, in the change that removes the rest. So a visit or a
+// deploy counts even if it came after the operator read the plan, or between two batches.
+fn clean_up(by: Operator) -> Cleaned {
+  var total = Tally {}
+  loop {
+    batch = database.change(by.caller, (state, tx) => {
+      tx.allow_when_full()
+      state.collect(tx.now, batch_limit)
+    })
+
+    total.files += batch.collected.files
+    total.bytes += batch.collected.bytes
+    if batch.is_last { return Cleaned { collected: total } }
+  }
 }

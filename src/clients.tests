@@ -39,3 +39,6 @@ pub fn set_policy(visit_seconds: Int, rollbacks: Int, grace_seconds: Int) -> Rep
     .put("build_grace_seconds", grace_seconds)
   operator().put("/policy", policy.finish())
 }
+
+// Returns how many files it removed.
+pub fn run_cleanup() -> Int { operator().post("/cleanup", "").int_at("collected.files") }

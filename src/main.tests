@@ -2,8 +2,8 @@
 import tasks
 import server/scenarios { anonymous, move_clock, power_loss, start }
 import ./clients {
-  builder, declare, go_live, operator, report_visits, set_policy, signed_in, storefront,
-  token_settings, upload,
+  builder, declare, go_live, operator, report_visits, run_cleanup, set_policy, signed_in,
+  storefront, token_settings, upload,
 }
 
 with scenarios
@@ -23,6 +23,7 @@ const guarded_routes: List<(Text, Text, Int)> = [
   ("GET", "/live", 0),
   ("POST", "/visits", 0),
   ("GET", "/cleanup", 2),
+  ("POST", "/cleanup", 2),
   ("GET", "/policy", 2),
   ("PUT", "/policy", 2),
 ]
@@ -292,5 +293,81 @@ test "the plan comes in pages" {
     expect first.int_at("files.size") == 2 and first.int_at("keep.files") == 3
     second = operator().get("/cleanup?limit=2&from={first.text_at("next")}")
     expect second.text_at("files.0.name") == "c" and second.json_at("next") == "null"
+  })
+}
+
+// ## Cleaning up
+
+fn is_served(name: Str) -> Bool { anonymous().get("/assets/{name}").status() == 200 }
+
+test "a cleanup keeps live, rollback and visited releases, and takes the rest" {
+  with_server(() => {
+    _ = set_policy(3600, 1, 60)
+    for id in ["old", "visited", "rollback", "live"] { deploy(id) }
+    _ = upload("x.css", "@import 'y.css';")
+    _ = upload("y.css", "@import 'x.css'; @import 'live.png';")
+    expect run_cleanup() == 0
+
+    // The visit comes after the operator has read the plan.
+    move_clock(2h)
+    expect planned("collect").has("visited.png")
+    _ = report_visits(["visited"])
+    expect run_cleanup() == 4
+    expect not ["old.js", "old.png", "x.css", "y.css"].any(name => is_served(name))
+    expect ["visited", "rollback", "live"].all(id => is_served("{id}.js") and is_served("{id}.png"))
+    expect run_cleanup() == 0
+  })
+}
+
+test "a name that was cleaned up only takes its own bytes back" {
+  with_server(() => {
+    _ = upload("a.js", "first")
+    move_clock(6h)
+    expect run_cleanup() == 1
+    power_loss()
+    start([])
+    gone = anonymous().get("/assets/a.js")
+    expect gone.status() == 410 and gone.header("cache-control") == "no-store"
+    expect upload("a.js", "second").status() == 409 and not is_served("a.js")
+    expect upload("a.js", "first").status() == 201
+    expect anonymous().get("/assets/a.js").body == "first"
+  })
+}
+
+test "a build in progress keeps the old files that it reuses" {
+  with_server(() => {
+    for name in ["sent-again.png", "used.png", "entry.png"] { _ = upload(name, "old") }
+    move_clock(7h)
+    expect upload("sent-again.png", "old").status() == 200
+    _ = upload("new.css", "p \{ background: url(used.png) }")
+    _ = declare("r1", ["entry.png"])
+    expect run_cleanup() == 0
+  })
+}
+
+test "a tab that wakes up late keeps what's left of its release" {
+  with_server(() => {
+    _ = set_policy(3600, 0, 0)
+    deploy("r1")
+    _ = declare("r2", ["r1.png"])
+    _ = go_live("r2")
+    move_clock(2h)
+    expect run_cleanup() == 1 and go_live("r1").status() == 409
+
+    // The tab has r1.js in its cache, and that's all that leads to the picture.
+    deploy("r3")
+    move_clock(2h)
+    _ = report_visits(["r1"])
+    expect run_cleanup() == 0 and is_served("r1.png")
+  })
+}
+
+test "a rollback that races a cleanup is either whole or refused" {
+  with_server(() => {
+    _ = set_policy(0, 0, 0)
+    for id in ["r1", "r2"] { deploy(id) }
+    (status, _) = simulate(only: [], () => tasks.all(() => go_live("r1").status(), run_cleanup))
+    expect (status, live()) is (200, "r1") | (409, "r2")
+    expect is_served("{live()}.js") and is_served("{live()}.png")
   })
 }

@@ -1,11 +1,9 @@
 // Says what a cleanup would do, and what keeps each of the other files alive.
 import json { Json }
 import ./retention { Hold }
-import ./state { Keeper, State }
+import ./state { Keeper, State, Tally }
 
 pub type Action = keep | collect
-
-pub data Tally { files: Int = 0, bytes: Int = 0 }
 
 // `root` is the release's entry that leads to the file, or the recent upload that does if `release`
 // is none. `via` is the file that refers to it on the way from there, or none for the root itself.

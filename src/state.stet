@@ -67,7 +67,20 @@ pub State is saved_state.Stored {
     goes_live_whole = live == before.live
       or (live is some(id) and releases.has(id) and after.missing_from(id).is_empty())
     tx.guard_rule("a release only goes live with all of its files", goes_live_whole)
+
+    tx.guard_rule(
+      "a file that's kept is never removed",
+      after.has_lost_no_kept_file(before, tx.now),
+    )
   }
+}
+
+fn State.has_lost_no_kept_file(self, before: State, now: Moment) -> Bool {
+  // Most changes remove nothing, and needn't search.
+  if @stored.all_changes(before.stored, (_, _, file) => file is not none) { return true }
+
+  kept = before.kept_by(before.keepers(now))
+  @stored.all_changes(before.stored, (name, _, file) => file is not none or not kept.has(name))
 }
 
 // What became of an upload or a declaration. `taken` means that its name stands for something else.
@@ -204,4 +217,28 @@ pub fn State.keepers(self, now: Moment) -> List<Keeper> {
 
 pub fn State.kept_by(self, keepers: [Keeper]) -> Map<Text, Trail> {
   reachable(@files, keepers.flat_map(keeper => copy keeper.roots))
+}
+
+pub data Tally { files: Int = 0, bytes: Int = 0 }
+pub Tally is Json
+
+pub data Batch { collected: Tally, is_last: Bool }
+
+// Removes files that nothing keeps, and stops early once it has reached either part of `limit`.
+pub fn State.collect(edit self, now: Moment, limit: Tally) -> Batch {
+  kept = @kept_by(@keepers(now))
+  var collected = Tally {}
+  for (name, file) in @stored.all().to_list() {
+    if kept.has(name) { continue }
+    if collected.files >= limit.files or collected.bytes >= limit.bytes {
+      return Batch { collected, is_last: false }
+    }
+
+    @stored.remove(name)
+    @contents.remove(name)
+    collected.files += 1
+    collected.bytes += file.size
+  }
+
+  Batch { collected, is_last: true }
 }

@@ -62,3 +62,27 @@ test "a release only goes live with all of its files" {
   expect broken_rule(before, state => state.live = "r2") == rule
   expect broken_rule(before, state => state.live = "r3") == rule
 }
+
+fn State.drop(edit self, name: Str) {
+  @stored.remove(name)
+  @contents.remove(name)
+}
+
+test "a file that's kept is never removed" {
+  rule = "a file that's kept is never removed"
+  var before = shop()
+  expect broken_rule(before, state => state.drop("b")) == rule
+  expect broken_rule(before, state => state.drop("b"), dawn + 6h) == ""
+  expect before.go_live("r1", dawn) is :done
+  expect broken_rule(before, state => state.drop("b"), dawn + 6h) == rule
+}
+
+test "a cleanup goes on from where its last batch stopped" {
+  var state = shop()
+  state.add_file("c")
+  limit = each(Tally { files: 2, bytes: 100 }, Tally { files: 100, bytes: 2 })
+  expect state.collect(dawn + 6h, limit)
+    == Batch { collected: Tally { files: 2, bytes: 2 }, is_last: false }
+  expect state.collect(dawn + 6h, limit)
+    == Batch { collected: Tally { files: 1, bytes: 1 }, is_last: true }
+}
