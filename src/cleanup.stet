@@ -1,9 +1,10 @@
 // The operators' routes for what's kept and what's cleaned up.
+import error
 import json { Json }
 import server/http { Request, Response }
 import server/verbs { Verbs }
 import ./access { Operator }
-import ./plan { Action, Plan }
+import ./plan { Action, Explanation, Plan }
 import ./retention { Policy }
 import ./state { database, Tally }
 
@@ -16,6 +17,7 @@ pub fn add_routes(edit router: http.Router<Text>) {
   // Each of these follows the references of every file that's kept.
   router.with(http.Options { cpu: 30s, memory: 1 << 30, time_limit: 30m }, group => {
     group.read("GET /cleanup", show_plan)
+    group.read("GET /cleanup/files/*", explain)
     group.write("POST /cleanup", clean_up)
   })
 }
@@ -35,6 +37,11 @@ data Wanted is http.Query { action: Action? = none, from: Text = "", limit: Page
 fn show_plan(_: Operator, request: Request, wanted: Wanted) -> Plan {
   now = Clock.now()
   database.read(request, state => plan.make(state, now, wanted.action, wanted.from, wanted.limit))
+}
+
+fn explain(_: Operator, request: Request, path: http.Rest) -> Explanation {
+  now = Clock.now()
+  error.found(database.read(request, state => plan.explain(state, now, path.text)))
 }
 
 // Other writers wait for a batch, which reads the bytes that it removes.

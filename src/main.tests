@@ -23,6 +23,7 @@ const guarded_routes: List<(Text, Text, Int)> = [
   ("GET", "/live", 0),
   ("POST", "/visits", 0),
   ("GET", "/cleanup", 2),
+  ("GET", "/cleanup/files/a.js", 2),
   ("POST", "/cleanup", 2),
   ("GET", "/policy", 2),
   ("PUT", "/policy", 2),
@@ -293,6 +294,30 @@ test "the plan comes in pages" {
     expect first.int_at("files.size") == 2 and first.int_at("keep.files") == 3
     second = operator().get("/cleanup?limit=2&from={first.text_at("next")}")
     expect second.text_at("files.0.name") == "c" and second.json_at("next") == "null"
+  })
+}
+
+test "one file's explanation has a chain for each release that keeps it" {
+  with_server(() => {
+    deploy("r1")
+    _ = upload("r2.js", `import "./r1.js"; import "./r2.js"`)
+    _ = declare("r2", ["r2.js"])
+    _ = go_live("r2")
+    move_clock(1h)
+    _ = upload("next.js", `import "./r2.js"`)
+
+    reply = operator().get("/cleanup/files/r1.png")
+    expect reply.text_at("action") == "keep" and reply.int_at("kept_by.size") == 3
+    expect reply.text_at("kept_by.0.release") == "r2"
+    expect reply.json_at("kept_by.0.path") == `["r2.js","r1.js","r1.png"]`
+    expect reply.text_at("kept_by.1.holds.0.reason") == "rollback"
+    expect reply.json_at("kept_by.1.path") == `["r1.js","r1.png"]`
+    expect reply.json_at("kept_by.2.release") == "null"
+    expect reply.json_at("kept_by.2.path") == `["next.js","r2.js","r1.js","r1.png"]`
+
+    move_clock(6h)
+    expect operator().get("/cleanup/files/next.js").text_at("action") == "collect"
+    expect operator().get("/cleanup/files/none.js").status() == 404
   })
 }
 

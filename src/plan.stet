@@ -1,5 +1,6 @@
 // Says what a cleanup would do, and what keeps each of the other files alive.
 import json { Json }
+import ./reach { links_from }
 import ./retention { Hold }
 import ./state { Keeper, State, Tally }
 
@@ -52,4 +53,60 @@ fn first_keeper_of_each_root(keepers: [Keeper]) -> Map<Text, Int> {
   }
 
   positions
+}
+
+// ## One file
+
+// `path` is a shortest chain of references from one of the keeper's roots to the file.
+pub data Chain { release: Text?, holds: List<Hold>, path: List<Text> }
+pub data Explanation { name: Text, size: Size, action: Action, kept_by: List<Chain> }
+pub Chain is Json { writes_null = true }
+pub Explanation is Json
+
+// Lists every release that keeps a stored file, and the recent upload that keeps it longest.
+pub fn explain(state: State, now: Moment, name: Str) -> Explanation? {
+  file = try state.stored.get(name)
+  keepers = state.keepers(now)
+  steps = steps_toward(state, state.kept_by(keepers).keys(), name)
+
+  var kept_by = List<Chain>()
+  for keeper in keepers {
+    roots = keeper.roots.filter(root => steps.has(root))
+    nearest = roots.min_by(root => steps[root].distance) else continue
+    var path: List<Text> = [nearest]
+    while steps[path[path.size - 1]].next is some(next) { path.push(next) }
+    kept_by.push(Chain { release: keeper.release, holds: keeper.holds, path })
+    if keeper.release is none { break }
+  }
+
+  Explanation {
+    name,
+    size: file.size,
+    action: if kept_by.is_empty() { :collect } else { :keep },
+    kept_by,
+  }
+}
+
+data Step { next: Text?, distance: Int }
+
+// Searches backward from `goal`, and returns the way there from each of the names that has one.
+fn steps_toward(state: State, names: [Text], goal: Str) -> Map<Text, Step> {
+  var referrers = Map<Text, List<Int>>()  // as positions in `names`
+  for position, name in names {
+    for link in links_from(state.files, name) { referrers.get_or_insert(link, []).push(position) }
+  }
+
+  var steps = Map<Text, Step>(), queue = Deque<Text>()
+  steps[goal] = Step { next: none, distance: 0 }
+  queue.push_back(goal)
+  while queue.pop_front() is some(name) {
+    positions = referrers.get(name) else continue
+    for position in positions {
+      if steps.has(names[position]) { continue }
+      steps[names[position]] = Step { next: name, distance: steps[name].distance + 1 }
+      queue.push_back(names[position])
+    }
+  }
+
+  steps
 }
