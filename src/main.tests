@@ -19,6 +19,8 @@ const guarded_routes: List<(Text, Text, Int)> = [
   ("PUT", "/assets/a.js", 1),
   ("PUT", "/releases/r1", 1),
   ("GET", "/releases/r1", 1),
+  ("GET", "/releases", 1),
+  ("GET", "/rollbacks", 1),
   ("PUT", "/live", 1),
   ("GET", "/live", 0),
   ("POST", "/visits", 0),
@@ -394,5 +396,35 @@ test "a rollback that races a cleanup is either whole or refused" {
     (status, _) = simulate(only: [], () => tasks.all(() => go_live("r1").status(), run_cleanup))
     expect (status, live()) is (200, "r1") | (409, "r2")
     expect is_served("{live()}.js") and is_served("{live()}.png")
+  })
+}
+
+// ## Rolling back
+
+fn listed(path: Str) -> List<Text> {
+  reply = operator().get(path)
+  List.filled_by(reply.int_at("releases.size"), i => reply.text_at("releases.{i}.id"))
+}
+
+test "a release is safe to roll back to just while all of its files are here" {
+  with_server(() => {
+    _ = set_policy(60, 1, 0)
+    for id in ["r1", "r2", "r3"] {
+      deploy(id)
+      move_clock(1h)
+    }
+
+    _ = declare("r0", ["r3.js"])
+    expect listed("/releases") == ["r0", "r3", "r2", "r1"]
+    expect listed("/rollbacks") == ["r2", "r1"] and listed("/rollbacks?limit=1") == ["r2"]
+    expect operator().get("/rollbacks").json_at("releases.1.kept_by") == "[]"
+
+    expect run_cleanup() == 2
+    expect listed("/rollbacks") == ["r2"]
+    _ = upload("r1.js", "show('/assets/r1.png')")
+    expect listed("/rollbacks") == ["r2"] and go_live("r1").status() == 409
+    _ = upload("r1.png", "r1")
+    expect listed("/rollbacks") == ["r2", "r1"] and go_live("r1").status() == 200
+    expect listed("/rollbacks") == ["r3", "r2"]
   })
 }

@@ -1,12 +1,13 @@
 // The routes that declare releases, show them and make them live.
 import error
+import format
 import json { Json }
 import server/http { Request, Response }
 import server/verbs { Verbs }
 import ./access { Builder, Storefront }
 import ./names { Name, ReleaseId }
 import ./retention { Hold }
-import ./state { database, Missing, State }
+import ./state { database, Missing, Release, State }
 
 pub fn add_routes(edit router: http.Router<Text>) {
   // Each of these follows all of a release's references.
@@ -16,32 +17,70 @@ pub fn add_routes(edit router: http.Router<Text>) {
     group.write("PUT /live", go_live)
   })
 
+  router.with(http.Options { cpu: 30s }, group => group.read("GET /rollbacks", list_rollbacks))
+  router.read("GET /releases", list)
   router.read("GET /live", show_live)
 }
 
-data ReleaseView {
+data Summary {
   id: Text,
   declared_at: Moment,
   went_live_at: Moment?,
   visited_at: Moment?,
   kept_by: List<Hold>,
+}
+
+Summary is Json { writes_null = true }
+
+fn summary_of(state: State, id: Str, release: Release, now: Moment) -> Summary {
+  Release { declared_at, went_live_at, visited_at } = release
+  Summary { id, declared_at, went_live_at, visited_at, kept_by: state.holds_on(id, release, now) }
+}
+
+data ReleaseView is Json {
+  summary: format.Flat<Summary>,
   entries: List<Text>,
   missing: List<Missing>,
 }
 
-ReleaseView is Json { writes_null = true }
-
 fn view_of(state: State, id: Str, now: Moment) -> ReleaseView {
-  release = error.found(state.releases.get(id))
+  summary = summary_of(state, id, error.found(state.releases.get(id)), now)
   ReleaseView {
-    id,
-    declared_at: release.declared_at,
-    went_live_at: release.went_live_at,
-    visited_at: release.visited_at,
-    kept_by: state.holds_on(id, release, now),
+    summary: format.Flat(summary),
     entries: state.entries_of(id),
     missing: state.missing_from(id),
   }
+}
+
+type PageSize = Int where 1 <= it <= 100
+data Wanted is http.Query { from: Text = "", limit: PageSize = 20 }
+
+data Releases { releases: List<Summary>, next: Text? }
+Releases is Json { writes_null = true }
+
+fn list(_: Builder, request: Request, wanted: Wanted) -> Releases {
+  now = Clock.now()
+  database.read(request, state => {
+    newest_first = state.releases.all_by(it => it.declared_at).reversed()
+    page = newest_first.page(
+      wanted.from,
+      wanted.limit,
+      (id, release) => some(summary_of(state, id, release, now)),
+    )
+    Releases { releases: page.items, next: page.next }
+  })
+}
+
+fn list_rollbacks(_: Builder, request: Request, wanted: Wanted) -> Releases {
+  now = Clock.now()
+  database.read(request, state => {
+    newest_first = state.releases.all_by(it => it.went_live_at).reversed()
+    page = newest_first.page(wanted.from, wanted.limit, (id, release) => {
+      if state.can_roll_back_to(id) { some(summary_of(state, id, release, now)) } else { none }
+    })
+
+    Releases { releases: page.items, next: page.next }
+  })
 }
 
 fn show(_: Builder, request: Request, id: Str) -> ReleaseView {

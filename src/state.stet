@@ -12,6 +12,15 @@ import ./retention { default_policy, Hold, max_rollback_releases, Policy, timed_
 pub data StoredFile { size: Size, uploaded_at: Moment }
 pub data Release { declared_at: Moment, went_live_at: Moment? = none, visited_at: Moment? = none }
 
+pub data ReleaseIndexes { declared_at: store.Index<Moment>, went_live_at: store.Index<Moment> }
+
+pub ReleaseIndexes is store.Indexes<Text, Release> {
+  fn add_keys(edit self, _id: Text, release: Release) {
+    @declared_at.add(release.declared_at)
+    if release.went_live_at is some(at) { @went_live_at.add(at) }
+  }
+}
+
 pub type State {
   // Every name that was ever uploaded.
   pub readonly files: Files = store.Table(),
@@ -21,7 +30,7 @@ pub type State {
   pub readonly contents: store.Table<Text, List<u8>, store.OnDisk> = store.Table(),
 
   // Every release that was ever declared, and its entry files, by id.
-  pub readonly releases: store.Table<Text, Release> = store.Table(),
+  pub readonly releases: store.Table<Text, Release, store.InMemory, ReleaseIndexes> = store.Table(),
   entries: store.Table<Text, List<Text>, store.OnDisk> = store.Table(),
 
   pub readonly live: Text? = none,
@@ -163,6 +172,13 @@ pub fn State.go_live(edit self, id: Str, now: Moment) -> Deploy {
   }
 
   :done
+}
+
+pub fn State.can_roll_back_to(self, id: Str) -> Bool {
+  @releases.get(id)?.went_live_at is not none
+    and @live != id
+    and @entries_of(id).all(name => @stored.has(name))  // which saves searching most old releases
+    and @missing_from(id).is_empty()
 }
 
 // Returns false if there's no such release.
