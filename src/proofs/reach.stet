@@ -1,0 +1,54 @@
+// Why a search finds just the names that its roots lead to.
+part of reach
+
+spec fn has_links_of(files: Files, found: Map<Text, Trail>, name: Str) -> Bool {
+  every link: Text {
+    if refers_to(files, name, link) { found.has(link) }
+  }
+}
+
+spec fn is_closed(files: Files, found: Map<Text, Trail>) -> Bool {
+  every name, _ in found { has_links_of(files, found, name) }
+}
+
+pub proof fn leads_to_itself(files: Files, name: Str) {
+  claim leads_to(files, name, name)
+  prove Chain { names: [name] }.connects(files, name, name)
+}
+
+proof fn leads_one_further(files: Files, root: Str, name: Str, link: Str) {
+  require leads_to(files, root, name), refers_to(files, name, link)
+  claim leads_to(files, root, link)
+  prove every chain: Chain {
+    if chain.connects(files, root, name) { leads_to(files, root, link) }
+  } by {
+    prove Chain { names: chain.names + [link] }.connects(files, root, link)
+  }
+}
+
+proof fn has_all_led_to(files: Files, found: Map<Text, Trail>, root: Str, name: Str) {
+  require is_closed(files, found), found.has(root), leads_to(files, root, name)
+  claim found.has(name)
+  prove every chain: Chain {
+    if chain.connects(files, root, name) { found.has(name) }
+  } by {
+    has_link_of_chain(files, found, chain, root, name, chain.names.size - 1)
+  }
+}
+
+proof fn has_link_of_chain(
+  files: Files,
+  found: Map<Text, Trail>,
+  chain: Chain,
+  root: Str,
+  name: Str,
+  at: Int,
+) {
+  require is_closed(files, found),
+    found.has(root),
+    chain.connects(files, root, name),
+    0 <= at < chain.names.size
+  claim found.has(chain.names[at])
+
+  if at > 0 { has_link_of_chain(files, found, chain, root, name, at - 1) }
+}
