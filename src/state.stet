@@ -4,7 +4,7 @@ import json { Json }
 import sha256
 import server/saved_state { Tx }
 import server/store
-import ./reach { File, Files, reachable, Trail }
+import ./reach { File, Files, leads_to, reachable, Trail }
 import ./references/finder { References }
 import ./retention { default_policy, Hold, max_rollback_releases, Policy, timed_hold }
 
@@ -50,32 +50,44 @@ pub State is saved_state.Stored {
     State { files, stored, contents, releases, entries, live, replaced: _, policy: _ } = after
 
     names_are_permanent = files.all_old_rows(before.files, _ => false)
-    tx.guard_rule("a name is never given up or changed", names_are_permanent)
+    kept_names_are_permanent =
+      tx.keeps_rule("a name is never given up or changed", names_are_permanent)
+    proved require kept_names_are_permanent
 
     bytes_match = contents.all_changes(before.contents, (name, _, new_bytes) => {
       bytes = new_bytes else return true
       files.get(name)?.sha256 == hash_of(bytes)
     })
 
-    tx.guard_rule("a name only holds the bytes that it stands for", bytes_match)
+    kept_bytes_match = tx.keeps_rule("a name only holds the bytes that it stands for", bytes_match)
+    proved require kept_bytes_match
 
-    stored_means_bytes = stored.all_changes(
-      before.stored,
-      (name, _, _) => stored.has(name) == contents.has(name),
-    )
+    stored_means_bytes = stored.all_changes(before.stored, (name, old_file, new_file) => {
+      (old_file is not none and new_file is not none) or stored.has(name) == contents.has(name)
+    })
       and contents.all_changes(
         before.contents,
         (name, _, _) => stored.has(name) == contents.has(name),
       )
-    tx.guard_rule("a file counts as stored just when its bytes are here", stored_means_bytes)
+    kept_stored_means_bytes =
+      tx.keeps_rule("a file counts as stored just when its bytes are here", stored_means_bytes)
+    proved require kept_stored_means_bytes
 
     releases_are_permanent = entries.all_old_rows(before.entries, _ => false)
-      and releases.all_changes(before.releases, (id, _, _) => releases.has(id) and entries.has(id))
-    tx.guard_rule("a release is never forgotten or given other entries", releases_are_permanent)
+      and releases.all_changes(before.releases, (id, old_release, new_release) => {
+        new_release is not none and (old_release is not none or entries.has(id))
+      })
+
+    kept_releases_are_permanent =
+      tx.keeps_rule("a release is never forgotten or given other entries", releases_are_permanent)
+    proved require kept_releases_are_permanent
 
     goes_live_whole = live == before.live
       or (live is some(id) and releases.has(id) and after.missing_from(id).is_empty())
     tx.guard_rule("a release only goes live with all of its files", goes_live_whole)
+    proved require tx.skips_proof
+      or live == before.live
+      or (live is some(id) and releases.has(id) and after.is_whole(id))
 
     tx.guard_rule(
       "a file that's kept is never removed",
@@ -137,7 +149,20 @@ pub fn State.declare(edit self, id: Str, names: [Text], now: Moment) -> Outcome 
 }
 
 pub fn State.entries_of(self, id: Str) -> List<Text> {
+  claim @entries.row(id) == result
+
   @entries.get(id) else panic("a declared release has entries")
+}
+
+spec fn State.release_reaches(self, id: Str, name: Str) -> Bool {
+  @entries.contents().get(id) is some(entries)
+    and any entry in entries { leads_to(@files, entry, name) }
+}
+
+spec fn State.is_whole(self, id: Str) -> Bool {
+  every name: Text {
+    if @release_reaches(id, name) { @stored.contents().has(name) }
+  }
 }
 
 // `needed_by` is a file that refers to it, or none for an entry.
@@ -145,6 +170,11 @@ pub data Missing { name: Text, needed_by: Text? }
 pub Missing is Json { writes_null = true }
 
 pub fn State.missing_from(self, id: Str) -> List<Missing> {
+  claim result.is_empty() == @is_whole(id)
+  claim every file in result {
+    @release_reaches(id, file.name) and not @stored.has(file.name)
+  }
+
   var missing = List<Missing>()
   for name, trail in reachable(@files, @entries_of(id)) {
     if not @stored.has(name) { missing.push(Missing { name, needed_by: trail.via }) }
@@ -157,6 +187,9 @@ pub type Deploy = done | unknown_release | incomplete(List<Missing>)
 
 // A rollback is the same as any other deploy.
 pub fn State.go_live(edit self, id: Str, now: Moment) -> Deploy {
+  claim (result is :done) == ((old @releases).has(id) and (old self).is_whole(id))
+  claim if result is :done { @live == id } else { identical(self, old self) }
+
   if not @releases.has(id) { return :unknown_release }
   missing = @missing_from(id)
   if not missing.is_empty() { return :incomplete(missing) }
@@ -175,10 +208,20 @@ pub fn State.go_live(edit self, id: Str, now: Moment) -> Deploy {
 }
 
 pub fn State.can_roll_back_to(self, id: Str) -> Bool {
-  @releases.get(id)?.went_live_at is not none
-    and @live != id
-    and @entries_of(id).all(name => @stored.has(name))  // which saves searching most old releases
-    and @missing_from(id).is_empty()
+  claim result == (@releases.get(id)?.went_live_at is not none and @live != id and @is_whole(id))
+
+  if @releases.get(id)?.went_live_at is none or @live == id { return false }
+
+  // Most old releases have lost an entry, which saves a search.
+  for entry in @entries_of(id) {
+    proof reach.leads_to_itself(@files, entry)
+    if not @stored.has(entry) {
+      prove @release_reaches(id, entry)
+      return false
+    }
+  }
+
+  @missing_from(id).is_empty()
 }
 
 // Returns false if there's no such release.
