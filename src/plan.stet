@@ -2,7 +2,7 @@
 import json { Json }
 import ./reach { links_from }
 import ./retention { Hold }
-import ./state { Keeper, State, Tally }
+import ./state { Keeper, Kept, State, Tally }
 
 pub type Action = keep | collect
 
@@ -19,8 +19,7 @@ pub Line is Json { writes_null = true }
 pub Cause is Json { writes_null = true }
 
 pub fn make(state: State, now: Moment, only: Action?, cursor: Str, limit: Int) -> Plan {
-  keepers = state.keepers(now)
-  kept = state.kept_by(keepers)
+  Kept { keepers, trails: kept } = state.kept(now)
 
   var keep = Tally {}, collect = Tally {}
   for row in state.stored.all() {
@@ -66,8 +65,8 @@ pub Explanation is Json
 // Lists every release that keeps a stored file, and the recent upload that keeps it longest.
 pub fn explain(state: State, now: Moment, name: Str) -> Explanation? {
   file = try state.stored.get(name)
-  keepers = state.keepers(now)
-  steps = steps_toward(state, state.kept_by(keepers).keys(), name)
+  Kept { keepers, trails } = state.kept(now)
+  steps = steps_toward(state, trails.keys(), name)
 
   var kept_by = List<Chain>()
   for keeper in keepers {

@@ -93,6 +93,9 @@ pub State is saved_state.Stored {
       "a file that's kept is never removed",
       after.has_lost_no_kept_file(before, tx.now),
     )
+    proved require tx.skips_proof or every name, _ in before.stored.contents() {
+      if before.is_kept(name, tx.now) { stored.contents().has(name) }
+    }
   }
 }
 
@@ -100,7 +103,7 @@ fn State.has_lost_no_kept_file(self, before: State, now: Moment) -> Bool {
   // Most changes remove nothing, and needn't search.
   if @stored.all_changes(before.stored, (_, _, file) => file is not none) { return true }
 
-  kept = before.kept_by(before.keepers(now))
+  kept = before.kept(now).trails
   @stored.all_changes(before.stored, (name, _, file) => file is not none or not kept.has(name))
 }
 
@@ -231,7 +234,40 @@ pub fn State.record_visit(edit self, id: Str, now: Moment) -> Bool {
 
 // ## What's kept
 
+spec fn State.is_held(self, id: Str, now: Moment) -> Bool {
+  visit_window = Duration.from_seconds(@policy.visit_window_seconds)
+  build_grace = Duration.from_seconds(@policy.build_grace_seconds)
+  @releases.contents().get(id) is some(release)
+    and ((@live is some(live) and live == id)
+      or (any rank in 0..@replaced.size {
+        rank < @policy.rollback_releases and @replaced[rank] == id
+      })
+      or (release.visited_at is some(at) and now < at + visit_window)
+      or now < release.declared_at + build_grace)
+}
+
+spec fn State.is_recent_upload(self, name: Str, now: Moment) -> Bool {
+  @stored.contents().get(name) is some(file)
+    and now < file.uploaded_at + Duration.from_seconds(@policy.build_grace_seconds)
+}
+
+spec fn State.is_held_entry(self, name: Str, now: Moment) -> Bool {
+  any id: Text {
+    @is_held(id, now) and @entries.contents().get(id) is some(entries) and entries.has(name)
+  }
+}
+
+spec fn State.is_root(self, name: Str, now: Moment) -> Bool {
+  @is_held_entry(name, now) or @is_recent_upload(name, now)
+}
+
+spec fn State.is_kept(self, name: Str, now: Moment) -> Bool {
+  any root: Text { @is_root(root, now) and leads_to(@files, root, name) }
+}
+
 pub fn State.holds_on(self, id: Str, release: Release, now: Moment) -> List<Hold> {
+  claim if @releases.get(id) == release { result.is_empty() != @is_held(id, now) }
+
   var holds = List<Hold>()
   if @live == id { holds.push(Hold { reason: :live }) }
   if @replaced.first_items(@policy.rollback_releases).has(id) {
@@ -253,29 +289,70 @@ pub fn State.holds_on(self, id: Str, release: Release, now: Moment) -> List<Hold
 // A release that has holds, with its entries as the roots, or else one recent upload.
 pub data Keeper { release: Text?, holds: List<Hold>, roots: List<Text> }
 
-// Returns the keepers in the order of their first reasons, and then with the longest hold first.
-pub fn State.keepers(self, now: Moment) -> List<Keeper> {
+spec fn has_root(keepers: [Keeper], name: Str) -> Bool {
+  any keeper in keepers { keeper.roots.has(name) }
+}
+
+fn State.held_releases(self, now: Moment) -> List<Keeper> {
+  claim every name: Text { has_root(result, name) == @is_held_entry(name, now) }
+
   var keepers = List<Keeper>()
-  for row in @releases.all() {
-    holds = @holds_on(row.key(), row.value(), now)
+  rows = @releases.all().to_list()
+  for done, (id, release) in rows {
+    invariant every keeper in keepers {
+      every name in keeper.roots { @is_held_entry(name, now) }
+    }
+
+    invariant every i in 0..done {
+      if @is_held(rows[i].0, now) {
+        any keeper in keepers { @entries.row(rows[i].0) == keeper.roots }
+      }
+    }
+
+    holds = @holds_on(id, release, now)
     if not holds.is_empty() {
-      keepers.push(Keeper { release: row.key(), holds, roots: @entries_of(row.key()) })
+      keepers.push(Keeper { release: id, holds, roots: @entries_of(id) })
     }
   }
 
-  for row in @stored.all() {
-    if timed_hold(:uploaded, row.value().uploaded_at, @policy.build_grace_seconds, now)
-        is some(hold) {
-      keepers.push(Keeper { release: none, holds: [hold], roots: [row.key()] })
-    }
-  }
-
-  keepers.sort_by(keeper => (Int(keeper.holds[0].reason), now - (keeper.holds[0].until else now)))
   keepers
 }
 
-pub fn State.kept_by(self, keepers: [Keeper]) -> Map<Text, Trail> {
-  reachable(@files, keepers.flat_map(keeper => copy keeper.roots))
+fn State.recent_uploads(self, now: Moment) -> List<Keeper> {
+  claim every name: Text { has_root(result, name) == @is_recent_upload(name, now) }
+
+  var keepers = List<Keeper>()
+  rows = @stored.all().to_list()
+  for done, (name, file) in rows {
+    invariant every keeper in keepers {
+      every root in keeper.roots { @is_recent_upload(root, now) }
+    }
+
+    invariant every i in 0..done {
+      if @is_recent_upload(rows[i].0, now) { has_root(keepers, rows[i].0) }
+    }
+
+    hold = timed_hold(:uploaded, file.uploaded_at, @policy.build_grace_seconds, now) else continue
+    keepers.push(Keeper { release: none, holds: [hold], roots: [name] })
+  }
+
+  keepers
+}
+
+// The keepers are in the order of their first reasons, and then have the longest hold first. Each
+// name that has to stay has a trail, from the first keeper that leads to it.
+pub data Kept { keepers: List<Keeper>, trails: Map<Text, Trail> }
+
+pub fn State.kept(self, now: Moment) -> Kept {
+  claim every name: Text { result.trails.has(name) == @is_kept(name, now) }
+
+  var keepers = @held_releases(now) + @recent_uploads(now)
+  prove every name: Text { has_root(keepers, name) == @is_root(name, now) }
+  keepers.sort_by(keeper => (Int(keeper.holds[0].reason), now - (keeper.holds[0].until else now)))
+  prove every name: Text { has_root(keepers, name) == @is_root(name, now) }
+  roots = keepers.flat_map(keeper => copy keeper.roots)
+  prove every name: Text { roots.has(name) == @is_root(name, now) }
+  Kept { keepers, trails: reachable(@files, roots) }
 }
 
 pub data Tally { files: Int = 0, bytes: Int = 0 }
@@ -285,9 +362,25 @@ pub data Batch { collected: Tally, is_last: Bool }
 
 // Removes files that nothing keeps, and stops early once it has reached either part of `limit`.
 pub fn State.collect(edit self, now: Moment, limit: Tally) -> Batch {
-  kept = @kept_by(@keepers(now))
+  claim every name, _ in (old @stored).contents() {
+    if (old self).is_kept(name, now) { @stored.contents().has(name) }
+  }
+
+  claim if result.is_last {
+    every name, _ in @stored.contents() { (old self).is_kept(name, now) }
+  }
+
+  kept = @kept(now).trails
   var collected = Tally {}
-  for (name, file) in @stored.all().to_list() {
+  rows = @stored.all().to_list()
+  for done, (name, file) in rows {
+    invariant every other, _ in (old @stored).contents() {
+      if kept.has(other) { @stored.contents().has(other) }
+    }
+
+    invariant every other, _ in @stored.contents() { (old @stored).contents().has(other) }
+    invariant every i in 0..done { kept.has(rows[i].0) or not @stored.has(rows[i].0) }
+
     if kept.has(name) { continue }
     if collected.files >= limit.files or collected.bytes >= limit.bytes {
       return Batch { collected, is_last: false }
