@@ -1,4 +1,7 @@
-// The stored data, the changes that can be made to it, and the rules that they all have to follow.
+// The stored data, and the rules that every change to it has to follow. Only this module and its
+// parts can edit the tables.
+part changes, keeping
+
 import codec
 import json { Json }
 import sha256
@@ -105,292 +108,4 @@ fn State.has_lost_no_kept_file(self, before: State, now: Moment) -> Bool {
 
   kept = before.kept(now).trails
   @stored.all_changes(before.stored, (name, _, file) => file is not none or not kept.has(name))
-}
-
-// What became of an upload or a declaration. `taken` means that its name stands for something else.
-pub type Outcome = created | repeated | taken
-
-// ## Files
-
-fn hash_of(bytes: [u8]) -> Text { codec.hex(sha256.sha256(bytes)) }
-
-pub fn State.upload(
-  edit self,
-  name: Str,
-  bytes: [u8],
-  references: References,
-  now: Moment,
-) -> Outcome {
-  hash = hash_of(bytes)
-  match @files.get(name) {
-    some(known) => if known.sha256 != hash { return :taken }
-    none => @files.insert(name, File { sha256: hash, size: bytes.size, references })
-  }
-
-  earlier = @stored.get(name)
-  @stored.put(name, StoredFile { size: bytes.size, uploaded_at: now })
-  if earlier is not none { return :repeated }
-
-  @contents.put(name, copy bytes)
-  :created
-}
-
-// ## Releases
-
-pub fn State.declare(edit self, id: Str, names: [Text], now: Moment) -> Outcome {
-  var entries = names.sorted()
-  entries.dedup()
-  if @entries.get(id) is some(known) {
-    if known != entries { return :taken }
-    _ = @releases.update(id, release => { release.declared_at = now })
-    return :repeated
-  }
-
-  @entries.insert(id, entries)
-  @releases.insert(id, Release { declared_at: now })
-  :created
-}
-
-pub fn State.entries_of(self, id: Str) -> List<Text> {
-  claim @entries.row(id) == result
-
-  @entries.get(id) else panic("a declared release has entries")
-}
-
-spec fn State.release_reaches(self, id: Str, name: Str) -> Bool {
-  @entries.contents().get(id) is some(entries)
-    and any entry in entries { leads_to(@files, entry, name) }
-}
-
-spec fn State.is_whole(self, id: Str) -> Bool {
-  every name: Text {
-    if @release_reaches(id, name) { @stored.contents().has(name) }
-  }
-}
-
-// `needed_by` is a file that refers to it, or none for an entry.
-pub data Missing { name: Text, needed_by: Text? }
-pub Missing is Json { writes_null = true }
-
-pub fn State.missing_from(self, id: Str) -> List<Missing> {
-  claim result.is_empty() == @is_whole(id)
-  claim every file in result {
-    @release_reaches(id, file.name) and not @stored.has(file.name)
-  }
-
-  var missing = List<Missing>()
-  for name, trail in reachable(@files, @entries_of(id)) {
-    if not @stored.has(name) { missing.push(Missing { name, needed_by: trail.via }) }
-  }
-
-  missing
-}
-
-pub type Deploy = done | unknown_release | incomplete(List<Missing>)
-
-// A rollback is the same as any other deploy.
-pub fn State.go_live(edit self, id: Str, now: Moment) -> Deploy {
-  claim (result is :done) == ((old @releases).has(id) and (old self).is_whole(id))
-  claim if result is :done { @live == id } else { identical(self, old self) }
-
-  if not @releases.has(id) { return :unknown_release }
-  missing = @missing_from(id)
-  if not missing.is_empty() { return :incomplete(missing) }
-  if @live == id { return :done }
-
-  _ = @releases.update(id, release => { release.went_live_at = now })
-  @replaced.retain(other => other != id)
-  if replace(edit @live, id) is some(outgoing) {
-    // Shoppers have it open at this moment, whether or not a storefront has said so yet.
-    _ = @record_visit(outgoing, now)
-    @replaced.insert(0, outgoing)
-    @replaced.truncate(max_rollback_releases)
-  }
-
-  :done
-}
-
-pub fn State.can_roll_back_to(self, id: Str) -> Bool {
-  claim result == (@releases.get(id)?.went_live_at is not none and @live != id and @is_whole(id))
-
-  if @releases.get(id)?.went_live_at is none or @live == id { return false }
-
-  // Most old releases have lost an entry, which saves a search.
-  for entry in @entries_of(id) {
-    proof reach.leads_to_itself(@files, entry)
-    if not @stored.has(entry) {
-      prove @release_reaches(id, entry)
-      return false
-    }
-  }
-
-  @missing_from(id).is_empty()
-}
-
-// Returns false if there's no such release.
-pub fn State.record_visit(edit self, id: Str, now: Moment) -> Bool {
-  @releases.update(id, release => { release.visited_at = max(release.visited_at else now, now) })
-}
-
-// ## What's kept
-
-spec fn State.is_held(self, id: Str, now: Moment) -> Bool {
-  visit_window = Duration.from_seconds(@policy.visit_window_seconds)
-  build_grace = Duration.from_seconds(@policy.build_grace_seconds)
-  @releases.contents().get(id) is some(release)
-    and ((@live is some(live) and live == id)
-      or (any rank in 0..@replaced.size {
-        rank < @policy.rollback_releases and @replaced[rank] == id
-      })
-      or (release.visited_at is some(at) and now < at + visit_window)
-      or now < release.declared_at + build_grace)
-}
-
-spec fn State.is_recent_upload(self, name: Str, now: Moment) -> Bool {
-  @stored.contents().get(name) is some(file)
-    and now < file.uploaded_at + Duration.from_seconds(@policy.build_grace_seconds)
-}
-
-spec fn State.is_held_entry(self, name: Str, now: Moment) -> Bool {
-  any id: Text {
-    @is_held(id, now) and @entries.contents().get(id) is some(entries) and entries.has(name)
-  }
-}
-
-spec fn State.is_root(self, name: Str, now: Moment) -> Bool {
-  @is_held_entry(name, now) or @is_recent_upload(name, now)
-}
-
-spec fn State.is_kept(self, name: Str, now: Moment) -> Bool {
-  any root: Text { @is_root(root, now) and leads_to(@files, root, name) }
-}
-
-pub fn State.holds_on(self, id: Str, release: Release, now: Moment) -> List<Hold> {
-  claim if @releases.get(id) == release { result.is_empty() != @is_held(id, now) }
-
-  var holds = List<Hold>()
-  if @live == id { holds.push(Hold { reason: :live }) }
-  if @replaced.first_items(@policy.rollback_releases).has(id) {
-    holds.push(Hold { reason: :rollback })
-  }
-
-  if release.visited_at is some(at)
-      and timed_hold(:visited, at, @policy.visit_window_seconds, now) is some(hold) {
-    holds.push(hold)
-  }
-
-  if timed_hold(:declared, release.declared_at, @policy.build_grace_seconds, now) is some(hold) {
-    holds.push(hold)
-  }
-
-  holds
-}
-
-// A release that has holds, with its entries as the roots, or else one recent upload.
-pub data Keeper { release: Text?, holds: List<Hold>, roots: List<Text> }
-
-spec fn has_root(keepers: [Keeper], name: Str) -> Bool {
-  any keeper in keepers { keeper.roots.has(name) }
-}
-
-fn State.held_releases(self, now: Moment) -> List<Keeper> {
-  claim every name: Text { has_root(result, name) == @is_held_entry(name, now) }
-
-  var keepers = List<Keeper>()
-  rows = @releases.all().to_list()
-  for done, (id, release) in rows {
-    invariant every keeper in keepers {
-      every name in keeper.roots { @is_held_entry(name, now) }
-    }
-
-    invariant every i in 0..done {
-      if @is_held(rows[i].0, now) {
-        any keeper in keepers { @entries.row(rows[i].0) == keeper.roots }
-      }
-    }
-
-    holds = @holds_on(id, release, now)
-    if not holds.is_empty() {
-      keepers.push(Keeper { release: id, holds, roots: @entries_of(id) })
-    }
-  }
-
-  keepers
-}
-
-fn State.recent_uploads(self, now: Moment) -> List<Keeper> {
-  claim every name: Text { has_root(result, name) == @is_recent_upload(name, now) }
-
-  var keepers = List<Keeper>()
-  rows = @stored.all().to_list()
-  for done, (name, file) in rows {
-    invariant every keeper in keepers {
-      every root in keeper.roots { @is_recent_upload(root, now) }
-    }
-
-    invariant every i in 0..done {
-      if @is_recent_upload(rows[i].0, now) { has_root(keepers, rows[i].0) }
-    }
-
-    hold = timed_hold(:uploaded, file.uploaded_at, @policy.build_grace_seconds, now) else continue
-    keepers.push(Keeper { release: none, holds: [hold], roots: [name] })
-  }
-
-  keepers
-}
-
-// The keepers are in the order of their first reasons, and then have the longest hold first. Each
-// name that has to stay has a trail, from the first keeper that leads to it.
-pub data Kept { keepers: List<Keeper>, trails: Map<Text, Trail> }
-
-pub fn State.kept(self, now: Moment) -> Kept {
-  claim every name: Text { result.trails.has(name) == @is_kept(name, now) }
-
-  var keepers = @held_releases(now) + @recent_uploads(now)
-  prove every name: Text { has_root(keepers, name) == @is_root(name, now) }
-  keepers.sort_by(keeper => (Int(keeper.holds[0].reason), now - (keeper.holds[0].until else now)))
-  prove every name: Text { has_root(keepers, name) == @is_root(name, now) }
-  roots = keepers.flat_map(keeper => copy keeper.roots)
-  prove every name: Text { roots.has(name) == @is_root(name, now) }
-  Kept { keepers, trails: reachable(@files, roots) }
-}
-
-pub data Tally { files: Int = 0, bytes: Int = 0 }
-pub Tally is Json
-
-pub data Batch { collected: Tally, is_last: Bool }
-
-// Removes files that nothing keeps, and stops early once it has reached either part of `limit`.
-pub fn State.collect(edit self, now: Moment, limit: Tally) -> Batch {
-  claim every name, _ in (old @stored).contents() {
-    if (old self).is_kept(name, now) { @stored.contents().has(name) }
-  }
-
-  claim if result.is_last {
-    every name, _ in @stored.contents() { (old self).is_kept(name, now) }
-  }
-
-  kept = @kept(now).trails
-  var collected = Tally {}
-  rows = @stored.all().to_list()
-  for done, (name, file) in rows {
-    invariant every other, _ in (old @stored).contents() {
-      if kept.has(other) { @stored.contents().has(other) }
-    }
-
-    invariant every other, _ in @stored.contents() { (old @stored).contents().has(other) }
-    invariant every i in 0..done { kept.has(rows[i].0) or not @stored.has(rows[i].0) }
-
-    if kept.has(name) { continue }
-    if collected.files >= limit.files or collected.bytes >= limit.bytes {
-      return Batch { collected, is_last: false }
-    }
-
-    @stored.remove(name)
-    @contents.remove(name)
-    collected.files += 1
-    collected.bytes += file.size
-  }
-
-  Batch { collected, is_last: true }
 }

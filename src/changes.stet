@@ -1,0 +1,127 @@
+// The changes that builds, deploys and visits make to the State.
+part of state
+
+// What became of an upload or a declaration. `taken` means that its name stands for something else.
+pub type Outcome = created | repeated | taken
+
+// ## Files
+
+fn hash_of(bytes: [u8]) -> Text { codec.hex(sha256.sha256(bytes)) }
+
+pub fn State.upload(
+  edit self,
+  name: Str,
+  bytes: [u8],
+  references: References,
+  now: Moment,
+) -> Outcome {
+  hash = hash_of(bytes)
+  match @files.get(name) {
+    some(known) => if known.sha256 != hash { return :taken }
+    none => @files.insert(name, File { sha256: hash, size: bytes.size, references })
+  }
+
+  earlier = @stored.get(name)
+  @stored.put(name, StoredFile { size: bytes.size, uploaded_at: now })
+  if earlier is not none { return :repeated }
+
+  @contents.put(name, copy bytes)
+  :created
+}
+
+// ## Releases
+
+pub fn State.declare(edit self, id: Str, names: [Text], now: Moment) -> Outcome {
+  var entries = names.sorted()
+  entries.dedup()
+  if @entries.get(id) is some(known) {
+    if known != entries { return :taken }
+    _ = @releases.update(id, release => { release.declared_at = now })
+    return :repeated
+  }
+
+  @entries.insert(id, entries)
+  @releases.insert(id, Release { declared_at: now })
+  :created
+}
+
+pub fn State.entries_of(self, id: Str) -> List<Text> {
+  claim @entries.row(id) == result
+
+  @entries.get(id) else panic("a declared release has entries")
+}
+
+spec fn State.release_reaches(self, id: Str, name: Str) -> Bool {
+  @entries.contents().get(id) is some(entries)
+    and any entry in entries { leads_to(@files, entry, name) }
+}
+
+spec fn State.is_whole(self, id: Str) -> Bool {
+  every name: Text {
+    if @release_reaches(id, name) { @stored.contents().has(name) }
+  }
+}
+
+// `needed_by` is a file that refers to it, or none for an entry.
+pub data Missing { name: Text, needed_by: Text? }
+pub Missing is Json { writes_null = true }
+
+pub fn State.missing_from(self, id: Str) -> List<Missing> {
+  claim result.is_empty() == @is_whole(id)
+  claim every file in result {
+    @release_reaches(id, file.name) and not @stored.has(file.name)
+  }
+
+  var missing = List<Missing>()
+  for name, trail in reachable(@files, @entries_of(id)) {
+    if not @stored.has(name) { missing.push(Missing { name, needed_by: trail.via }) }
+  }
+
+  missing
+}
+
+pub type Deploy = done | unknown_release | incomplete(List<Missing>)
+
+// A rollback is the same as any other deploy.
+pub fn State.go_live(edit self, id: Str, now: Moment) -> Deploy {
+  claim (result is :done) == ((old @releases).has(id) and (old self).is_whole(id))
+  claim if result is :done { @live == id } else { identical(self, old self) }
+
+  if not @releases.has(id) { return :unknown_release }
+  missing = @missing_from(id)
+  if not missing.is_empty() { return :incomplete(missing) }
+  if @live == id { return :done }
+
+  _ = @releases.update(id, release => { release.went_live_at = now })
+  @replaced.retain(other => other != id)
+  if replace(edit @live, id) is some(outgoing) {
+    // Shoppers have it open at this moment, whether or not a storefront has said so yet.
+    _ = @record_visit(outgoing, now)
+    @replaced.insert(0, outgoing)
+    @replaced.truncate(max_rollback_releases)
+  }
+
+  :done
+}
+
+pub fn State.can_roll_back_to(self, id: Str) -> Bool {
+  claim result == (@releases.get(id)?.went_live_at is not none and @live != id and @is_whole(id))
+
+  if @releases.get(id)?.went_live_at is none or @live == id { return false }
+
+  // Most old releases have lost an entry, which saves a search.
+  for entry in @entries_of(id) {
+    proof reach.leads_to_itself(@files, entry)
+    if not @stored.has(entry) {
+      prove @release_reaches(id, entry)
+      return false
+    }
+  }
+
+  @missing_from(id).is_empty()
+}
+
+// Returns false if there's no such release.
+pub fn State.record_visit(edit self, id: Str, now: Moment) -> Bool {
+  @releases.update(id, release => { release.visited_at = max(release.visited_at else now, now) })
+}

@@ -1,0 +1,164 @@
+// Works out which files have to stay, and removes the others. The spec functions at the top say
+// the same in the words of SPEC.md, and only claims use them.
+part of state
+
+spec fn State.is_held(self, id: Str, now: Moment) -> Bool {
+  visit_window = Duration.from_seconds(@policy.visit_window_seconds)
+  build_grace = Duration.from_seconds(@policy.build_grace_seconds)
+  @releases.contents().get(id) is some(release)
+    and ((@live is some(live) and live == id)
+      or (any rank in 0..@replaced.size {
+        rank < @policy.rollback_releases and @replaced[rank] == id
+      })
+      or (release.visited_at is some(at) and now < at + visit_window)
+      or now < release.declared_at + build_grace)
+}
+
+spec fn State.is_recent_upload(self, name: Str, now: Moment) -> Bool {
+  @stored.contents().get(name) is some(file)
+    and now < file.uploaded_at + Duration.from_seconds(@policy.build_grace_seconds)
+}
+
+spec fn State.is_held_entry(self, name: Str, now: Moment) -> Bool {
+  any id: Text {
+    @is_held(id, now) and @entries.contents().get(id) is some(entries) and entries.has(name)
+  }
+}
+
+spec fn State.is_root(self, name: Str, now: Moment) -> Bool {
+  @is_held_entry(name, now) or @is_recent_upload(name, now)
+}
+
+spec fn State.is_kept(self, name: Str, now: Moment) -> Bool {
+  any root: Text { @is_root(root, now) and leads_to(@files, root, name) }
+}
+
+pub fn State.holds_on(self, id: Str, release: Release, now: Moment) -> List<Hold> {
+  claim if @releases.get(id) == release { result.is_empty() != @is_held(id, now) }
+
+  var holds = List<Hold>()
+  if @live == id { holds.push(Hold { reason: :live }) }
+  if @replaced.first_items(@policy.rollback_releases).has(id) {
+    holds.push(Hold { reason: :rollback })
+  }
+
+  if release.visited_at is some(at)
+      and timed_hold(:visited, at, @policy.visit_window_seconds, now) is some(hold) {
+    holds.push(hold)
+  }
+
+  if timed_hold(:declared, release.declared_at, @policy.build_grace_seconds, now) is some(hold) {
+    holds.push(hold)
+  }
+
+  holds
+}
+
+// A release that has holds, with its entries as the roots, or else one recent upload.
+pub data Keeper { release: Text?, holds: List<Hold>, roots: List<Text> }
+
+spec fn has_root(keepers: [Keeper], name: Str) -> Bool {
+  any keeper in keepers { keeper.roots.has(name) }
+}
+
+fn State.held_releases(self, now: Moment) -> List<Keeper> {
+  claim every name: Text { has_root(result, name) == @is_held_entry(name, now) }
+
+  var keepers = List<Keeper>()
+  rows = @releases.all().to_list()
+  for done, (id, release) in rows {
+    invariant every keeper in keepers {
+      every name in keeper.roots { @is_held_entry(name, now) }
+    }
+
+    invariant every i in 0..done {
+      if @is_held(rows[i].0, now) {
+        any keeper in keepers { @entries.row(rows[i].0) == keeper.roots }
+      }
+    }
+
+    holds = @holds_on(id, release, now)
+    if not holds.is_empty() {
+      keepers.push(Keeper { release: id, holds, roots: @entries_of(id) })
+    }
+  }
+
+  keepers
+}
+
+fn State.recent_uploads(self, now: Moment) -> List<Keeper> {
+  claim every name: Text { has_root(result, name) == @is_recent_upload(name, now) }
+
+  var keepers = List<Keeper>()
+  rows = @stored.all().to_list()
+  for done, (name, file) in rows {
+    invariant every keeper in keepers {
+      every root in keeper.roots { @is_recent_upload(root, now) }
+    }
+
+    invariant every i in 0..done {
+      if @is_recent_upload(rows[i].0, now) { has_root(keepers, rows[i].0) }
+    }
+
+    hold = timed_hold(:uploaded, file.uploaded_at, @policy.build_grace_seconds, now) else continue
+    keepers.push(Keeper { release: none, holds: [hold], roots: [name] })
+  }
+
+  keepers
+}
+
+// The keepers are in the order of their first reasons, and then have the longest hold first. Each
+// name that has to stay has a trail, from the first keeper that leads to it.
+pub data Kept { keepers: List<Keeper>, trails: Map<Text, Trail> }
+
+pub fn State.kept(self, now: Moment) -> Kept {
+  claim every name: Text { result.trails.has(name) == @is_kept(name, now) }
+
+  var keepers = @held_releases(now) + @recent_uploads(now)
+  prove every name: Text { has_root(keepers, name) == @is_root(name, now) }
+  keepers.sort_by(keeper => (Int(keeper.holds[0].reason), now - (keeper.holds[0].until else now)))
+  prove every name: Text { has_root(keepers, name) == @is_root(name, now) }
+  roots = keepers.flat_map(keeper => copy keeper.roots)
+  prove every name: Text { roots.has(name) == @is_root(name, now) }
+  Kept { keepers, trails: reachable(@files, roots) }
+}
+
+pub data Tally { files: Int = 0, bytes: Int = 0 }
+pub Tally is Json
+
+pub data Batch { collected: Tally, is_last: Bool }
+
+// Removes files that nothing keeps, and stops early once it has reached either part of `limit`.
+pub fn State.collect(edit self, now: Moment, limit: Tally) -> Batch {
+  claim every name, _ in (old @stored).contents() {
+    if (old self).is_kept(name, now) { @stored.contents().has(name) }
+  }
+
+  claim if result.is_last {
+    every name, _ in @stored.contents() { (old self).is_kept(name, now) }
+  }
+
+  kept = @kept(now).trails
+  var collected = Tally {}
+  rows = @stored.all().to_list()
+  for done, (name, file) in rows {
+    invariant every other, _ in (old @stored).contents() {
+      if kept.has(other) { @stored.contents().has(other) }
+    }
+
+    invariant every other, _ in @stored.contents() { (old @stored).contents().has(other) }
+    invariant every i in 0..done { kept.has(rows[i].0) or not @stored.has(rows[i].0) }
+
+    if kept.has(name) { continue }
+    if collected.files >= limit.files or collected.bytes >= limit.bytes {
+      return Batch { collected, is_last: false }
+    }
+
+    @stored.remove(name)
+    @contents.remove(name)
+    collected.files += 1
+    collected.bytes += file.size
+  }
+
+  Batch { collected, is_last: true }
+}
