@@ -15,6 +15,14 @@ pub fn State.upload(
   references: References,
   now: Moment,
 ) -> Outcome {
+  claim (result is :taken)
+    == ((old self).files.contents().get(name) is some(known) and known.sha256 != hash_of(bytes))
+  claim if result is :taken {
+    identical(self, old self)
+  } else {
+    @stored.contents().get(name)?.uploaded_at == now
+  }
+
   hash = hash_of(bytes)
   match @files.get(name) {
     some(known) => if known.sha256 != hash { return :taken }
@@ -87,6 +95,12 @@ pub fn State.go_live(edit self, id: Str, now: Moment) -> Deploy {
   claim (result is :done) == ((old @releases).has(id) and (old self).is_whole(id))
   claim if result is :done { @live == id } else { identical(self, old self) }
 
+  // Whoever is on the outgoing release keeps their files, and it's the first choice for a rollback.
+  claim if result is :done and old @live is some(outgoing) and outgoing != id {
+    @replaced.first() == outgoing
+      and (not @releases.has(outgoing) or @was_visited_since(outgoing, now))
+  }
+
   if not @releases.has(id) { return :unknown_release }
   missing = @missing_from(id)
   if not missing.is_empty() { return :incomplete(missing) }
@@ -121,7 +135,14 @@ pub fn State.can_roll_back_to(self, id: Str) -> Bool {
   @missing_from(id).is_empty()
 }
 
+spec fn State.was_visited_since(self, id: Str, since: Moment) -> Bool {
+  @releases.contents().get(id) is some(release) and release.visited_at is some(at) and at >= since
+}
+
 // Returns false if there's no such release.
 pub fn State.record_visit(edit self, id: Str, now: Moment) -> Bool {
+  claim result == (old @releases).has(id)
+  claim if result { @was_visited_since(id, now) }
+
   @releases.update(id, release => { release.visited_at = max(release.visited_at else now, now) })
 }

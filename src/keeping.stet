@@ -138,6 +138,11 @@ pub fn State.collect(edit self, now: Moment, limit: Tally) -> Batch {
     every name, _ in @stored.contents() { (old self).is_kept(name, now) }
   }
 
+  // No shopper and no rollback finds a hole that a cleanup made.
+  claim every id: Text {
+    if (old self).is_held(id, now) and (old self).is_whole(id) { @is_whole(id) }
+  }
+
   kept = @kept(now).trails
   var collected = Tally {}
   rows = @stored.all().to_list()

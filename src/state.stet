@@ -65,15 +65,18 @@ pub State is saved_state.Stored {
     kept_bytes_match = tx.keeps_rule("a name only holds the bytes that it stands for", bytes_match)
     proved require kept_bytes_match
 
-    stored_means_bytes = stored.all_changes(before.stored, (name, old_file, new_file) => {
-      (old_file is not none and new_file is not none) or stored.has(name) == contents.has(name)
+    bytes_follow_files = stored.all_changes(before.stored, (name, old_file, new_file) => {
+      (old_file is not none and new_file is not none) or (new_file is none) != contents.has(name)
     })
-      and contents.all_changes(
-        before.contents,
-        (name, _, _) => stored.has(name) == contents.has(name),
-      )
-    kept_stored_means_bytes =
-      tx.keeps_rule("a file counts as stored just when its bytes are here", stored_means_bytes)
+
+    files_follow_bytes = contents.all_changes(before.contents, (name, _, new_bytes) => {
+      (new_bytes is none) != stored.has(name)
+    })
+
+    kept_stored_means_bytes = tx.keeps_rule(
+      "a file counts as stored just when its bytes are here",
+      bytes_follow_files and files_follow_bytes,
+    )
     proved require kept_stored_means_bytes
 
     releases_are_permanent = entries.all_old_rows(before.entries, _ => false)
@@ -85,6 +88,8 @@ pub State is saved_state.Stored {
       tx.keeps_rule("a release is never forgotten or given other entries", releases_are_permanent)
     proved require kept_releases_are_permanent
 
+    // The last two rules need a search. Each is guarded by the code's own search, and is proved in
+    // terms of chains of references, which don't depend on it.
     goes_live_whole = live == before.live
       or (live is some(id) and releases.has(id) and after.missing_from(id).is_empty())
     tx.guard_rule("a release only goes live with all of its files", goes_live_whole)
