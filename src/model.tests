@@ -1,0 +1,205 @@
+// Runs generated steps on the server and on a plain model of NOTES.md's rules, and compares them.
+import server/scenarios { Reply, anonymous, move_clock, power_loss, start }
+import ./clients {
+  declare, go_live, operator, report_visits, run_cleanup, set_policy, token_settings, upload,
+}
+import ./main
+
+with scenarios
+
+// c and d refer to each other, as do g and h, which no release reaches.
+table Asset | needs: [Str] | mentions: [Str] {
+  a         | ["c"]        | []
+  b         | ["e"]        | ["d"]
+  c         | ["d"]        | []
+  d         | ["c", "e"]   | []
+  e         | []           | []
+  f         | []           | []
+  g         | ["h"]        | []
+  h         | ["g", "f"]   | []
+}
+
+table Version | entries: [Str] {
+  r1          | ["a"]
+  r2          | ["b"]
+  r3          | ["e", "f"]
+}
+
+type Hours = Int where 0 <= it <= 3
+type Count = Int where 0 <= it <= 2
+
+type Step =
+  | upload(Asset)
+  | upload_other_bytes(Asset)
+  | declare(Version)
+  | go_live(Version)
+  | deploy(Version)
+  | visit(Version)
+  | set_policy(Hours, Count, Hours)
+  | wait_and_clean_up(Hours)
+  | lose_power
+
+type Steps = List<Step> where it.size <= 24
+
+fn Asset.source(self) -> Text {
+  @needs.map(name => "import './{name}.js';").join("")
+    + @mentions.map(name => "f('{name}.js');").join("")
+}
+
+type Model {
+  hour: Int = 0,
+  visit_hours: Int = 2,
+  rollbacks: Int = 1,
+  grace_hours: Int = 1,
+  ever_uploaded: Set<Asset> = Set(),
+  uploaded: Map<Asset, Int> = Map(),  // the stored files, and when
+  declared: Map<Version, Int> = Map(),
+  visited: Map<Version, Int> = Map(),
+  deploys: List<Version> = [],  // every one that went through, oldest first
+}
+
+fn Model.reached(self, take names: List<Asset>) -> List<Asset> {
+  var reached = names
+  for _ in Asset.all {
+    reached = Asset.all.filter(to => reached.any(from => {
+      is_mentioned = from.mentions.has(to.name) and @ever_uploaded.has(to)
+      from == to or (@ever_uploaded.has(from) and (from.needs.has(to.name) or is_mentioned))
+    }))
+  }
+
+  reached
+}
+
+fn Version.entry_assets(self) -> List<Asset> { Asset.all.filter(asset => @entries.has(asset.name)) }
+
+fn Model.is_whole(self, version: Version) -> Bool {
+  @declared.has(version) and @reached(version.entry_assets()).all(asset => @uploaded.has(asset))
+}
+
+fn Model.kept(self) -> List<Asset> {
+  var latest_first = List<Version>()
+  for version in @deploys.reversed() { latest_first.push_unique(version) }
+  held = Version.all.filter(version => {
+    latest_first.first_items(1 + @rollbacks).has(version)
+      or (@visited.get(version) is some(hour) and @hour - hour < @visit_hours)
+      or (@declared.get(version) is some(hour) and @hour - hour < @grace_hours)
+  })
+
+  recent =
+    Asset.all.filter(asset => @uploaded.get(asset) is some(hour) and @hour - hour < @grace_hours)
+  @reached(recent + held.flat_map(version => version.entry_assets()))
+}
+
+fn Model.upload(edit self, asset: Asset) {
+  expect upload("{asset}.js", asset.source()).status()
+    == if @uploaded.has(asset) { 200 } else { 201 }
+  @ever_uploaded.add(asset)
+  @uploaded[asset] = @hour
+}
+
+fn Model.declare(edit self, version: Version) {
+  status = declare(version.name, version.entries.map(name => "{name}.js")).status()
+  expect status == if @declared.has(version) { 200 } else { 201 }
+  @declared[version] = @hour
+}
+
+fn Model.go_live(edit self, version: Version) {
+  status = go_live(version.name).status()
+  expect status == if @is_whole(version) { 200 } else if @declared.has(version) { 409 } else { 404 }
+  if status != 200 { return }
+  if @deploys.last() is some(outgoing) and outgoing != version { @visited[outgoing] = @hour }
+  @deploys.push(version)
+}
+
+fn listed(reply: Reply, list: Str, field: Str) -> List<Text> {
+  List.filled_by(reply.int_at("{list}.size"), i => reply.text_at("{list}.{i}.{field}")).sorted()
+}
+
+fn Model.clean_up(edit self) {
+  kept = @kept()
+  garbage = Asset.all.filter(asset => @uploaded.has(asset) and not kept.has(asset))
+  planned = listed(operator().get("/cleanup?action=collect"), "files", "name")
+  expect planned == garbage.map(asset => "{asset}.js")
+  for asset, _ in @uploaded {
+    expect operator().get("/cleanup/files/{asset}.js").text_at("action")
+      == if kept.has(asset) { "keep" } else { "collect" }
+  }
+
+  expect run_cleanup() == garbage.size
+  @uploaded.retain((asset, _) => kept.has(asset))
+}
+
+fn Model.take_step(edit self, step: Step) {
+  match step {
+    :upload(asset) => @upload(asset)
+    :upload_other_bytes(asset) => if @ever_uploaded.has(asset) {
+      expect upload("{asset}.js", "other").status() == 409
+    }
+    :declare(version) => @declare(version)
+    :go_live(version) => @go_live(version)
+    :deploy(version) => {
+      for _ in 0..3 {
+        for asset in @reached(version.entry_assets()) {
+          if not @uploaded.has(asset) { @upload(asset) }
+        }
+      }
+
+      @declare(version)
+      @go_live(version)
+    }
+    :visit(version) => {
+      expect report_visits([version.name]).int_at("unknown.size")
+        == if @declared.has(version) { 0 } else { 1 }
+      if @declared.has(version) { @visited[version] = @hour }
+    }
+    :set_policy(visit_hours, rollbacks, grace_hours) => {
+      (@visit_hours, @rollbacks, @grace_hours) = (visit_hours, rollbacks, grace_hours)
+      @send_policy()
+    }
+    :wait_and_clean_up(hours) => {
+      move_clock(1h * hours)
+      @hour += hours
+      @clean_up()
+    }
+    :lose_power => {
+      power_loss()
+      start([])
+    }
+  }
+}
+
+fn Model.send_policy(self) {
+  expect set_policy(@visit_hours * 3600, @rollbacks, @grace_hours * 3600).status() == 200
+}
+
+fn Model.check_rollbacks(self) {
+  safe = Version.all.filter(
+    version => @deploys.has(version) and @deploys.last() != version and @is_whole(version)
+  )
+  expect listed(operator().get("/rollbacks"), "releases", "id") == safe.map(version => "{version}")
+}
+
+fn Model.check_files(self) {
+  for asset in Asset.all {
+    reply = anonymous().get("/assets/{asset}.js")
+    if @uploaded.has(asset) {
+      expect reply.status() == 200 and reply.body == asset.source()
+    } else {
+      expect reply.status() == if @ever_uploaded.has(asset) { 410 } else { 404 }
+    }
+  }
+}
+
+test "the server agrees with a plain model" (steps: Steps) {
+  set_time_limit(120s)
+  scenarios.run(main.main, settings: token_settings, () => {
+    var model = Model {}
+    model.send_policy()
+    for step in steps + [:wait_and_clean_up(1)] {
+      model.take_step(step)
+      model.check_rollbacks()
+    }
+
+    model.check_files()
+  })
+}
