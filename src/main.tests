@@ -1,5 +1,7 @@
 // These tests run the real server on a simulated network, disk and clock.
 import tasks
+import server/access_test { Customer }
+import server/request_search
 import server/scenarios { anonymous, move_clock, power_loss, start }
 import ./clients {
   builder, declare, go_live, operator, report_visits, run_cleanup, set_policy, signed_in,
@@ -427,4 +429,59 @@ test "a release is safe to roll back to just while all of its files are here" {
     expect listed("/rollbacks") == ["r2", "r1"] and go_live("r1").status() == 200
     expect listed("/rollbacks") == ["r3", "r2"]
   })
+}
+
+// ## Failures
+
+test "whatever fails, a deploy and a visit that were acknowledged are kept" {
+  set_time_limit(120s)
+  with_server(() => {
+    deploy("r1")
+    _ = declare("r2", ["r2.js"])
+    _ = declare("canary", ["r1.js"])
+    (sent, deployed, reported) = simulate(() => {
+      (upload("r2.js", "let a"), go_live("r2"), report_visits(["canary"]))
+    })
+
+    power_loss()
+    start([])
+    if sent.end is :status(201) { expect anonymous().get("/assets/r2.js").body == "let a" }
+    if deployed.end is :status(200) { expect live() == "r2" }
+    if reported.end is :status(200) { expect reasons_to_keep("canary").has("visited") }
+    expect is_served("{live()}.js")
+  })
+}
+
+test "whatever fails, a cleanup spares the live release and can be run again" {
+  set_time_limit(120s)
+  with_server(() => {
+    _ = set_policy(0, 0, 0)
+    for id in ["r1", "r2"] { deploy(id) }
+    _ = simulate(() => operator().post("/cleanup", ""))
+    _ = run_cleanup()
+    expect is_served("r2.js") and is_served("r2.png")
+    expect not is_served("r1.js") and upload("r1.js", "other").status() == 409
+  })
+}
+
+test "a visit that races a cleanup keeps all of its release or none" {
+  with_server(() => {
+    _ = set_policy(60, 0, 0)
+    for id in ["r1", "r2"] { deploy(id) }
+    move_clock(1h)
+    (_, count) = simulate(only: [], () => tasks.all(() => report_visits(["r1"]), run_cleanup))
+    expect (count, is_served("r1.js"), is_served("r1.png")) is (0, true, true) | (2, false, false)
+  })
+}
+
+fn set_up_shop(_name: Str) -> Customer {
+  _ = set_policy(60, 1, 0)
+  for n in 1..=3 { deploy("r{n}") }
+  _ = report_visits(["r1"])
+  Customer { people: [operator(), builder(), storefront()] }
+}
+
+test "no request breaks a rule or gets a 500" (seed: request_search.Seed) {
+  set_time_limit(5m)
+  request_search.run(with_server, seed, set_up_shop)
 }
