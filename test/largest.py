@@ -1,0 +1,114 @@
+#!/usr/bin/env python3
+"""Runs the largest files and a large release through each route of the built server."""
+import http.client, json, os, subprocess, time
+from concurrent.futures import ThreadPoolExecutor
+
+PORT = int(os.environ["PORT"])
+FILES = int(os.environ.get("FILES", 6000))  # more than one batch of a cleanup
+MAX_FILE_BYTES = 32 << 20
+TOKEN = "operator-token-for-tests"
+
+
+def call(method, path, body=None, status=200):
+    connection = http.client.HTTPConnection("127.0.0.1", PORT, timeout=120)
+    if isinstance(body, dict):
+        body = json.dumps(body)
+    connection.request(method, path, body, {"authorization": f"Bearer {TOKEN}"})
+    reply = connection.getresponse()
+    data = reply.read()
+    connection.close()
+    assert reply.status == status, (method, path, reply.status, data[:300])
+    return data
+
+
+def timed(method, path, body=None, status=200):
+    began = time.monotonic()
+    data = call(method, path, body, status)
+    print(f"{time.monotonic() - began:6.2f} s  {method} {path}", flush=True)
+    return data
+
+
+def ask(method, path, body=None, status=200):
+    return json.loads(timed(method, path, body, status))
+
+
+def start():
+    settings = {
+        "DATA": "data",
+        "STOREFRONT_TOKENS": "storefront:storefront-token-for-tests",
+        "BUILDER_TOKENS": "builder:builder-token-for-tests",
+        "OPERATOR_TOKENS": f"operator:{TOKEN}",
+    }
+    with open("server.log", "a") as log:
+        server = subprocess.Popen([os.environ["PROGRAM"]], env=os.environ | settings, stdout=log, stderr=log)
+    for _ in range(600):
+        try:
+            call("GET", "/healthz")
+            return server
+        except ConnectionError:
+            time.sleep(0.1)
+    server.kill()
+    raise SystemExit("the server didn't start")
+
+
+def filled(part, end):
+    """Returns a file of the largest size, whose last bytes are `end`."""
+    room = MAX_FILE_BYTES - len(end)
+    return (part * (room // len(part))).ljust(room) + end
+
+
+def upload_largest_files():
+    texts = {
+        "big.js": filled(b'function f(a){return a.map(x=>x/2+"text"+`${x}`)};', b'import"./end.png"'),
+        "big.css": filled(b".a>b{color:red;background:url(end.png)}", b""),
+        "big.html": filled(b'<p class="a b"><a href="/cart">text</a></p>', b"<img src=end.png>"),
+        "nested.js": filled(b"(`${", b'import"./end.png"'),
+    }
+    for name, text in texts.items():
+        assert ask("PUT", f"/assets/{name}", text, 201)["needs"] == ["end.png"]
+    video = os.urandom(MAX_FILE_BYTES)
+    timed("PUT", "/assets/big.mp4", video, 201)
+    assert timed("GET", "/assets/big.mp4") == video
+
+    most = "".join(f"@import'{n}';" for n in range(200_000))
+    assert len(ask("PUT", "/assets/most.css", most, 201)["needs"]) == 200_000
+    assert len(ask("PUT", "/releases/most", {"entries": ["most.css"]}, 201)["missing"]) == 200_000
+    ask("PUT", "/assets/too-many.css", most + "@import'one-more';", 422)
+    return len(texts) + 2
+
+
+def upload_ring(release):
+    """Uploads modules that import one another in one long cycle, and declares the first."""
+    def upload(n):
+        call("PUT", f"/assets/{release}/{n}.js", f'import "./{(n + 1) % FILES}.js"', 201)
+
+    with ThreadPoolExecutor(16) as builders:
+        list(builders.map(upload, range(FILES)))
+    assert ask("PUT", f"/releases/{release}", {"entries": [f"{release}/0.js"]}, 201)["missing"] == []
+
+
+server = start()
+try:
+    large_files = upload_largest_files()
+    for release in ["r1", "r2"]:
+        upload_ring(release)
+        ask("PUT", "/live", {"release": release})
+    ask("PUT", "/releases/wide", {"entries": [f"r2/{n}.js" for n in range(FILES)]}, 201)
+    ask("POST", "/visits", {"releases": ["r2"] * 10_000})
+
+    server.kill()
+    server.wait()
+    server = start()
+    assert [release["id"] for release in ask("GET", "/rollbacks")["releases"]] == ["r1"]
+    assert len(ask("GET", f"/cleanup/files/r2/{FILES - 1}.js")["kept_by"][0]["path"]) == FILES
+    assert ask("GET", "/cleanup?limit=10000")["collect"]["files"] == 0
+
+    ask("PUT", "/policy", {"visit_window_seconds": 0, "rollback_releases": 0, "build_grace_seconds": 0})
+    planned = ask("GET", "/cleanup")["collect"]
+    assert planned["files"] == FILES + large_files
+    assert ask("POST", "/cleanup")["collected"] == planned
+    assert ask("GET", "/releases/r2")["missing"] == [] and ask("GET", "/rollbacks")["releases"] == []
+    call("GET", "/assets/big.mp4", status=410)
+finally:
+    server.kill()
+    server.wait()
