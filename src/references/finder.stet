@@ -49,14 +49,19 @@ pub fn Finder.note_string(edit self, text: Str) {
 // Notes text that may be a URL. A script can join it to any prefix, so it's tried from the top of
 // the store as well as from this file's folder.
 pub fn Finder.mention(edit self, text: Str) {
-  (path, _) = text.trim().cut_in(query_or_fragment)
-  is_path = extension_of(path) is not none and (path.has('/') or format_of(path) != :unknown)
-  if not is_path { return }
+  if not could_name_a_file(text.trim().cut_in(query_or_fragment).0) { return }
 
   from_file = @base.resolve(text)?.file_name()
   from_top = Address { path: "/" }.resolve(text)?.possible_names() else []
   if from_file is some(name) { @add_mention(name) }
   for name in from_top { @add_mention(name) }
+}
+
+// Scripts are full of keys such as "cart.title". With an unknown extension, it takes a folder or a
+// digit, as in a hash, to tell a file from those.
+fn could_name_a_file(path: Str) -> Bool {
+  extension_of(path) is not none
+    and (format_of(path) != :unknown or path.bytes.any(byte => byte == '/' or byte.is_digit()))
 }
 
 fn Finder.add_mention(edit self, name: Str) {

@@ -49,6 +49,7 @@ test "the lists that bundlers write are mentions" {
   expect found(`const deps = ["assets/b-1f.js"]`).mentions.has("b-1f.js")
   expect found(`e.exports = r.p + "img/summer sale.png"`).mentions.has("img/summer sale.png")
   expect found(`load("models/shoe.glb")`).mentions.has("models/shoe.glb")
+  expect found(`e.exports = r.p + "3f9a.glb"`).mentions.has("3f9a.glb")
 }
 
 test "a message's key isn't a mention" { expect found(`{"cart.title": "Cart"}`) == References {} }
