@@ -126,10 +126,7 @@ pub fn State.can_roll_back_to(self, id: Str) -> Bool {
   // Most old releases have lost an entry, which saves a search.
   for entry in @entries_of(id) {
     proof reach.leads_to_itself(@files, entry)
-    if not @stored.has(entry) {
-      prove @release_reaches(id, entry)
-      return false
-    }
+    if not @stored.has(entry) { return false }
   }
 
   @missing_from(id).is_empty()

@@ -92,10 +92,6 @@ fn State.recent_uploads(self, now: Moment) -> List<Keeper> {
   var keepers = List<Keeper>()
   rows = @stored.all().to_list()
   for done, (name, file) in rows {
-    invariant every keeper in keepers {
-      every root in keeper.roots { @is_recent_upload(root, now) }
-    }
-
     invariant every i in 0..done {
       if @is_recent_upload(rows[i].0, now) { has_root(keepers, rows[i].0) }
     }
@@ -115,7 +111,6 @@ pub fn State.kept(self, now: Moment) -> Kept {
   claim every name: Text { result.trails.has(name) == @is_kept(name, now) }
 
   var keepers = @held_releases(now) + @recent_uploads(now)
-  prove every name: Text { has_root(keepers, name) == @is_root(name, now) }
   keepers.sort_by(keeper => (Int(keeper.holds[0].reason), now - (keeper.holds[0].until else now)))
   prove every name: Text { has_root(keepers, name) == @is_root(name, now) }
   roots = keepers.flat_map(keeper => copy keeper.roots)

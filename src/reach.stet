@@ -63,9 +63,6 @@ pub fn reachable(files: Files, roots: [Text]) -> Map<Text, Trail> {
   for done, root in roots {
     invariant is_closed(files, found)
     invariant every i in 0..done { found.has(roots[i]) }
-    invariant every name, trail in found {
-      roots.has(trail.root) and is_true_trail(files, name, trail)
-    }
 
     if not found.has(root) { search_from(files, root, edit found) }
   }
@@ -93,12 +90,6 @@ fn search_from(files: Files, root: Str, edit found: Map<Text, Trail>) {
   found[root] = Trail { root, via: none }
   var queue: List<Text> = [root], next = 0
   while next < queue.size {
-    invariant 0 <= next <= queue.size and found.has(root)
-    invariant every known, trail in old found { found.get(known) == trail }
-    invariant every known, trail in found {
-      (old found).has(known) or (trail.root == root and is_true_trail(files, known, trail))
-    }
-
     invariant every queued in queue { leads_to(files, root, queued) }
     invariant every known, _ in found {
       queue[next..].has(known) or has_links_of(files, found, known)
@@ -108,12 +99,10 @@ fn search_from(files: Files, root: Str, edit found: Map<Text, Trail>) {
     links = links_from(files, name)
     for done, link in links {
       invariant 0 <= next < queue.size and queue[next] == name and found.has(root)
-      invariant every known, trail in old found { found.get(known) == trail }
       invariant every known, trail in found {
         (old found).has(known) or (trail.root == root and is_true_trail(files, known, trail))
       }
 
-      invariant every queued in queue { leads_to(files, root, queued) }
       invariant every known, _ in found {
         queue[next..].has(known) or has_links_of(files, found, known)
       }

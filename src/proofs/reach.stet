@@ -29,6 +29,8 @@ proof fn leads_one_further(files: Files, root: Str, name: Str, link: Str) {
 proof fn has_all_led_to(files: Files, found: Map<Text, Trail>, root: Str, name: Str) {
   require is_closed(files, found), found.has(root), leads_to(files, root, name)
   claim found.has(name)
+
+  // By induction along a chain: its first name was found, and each found name's links were too.
   prove every chain: Chain {
     if chain.connects(files, root, name) { found.has(name) }
   } by {
