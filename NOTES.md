@@ -10,6 +10,11 @@ SPEC.md doesn't settle these. Each has the answer that the service gives today.
 - **What is a reference?** Nothing can tell for sure what a script will load. What a browser is sure
   to fetch has to be there. Text that only looks like a file's name counts once a file has been
   uploaded under that name. A name that a script builds at run time has to be declared as an entry.
+- **What if a guess is wrong?** A script that happens to mention a name that was cleaned up can't go
+  live until that file is uploaded again, or the script changes. Refusing seemed safer than guessing.
+- **What if storefronts stop reporting?** Silence counts as no visitors, so after the visit window a
+  cleanup takes every release that isn't live or for rollback. Don't run one after such an outage
+  until reports are back.
 - **Is more than one release live at once?** No. A canary is kept by reporting its visitors.
 
 ## Rules that must always hold
@@ -20,3 +25,19 @@ SPEC.md doesn't settle these. Each has the answer that the service gives today.
 4. A cleanup takes every other file, including those that only refer to each other.
 5. A release is called safe to roll back to only if every file that it can reach is there.
 6. An upload, a deploy or a visit that was acknowledged survives a crash.
+
+## Other rules
+- A name is a path of up to 1,024 bytes, with no control character or backslash, and no empty, `.` or
+  `..` part. A release's id is up to 128 letters, digits and `-._+:`.
+- Uploading the same bytes again restores a file that was cleaned up, and restarts its grace period.
+  Declaring the same entries again, in any order, restarts a release's.
+- A name keeps the references that were found at its first upload, even if `ASSET_HOSTS` changes.
+- A URL under `/assets/` with no host is taken to be this store's. One on a host that isn't in
+  `ASSET_HOSTS` is only a mention. A mention counts even in a comment.
+- Source maps aren't scanned. A text file is refused with 422 if it's UTF-16 or gzipped, or yields
+  more than 200,000 possible names.
+- References are followed through files that were cleaned up, since an open tab may have them cached.
+- The rollback releases are the most recently live ones, each counted once, without the live one.
+- Visits are timed by this server's clock, and a report never shortens a hold.
+- A new policy applies at once, including to earlier visits and deploys.
+- Uploaded pages and scripts are trusted, and are served without limits on the scripts that they run.
