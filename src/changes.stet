@@ -23,6 +23,10 @@ pub fn State.upload(
     @stored.contents().get(name)?.uploaded_at == now
   }
 
+  claim if not (old self).files.contents().has(name) {
+    @files.contents().get(name)?.references == references
+  }
+
   hash = hash_of(bytes)
   match @files.get(name) {
     some(known) => if known.sha256 != hash { return :taken }
@@ -40,6 +44,11 @@ pub fn State.upload(
 // ## Releases
 
 pub fn State.declare(edit self, id: Str, names: [Text], now: Moment) -> Outcome {
+  claim if result is not :taken {
+    @entries.contents().get(id) is some(saved)
+      and every name: Text { saved.has(name) == names.has(name) }
+  }
+
   var entries = names.sorted()
   entries.dedup()
   if @entries.get(id) is some(known) {
@@ -94,6 +103,7 @@ pub type Deploy = done | unknown_release | incomplete(List<Missing>)
 pub fn State.go_live(edit self, id: Str, now: Moment) -> Deploy {
   claim (result is :done) == ((old @releases).has(id) and (old self).is_whole(id))
   claim if result is :done { @live == id } else { identical(self, old self) }
+  claim if result is :done and old @live != id { @releases.get(id)?.went_live_at == now }
 
   // Whoever is on the outgoing release keeps their files, and it's the first choice for a rollback.
   claim if result is :done and old @live is some(outgoing) and outgoing != id {
