@@ -43,11 +43,19 @@ pub fn find_in_markup(edit finder: Finder, source: Str) {
       :end(_) => if open_code.take() is some(tag) {
         find_in_code(edit finder, tag, replace(edit code, ""))
       }
-      :comment(_) => {}
+      :comment(text) => find_in_instruction(edit finder, text)
     }
   }
 
   if open_code is some(tag) { find_in_code(edit finder, tag, code) }
+}
+
+// An SVG may begin with `<?xml-stylesheet href="a.css"?>`, which HTML takes for a comment.
+fn find_in_instruction(edit finder: Finder, comment: Str) {
+  attributes = comment.strip_prefix("?xml-stylesheet") else return
+  if html.tokens("<link{attributes}>") is [:start(tag), ..] and tag.get("href") is some(href) {
+    finder.need(href)
+  }
 }
 
 fn find_in_tag(edit finder: Finder, tag: Tag) {

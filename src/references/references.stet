@@ -10,6 +10,11 @@ pub data NotPlainText {}
 
 const utf16_and_gzip_marks: [[u8; 2]] = [[0xff, 0xfe], [0xfe, 0xff], [0x1f, 0x8b]]
 
+// UTF-16 that has no mark shows itself by the zero in its first character.
+fn is_plain_text(bytes: [u8]) -> Bool {
+  not utf16_and_gzip_marks.any(mark => bytes.starts_with(mark)) and not bytes.first_items(2).has(0)
+}
+
 // A source map is text too, but the names in it are of source files, which shoppers never load.
 fn is_scanned(format: Format) -> Bool {
   format is :script | :style_sheet | :page | :svg | :json | :web_manifest | :xml | :plain_text
@@ -19,9 +24,9 @@ fn is_scanned(format: Format) -> Bool {
 pub fn find(name: Str, bytes: [u8], own_hosts: [Text]) -> References {
   format = format_of(name)
   if not is_scanned(format) { return References {} }
-  if utf16_and_gzip_marks.any(mark => bytes.starts_with(mark)) { fail NotPlainText {} }
+  if not is_plain_text(bytes) { fail NotPlainText {} }
 
-  text = bytes.utf8_lossy()
+  text = (bytes.strip_prefix("\u{feff}") else bytes).utf8_lossy()
   var finder = Finder(name, own_hosts)
   mention_paths(edit finder, text)
   match format {

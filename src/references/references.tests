@@ -22,6 +22,34 @@ test "a file's extension chooses its scanner" {
   expect found("a.json", `["/assets/b.png"]`).needs == ["b.png"]
 }
 
+test "a style sheet's first import is needed, whatever it begins with" {
+  mark = each("", "\u{feff}")
+  opening = each("", " \r\n\t\u{c}", `@charset "utf-8";`, "/*! it's 1.0 */", "<!--", "@layer a;")
+  rule = each(`@import "d.css";`, `@IMPORT'd.css';`, "@import url(d.css);")
+  expect found("a.css", "{mark}{opening}{rule}").needs == ["d.css"]
+}
+
+test "so is a script's" {
+  mark = each("", "\u{feff}")
+  opening = each("", "#!/bin/run `\n", "// a\r", "// a\u{2028}", "// a\u{2029}", "f();\u{feff}")
+  space = each("", " ", "\u{b}", "\u{a0}", "\u{feff}", "/**/", "//\r")
+  statement = each("import{space}'./d.js'", "import({space}'./d.js'{space})")
+  expect found("a.js", "{mark}{opening}{statement}").needs == ["d.js"]
+}
+
+test "so is the first URL of any other file" {
+  mark = each("", "\u{feff}")
+  (name, text) = each(
+    ("a.html", "<img src=d>"),
+    ("a.html", "<!doctype html><!-- it's --><img src=d>"),
+    ("a.svg", `<?xml version="1.0"?><!DOCTYPE svg [<!ENTITY a "b">]><svg><use href="d"/></svg>`),
+    ("a.svg", `<?xml-stylesheet type="text/css" href="d"?><svg/>`),
+    ("a.webmanifest", `{"src": "d"}`),
+  )
+
+  expect found(name, "{mark}{text}").needs == ["d"]
+}
+
 test "other text, and a file's own name, aren't mentions" {
   expect found("a.js", "items.map(item => item.price) // a.js") == References {}
 }
@@ -32,6 +60,7 @@ test "pictures and source maps aren't scanned" {
 
 test "text that can't be read is refused, but a stray byte isn't" {
   expect find("a.css", [0xff, 0xfe, 'a', 0], []) fails NotPlainText {}
+  expect find("a.css", each([0xfe, 0xff], ['a', 0], [0, 'a']), []) fails NotPlainText {}
   expect find("a.js", [0x1f, 0x8b, 8], []) fails NotPlainText {}
   expect find("a.css", concat([[0xe9], " b.png"]), []).mentions == ["b.png"]
 }

@@ -18,15 +18,36 @@ pub type Lexer {
 }
 
 pub fn Lexer.new(source: Str) -> Lexer {
-  comments = scan.Comments { line: "//", open: "/*", close: "*/" }
-  Lexer { scanner: scan.new(source.trim_prefix("\u{feff}"), comments) }
+  var scanner = scan.new(source, scan.Comments { open: "/*", close: "*/" })
+  if scanner.eat("#!") { skip_line(edit scanner) }
+  Lexer { scanner }
+}
+
+// A byte order mark counts, since files that are joined into one may each have had one.
+fn is_space(char: Char) -> Bool { char.is_space() or char is '\u{b}' | '\u{feff}' }
+
+fn skip_line(edit scanner: Scanner) {
+  _ = scanner.eat_chars_while(char => char is not '\n' | '\r' | '\u{2028}' | '\u{2029}')
+}
+
+// Skips spaces and comments. JavaScript has more kinds of space and line break than a Scanner
+// knows.
+fn skip_blanks(edit scanner: Scanner) {
+  while scanner.skip_to_token() is some(byte) {
+    if byte == '/' and scanner.eat("//") {
+      skip_line(edit scanner)
+    } else if byte is '!'..='~' or scanner.eat_chars_while(is_space) == "" {
+      return
+    }
+  }
 }
 
 // Returns whether these words and marks come next.
 pub fn Lexer.is_before(self, tokens: [Str]) -> Bool {
   var ahead = copy @scanner
   for token in tokens {
-    if not ahead.eat_token(token) { return false }
+    skip_blanks(edit ahead)
+    if not ahead.eat(token) { return false }
   }
 
   true
@@ -34,7 +55,7 @@ pub fn Lexer.is_before(self, tokens: [Str]) -> Bool {
 
 fn is_word_char(char: Char) -> Bool {
   char is 'a'..='z' | 'A'..='Z' | '0'..='9' | '_' | '$' | '#'
-    or (Int(char) >= 128 and not char.is_space())
+    or (Int(char) >= 128 and not is_space(char))
 }
 
 fn expects_value(keyword: Str) -> Bool {
@@ -43,7 +64,7 @@ fn expects_value(keyword: Str) -> Bool {
 }
 
 pub fn Lexer.next(edit self) -> Token? {
-  _ = try @scanner.skip_to_token()
+  skip_blanks(edit @scanner)
   is_property = replace(edit @follows_dot, false)
   begins_condition = replace(edit @awaits_condition, false)
 

@@ -5,7 +5,7 @@ import ./finder { Finder }
 const spaces = ascii_set(" \t\r\n\u{c}")
 
 fn is_name_char(char: Char) -> Bool {
-  char is 'a'..='z' | 'A'..='Z' | '0'..='9' | '-' | '_' | '@' or Int(char) >= 128
+  char is 'a'..='z' | 'A'..='Z' | '0'..='9' | '-' | '_' or Int(char) >= 128
 }
 
 // Whether a string that's directly inside this function is a URL.
@@ -16,8 +16,9 @@ fn takes_urls(function: Str) -> Bool {
 pub fn find_in_style(edit finder: Finder, css: Str) {
   var scanner = scan.new(css, scan.Comments { open: "/*", close: "*/" })
   var open_functions = List<Bool>()  // whether each takes URLs, with the innermost last
-  var previous_word = ""
+  var follows_import = false
   while scanner.skip_to_token() is not none {
+    is_at_rule = scanner.eat("@")
     word = scanner.eat_chars_while(is_name_char).lower_ascii()
     if scanner.eat("(") {
       if word == "url" and not is_at_string(edit scanner) {
@@ -29,7 +30,7 @@ pub fn find_in_style(edit finder: Finder, css: Str) {
       match scanner.next() {
         some(quote) if quote is '"' | '\'' => {
           text = read_until(edit scanner, quote)
-          is_url = previous_word == "@import" or open_functions.last() == true
+          is_url = follows_import or open_functions.last() == true
           if is_url { finder.need(text) } else { finder.mention(text) }
         }
         some(')') => _ = open_functions.pop()
@@ -38,7 +39,7 @@ pub fn find_in_style(edit finder: Finder, css: Str) {
       }
     }
 
-    previous_word = word
+    follows_import = is_at_rule and word == "import"
   }
 }
 
