@@ -7,6 +7,7 @@ import server/verbs { Verbs }
 import ./access { Builder }
 import ./formats { format_of, Format }
 import ./names { Name }
+import ./reach { File }
 import ./references/finder { References, TooManyReferences }
 import ./references/references { NotPlainText }
 import ./state { database, State }
@@ -40,14 +41,28 @@ fn view_of(state: State, name: Str) -> FileView {
   FileView { name, sha256: file.sha256, size: file.size, needs: file.references.needs }
 }
 
-fn scan(name: Str, bytes: [u8], own_hosts: OwnHosts) -> References {
-  references.find(name, bytes, own_hosts.names) catch e {
+type Scan = found(References) | not_plain_text | too_many_references
+
+fn scan(name: Str, bytes: [u8], own_hosts: OwnHosts) -> Scan {
+  Scan.found(references.find(name, bytes, own_hosts.names)) catch e {
     match e {
-      NotPlainText(_) =>
-        fail error.new(422, "Send text as UTF-8, and uncompressed.", code: "not_plain_text")
-      TooManyReferences(_) =>
-        fail error.new(422, "It names too many files.", code: "too_many_references")
+      NotPlainText(_) => :not_plain_text
+      TooManyReferences(_) => :too_many_references
     }
+  }
+}
+
+// Only a new name depends on its scan. So a file that was once accepted can always be restored,
+// even if the scanners have since become stricter.
+fn references_for(known: File?, scanned: Scan) -> References {
+  if known is some(file) { return file.references }
+
+  match scanned {
+    :found(found) => found
+    :not_plain_text =>
+      fail error.new(422, "Send text as UTF-8, and uncompressed.", code: "not_plain_text")
+    :too_many_references =>
+      fail error.new(422, "It names too many files.", code: "too_many_references")
   }
 }
 
@@ -55,8 +70,9 @@ fn upload(by: Builder, request: Request, path: http.Rest, body: http.Body) -> Re
   name =
     Name.of(path.text) else fail error.bad_request("That can't be a file's name.", code: "bad_name")
   own_hosts = settings.Given<OwnHosts>.get()
-  found = request.compute(() => scan(name, body.bytes, own_hosts))
+  scanned = request.compute(() => scan(name, body.bytes, own_hosts))
   database.write(request, by.caller, (state, tx) => {
+    found = references_for(state.files.get(name), scanned)
     match state.upload(name, body.bytes, found, tx.now) {
       :created => http.json_of(201, view_of(state, name))
       :repeated => http.json_of(200, view_of(state, name))

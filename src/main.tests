@@ -117,6 +117,7 @@ test "text that can't be scanned is refused, and leaves its name free" {
     reply = builder().call_with_bytes("PUT", "/assets/a.css", [0xff, 0xfe, 'a', 0])
     expect reply.status() == 422 and reply.text_at("error") == "not_plain_text"
     expect upload("a.css", "a").status() == 201
+    expect upload("a.css", "a\u{0}").text_at("error") == "name_taken"
   })
 }
 
