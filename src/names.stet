@@ -1,12 +1,14 @@
 // The names that builds choose.
 
+pub const max_name_bytes = 1024
+
 // A file's permanent name, such as "js/app.3f9a.js".
 pub type Name = Text
   where is_name(it), "must be a path of up to 1024 bytes, with no empty, . or .. part"
 
 // A browser rewrites a path that has a dot segment or a backslash, so it could never ask for one.
 pub fn is_name(text: Str) -> Bool {
-  text.size <= 1024
+  text.size <= max_name_bytes
     and text.bytes.all(byte => byte >= ' ' and byte != 0x7f and byte != '\\')
     and text.split('/').all(segment => segment != "" and segment != "." and segment != "..")
 }

@@ -7,7 +7,7 @@ import url
 pub data Address { host: Text? = none, path: Text }
 
 // The path that files are served under.
-const mount = "/assets/"
+pub const mount = "/assets/"
 
 pub fn Address.of_file(name: Str) -> Address {
   Address { path: "{mount}{name.replace("%", "%25")}" }

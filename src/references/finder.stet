@@ -1,7 +1,7 @@
 // Collects the names that one file refers to. The scanners say how sure they are of each URL.
 import /src/formats { extension_of, format_of }
 import /src/names { is_name }
-import ./address { Address, query_or_fragment }
+import ./address { Address, mount, query_or_fragment }
 
 // A file's references, sorted. A browser is sure to fetch those in `needs`. Those in `mentions` are
 // guesses, which only count if a file has been uploaded under that name.
@@ -60,6 +60,8 @@ pub fn Finder.mention(edit self, text: Str) {
 // Scripts are full of keys such as "cart.title". With an unknown extension, it takes a folder or a
 // digit, as in a hash, to tell a file from those.
 fn could_name_a_file(path: Str) -> Bool {
+  if path.contains(mount) { return true }
+
   extension_of(path) is not none
     and (format_of(path) != :unknown or path.bytes.any(byte => byte == '/' or byte.is_digit()))
 }

@@ -2,6 +2,7 @@
 import html { Tag }
 import scan
 import ./finder { Finder }
+import ./paths { find_in_text }
 import ./script { find_in_script }
 import ./style { find_in_style }
 
@@ -39,11 +40,18 @@ pub fn find_in_markup(edit finder: Finder, source: Str) {
         is_empty = tag.foreign and tag.is_self_closing
         if tag.name is "script" | "style" and not is_empty { open_code = tag }
       }
-      :text(text) => if open_code is not none { code.add(text) }
+      :text(text) => if open_code is not none {
+        code.add(text)
+      } else {
+        find_in_text(edit finder, text)
+      }
       :end(_) => if open_code.take() is some(tag) {
         find_in_code(edit finder, tag, replace(edit code, ""))
       }
-      :comment(text) => find_in_instruction(edit finder, text)
+      :comment(text) => {
+        find_in_text(edit finder, text)
+        find_in_instruction(edit finder, text)
+      }
     }
   }
 
@@ -63,6 +71,8 @@ fn find_in_tag(edit finder: Finder, tag: Tag) {
   is_fetched_link =
     tag.name == "link" and relations.words().any(word => fetched_relations.has(word))
   for (attribute, value) in tag.attributes {
+    find_in_text(edit finder, value)
+
     // A template's placeholder is filled in later.
     if value.contains("\{\{") or value.contains("$\{") { continue }
 
@@ -100,5 +110,7 @@ fn find_in_code(edit finder: Finder, tag: Tag, code: Str) {
     find_in_script(edit finder, code, :import_map)
   } else if kind == "" or kind == "module" or kind.contains("script") or kind.contains("json") {
     find_in_script(edit finder, code, :code)
+  } else {
+    find_in_text(edit finder, code)
   }
 }

@@ -61,7 +61,7 @@ test "links, comments and placeholders aren't needed" {
 }
 
 test "a link to a file is a mention" {
-  expect found(`<a href="size guide.pdf">`).mentions == ["size guide.pdf"]
+  expect found(`<a href="size guide.pdf">`).mentions == ["guide.pdf", "size guide.pdf"]
 }
 
 test "any text can be scanned" (text: Text) { _ = found("<img srcset='{text}'><style>{text}") }

@@ -2,6 +2,7 @@
 import /src/formats { format_of, Format }
 import ./finder { Finder, References }
 import ./markup { find_in_markup }
+import ./paths { find_in_source, find_in_text }
 import ./script { find_in_script }
 import ./style { find_in_style }
 
@@ -28,31 +29,14 @@ pub fn find(name: Str, bytes: [u8], own_hosts: [Text]) -> References {
 
   text = (bytes.strip_prefix("\u{feff}") else bytes).utf8_lossy()
   var finder = Finder(name, own_hosts)
-  mention_paths(edit finder, text)
+  find_in_source(edit finder, text)
   match format {
     :style_sheet => find_in_style(edit finder, text)
     :script | :json => find_in_script(edit finder, text, :code)
     :web_manifest => find_in_script(edit finder, text, :web_manifest)
     :page | :svg => find_in_markup(edit finder, text)
-    else => {}
+    else => find_in_text(edit finder, text)
   }
 
   finder.references()
-}
-
-const separators = ascii_set_where(byte => {
-  not (byte.is_letter() or byte.is_digit() or "-._~/@%".has(byte))
-})
-
-// Mentions whatever looks like a file's path, wherever it is. This knows no syntax, so a file that
-// a scanner misreads still keeps what it names.
-fn mention_paths(edit finder: Finder, text: Str) {
-  var rest = text
-  while rest != "" {
-    end = rest.find_in_or_end(separators)
-    word = rest[..end].trim_end_chars(".")
-    is_call = rest.get(end) == '('  // as in `items.map(…)`
-    if not is_call and format_of(word) != :unknown { finder.mention(word) }
-    rest = rest[end..].trim_start_chars(separators)
-  }
 }

@@ -3,8 +3,8 @@ import ./finder { TooManyReferences }
 fn found(name: Str, text: Str) -> References { find(name, text, ["cdn.example"]) }
 
 test "a path in any text is a mention, from the file's folder and from the top" {
-  expect found("docs/a.txt", "See img/b.png.")
-    == References { mentions: ["docs/img/b.png", "img/b.png"] }
+  mentions: List<Text> = ["See img/b.png", "docs/See img/b.png", "docs/img/b.png", "img/b.png"]
+  expect found("docs/a.txt", "See img/b.png.") == References { mentions }
   expect found("a.xml", "<loc>https://any.example/v2/assets/b.png</loc>").mentions.has("b.png")
   expect found("js/a.js", "//# sourceMappingURL=a.js.map").mentions.has("js/a.js.map")
 }

@@ -2,6 +2,7 @@
 import /src/formats { extension_of }
 import ./address { query_or_fragment }
 import ./finder { Finder }
+import ./paths { find_in_text }
 import ./script_lexer { Lexer }
 
 // `code` also covers any JSON whose fields have no known meaning.
@@ -14,6 +15,7 @@ pub fn find_in_script(edit finder: Finder, source: Str, dialect: Dialect) {
   var lexer = Lexer(source)
   var before = ["", "", ""]  // the last three tokens, with the latest last
   while lexer.next() is some(token) {
+    if token is :string(text) | :template_part(text) { find_in_text(edit finder, text) }
     if token is :string(text) {
       match use_of(text, before, lexer, dialect) {
         :module => if is_url_specifier(text) { finder.need(text) } else { finder.mention(text) }
@@ -29,7 +31,7 @@ pub fn find_in_script(edit finder: Finder, source: Str, dialect: Dialect) {
       match token {
         :word(text) | :mark(text) => text
         :string(text) => if text == "src" { `"src"` } else { "" }
-        :other_value => ""
+        :template_part(_) | :regular_expression => ""
       },
     ]
   }

@@ -2,9 +2,9 @@
 // regular expressions and templates.
 import scan { Scanner }
 
-// A `word` is a name, a keyword or a number. A template with no `${…}` is a `string`. `other_value`
-// is a regular expression, or the end of any other template.
-pub type Token = word(Str) | mark(Str) | string(Text) | other_value
+// A `word` is a name, a keyword or a number. A template with no `${…}` is a `string`, and any
+// other has a `template_part` on each side of those.
+pub type Token = word(Str) | mark(Str) | string(Text) | template_part(Text) | regular_expression
 
 // What a `(` or a `{` began.
 type Bracket = condition | substitution | plain
@@ -114,14 +114,14 @@ fn Lexer.read_template(edit self, is_start: Bool) -> Token {
   while @scanner.next() is some(char) and char != '`' {
     if char == '$' and @scanner.eat("\{") {
       @open_brackets.push(:substitution)
-      return :mark("$\{")
+      return :template_part(text)
     }
 
     if char == '\\' { @read_escape(edit text) } else { text.push_char(char) }
   }
 
   @slash_divides = true
-  if is_start { :string(text) } else { :other_value }
+  if is_start { :string(text) } else { :template_part(text) }
 }
 
 // Adds what the escape after a backslash stands for.
@@ -169,5 +169,5 @@ fn Lexer.skip_regular_expression(edit self) -> Token {
   }
 
   @slash_divides = true
-  :other_value
+  :regular_expression
 }

@@ -1,6 +1,7 @@
 // Finds the URLs in CSS.
 import scan { Scanner }
 import ./finder { Finder }
+import ./paths { find_in_text }
 
 const spaces = ascii_set(" \t\r\n\u{c}")
 
@@ -32,6 +33,7 @@ pub fn find_in_style(edit finder: Finder, css: Str) {
           text = read_until(edit scanner, quote)
           is_url = follows_import or open_functions.last() == true
           if is_url { finder.need(text) } else { finder.mention(text) }
+          find_in_text(edit finder, text)
         }
         some(')') => _ = open_functions.pop()
         some('\\') => _ = scanner.next()  // as in the class name `w-1\/2` or `before\'`
