@@ -1,9 +1,11 @@
 // Mentions whatever looks like a file's path. This knows no syntax, so it also finds the paths in a
 // page or a style sheet that's inside a string, and in a file that a scanner misreads.
+import html
 import /src/formats { extension_of, format_of }
 import /src/names { max_name_bytes }
 import ./address { mount }
 import ./finder { Finder }
+import ./script_lexer
 
 const separators = ascii_set_where(byte => {
   not (byte.is_letter() or byte.is_digit() or "-._~/@%".has(byte))
@@ -37,7 +39,34 @@ pub fn find_in_source(edit finder: Finder, source: Str) {
 }
 
 // For a string, an attribute or any other text that isn't code.
-pub fn find_in_text(edit finder: Finder, text: Str) {
+pub fn find_in_text(edit finder: Finder, text: Str, layers_left: Int = max_layers) {
+  find_in_layer(edit finder, text)
+  if layers_left > 0 and unescaped(text) is some(inner) {
+    find_in_text(edit finder, inner, layers_left - 1)
+  }
+}
+
+// A path may have been escaped several times, as in a resizer's URL in some JSON in an attribute.
+const max_layers = 4
+const escape_marks = ascii_set("\\&%")
+
+// Undoes one layer of escapes, or returns none if there are none.
+fn unescaped(text: Str) -> Text? {
+  _ = try text.find_in(escape_marks)
+  if text.has('\\') { return script_lexer.unescape(text) }
+
+  without_entities = html.unescape_attribute(text)
+  if without_entities != text { return without_entities }
+
+  // An escaped slash shows that there's one URL inside another.
+  if text.contains("%2F") or text.contains("%2f") {
+    text.percent_decode_lenient().utf8_lossy()
+  } else {
+    none
+  }
+}
+
+fn find_in_layer(edit finder: Finder, text: Str) {
   var last_slash = -1
   for_each_word(text, (start, end) => {
     word = text[start..end]

@@ -133,6 +133,24 @@ test "a name is found whatever characters it has" (stem: Stem, is_known: Bool, p
   }
 }
 
+type Wrapping = in_json | in_ascii_json | in_attribute
+
+fn Wrapping.around(self, text: Str) -> Text {
+  match self {
+    :in_json => "[{json.quote(text).replace("/", `\/`)}]"
+    :in_ascii_json => "[{json.quote(text).replace("/", `\u002F`).replace("é", `\u00e9`)}]"
+    :in_attribute => "<p title=\"{html_escaped(text).replace("/", "&#x2F;")}\">"
+  }
+}
+
+test "a path is found under several layers of escapes" {
+  name = each("m/a.png", "m/R&D café.glb")
+  path = "/assets/{name}"
+  var text = each(path, "/resize?url={path.percent_encode()}&width=640")
+  for _ in 0..each(0..=2) { text = each(Wrapping.all).around(text) }
+  for holder in Holder.all { expect is_found(name, holder.file, holder.source(text)) }
+}
+
 test "numbers and code aren't paths" {
   (file, source) = each(
     ("a.svg", `<svg><path d="M1.5 2.25l.5-3.5zm1 2"/></svg>`),

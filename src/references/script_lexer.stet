@@ -124,6 +124,16 @@ fn Lexer.read_template(edit self, is_start: Bool) -> Token {
   if is_start { :string(text) } else { :template_part(text) }
 }
 
+// Returns what `escaped` would stand for inside a string.
+pub fn unescape(escaped: Str) -> Text {
+  var lexer = Lexer { scanner: scan.new(escaped) }, text = ""
+  loop {
+    text.add(lexer.scanner.eat_until('\\'))
+    if not lexer.scanner.eat("\\") { return text }
+    lexer.read_escape(edit text)
+  }
+}
+
 // Adds what the escape after a backslash stands for.
 fn Lexer.read_escape(edit self, edit text: Text) {
   match @scanner.next() else return {
