@@ -74,5 +74,17 @@ pub fn format_of(path: Str) -> Format {
   format_for((extension_of(path) else return :unknown).lower_ascii())
 }
 
+// These are served as plain bytes, but text that ends in one is as clearly a file's name.
+fn is_other_asset(extension: Str) -> Bool {
+  extension is "glb" | "gltf" | "usdz" | "ktx2" | "hdr" | "bin" | "eot" | "ttc" | "apng" | "bmp"
+    | "cur" | "heic" | "jxl" | "svgz" | "tif" | "tiff" | "aac" | "flac" | "m4a" | "ogg" | "opus"
+    | "wav" | "m3u8" | "m4v" | "mov" | "mpd" | "ogv" | "lottie" | "riv" | "csv" | "zip"
+}
+
+pub fn has_known_extension(path: Str) -> Bool {
+  extension = (extension_of(path) else return false).lower_ascii()
+  format_for(extension) != :unknown or is_other_asset(extension)
+}
+
 expect format_of("js/app.3f9a.js") == :script and format_of("HERO.JPG") == :jpeg
 expect format_of(each("js", "a.js/b", "a.", "model.glb")) == :unknown

@@ -1,5 +1,5 @@
 // Collects the names that one file refers to. The scanners say how sure they are of each URL.
-import /src/formats { extension_of, format_of }
+import /src/formats { extension_of, has_known_extension }
 import /src/names { is_name }
 import ./address { Address, mount, query_or_fragment }
 
@@ -38,7 +38,7 @@ pub fn Finder.note_string(edit self, text: Str) {
   is_absolute = ["/", "http://", "https://"].any(prefix => text.starts_with(prefix))
   if is_absolute
       and @own_file(text) is some(name)
-      and format_of(name) != :unknown
+      and has_known_extension(name)
       and name.find_in(pattern_marks) is none {
     @need(text)
   } else {
@@ -63,7 +63,7 @@ fn could_name_a_file(path: Str) -> Bool {
   if path.contains(mount) { return true }
 
   extension_of(path) is not none
-    and (format_of(path) != :unknown or path.bytes.any(byte => byte == '/' or byte.is_digit()))
+    and (has_known_extension(path) or path.bytes.any(byte => byte == '/' or byte.is_digit()))
 }
 
 fn Finder.add_mention(edit self, name: Str) {

@@ -1,7 +1,7 @@
 // Mentions whatever looks like a file's path. This knows no syntax, so it also finds the paths in a
 // page or a style sheet that's inside a string, and in a file that a scanner misreads.
 import html
-import /src/formats { extension_of, format_of }
+import /src/formats { extension_of, has_known_extension }
 import /src/names { max_name_bytes }
 import ./address { mount }
 import ./finder { Finder }
@@ -34,7 +34,7 @@ pub fn find_in_source(edit finder: Finder, source: Str) {
     if is_call(source, end) { return }
 
     word = source[start..end]
-    if format_of(word) != :unknown or word.contains(mount) { finder.mention(word) }
+    if has_known_extension(word) or word.contains(mount) { finder.mention(word) }
   })
 }
 
@@ -75,7 +75,7 @@ fn find_in_layer(edit finder: Finder, text: Str) {
     if word.contains(mount) { return finder.mention(word) }
 
     extension = extension_of(word) else return
-    if format_of(word) != :unknown { return mention_endings(edit finder, text, start, end) }
+    if has_known_extension(word) { return mention_endings(edit finder, text, start, end) }
 
     is_selector_or_property = last_slash < start and text.get(end) is some('{' | '=' | '[')
     if is_selector_or_property { return }

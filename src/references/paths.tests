@@ -100,6 +100,7 @@ test "a path inside a longer string is found" {
     ("m/3f9a", `x="/assets/m/3f9a"`),
     ("m/3f9a", `x="<img src=/assets/m/3f9a>"`),
     ("m/shoe.glb", `// /assets/m/shoe.glb`),
+    ("m/shoe.xyz", `// /assets/m/shoe.xyz`),
   )
 
   expect is_found(name, "js/a.js", source)

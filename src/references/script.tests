@@ -52,6 +52,12 @@ test "the lists that bundlers write are mentions" {
   expect found(`e.exports = r.p + "3f9a.glb"`).mentions.has("3f9a.glb")
 }
 
+test "a model or a sound counts just as a picture does" {
+  name = "shoe-BxKqZwAe.{each("png", "glb", "USDZ", "eot", "wav")}"
+  expect found("load('/assets/{name}')").needs == [name]
+  expect found("e.exports = r.p + '{name}'").mentions.has(name)
+}
+
 test "a message's key isn't a mention" { expect found(`{"cart.title": "Cart"}`) == References {} }
 
 test "an import map needs its targets, and a web manifest its pictures" {
