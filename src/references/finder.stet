@@ -46,15 +46,21 @@ pub fn Finder.note_string(edit self, text: Str) {
   }
 }
 
-// Notes text that may be a URL. A script can join it to any prefix, so it's tried from the top of
-// the store as well as from this file's folder.
+// Notes text that may be a URL. A script can join it to any prefix, and a browser takes it from the
+// page's folder and not the script's. So it's tried from this file's folder and each one above it.
 pub fn Finder.mention(edit self, text: Str) {
   if not could_name_a_file(text.trim().cut_in(query_or_fragment).0) { return }
 
-  from_file = @base.resolve(text)?.file_name()
-  from_top = Address { path: "/" }.resolve(text)?.possible_names() else []
-  if from_file is some(name) { @add_mention(name) }
-  for name in from_top { @add_mention(name) }
+  if @base.resolve(text)?.file_name() is some(name) { @add_mention(name) }
+  from_top = Address { path: "/" }.resolve(text) else return
+  for name in from_top.possible_names() { @add_mention(name) }
+  if from_top.host is not none or text.starts_with("/") { return }
+
+  var folder = @name.cut_last('/').0
+  while folder.cut_last('/') is (parent, some(_)) {
+    if Address.of_file(folder).resolve(text)?.file_name() is some(name) { @add_mention(name) }
+    folder = parent
+  }
 }
 
 // Scripts are full of keys such as "cart.title". With an unknown extension, it takes a folder or a

@@ -9,6 +9,12 @@ test "a path in any text is a mention, from the file's folder and from the top" 
   expect found("js/a.js", "//# sourceMappingURL=a.js.map").mentions.has("js/a.js.map")
 }
 
+test "a relative path is also tried from the folders between, where the page may be" {
+  expect found("shop/v2/js/a.js", `picture.src = "img/b.png"`).mentions
+    == ["img/b.png", "shop/img/b.png", "shop/v2/img/b.png", "shop/v2/js/img/b.png"]
+  expect found("shop/v2/js/a.js", `picture.src = "/img/b.png"`).mentions == ["img/b.png"]
+}
+
 test "a file's extension chooses its scanner" {
   (name, text) = each(
     ("a.css", "@import 'b';"),
