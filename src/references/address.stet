@@ -37,6 +37,12 @@ pub fn Address.resolve(self, reference: Str) -> Address? {
   Address { host: @host, path: url.remove_dot_segments(path) }
 }
 
+pub fn is_absolute(reference: Str) -> Bool {
+  ["/", "http://", "https://"].any(prefix => {
+    reference.first_bytes(prefix.size).equals_no_case_ascii(prefix)
+  })
+}
+
 // Returns none if there's a scheme other than http and https.
 fn without_web_scheme(reference: Str) -> Str? {
   (scheme, rest) = reference.cut(':')

@@ -1,7 +1,7 @@
 // Collects the names that one file refers to. The scanners say how sure they are of each URL.
 import /src/formats { extension_of, has_known_extension }
 import /src/names { is_name }
-import ./address { Address, mount, query_or_fragment }
+import ./address { Address, is_absolute, mount, query_or_fragment }
 
 // A file's references, sorted. A browser is sure to fetch those in `needs`. Those in `mentions` are
 // guesses, which only count if a file has been uploaded under that name.
@@ -35,8 +35,7 @@ const pattern_marks = ascii_set(" *:%$\{}[]()<>|,")
 // Notes a whole string or attribute, whatever it's for. If it spells out a path into the store,
 // it's taken to be fetched, unless it looks like a pattern or a list.
 pub fn Finder.note_string(edit self, text: Str) {
-  is_absolute = ["/", "http://", "https://"].any(prefix => text.starts_with(prefix))
-  if is_absolute
+  if is_absolute(text)
       and @own_file(text) is some(name)
       and has_known_extension(name)
       and name.find_in(pattern_marks) is none {

@@ -67,6 +67,7 @@ fn find_in_instruction(edit finder: Finder, comment: Str) {
 }
 
 fn find_in_tag(edit finder: Finder, tag: Tag) {
+  element = tag.name.cut(':').1 else tag.name  // without a namespace, as in `svg:image`
   relations = (tag.get("rel") else "").lower_ascii()
   is_fetched_link =
     tag.name == "link" and relations.words().any(word => fetched_relations.has(word))
@@ -79,7 +80,7 @@ fn find_in_tag(edit finder: Finder, tag: Tag) {
     match if is_fetched_link and attribute == "href" {
       Use.url
     } else {
-      use_of(tag.name, attribute)
+      use_of(element, attribute)
     } {
       :url => finder.need(value)
       :url_list => find_in_srcset(edit finder, value)

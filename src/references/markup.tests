@@ -12,6 +12,9 @@ test "every way that a page loads a file is needed" {
     `<img src="&#98;.png?a=1&amp;b=2">`,
     `<script type="module" src="/assets/b.png"></script>`,
     `<link href="b.png" rel="Shortcut Icon">`,
+    `<iframe src="b.png"></iframe>`,
+    `<object data="b.png"></object>`,
+    `<link rel="preload" as="image" imagesrcset="b.png 2x">`,
     `<video poster="b.png"></video>`,
     `<p style="background: url(&quot;b.png&quot;)">`,
     `<style>p { background: url(b.png) }</style>`,
@@ -30,6 +33,7 @@ test "every way that a page loads a file is needed" {
 test "so is every way that an SVG does" {
   element = each(
     `<image href="b.png"/>`,
+    `<svg:image href="b.png"/>`,
     `<use xlink:href="b.png#cart"/>`,
     `<path fill="url(b.png#shade)" mask="url(#hole)"/>`,
     `<style><![CDATA[ a > b { fill: url(b.png) } ]]></style>`,

@@ -1,6 +1,6 @@
 // Finds the URLs in JavaScript and JSON.
 import /src/formats { extension_of }
-import ./address { query_or_fragment }
+import ./address { is_absolute, query_or_fragment }
 import ./finder { Finder }
 import ./paths { find_in_text }
 import ./script_lexer { Lexer }
@@ -58,5 +58,5 @@ fn use_of(text: Str, before: [Str; 3], lexer: Lexer, dialect: Dialect) -> Use {
 
 // Any other specifier, such as "react", is looked up in the page's import map.
 fn is_url_specifier(specifier: Str) -> Bool {
-  ["/", "./", "../", "http://", "https://"].any(prefix => specifier.starts_with(prefix))
+  is_absolute(specifier) or specifier.starts_with("./") or specifier.starts_with("../")
 }

@@ -12,6 +12,7 @@ test "every way of loading a module or a URL is needed" {
     `import{a as b}from"./b.js";`,
     `import data from '../js/b.js' with { type: "json" }`,
     `export * from /* all */ "/assets/js/b.js"`,
+    `import "HTTPS://cdn.example/assets/js/b.js"`,
     `const b = await import("./b.js")`,
     "import(/* webpackIgnore: true */ `./b.js`, options)",
     `new Worker(new URL("b.js?worker", import.meta.url))`,

@@ -20,7 +20,7 @@ pub fn find_in_style(edit finder: Finder, css: Str) {
   var follows_import = false
   while scanner.skip_to_token() is not none {
     is_at_rule = scanner.eat("@")
-    word = scanner.eat_chars_while(is_name_char).lower_ascii()
+    word = read_name(edit scanner)
     if scanner.eat("(") {
       if word == "url" and not is_at_string(edit scanner) {
         finder.need(read_until(edit scanner, ')'))
@@ -36,7 +36,6 @@ pub fn find_in_style(edit finder: Finder, css: Str) {
           find_in_text(edit finder, text)
         }
         some(')') => _ = open_functions.pop()
-        some('\\') => _ = scanner.next()  // as in the class name `w-1\/2` or `before\'`
         else => {}
       }
     }
@@ -44,6 +43,19 @@ pub fn find_in_style(edit finder: Finder, css: Str) {
     follows_import = is_at_rule and word == "import"
   }
 }
+
+// Returns it in lower case. It may have escapes, as in the class name `w-1\/2` or `before\'`.
+fn read_name(edit scanner: Scanner) -> Text {
+  var name = scanner.eat_chars_while(is_name_char).lower_ascii()
+  while scanner.eat("\\") {
+    if read_escape(edit scanner) is some(char) { name.push_char(char.lower_ascii()) }
+    name.add(scanner.eat_chars_while(is_name_char).lower_ascii())
+  }
+
+  name
+}
+
+fn is_line_break(char: Char) -> Bool { char is '\n' | '\r' | '\u{c}' }
 
 fn is_at_string(edit scanner: Scanner) -> Bool {
   scanner.skip_while(spaces)
@@ -54,7 +66,9 @@ fn is_at_string(edit scanner: Scanner) -> Bool {
 // that was left open.
 fn read_until(edit scanner: Scanner, closer: Char) -> Text {
   var text = ""
-  while scanner.next() is some(char) and char != closer and (char != '\n' or closer == ')') {
+  while scanner.next() is some(char)
+      and char != closer
+      and (closer == ')' or not is_line_break(char)) {
     if char != '\\' {
       text.push_char(char)
     } else if read_escape(edit scanner) is some(escaped) {
@@ -67,7 +81,9 @@ fn read_until(edit scanner: Scanner, closer: Char) -> Text {
 
 // Reads what follows a backslash. Returns none for a line break, which only continues the string.
 fn read_escape(edit scanner: Scanner) -> Char? {
-  if scanner.eat("\r\n") or scanner.eat("\n") { return none }
+  for line_break in ["\r\n", "\n", "\r", "\u{c}"] {
+    if scanner.eat(line_break) { return none }
+  }
 
   var code: u32 = 0, digit_count = 0
   while digit_count < 6 and scanner.peek()?.to_digit(16) is some(digit) {

@@ -20,6 +20,10 @@ test "every way of writing a URL is needed" {
     `p { background: url(\62 \.png) }`,
     `.a\'b { content: "\"/*" } p { background: url(b.png) }`,
     "p \{ content: 'open\n} q \{ background: url(b.png) }",
+    "p \{ content: 'open\r} q \{ background: url(b.png) }",
+    "@import 'b\\\r\n.\\\rp\\\nng';",
+    `@\69mport "b.png";`,
+    `p { background: \55 rl(b.png) }`,
   )
 
   expect found(css).needs == ["b.png"]
