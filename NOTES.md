@@ -38,6 +38,7 @@ SPEC.md doesn't settle these. Each has the answer that the service gives today.
   more than 200,000 possible names.
 - References are followed through files that were cleaned up, since an open tab may have them cached.
 - The rollback releases are the most recently live ones, each counted once, without the live one.
-- Visits are timed by this server's clock, and a report never shortens a hold.
+- Holds are timed by this server's clock. A report, an upload or a declaration never shortens one, even
+  if that clock has been set back.
 - A new policy applies at once, including to earlier visits and deploys.
 - Uploaded pages and scripts are trusted, and are served without limits on the scripts that they run.

@@ -4,6 +4,9 @@ part of state
 // What became of an upload or a declaration. `taken` means that its name stands for something else.
 pub type Outcome = created | repeated | taken
 
+// The clock may have been set back, and that mustn't shorten a hold.
+fn renewed(saved: Moment?, now: Moment) -> Moment { max(saved else now, now) }
+
 // ## Files
 
 fn hash_of(bytes: [u8]) -> Text { codec.hex(sha256.sha256(bytes)) }
@@ -20,7 +23,8 @@ pub fn State.upload(
   claim if result is :taken {
     identical(self, old self)
   } else {
-    @stored.contents().get(name)?.uploaded_at == now
+    @stored.contents().get(name)?.uploaded_at
+      == max((old @stored).contents().get(name)?.uploaded_at else now, now)
   }
 
   claim if not (old self).files.contents().has(name) {
@@ -34,7 +38,11 @@ pub fn State.upload(
   }
 
   earlier = @stored.get(name)
-  @stored.put(name, StoredFile { size: bytes.size, uploaded_at: now })
+  @stored.put(name, StoredFile {
+    size: bytes.size,
+    uploaded_at: renewed(earlier?.uploaded_at, now),
+  })
+
   if earlier is not none { return :repeated }
 
   @contents.put(name, copy bytes)
@@ -53,7 +61,7 @@ pub fn State.declare(edit self, id: Str, names: [Text], now: Moment) -> Outcome 
   entries.dedup()
   if @entries.get(id) is some(known) {
     if known != entries { return :taken }
-    _ = @releases.update(id, release => { release.declared_at = now })
+    _ = @releases.update(id, release => { release.declared_at = renewed(release.declared_at, now) })
     return :repeated
   }
 
@@ -151,5 +159,5 @@ pub fn State.record_visit(edit self, id: Str, now: Moment) -> Bool {
   claim result == (old @releases).has(id)
   claim if result { @was_visited_since(id, now) }
 
-  @releases.update(id, release => { release.visited_at = max(release.visited_at else now, now) })
+  @releases.update(id, release => { release.visited_at = renewed(release.visited_at, now) })
 }

@@ -247,6 +247,18 @@ test "a report under a slow clock doesn't shorten a hold" {
   })
 }
 
+test "nor does an upload or a declaration that's repeated under one" {
+  with_server(() => {
+    _ = upload("b.js", "b")
+    _ = declare("r1", ["a.js"])
+    move_clock(-48h)
+    expect upload("b.js", "b").status() == 200 and declare("r1", ["a.js"]).status() == 200
+    move_clock(49h)
+    expect reasons_to_keep("r1") == ["declared"]
+    expect run_cleanup() == 0
+  })
+}
+
 test "a new policy applies at once to what has already happened, and is saved" {
   with_server(() => {
     for id in ["r1", "r2", "r3"] { deploy(id) }

@@ -88,6 +88,21 @@ pub State is saved_state.Stored {
       tx.keeps_rule("a release is never forgotten or given other entries", releases_are_permanent)
     proved require kept_releases_are_permanent
 
+    upload_times_advance = stored.all_changes(before.stored, (_, old_file, new_file) => {
+      new_file is none or stays_or_advances(old_file?.uploaded_at, new_file?.uploaded_at, tx.now)
+    })
+
+    release_times_advance = releases.all_changes(before.releases, (_, old_release, new_release) => {
+      stays_or_advances(old_release?.declared_at, new_release?.declared_at, tx.now)
+        and stays_or_advances(old_release?.visited_at, new_release?.visited_at, tx.now)
+    })
+
+    kept_times_advance = tx.keeps_rule(
+      "a time that keeps files only moves forward, to the present",
+      upload_times_advance and release_times_advance,
+    )
+    proved require kept_times_advance
+
     // The last two rules need a search. Each is guarded by the code's own search, and is proved in
     // terms of chains of references, which don't depend on it.
     goes_live_whole = live == before.live
@@ -105,6 +120,10 @@ pub State is saved_state.Stored {
       if before.is_kept(name, tx.now) { stored.contents().has(name) }
     }
   }
+}
+
+fn stays_or_advances(before: Moment?, after: Moment?, now: Moment) -> Bool {
+  after == before or (after == now and (before else now) <= now)
 }
 
 fn State.has_lost_no_kept_file(self, before: State, now: Moment) -> Bool {

@@ -54,6 +54,39 @@ test "a release is never forgotten or given other entries" {
   expect broken_rule(shop(), state => state.releases.remove("r1")) == rule
 }
 
+fn State.edit_release(edit self, id: Str, change: fn(edit Release)) {
+  expect @releases.update(id, change)
+}
+
+test "a time that keeps files only moves forward, to the present" {
+  rule = "a time that keeps files only moves forward, to the present"
+  var before = shop()
+  _ = before.record_visit("r1", dawn)
+  (now, saved, expected) = each(
+    (dawn + 2h, dawn + 2h, ""),
+    (dawn + 2h, dawn + 1h, rule),
+    (dawn + 2h, dawn + 3h, rule),
+    (dawn + 2h, dawn - 1h, rule),
+    (dawn - 1h, dawn - 1h, rule),
+  )
+
+  expect expected == broken_rule(before, now: now, change: state => match each(0..3) {
+    0 => state.edit_release("r1", release => { release.visited_at = saved })
+    1 => state.edit_release("r1", release => { release.declared_at = saved })
+    else => state.stored.put("a", StoredFile { size: 1, uploaded_at: saved })
+  })
+}
+
+test "a visit is never forgotten, and nothing new is backdated" {
+  rule = "a time that keeps files only moves forward, to the present"
+  var before = shop()
+  _ = before.record_visit("r1", dawn)
+  unvisited = Release { declared_at: dawn }
+  expect broken_rule(before, state => state.releases.put("r1", unvisited)) == rule
+  expect broken_rule(before, state => state.add_file("c"), dawn + 1h) == rule
+  expect broken_rule(before, state => { _ = state.declare("r2", ["a"], dawn) }, dawn + 1h) == rule
+}
+
 test "a release only goes live with all of its files" {
   rule = "a release only goes live with all of its files"
   var before = shop()
