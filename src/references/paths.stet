@@ -39,10 +39,12 @@ pub fn find_in_source(edit finder: Finder, source: Str) {
 }
 
 // For a string, an attribute or any other text that isn't code.
-pub fn find_in_text(edit finder: Finder, text: Str, layers_left: Int = max_layers) {
+pub fn find_in_text(edit finder: Finder, text: Str) {
   find_in_layer(edit finder, text)
-  if layers_left > 0 and unescaped(text) is some(inner) {
-    find_in_text(edit finder, inner, layers_left - 1)
+  var layer = unescaped(text) else return
+  for _ in 0..max_layers {
+    find_in_layer(edit finder, layer)
+    layer = unescaped(layer) else return
   }
 }
 
