@@ -130,9 +130,9 @@ pub fn State.go_live(edit self, id: Str, now: Moment) -> Deploy {
     // Shoppers have it open at this moment, whether or not a storefront has said so yet.
     _ = @record_visit(outgoing, now)
     @replaced.insert(0, outgoing)
-    @replaced.truncate(max_rollback_releases)
   }
 
+  @replaced.truncate(max_rollback_releases)
   :done
 }
 

@@ -50,7 +50,7 @@ pub const database = saved_state.Database<State>.new()
 
 pub State is saved_state.Stored {
   fn rules(before: State, after: State, edit tx: Tx) {
-    State { files, stored, contents, releases, entries, live, replaced: _, policy: _ } = after
+    State { files, stored, contents, releases, entries, live, replaced, policy: _ } = after
 
     names_are_permanent = files.all_old_rows(before.files, _ => false)
     kept_names_are_permanent =
@@ -103,7 +103,7 @@ pub State is saved_state.Stored {
     )
     proved require kept_times_advance
 
-    // The last two rules need a search. Each is guarded by the code's own search, and is proved in
+    // The next two rules need a search. Each is guarded by the code's own search, and is proved in
     // terms of chains of references, which don't depend on it.
     goes_live_whole = live == before.live
       or (live is some(id) and releases.has(id) and after.missing_from(id).is_empty())
@@ -119,11 +119,43 @@ pub State is saved_state.Stored {
     proved require tx.skips_proof or every name, _ in before.stored.contents() {
       if before.is_kept(name, tx.now) { stored.contents().has(name) }
     }
+
+    deploys_are_dated = releases.all_changes(before.releases, (id, old_release, new_release) => {
+      new_release?.went_live_at == old_release?.went_live_at or (live == id and before.live != id)
+    })
+
+    kept_deploys_are_recorded = tx.keeps_rule(
+      "a deploy dates the incoming release, and counts the outgoing one as visited",
+      deploys_are_dated and (live == before.live or after.has_recorded_deploy(before, tx.now)),
+    )
+    proved require kept_deploys_are_recorded
+
+    rollbacks_follow_deploys = if live == before.live {
+      replaced == before.replaced
+    } else {
+      var others = before.replaced.filter(id => live != id)
+      if before.live is some(outgoing) { others.insert(0, outgoing) }
+      replaced == others.first_items(max_rollback_releases)
+    }
+
+    kept_rollbacks_follow_deploys = tx.keeps_rule(
+      "the rollback list is the other releases that have been live, most recent first",
+      rollbacks_follow_deploys,
+    )
+    proved require kept_rollbacks_follow_deploys
   }
 }
 
 fn stays_or_advances(before: Moment?, after: Moment?, now: Moment) -> Bool {
   after == before or (after == now and (before else now) <= now)
+}
+
+fn State.has_recorded_deploy(self, before: State, now: Moment) -> Bool {
+  incoming = @live else return false
+  if @releases.get(incoming)?.went_live_at != now { return false }
+
+  outgoing = @releases.get(before.live else return true) else return true
+  outgoing.visited_at is some(at) and at >= now
 }
 
 fn State.has_lost_no_kept_file(self, before: State, now: Moment) -> Bool {

@@ -16,6 +16,18 @@ fn shop() -> State {
   state
 }
 
+fn State.deploy(edit self, id: Str, now: Moment = dawn) {
+  _ = @declare(id, ["a"], now)
+  expect @go_live(id, now) is :done
+}
+
+// Releases r1, r2 and so on have each been live in turn.
+fn after_deploys(count: Int) -> State {
+  var state = shop()
+  for n in 1..=count { state.deploy("r{n}") }
+  state
+}
+
 // Returns the name of the rule that a change breaks, or "" if it's allowed.
 fn broken_rule(before: State, change: fn(edit State), now: Moment = dawn) -> Text {
   var after = copy before, tx = saved_state.fake_tx("", now)
@@ -91,9 +103,10 @@ test "a release only goes live with all of its files" {
   rule = "a release only goes live with all of its files"
   var before = shop()
   _ = before.declare("r2", ["a", "lost"], dawn)
-  expect broken_rule(before, state => state.live = "r1") == ""
+  expect broken_rule(before, state => state.deploy("r1")) == ""
   expect broken_rule(before, state => state.live = "r2") == rule
   expect broken_rule(before, state => state.live = "r3") == rule
+  expect broken_rule(after_deploys(1), state => state.live = none) == rule
 }
 
 fn State.drop(edit self, name: Str) {
@@ -108,6 +121,48 @@ test "a file that's kept is never removed" {
   expect broken_rule(before, state => state.drop("b"), dawn + 6h) == ""
   expect before.go_live("r1", dawn) is :done
   expect broken_rule(before, state => state.drop("b"), dawn + 6h) == rule
+}
+
+// Returns the rule that's broken by a deploy an hour after dawn that also makes this slip.
+fn broken_by_deploy(before: State, id: Str, slip: fn(edit State)) -> Text {
+  broken_rule(before, now: dawn + 1h, change: state => {
+    state.deploy(id, dawn + 1h)
+    slip(edit state)
+  })
+}
+
+test "a deploy dates the incoming release, and counts the outgoing one as visited" {
+  rule = "a deploy dates the incoming release, and counts the outgoing one as visited"
+  before = after_deploys(2)
+  expect broken_by_deploy(before, "r3", _ => {}) == ""
+  expect rule == broken_by_deploy(before, "r3", state => {
+    state.edit_release(each("r1", "r2", "r3"), release => { release.went_live_at = none })
+  })
+
+  expect rule == broken_by_deploy(before, "r3", state => {
+    state.edit_release("r2", release => { release.visited_at = none })
+  })
+}
+
+test "the rollback list is the other releases that have been live, most recent first" {
+  rule = "the rollback list is the other releases that have been live, most recent first"
+  before = after_deploys(4)
+  expect broken_rule(before, state => state.replaced.truncate(2)) == rule
+  expect broken_rule(before, state => state.replaced.swap(1, 2)) == rule
+  expect broken_by_deploy(before, "r2", state => state.replaced = ["r4", "r3", "r1"]) == ""
+
+  wrong =
+    each("r4 r3", "r3 r1", "r4 r1 r3", "r4 r3 r2 r1", "r4 r4 r3 r1").words().map(id => copy id)
+  expect broken_by_deploy(before, "r2", state => state.replaced = wrong) == rule
+}
+
+test "the largest policy keeps a hundred releases for rollback, even if it's set later" {
+  var state = after_deploys(101)
+  expect broken_by_deploy(state, "r102", _ => {}) == ""
+  state.deploy("r102")
+  state.policy.rollback_releases = 100
+  kept = state.kept(dawn + 24h).keepers.filter_map(keeper => keeper.release)
+  expect kept.size == 101 and not kept.has("r1")
 }
 
 test "a cleanup goes on from where its last batch stopped" {
