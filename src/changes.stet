@@ -51,23 +51,44 @@ pub fn State.upload(
 
 // ## Releases
 
+spec fn has_same_names(a: [Text], b: [Text]) -> Bool {
+  every name: Text { a.has(name) == b.has(name) }
+}
+
 pub fn State.declare(edit self, id: Str, names: [Text], now: Moment) -> Outcome {
+  claim (result is :taken)
+    == ((old self).entries.contents().get(id) is some(saved) and not has_same_names(saved, names))
+  claim (result is :created) == not (old self).entries.contents().has(id)
+  claim if result is :taken {
+    identical(self, old self)
+  } else {
+    @entries.contents().get(id) is some(saved) and has_same_names(saved, names)
+  }
+
+  // It starts the grace period, or starts it again, so the build has all of that to finish in.
   claim if result is not :taken {
-    @entries.contents().get(id) is some(saved)
-      and every name: Text { saved.has(name) == names.has(name) }
+    @releases.row(id)?.declared_at == max((old @releases).row(id)?.declared_at else now, now)
   }
 
-  var entries = names.sorted()
-  entries.dedup()
-  if @entries.get(id) is some(known) {
-    if known != entries { return :taken }
-    _ = @releases.update(id, release => { release.declared_at = renewed(release.declared_at, now) })
-    return :repeated
+  claim every later: Moment {
+    if result is not :taken and later < now + Duration.from_seconds(@policy.build_grace_seconds) {
+      @is_held(id, later)
+    }
   }
 
-  @entries.insert(id, entries)
-  @releases.insert(id, Release { declared_at: now })
-  :created
+  known = @entries.get(id)
+  match known {
+    some(entries) => if Set.of(entries) != Set.of(names) { return :taken }
+    none => {
+      var entries = names.sorted()
+      entries.dedup()
+      @entries.insert(id, entries)
+    }
+  }
+
+  earlier = @releases.get(id) else Release { declared_at: now }
+  @releases.put(id, Release { ..earlier, declared_at: renewed(earlier.declared_at, now) })
+  if known is none { :created } else { :repeated }
 }
 
 pub fn State.entries_of(self, id: Str) -> List<Text> {

@@ -150,6 +150,19 @@ test "a release can be declared again, but only with the same entries" {
   })
 }
 
+test "declaring a release again restarts its grace period, unless that's refused" {
+  with_server(() => {
+    _ = declare("r1", ["a.js"])
+    move_clock(5h)
+    expect declare("r1", ["a.js"]).status() == 200
+    move_clock(5h)
+    expect declare("r1", ["a.js", "b.js"]).status() == 409
+    expect reasons_to_keep("r1") == ["declared"]
+    move_clock(1h)
+    expect reasons_to_keep("r1") == []
+  })
+}
+
 test "a bad declaration is refused" {
   with_server(() => {
     expect declare("r1", []).status() == 400
