@@ -140,6 +140,19 @@ pub fn State.go_live(edit self, id: Str, now: Moment) -> Deploy {
       and (not @releases.has(outgoing) or @was_visited_since(outgoing, now))
   }
 
+  // It costs at most the oldest rollback release its place, and a rollback costs none.
+  claim every rank, other in old @replaced {
+    if rank < @policy.rollback_releases
+        and other != id
+        and not (old self).is_pushed_out(other, id) {
+      any new_rank in 0..@replaced.size {
+        new_rank < @policy.rollback_releases and @replaced[new_rank] == other
+      }
+    }
+  } by {
+    moves_none_down(old @replaced, id, rank)
+  }
+
   if not @releases.has(id) { return :unknown_release }
   missing = @missing_from(id)
   if not missing.is_empty() { return :incomplete(missing) }

@@ -14,6 +14,15 @@ spec fn State.is_held(self, id: Str, now: Moment) -> Bool {
       or now < release.declared_at + build_grace)
 }
 
+// Whether `id` has the last place for rollback, and `incoming` doesn't have one yet. With no such
+// places, it's the live release that has to give way.
+spec fn State.is_pushed_out(self, id: Str, incoming: Text?) -> Bool {
+  places = @policy.rollback_releases
+  incoming != @live
+    and (every rank in 0..@replaced.size { rank >= places or incoming != @replaced[rank] })
+    and if places == 0 { @live == id } else { @replaced.get(places - 1) == id }
+}
+
 spec fn State.is_recent_upload(self, name: Str, now: Moment) -> Bool {
   @stored.contents().get(name) is some(file)
     and now < file.uploaded_at + Duration.from_seconds(@policy.build_grace_seconds)

@@ -1,6 +1,6 @@
 // The stored data, and the rules that every change to it has to follow. Only this module and its
 // parts can edit the tables.
-part changes, keeping
+part changes, keeping, proofs/state
 
 import codec
 import json { Json }
@@ -50,7 +50,7 @@ pub const database = saved_state.Database<State>.new()
 
 pub State is saved_state.Stored {
   fn rules(before: State, after: State, edit tx: Tx) {
-    State { files, stored, contents, releases, entries, live, replaced, policy: _ } = after
+    State { files, stored, contents, releases, entries, live, replaced, policy } = after
 
     names_are_permanent = files.all_old_rows(before.files, _ => false)
     kept_names_are_permanent =
@@ -143,6 +143,26 @@ pub State is saved_state.Stored {
       rollbacks_follow_deploys,
     )
     proved require kept_rollbacks_follow_deploys
+
+    // The harm that those rules are there to prevent: a change that lets a later cleanup take
+    // something which would otherwise have stayed.
+    if not tx.skips_proof and policy == before.policy {
+      proved require every id: Text {
+        every later: Moment {
+          if before.is_held(id, later) {
+            after.is_held(id, later) or before.is_pushed_out(id, live)
+          }
+        }
+      }
+
+      proved require every name: Text {
+        every later: Moment {
+          if later >= tx.now and before.is_recent_upload(name, later) {
+            after.is_recent_upload(name, later)
+          }
+        }
+      }
+    }
   }
 }
 
