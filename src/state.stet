@@ -7,6 +7,7 @@ import json { Json }
 import sha256
 import server/saved_state { Tx }
 import server/store
+import ./access { operator_role }
 import ./reach { File, Files, leads_to, reachable, Trail }
 import ./references/finder { References }
 import ./retention { default_policy, Hold, max_rollback_releases, Policy, timed_hold }
@@ -143,6 +144,9 @@ pub State is saved_state.Stored {
       rollbacks_follow_deploys,
     )
     proved require kept_rollbacks_follow_deploys
+
+    by_operator = policy == before.policy or tx.role >= operator_role
+    tx.guard_rule("only an operator changes the policy", by_operator)
 
     // The harm that those rules are there to prevent: a change that lets a later cleanup take
     // something which would otherwise have stayed.

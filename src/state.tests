@@ -165,6 +165,15 @@ test "the largest policy keeps a hundred releases for rollback, even if it's set
   expect kept.size == 101 and not kept.has("r1")
 }
 
+test "only an operator changes the policy" {
+  before = shop()
+  role = each(0..=operator_role)
+  var after = copy before, tx = saved_state.fake_tx("ann", dawn, role)
+  after.policy.rollback_releases = 0
+  saved_state.run_rules(before, after, edit tx)
+  expect (tx.broken_rule is none) == (role == operator_role)
+}
+
 test "a cleanup goes on from where its last batch stopped" {
   var state = shop()
   state.add_file("c")
