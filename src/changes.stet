@@ -189,9 +189,25 @@ spec fn State.was_visited_since(self, id: Str, since: Moment) -> Bool {
 }
 
 // Returns false if there's no such release.
-pub fn State.record_visit(edit self, id: Str, now: Moment) -> Bool {
+fn State.record_visit(edit self, id: Str, now: Moment) -> Bool {
   claim result == (old @releases).has(id)
   claim if result { @was_visited_since(id, now) }
 
   @releases.update(id, release => { release.visited_at = renewed(release.visited_at, now) })
+}
+
+// Returns the ids that no release has.
+pub fn State.record_visits(edit self, ids: [Text], now: Moment) -> List<Text> {
+  claim every id: Text {
+    result.has(id) == (ids.has(id) and not (old @releases).has(id))
+  }
+
+  claim every id in ids { result.has(id) or @was_visited_since(id, now) }
+
+  var unknown = List<Text>()
+  for id in ids {
+    if not @record_visit(id, now) { unknown.push(id) }
+  }
+
+  unknown
 }

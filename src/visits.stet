@@ -14,11 +14,6 @@ data Receipt is Json { unknown: List<Text> }
 fn report(by: Storefront, request: Request, visited: Report) -> Response {
   database.write(request, by.caller, (state, tx) => {
     tx.allow_when_full()  // since a full disk is when operators clean up
-    var unknown = List<Text>()
-    for id in visited.releases {
-      if not state.record_visit(id, tx.now) { unknown.push(id) }
-    }
-
-    http.json_of(200, Receipt { unknown })
+    http.json_of(200, Receipt { unknown: state.record_visits(visited.releases, tx.now) })
   })
 }
