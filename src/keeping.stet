@@ -38,7 +38,7 @@ spec fn State.is_root(self, name: Str, now: Moment) -> Bool {
   @is_held_entry(name, now) or @is_recent_upload(name, now)
 }
 
-spec fn State.is_kept(self, name: Str, now: Moment) -> Bool {
+pub spec fn State.is_kept(self, name: Str, now: Moment) -> Bool {
   any root: Text { @is_root(root, now) and leads_to(@files, root, name) }
 }
 

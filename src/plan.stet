@@ -19,6 +19,14 @@ pub Line is Json { writes_null = true }
 pub Cause is Json { writes_null = true }
 
 pub fn make(state: State, now: Moment, only: Action?, cursor: Str, limit: Int) -> Plan {
+  claim if succeeds {
+    every line in result.files {
+      state.stored.has(line.name)
+        and (line.action is :keep) == state.is_kept(line.name, now)
+        and (line.action is :keep) == (line.kept_by is not none)
+    }
+  }
+
   Kept { keepers, trails: kept } = state.kept(now)
 
   var keep = Tally {}, collect = Tally {}
