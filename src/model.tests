@@ -10,19 +10,45 @@ with scenarios
 // c and d refer to each other, as do g and h, which no release reaches.
 table Asset | needs: [Str] | mentions: [Str] {
   a         | ["c"]        | []
-  b         | ["e"]        | ["d"]
+  b         | ["e"]        | ["d", "i"]
   c         | ["d"]        | []
   d         | ["c", "e"]   | []
   e         | []           | []
   f         | []           | []
   g         | ["h"]        | []
   h         | ["g", "f"]   | []
+  i         | []           | []
 }
+
+table name_of(asset: Asset) -> Str {
+  :a => "a/index.html"
+  :b => "b/js/app.js"
+  :c => "c/site.css"
+  :d => "d/r+d.css"
+  :e => "e/font.eot"
+  :f => "f/café.png"
+  :g => "g/icons.svg"
+  :h => "h/data.json"
+  :i => "i/shoe (1).xyz"
+}
+
+table source_of(asset: Asset) -> Str {
+  :a             => `<!doctype html><link rel=stylesheet href="../c/site.css?v=1">`
+  :b             => `load("/assets/e/font.eot", '<link href=d/r+d.css><x-view src="/assets/i/shoe (1).xyz">')`
+  :c             => "\u{feff}@import '/assets/d/r+d.css';"
+  :d             => `@import url(../c/site.css); @font-face { src: url("../e/font.eot?#iefix") }`
+  :g             => `<svg><script href="../h/data.json"/></svg>`
+  :h             => `["\/assets\/g\/icons.svg", "\/assets\/f\/caf\u00e9.png"]`
+  :e or :f or :i => "/assets/g/icons.svg"  // These aren't text, so that's no reference.
+}
+
+fn Asset.path(self) -> Text { name_of(self).percent_encode().replace("%2F", "/") }
 
 table Version | entries: [Str] {
   r1          | ["a"]
   r2          | ["b"]
   r3          | ["e", "f"]
+  r4          | ["i"]
 }
 
 type Hours = Int where 0 <= it <= 3
@@ -32,19 +58,16 @@ type Step =
   | upload(Asset)
   | upload_other_bytes(Asset)
   | declare(Version)
+  | declare_other_entries(Version)
   | go_live(Version)
   | deploy(Version)
   | visit(Version)
   | set_policy(Hours, Count, Hours)
   | wait_and_clean_up(Hours)
+  | set_clock_back(Hours)
   | lose_power
 
 type Steps = List<Step> where it.size <= 24
-
-fn Asset.source(self) -> Text {
-  @needs.map(name => "import './{name}.js';").join("")
-    + @mentions.map(name => "f('{name}.js');").join("")
-}
 
 type Model {
   hour: Int = 0,
@@ -76,38 +99,50 @@ fn Model.is_whole(self, version: Version) -> Bool {
   @declared.has(version) and @reached(version.entry_assets()).all(asset => @uploaded.has(asset))
 }
 
-fn Model.kept(self) -> List<Asset> {
-  var latest_first = List<Version>()
-  for version in @deploys.reversed() { latest_first.push_unique(version) }
-  held = Version.all.filter(version => {
-    latest_first.first_items(1 + @rollbacks).has(version)
-      or (@visited.get(version) is some(hour) and @hour - hour < @visit_hours)
-      or (@declared.get(version) is some(hour) and @hour - hour < @grace_hours)
-  })
+fn Model.reasons_to_keep(self, version: Version) -> List<Text> {
+  var latest_first = List<Version>(), reasons = List<Text>()
+  for deployed in @deploys.reversed() { latest_first.push_unique(deployed) }
+  if latest_first.find(version) is some(age) and age <= @rollbacks {
+    reasons.push(if age == 0 { "live" } else { "rollback" })
+  }
 
+  if @visited.get(version) is some(hour) and @hour - hour < @visit_hours { reasons.push("visited") }
+  if @declared.get(version) is some(hour) and @hour - hour < @grace_hours {
+    reasons.push("declared")
+  }
+
+  reasons.sorted()
+}
+
+fn Model.kept(self) -> List<Asset> {
+  held = Version.all.filter(version => not @reasons_to_keep(version).is_empty())
   recent =
     Asset.all.filter(asset => @uploaded.get(asset) is some(hour) and @hour - hour < @grace_hours)
   @reached(recent + held.flat_map(version => version.entry_assets()))
 }
 
 fn Model.upload(edit self, asset: Asset) {
-  expect upload("{asset}.js", asset.source()).status()
+  expect upload(asset.path(), source_of(asset)).status()
     == if @uploaded.has(asset) { 200 } else { 201 }
   @ever_uploaded.add(asset)
-  @uploaded[asset] = @hour
+  @uploaded[asset] = max(@uploaded.get(asset) else @hour, @hour)
 }
 
 fn Model.declare(edit self, version: Version) {
-  status = declare(version.name, version.entries.map(name => "{name}.js")).status()
+  status = declare(version.name, version.entry_assets().map(asset => copy name_of(asset))).status()
   expect status == if @declared.has(version) { 200 } else { 201 }
-  @declared[version] = @hour
+  @declared[version] = max(@declared.get(version) else @hour, @hour)
+}
+
+fn Model.visit(edit self, version: Version) {
+  @visited[version] = max(@visited.get(version) else @hour, @hour)
 }
 
 fn Model.go_live(edit self, version: Version) {
   status = go_live(version.name).status()
   expect status == if @is_whole(version) { 200 } else if @declared.has(version) { 409 } else { 404 }
   if status != 200 { return }
-  if @deploys.last() is some(outgoing) and outgoing != version { @visited[outgoing] = @hour }
+  if @deploys.last() is some(outgoing) and outgoing != version { @visit(outgoing) }
   @deploys.push(version)
 }
 
@@ -119,9 +154,9 @@ fn Model.clean_up(edit self) {
   kept = @kept()
   garbage = Asset.all.filter(asset => @uploaded.has(asset) and not kept.has(asset))
   planned = listed(operator().get("/cleanup?action=collect"), "files", "name")
-  expect planned == garbage.map(asset => "{asset}.js")
+  expect planned == garbage.map(asset => copy name_of(asset))
   for asset, _ in @uploaded {
-    expect operator().get("/cleanup/files/{asset}.js").text_at("action")
+    expect operator().get("/cleanup/files/{asset.path()}").text_at("action")
       == if kept.has(asset) { "keep" } else { "collect" }
   }
 
@@ -133,9 +168,12 @@ fn Model.take_step(edit self, step: Step) {
   match step {
     :upload(asset) => @upload(asset)
     :upload_other_bytes(asset) => if @ever_uploaded.has(asset) {
-      expect upload("{asset}.js", "other").status() == 409
+      expect upload(asset.path(), "other").status() == 409
     }
     :declare(version) => @declare(version)
+    :declare_other_entries(version) => if @declared.has(version) {
+      expect declare(version.name, [name_of(:g)]).status() == 409
+    }
     :go_live(version) => @go_live(version)
     :deploy(version) => {
       for _ in 0..3 {
@@ -150,7 +188,7 @@ fn Model.take_step(edit self, step: Step) {
     :visit(version) => {
       expect report_visits([version.name]).int_at("unknown.size")
         == if @declared.has(version) { 0 } else { 1 }
-      if @declared.has(version) { @visited[version] = @hour }
+      if @declared.has(version) { @visit(version) }
     }
     :set_policy(visit_hours, rollbacks, grace_hours) => {
       (@visit_hours, @rollbacks, @grace_hours) = (visit_hours, rollbacks, grace_hours)
@@ -160,6 +198,10 @@ fn Model.take_step(edit self, step: Step) {
       move_clock(1h * hours)
       @hour += hours
       @clean_up()
+    }
+    :set_clock_back(hours) => {
+      move_clock(-1h * hours)
+      @hour -= hours
     }
     :lose_power => {
       power_loss()
@@ -181,25 +223,46 @@ fn Model.check_rollbacks(self) {
 
 fn Model.check_files(self) {
   for asset in Asset.all {
-    reply = anonymous().get("/assets/{asset}.js")
+    reply = anonymous().get("/assets/{asset.path()}")
     if @uploaded.has(asset) {
-      expect reply.status() == 200 and reply.body == asset.source()
+      expect reply.status() == 200 and reply.body == source_of(asset)
     } else {
       expect reply.status() == if @ever_uploaded.has(asset) { 410 } else { 404 }
     }
   }
 }
 
-test "the server agrees with a plain model" (steps: Steps) {
-  set_time_limit(120s)
+fn Model.check_releases(self) {
+  reply = operator().get("/releases")
+  expect reply.int_at("releases.size") == @declared.size
+  for i in 0..@declared.size {
+    version =
+      Version.from_name(reply.text_at("releases.{i}.id")) else panic("it was never declared")
+    expect listed(reply, "releases.{i}.kept_by", "reason") == @reasons_to_keep(version)
+  }
+}
+
+fn compare(steps: [Step]) {
   scenarios.run(main.main, settings: token_settings, () => {
     var model = Model {}
     model.send_policy()
     for step in steps + [:wait_and_clean_up(1)] {
       model.take_step(step)
+      model.check_releases()
       model.check_rollbacks()
     }
 
     model.check_files()
   })
+}
+
+test "the server agrees with a plain model" (steps: Steps) {
+  set_time_limit(120s)
+  compare(steps)
+}
+
+// Few generated runs make enough deploys to fill the rollback list by themselves.
+test "it also agrees once every release has been live" (steps: Steps) {
+  set_time_limit(120s)
+  compare(Version.all.map(version => Step.deploy(version)) + steps)
 }
