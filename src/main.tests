@@ -2,7 +2,9 @@
 import tasks
 import server/access_test { Customer }
 import server/request_search
-import server/scenarios { anonymous, move_clock, power_loss, start }
+import server/scenarios {
+  anonymous, checkpoint, count_writes_containing, move_clock, power_loss, start,
+}
 import ./clients {
   builder, declare, go_live, operator, report_visits, run_cleanup, set_policy, signed_in,
   storefront, token_settings, upload,
@@ -44,6 +46,21 @@ test "each route is for its own role and those above it" {
         expect status != 401 and status < 500 and (status == 403) == (rank < least)
       }
     }
+  })
+}
+
+test "no token shows in a reply, in the log or on the disk" {
+  with_server(() => {
+    since = checkpoint()
+    deploy("r1")
+    for (method, path, _) in guarded_routes {
+      for caller in [anonymous(), signed_in("stranger"), storefront(), builder(), operator()] {
+        expect not caller.call(method, path, "").contains("token-for-tests")
+      }
+    }
+
+    expect not since.was_logged("token-for-tests")
+    expect count_writes_containing("token-for-tests") == 0
   })
 }
 
@@ -497,6 +514,27 @@ test "a visit that races a cleanup keeps all of its release or none" {
     move_clock(1h)
     (_, count) = simulate(only: [], () => tasks.all(() => report_visits(["r1"]), run_cleanup))
     expect (count, is_served("r1.js"), is_served("r1.png")) is (0, true, true) | (2, false, false)
+  })
+}
+
+test "deploys that race each leave their release live or ready for rollback" {
+  with_server(() => {
+    _ = set_policy(0, 2, 0)
+    for n in 0..4 { deploy("r{n}") }
+    statuses = simulate(only: [], () => tasks.map_index(3, n => go_live("r{n}").status()))
+    expect statuses == [200, 200, 200]
+    expect run_cleanup() == 2 and not is_served("r3.js")
+    expect (listed("/rollbacks") + [live()]).sorted() == ["r0", "r1", "r2"]
+  })
+}
+
+test "a file that's sent again during a cleanup is there afterward" {
+  with_server(() => {
+    _ = upload("a.js", "a")
+    move_clock(6h)
+    outcome = simulate(only: [], () => tasks.all(() => upload("a.js", "a").status(), run_cleanup))
+    expect outcome is (200, 0) | (201, 1)
+    expect is_served("a.js")
   })
 }
 
