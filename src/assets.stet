@@ -29,7 +29,7 @@ pub fn OwnHosts.from_settings() -> OwnHosts {
 pub fn add_routes(edit router: http.Router<Text>) {
   // The storefront is on another origin, and its modules and fonts are fetched under CORS.
   router.any_origin(group => group.read("GET /assets/*", download))
-  router.with(http.Options { max_body: max_file_bytes, cpu: 10s }, group => {
+  router.with(http.Options { max_body: max_file_bytes, cpu: 30s }, group => {
     group.write("PUT /assets/*", upload)
   })
 }

@@ -51,17 +51,19 @@ def start():
     raise SystemExit("the server didn't start")
 
 
-def filled(part, end):
-    """Returns a file of the largest size, whose last bytes are `end`."""
-    room = MAX_FILE_BYTES - len(end)
-    return (part * (room // len(part))).ljust(room) + end
+def filled(part, end, start=b""):
+    """Returns a file of the largest size, with `part` repeated between `start` and `end`."""
+    room = MAX_FILE_BYTES - len(start) - len(end)
+    return start + (part * (room // len(part))).ljust(room) + end
 
 
 def upload_largest_files():
+    markup = rb'<p title=\"Shoes &amp; boots\">Now only 9.50, while stocks last</p><img src=m/a+b.png>'
     texts = {
         "big.js": filled(b'function f(a){return a.map(x=>x/2+"text"+`${x}`)};', b'import"./end.png"'),
         "big.css": filled(b".a>b{color:red;background:url(end.png)}", b""),
         "big.html": filled(b'<p class="a b"><a href="/cart">text</a></p>', b"<img src=end.png>"),
+        "one-string.js": filled(markup, b"';import'./end.png'", start=b"x='"),
         "nested.js": filled(b"(`${", b'import"./end.png"'),
     }
     for name, text in texts.items():
