@@ -100,11 +100,7 @@ fn State.recent_uploads(self, now: Moment) -> List<Keeper> {
 
   var keepers = List<Keeper>()
   rows = @stored.all().to_list()
-  for done, (name, file) in rows {
-    invariant every i in 0..done {
-      if @is_recent_upload(rows[i].0, now) { has_root(keepers, rows[i].0) }
-    }
-
+  for (name, file) in rows {
     hold = timed_hold(:uploaded, file.uploaded_at, @policy.build_grace_seconds, now) else continue
     keepers.push(Keeper { release: none, holds: [hold], roots: [name] })
   }

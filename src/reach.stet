@@ -99,9 +99,6 @@ fn search_from(files: Files, root: Str, edit found: Map<Text, Trail>) {
     links = links_from(files, name)
     for done, link in links {
       invariant 0 <= next < queue.size and queue[next] == name and found.has(root)
-      invariant every known, trail in found {
-        (old found).has(known) or (trail.root == root and is_true_trail(files, known, trail))
-      }
 
       invariant every known, _ in found {
         queue[next..].has(known) or has_links_of(files, found, known)

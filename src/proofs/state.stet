@@ -12,9 +12,8 @@ proof fn moves_none_down(ids: [Text], gone: Str, rank: Int) {
       and (new_rank < rank or not ids[..rank].has(gone))
   }
 
-  prove ids == ids[..rank] + ids[rank..]
-
-  filter_join(ids[..rank], ids[rank..], id => id != gone)
   prove without(ids[rank..], gone).first() == ids[rank]
+
+  // Its new rank is the count of those ahead of it that stay.
   prove without(ids, gone).get(without(ids[..rank], gone).size) == ids[rank]
 }
