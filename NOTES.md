@@ -3,6 +3,10 @@
 ## Open questions
 SPEC.md doesn't settle these. Each has the answer that the service gives today.
 
+- **Should files that are already stored be scanned again when the scanners improve?** They aren't,
+  since what a name stands for never changes. A file that an earlier version scanned may lack
+  references, such as a path inside a longer string. Until its name changes, declare the files that
+  it names that way as entries of each new release.
 - **How long is "recently visited", and how many releases are for rollback?** 24 hours since the last
   report, and the last 10 that were live. An operator can change both.
 - **What keeps a build's files before it goes live?** Nothing in SPEC.md does, so a cleanup could
@@ -25,6 +29,9 @@ SPEC.md doesn't settle these. Each has the answer that the service gives today.
 4. A cleanup takes every other file, including those that only refer to each other.
 5. A release is called safe to roll back to only if every file that it can reach is there.
 6. An upload, a deploy or a visit that was acknowledged survives a crash.
+7. Only a new policy, which only an operator can set, or a deploy that pushes out the oldest rollback
+   release, ends a hold early. The time of a visit, an upload or a declaration never moves back.
+8. A release's entries never change, and a valid declaration is only refused if its entries differ.
 
 ## Other rules
 - A name is a path of up to 1,024 bytes, with no control character or backslash, and no empty, `.` or
@@ -38,7 +45,6 @@ SPEC.md doesn't settle these. Each has the answer that the service gives today.
   more than 200,000 possible names.
 - References are followed through files that were cleaned up, since an open tab may have them cached.
 - The rollback releases are the most recently live ones, each counted once, without the live one.
-- Holds are timed by this server's clock. A report, an upload or a declaration never shortens one, even
-  if that clock has been set back.
+- Holds are timed by this server's clock. If it's set back, the later times stand.
 - A new policy applies at once, including to earlier visits and deploys.
 - Uploaded pages and scripts are trusted, and are served without limits on the scripts that they run.

@@ -47,28 +47,40 @@ A file is kept if it can be reached from a release that's `live`, one of the las
 
 ## References
 A file's extension decides its type and how it's scanned.
-- **Needed:** what a browser fetches. That's `url()`, `@import` and `image-set()` in CSS; imports and `new URL(…, import.meta.url)` in scripts; `src`, `srcset`, fetched links, import maps and inline code in HTML and SVG; a web manifest's pictures; and a whole string or attribute such as `"/assets/logo.png"`.
-- **Mentioned:** any other text that looks like a file's path, such as a bundler's list of chunks. It counts just as a needed file does, once a file has been uploaded under that name.
-- **Not found:** a name that a script puts together, as in `"chunk." + hash + ".js"`. **Declare those files as entries,** or they'll be cleaned up. Declaring all of a build's output is always safe.
+- **Needed:** what a browser fetches. That's `url()`, `@import` and `image-set()` in CSS; imports and `new URL(…, import.meta.url)` in scripts; `src`, `srcset`, fetched links, import maps and inline code in HTML and SVG; a web manifest's pictures; and a whole string or attribute such as `"/assets/logo.png"`, if src/formats.stet lists its extension.
+- **Mentioned:** any other text that looks like a file's path, such as a bundler's list of chunks, or a path in some markup, CSS or JSON that's inside a string, under up to four more layers of escapes. A relative one is tried from the file's folder and each one above it. It counts just as a needed file does, once a file has been uploaded under that name.
+- **Not found:** the cases below. **Declare those files as entries,** or they'll be cleaned up. Declaring all of a build's output is always safe.
+  - A name that a script puts together, as in `"chunk." + hash + ".js"`, or takes from a folder that isn't above its own.
+  - A name in a file that isn't scanned, such as a `.gltf` model or an `.m3u8` playlist.
+  - A name whose extension isn't in src/formats.stet, if it's written with no folder and no digit. One with no extension has to be written with `/assets/`.
+  - Inside a longer text: a name with over 24 spaces and unusual marks, or one with any of those and no extension. If the extension isn't listed, a name that has such marks, or whose extension starts with a digit, needs a folder too.
 
 ## What's proved, and what isn't
-"Reach" here means a chain of any length through the references that were recorded at upload. **Finding those references is only tested.** The proofs take the store's tables to work as documented, and two contents with one SHA-256 to be the same.
+"Reach" here means a chain of any length through the references that were recorded at upload. **Finding those references is only tested.** The proofs take the store's tables to work as documented, and two contents with one SHA-256 to be the same. Times are by the server's clock, so one that jumps ahead ends holds early.
 
 Proved for every change that any route can make, and also checked as each is saved:
 - A release only goes live if every file that it reaches is stored.
 - A name's hash never changes and is never forgotten, and only bytes with that hash are stored under it.
 - No file is removed while a kept release or a recent upload reaches it.
 - A release's entries never change.
+- The time of a visit, a declaration or a stored file's upload is never forgotten or moved back, and is only ever set to the present.
+- Only a deploy changes the rollback list. The outgoing release goes first and counts as visited, the incoming one leaves the list, and the others keep their order, up to 100 in all.
+
+Also proved for every change, unless it changes the policy: no release or upload stops being held sooner than it would have. The one exception is a deploy of a release that has no place for rollback, which pushes the oldest out of its place. If the policy has no such places, it's the outgoing release that loses its hold.
 
 Proved of the functions that decide:
-- A declared release with all of its files can always go live, and an upload is only refused as taken if its hash differs.
+- A declared release with all of its files can always go live. An upload is refused as taken just if its hash differs, and a declaration just if its set of entries does. A refusal changes nothing.
+- An upload or a declaration that's accepted starts its grace period, or starts it again.
+- Every known release in a report counts as visited from that moment, and just the others are returned as unknown.
 - When a cleanup finishes, no file is left that nothing kept reaches, so stray cycles are gone.
-- A reported release counts as visited from that moment. So does one that's replaced, which also becomes the first rollback release.
+- A file that's listed in the plan is marked `keep` just if something kept reaches it.
 - A release is judged safe to roll back to just if it was once live, isn't now, and has all of its files.
 
-Only tested: the scanners, the routes' replies (including the bytes served, the plan and its explanations), the order of the older rollback releases, roles, races, and surviving crashes and bad disks. src/model.tests compares the server with a plain model, and test/largest.py runs the largest inputs through the built program.
+Checked as each change is saved, but not proved: only an operator changes the policy.
+
+Only tested: the scanners, that each route passes its request to those functions, the replies (including the bytes served, and the plan's totals, pages and explanations), roles, that tokens don't leak, races, and surviving crashes and bad disks. src/references/paths.tests hides generated names in each kind of file, src/model.tests compares the server with a plain model, and test/largest.py runs the largest inputs through the built program.
 
 ## Size
-With 100,000 files in a release, a deploy takes about a second, the plan one or two, and collecting as many again 20 s. Other writes wait for a deploy and for each batch of a cleanup. A file is read whole even for a range, so put a CDN in front of large videos.
+With 100,000 files in a release, a deploy takes about a second, the plan one or two, and collecting as many again 20 s. Uploading 32 MiB of text takes about a second, or up to five if it's one long string that's full of paths. Other writes wait for a deploy and for each batch of a cleanup. A file is read whole even for a range, so put a CDN in front of large videos.
 
 Start reading at src/state.stet, which has the data and its rules.
