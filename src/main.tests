@@ -391,6 +391,18 @@ test "a cleanup keeps live, rollback and visited releases, and takes the rest" {
   })
 }
 
+test "a cleanup keeps the parts of a live model and a live video" {
+  with_server(() => {
+    _ = upload("shoe.gltf", `{"buffers": [{"uri": "shoe.bin"}]}`)
+    _ = upload("show.m3u8", "#EXTM3U\n#EXTINF:4,\nintro.ts\n")
+    for name in ["shoe.bin", "intro.ts"] { _ = upload(name, "part") }
+    _ = declare("r1", ["shoe.gltf", "show.m3u8"])
+    expect go_live("r1").status() == 200
+    move_clock(6h)
+    expect run_cleanup() == 0
+  })
+}
+
 test "a name that was cleaned up only takes its own bytes back" {
   with_server(() => {
     _ = upload("a.js", "first")
