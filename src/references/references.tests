@@ -56,6 +56,30 @@ test "so is the first URL of any other file" {
   expect found(name, "{mark}{text}").needs == ["d"]
 }
 
+type Letter = u8 where 'a' <= it <= 'z'
+type Extension = List<Letter> where it.size <= 5
+
+test "text keeps what it names, whatever its file is called" (letters: Extension) {
+  made_up = "a.x{letters.map(byte => "{Char(byte)}").join("")}"
+  for name in [made_up, "a.gltf", "a.m3u8", "a.mpd", "a.xhtml", "a.csv", "a.md", "manifest"] {
+    References { needs, mentions } = found(name, "/assets/b.png")
+    expect (needs + mentions).has("b.png")
+  }
+}
+
+test "each part that a model or a playlist loads is needed" {
+  part = each("b", "b.ts", "720p/b.m3u8")
+  (name, text) = each(
+    ("a.gltf", `{"buffers": [{"uri": "§", "name": "c.bin"}, {"uri": "data:,"}]}`),
+    ("a.gltf", `{"images": [{"uri": "§"}], "extras": {"src": "c.blend"}}`),
+    ("a.m3u8", "#EXTM3U\r\n# c.ts\r\n#EXTINF:4,c.ts\r\n§?v=1\r\n\r\n#EXT-X-ENDLIST"),
+    ("a.m3u8", `#EXT-X-MAP:URI="§",BYTERANGE="720@0"`),
+    ("a.m3u8", `#EXT-X-MEDIA:TYPE=AUDIO,NAME="English",URI="§"`),
+  )
+
+  expect found(name, text.replace("§", part)).needs == [part]
+}
+
 test "other text, and a file's own name, aren't mentions" {
   expect found("a.js", "items.map(item => item.price) // a.js") == References {}
 }
