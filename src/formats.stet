@@ -27,36 +27,42 @@ pub table Format | media_type: Literal {
   webm           | "video/webm"
   pdf            | "application/pdf"
   wasm           | "application/wasm"
+  model          | "application/octet-stream"
+  playlist       | "application/octet-stream"
+  other_text     | "application/octet-stream"
   unknown        | "application/octet-stream"
 }
 
 table format_for(extension: Str) -> Format {
-  "js" or "mjs" or "cjs" => :script
-  "css"                  => :style_sheet
-  "html" or "htm"        => :page
-  "svg"                  => :svg
-  "json"                 => :json
-  "map"                  => :source_map
-  "webmanifest"          => :web_manifest
-  "xml"                  => :xml
-  "txt"                  => :plain_text
-  "vtt"                  => :captions
-  "png"                  => :png
-  "jpg" or "jpeg"        => :jpeg
-  "gif"                  => :gif
-  "webp"                 => :webp
-  "avif"                 => :avif
-  "ico"                  => :icon
-  "woff"                 => :woff
-  "woff2"                => :woff2
-  "ttf"                  => :true_type
-  "otf"                  => :open_type
-  "mp3"                  => :mp3
-  "mp4"                  => :mp4
-  "webm"                 => :webm
-  "pdf"                  => :pdf
-  "wasm"                 => :wasm
-  else                   => :unknown
+  "js" or "mjs" or "cjs"   => :script
+  "css"                    => :style_sheet
+  "html" or "htm"          => :page
+  "svg"                    => :svg
+  "json"                   => :json
+  "map"                    => :source_map
+  "webmanifest"            => :web_manifest
+  "xml"                    => :xml
+  "txt"                    => :plain_text
+  "vtt"                    => :captions
+  "png"                    => :png
+  "jpg" or "jpeg"          => :jpeg
+  "gif"                    => :gif
+  "webp"                   => :webp
+  "avif"                   => :avif
+  "ico"                    => :icon
+  "woff"                   => :woff
+  "woff2"                  => :woff2
+  "ttf"                    => :true_type
+  "otf"                    => :open_type
+  "mp3"                    => :mp3
+  "mp4"                    => :mp4
+  "webm"                   => :webm
+  "pdf"                    => :pdf
+  "wasm"                   => :wasm
+  "gltf"                   => :model
+  "m3u8"                   => :playlist
+  "md" or "mpd" or "xhtml" => :other_text
+  else                     => :unknown
 }
 
 // Returns what follows the last dot of the path's last part, if that's only letters and digits.
@@ -76,9 +82,9 @@ pub fn format_of(path: Str) -> Format {
 
 // These are served as plain bytes, but text that ends in one is as clearly a file's name.
 fn is_other_asset(extension: Str) -> Bool {
-  extension is "glb" | "gltf" | "usdz" | "ktx2" | "hdr" | "bin" | "eot" | "ttc" | "apng" | "bmp"
-    | "cur" | "heic" | "jxl" | "svgz" | "tif" | "tiff" | "aac" | "flac" | "m4a" | "ogg" | "opus"
-    | "wav" | "m3u8" | "m4v" | "mov" | "mpd" | "ogv" | "lottie" | "riv" | "csv" | "zip"
+  extension is "glb" | "usdz" | "ktx2" | "hdr" | "bin" | "eot" | "ttc" | "apng" | "bmp" | "cur"
+    | "heic" | "jxl" | "svgz" | "tif" | "tiff" | "aac" | "flac" | "m4a" | "ogg" | "opus" | "wav"
+    | "m4v" | "mov" | "ogv" | "lottie" | "riv" | "csv" | "zip"
 }
 
 pub fn has_known_extension(path: Str) -> Bool {

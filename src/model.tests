@@ -39,7 +39,7 @@ table source_of(asset: Asset) -> Str {
   :d             => `@import url(../c/site.css); @font-face { src: url("../e/font.eot?#iefix") }`
   :g             => `<svg><script href="../h/data.json"/></svg>`
   :h             => `["\/assets\/g\/icons.svg", "\/assets\/f\/caf\u00e9.png"]`
-  :e or :f or :i => "/assets/g/icons.svg"  // These aren't text, so that's no reference.
+  :e or :f or :i => "\u{0} /assets/g/icons.svg"  // These aren't text, so that's no reference.
 }
 
 fn Asset.path(self) -> Text { name_of(self).percent_encode().replace("%2F", "/") }

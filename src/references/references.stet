@@ -3,6 +3,7 @@ import /src/formats { format_of, Format }
 import ./finder { Finder, References }
 import ./markup { find_in_markup }
 import ./paths { find_in_source, find_in_text }
+import ./playlist { find_in_playlist }
 import ./script { find_in_script }
 import ./style { find_in_style }
 
@@ -17,14 +18,16 @@ fn is_plain_text(bytes: [u8]) -> Bool {
 }
 
 // A source map is text too, but the names in it are of source files, which shoppers never load.
-fn is_scanned(format: Format) -> Bool {
+fn is_scanned(format: Format, bytes: [u8]) -> Bool {
+  if format is :unknown { return is_plain_text(bytes) and not bytes.has(0) }
+
   format is :script | :style_sheet | :page | :svg | :json | :web_manifest | :xml | :plain_text
-    | :captions
+    | :captions | :model | :playlist | :other_text
 }
 
 pub fn find(name: Str, bytes: [u8], own_hosts: [Text]) -> References {
   format = format_of(name)
-  if not is_scanned(format) { return References {} }
+  if not is_scanned(format, bytes) { return References {} }
   if not is_plain_text(bytes) { fail NotPlainText {} }
 
   text = (bytes.strip_prefix("\u{feff}") else bytes).utf8_lossy()
@@ -35,6 +38,9 @@ pub fn find(name: Str, bytes: [u8], own_hosts: [Text]) -> References {
     :script | :json => find_in_script(edit finder, text, :code)
     :web_manifest => find_in_script(edit finder, text, :web_manifest)
     :page | :svg => find_in_markup(edit finder, text)
+    :model => find_in_script(edit finder, text, :model)
+    :playlist => find_in_playlist(edit finder, text)
+    :unknown => {}  // It may be a table of dates and prices, which would look like paths.
     else => find_in_text(edit finder, text)
   }
 

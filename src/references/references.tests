@@ -84,8 +84,14 @@ test "other text, and a file's own name, aren't mentions" {
   expect found("a.js", "items.map(item => item.price) // a.js") == References {}
 }
 
-test "pictures and source maps aren't scanned" {
-  expect found(each("a.png", "a.js.map", "LICENSE"), "b.png") == References {}
+test "pictures, source maps and other bytes that aren't text aren't scanned" {
+  expect found(each("a.png", "a.js.map"), "b.png") == References {}
+  expect found(each("a.glb", "LICENSE"), "b.png \u{0}") == References {}
+  expect find("a.js.gz", concat([[0x1f, 0x8b], " b.png"]), []) == References {}
+}
+
+test "a table of dates and prices names no files" {
+  expect found("a.csv", "1/2/2027,9.50,3.5kg") == References {}
 }
 
 test "text that can't be read is refused, but a stray byte isn't" {

@@ -6,7 +6,7 @@ import ./paths { find_in_text }
 import ./script_lexer { Lexer }
 
 // `code` also covers any JSON whose fields have no known meaning.
-pub type Dialect = code | import_map | web_manifest
+pub type Dialect = code | import_map | web_manifest | model
 
 // What a string is, going by the tokens around it.
 type Use = module | url | whole_string | part_of_string
@@ -30,8 +30,9 @@ pub fn find_in_script(edit finder: Finder, source: Str, dialect: Dialect) {
       before[2],
       match token {
         :word(text) | :mark(text) => text
-        :string(text) => if text == "src" { `"src"` } else { "" }
-        :template_part(_) | :regular_expression => ""
+        :string("src") => `"src"`
+        :string("uri") => `"uri"`
+        :string(_) | :template_part(_) | :regular_expression => ""
       },
     ]
   }
@@ -51,7 +52,7 @@ fn use_of(text: Str, before: [Str; 3], lexer: Lexer, dialect: Dialect) -> Use {
     }
     (:import_map, [_, _, ":"]) => :module
     (:import_map, _) => :part_of_string  // A key is replaced, and not fetched.
-    (:web_manifest, [_, `"src"`, ":"]) => :url
+    (:web_manifest, [_, `"src"`, ":"]) | (:model, [_, `"uri"`, ":"]) => :url
     else => :whole_string
   }
 }
