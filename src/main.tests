@@ -230,6 +230,17 @@ test "a release can't go live while a file is missing, however deep it is" {
   })
 }
 
+test "a file that's sent again counts the references that only the new scan finds" {
+  with_server(() => {
+    css = "@import 'https://new.example/assets/b.css';"
+    expect upload("a.css", css).json_at("needs") == "[]"
+    start(["ASSET_HOSTS=new.example"])
+    expect upload("a.css", css).status() == 200
+    _ = declare("r1", ["a.css"])
+    expect go_live("r1").status() == 409
+  })
+}
+
 // ## Holds
 
 fn reasons_to_keep(id: Str) -> List<Text> {
