@@ -31,6 +31,13 @@ pub fn State.upload(
     @files.contents().get(name)?.references == references
   }
 
+  // Whatever the scan found counts, even if the name is an old one.
+  claim if result is not :taken {
+    @files.contents().get(name) is some(file)
+      and (every need in references.needs { file.references.needs.has(need) })
+      and (every mention in references.mentions { file.references.mentions.has(mention) })
+  }
+
   hash = hash_of(bytes)
   match @files.get(name) {
     some(known) => if known.sha256 != hash { return :taken }
