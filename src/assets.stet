@@ -52,13 +52,12 @@ fn scan(name: Str, bytes: [u8], own_hosts: OwnHosts) -> Scan {
   }
 }
 
-// Only a new name depends on its scan. So a file that was once accepted can always be restored,
+// Only a new name is refused for its scan. So a file that was once accepted can always be restored,
 // even if the scanners have since become stricter.
 fn references_for(known: File?, scanned: Scan) -> References {
-  if known is some(file) { return file.references }
-
   match scanned {
     :found(found) => found
+    _ if known is some(file) => file.references
     :not_plain_text =>
       fail error.new(422, "Send text as UTF-8, and uncompressed.", code: "not_plain_text")
     :too_many_references =>

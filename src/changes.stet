@@ -40,7 +40,12 @@ pub fn State.upload(
 
   hash = hash_of(bytes)
   match @files.get(name) {
-    some(known) => if known.sha256 != hash { return :taken }
+    some(known) => {
+      if known.sha256 != hash { return :taken }
+      if not known.references.includes(references) {
+        @files.put(name, File { ..known, references: known.references.joined_with(references) })
+      }
+    }
     none => @files.insert(name, File { sha256: hash, size: bytes.size, references })
   }
 

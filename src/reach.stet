@@ -4,8 +4,8 @@ part proofs/reach
 import server/store
 import ./references/finder { References }
 
-// What a name stands for. It's written once, and outlives the file's bytes. So a search can go on
-// through a file that was cleaned up, which an open tab may still have in its cache.
+// What a name stands for. It outlives the file's bytes, so a search can go on through a file that
+// was cleaned up, which an open tab may still have in its cache.
 pub data File { sha256: Text, size: Size, references: References }
 
 pub type Files = store.Table<Text, File, store.OnDisk>

@@ -53,9 +53,16 @@ pub State is saved_state.Stored {
   fn rules(before: State, after: State, edit tx: Tx) {
     State { files, stored, contents, releases, entries, live, replaced, policy } = after
 
-    names_are_permanent = files.all_old_rows(before.files, _ => false)
+    names_are_permanent = files.all_changes(before.files, (_, old_file, new_file) => {
+      earlier = old_file else return true
+      new_file is some(file)
+        and file.sha256 == earlier.sha256
+        and file.size == earlier.size
+        and file.references.includes(earlier.references)
+    })
+
     kept_names_are_permanent =
-      tx.keeps_rule("a name is never given up or changed", names_are_permanent)
+      tx.keeps_rule("a name keeps its bytes and its references for good", names_are_permanent)
     proved require kept_names_are_permanent
 
     bytes_match = contents.all_changes(before.contents, (name, _, new_bytes) => {

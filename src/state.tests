@@ -36,12 +36,20 @@ fn broken_rule(before: State, change: fn(edit State), now: Moment = dawn) -> Tex
   tx.broken_rule?.text() else ""
 }
 
-test "a name is never given up or changed" {
-  rule = "a name is never given up or changed"
+test "a name keeps its bytes and its references for good" {
+  rule = "a name keeps its bytes and its references for good"
   other = File { sha256: "2", size: 1, references: References {} }
   expect broken_rule(shop(), state => state.add_file("c")) == ""
   expect broken_rule(shop(), state => state.files.put("a", other)) == rule
   expect broken_rule(shop(), state => state.files.remove("a")) == rule
+  expect broken_rule(shop(), state => state.add_file("a", ["c"])) == ""
+  expect rule == broken_rule(shop(), state => {
+    _ = state.files.update("a", file => match each(0..3) {
+      0 => file.sha256 = "2"
+      1 => file.size = 2
+      else => file.references.needs = ["c"]
+    })
+  })
 }
 
 test "a name only holds the bytes that it stands for" {

@@ -7,6 +7,22 @@ import ./address { Address, is_absolute, mount, query_or_fragment }
 // guesses, which only count if a file has been uploaded under that name.
 pub data References { needs: List<Text> = [], mentions: List<Text> = [] }
 
+pub fn References.includes(self, other: References) -> Bool {
+  Set.of(@needs).has_all(Set.of(other.needs)) and Set.of(@mentions).has_all(Set.of(other.mentions))
+}
+
+pub fn References.joined_with(self, other: References) -> References {
+  References { needs: union(@needs, other.needs), mentions: union(@mentions, other.mentions) }
+}
+
+fn union(a: [Text], b: [Text]) -> List<Text> {
+  claim every name: Text { result.has(name) == (a.has(name) or b.has(name)) }
+
+  var names = (a + b).sorted()
+  names.dedup()
+  names
+}
+
 pub const max_references = 200_000
 pub data TooManyReferences {}
 
