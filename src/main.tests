@@ -241,6 +241,21 @@ test "a file that's sent again counts the references that only the new scan find
   })
 }
 
+test "a release can't go live without a file that its script is sure to load" {
+  script = each(
+    `importScripts("b.js")`,
+    `picture.src = "/assets/Summer%20Sale.png"`,
+    `import("./b.js?v=" + version)`,
+    `var of=4,half=of/2;import("./b.js")`,
+  )
+
+  with_server(() => {
+    _ = upload("a.js", script)
+    _ = declare("r1", ["a.js"])
+    expect go_live("r1").status() == 409
+  })
+}
+
 // ## Holds
 
 fn reasons_to_keep(id: Str) -> List<Text> {
