@@ -24,6 +24,27 @@ test "every way of loading a module or a URL is needed" {
   expect found(source).needs == ["js/b.js"]
 }
 
+type Printable = u8 where ' ' <= it <= '~' and it != '/' and it != '\\'
+type Stem = List<Printable> where it.size <= 6
+
+test "a URL is needed whatever its name, its query and the code around it" (stem: Stem) {
+  name = "b{stem.map(byte => "{Char(byte)}").join("")}.js"
+  escaped = name.percent_encode()
+  for (loader, folder) in [
+    ("import(§)", "./"),
+    ("importScripts(§)", ""),
+    ("self.importScripts('data:,', §, 'data:,')", "./"),
+    ("picture.src = §\n++count", "/assets/js/"),
+  ] {
+    for quoted in ["'§'", "`§`", "'§?v=' + version", "`§?v=$\{version}`", "'§#' + part"] {
+      statement = loader.replace("§", quoted.replace("§", "{folder}{escaped}"))
+      for opening in ["", "x = of / 2;", "for (x of /'/.exec(y));", "for await (x of y) /'/;"] {
+        expect found("{opening}{statement}").needs == ["js/{name}"]
+      }
+    }
+  }
+}
+
 test "what a browser may never fetch isn't needed" {
   source = each(
     `// import "./b.js"`,
@@ -40,6 +61,10 @@ test "what a browser may never fetch isn't needed" {
     `otherSite + "/assets/b.png"`,
     `"/assets/b.js" + ".map"`,
     `["/assets/{id}.png", "/assets/*.js", "/assets/b.png 1x, /assets/c.png", "/assets/v1.2"]`,
+    `["/assets/%s.png", "/assets/%02d.png"]`,
+    `importScripts("b." + locale + ".js", folder + "b.js")`,
+    `importScripts("b.js".replace("b", name)); log(a, "b.js")`,
+    "`/assets/b.js$\{suffix}` + `$\{otherSite}/assets/b.js?v=$\{version}`",
     `{ "src": "b.png" }`,
   )
 
