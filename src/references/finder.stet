@@ -46,7 +46,12 @@ pub fn Finder.need(edit self, reference: Str) {
   @check_size()
 }
 
-const pattern_marks = ascii_set(" *:%$\{}[]()<>|,")
+const pattern_marks = ascii_set(" *:$\{}[]()<>|,")
+
+// A mark that's escaped is part of a name, and a `%` that begins no escape is a placeholder.
+fn is_pattern(path: Str) -> Bool {
+  path.find_in(pattern_marks) is not none or path.percent_decode() is none
+}
 
 // Notes a whole string or attribute, whatever it's for. If it spells out a path into the store,
 // it's taken to be fetched, unless it looks like a pattern or a list.
@@ -54,7 +59,9 @@ pub fn Finder.note_string(edit self, text: Str) {
   if is_absolute(text)
       and @own_file(text) is some(name)
       and has_known_extension(name)
-      and name.find_in(pattern_marks) is none {
+      and is_name(name)
+      and @base.resolve(text) is some(address)
+      and not is_pattern(address.path) {
     @need(text)
   } else {
     @mention(text)

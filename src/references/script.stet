@@ -15,8 +15,11 @@ pub fn find_in_script(edit finder: Finder, source: Str, dialect: Dialect) {
   var lexer = Lexer(source)
   var before = ["", "", ""]  // the last three tokens, with the latest last
   while lexer.next() is some(token) {
-    if token is :string(text) | :template_part(text) { find_in_text(edit finder, text) }
-    if token is :string(text) {
+    if token is :string(text) | :template_start(text) | :template_part(text) {
+      find_in_text(edit finder, text)
+    }
+
+    if token is :string(text) | :template_start(text) and (token is :string(_) or has_query(text)) {
       match use_of(text, before, lexer, dialect) {
         :module => if is_url_specifier(text) { finder.need(text) } else { finder.mention(text) }
         :url => finder.need(text)
@@ -29,22 +32,30 @@ pub fn find_in_script(edit finder: Finder, source: Str, dialect: Dialect) {
       before[1],
       before[2],
       match token {
+        :mark("(" | ",") if lexer.is_in_import_scripts() => "importScripts("
         :word(text) | :mark(text) => text
         :string("src") => `"src"`
         :string("uri") => `"uri"`
-        :string(_) | :template_part(_) | :regular_expression => ""
+        else => ""
       },
     ]
   }
 }
 
+// Nothing that's added after a `?` or a `#` can change which file a URL names.
+fn has_query(text: Str) -> Bool { text.find_in(query_or_fragment) is not none }
+
 fn use_of(text: Str, before: [Str; 3], lexer: Lexer, dialect: Dialect) -> Use {
-  if before[2] == "+" or lexer.is_before(["+"]) { return :part_of_string }
+  is_continued = lexer.is_before(["+"]) and not lexer.is_before(["++"]) and not has_query(text)
+  if before[2] == "+" or is_continued { return :part_of_string }
 
   match (dialect, before) {
     (:code, [_, _, "import" | "from"]) => :module
     (:code, [owner, "import", "("]) if owner != "." => {
-      if lexer.is_before([")"]) or lexer.is_before([","]) { :module } else { :part_of_string }
+      if is_whole_argument(text, lexer) { :module } else { :part_of_string }
+    }
+    (:code, [_, _, "importScripts("]) => {
+      if is_whole_argument(text, lexer) { :url } else { :part_of_string }
     }
     (:code, ["new", "URL", "("]) if lexer.is_before([",", "import", ".", "meta", ".", "url"]) => {
       // Without an extension it's a folder, for other URLs to start from.
@@ -55,6 +66,10 @@ fn use_of(text: Str, before: [Str; 3], lexer: Lexer, dialect: Dialect) -> Use {
     (:web_manifest, [_, `"src"`, ":"]) | (:model, [_, `"uri"`, ":"]) => :url
     else => :whole_string
   }
+}
+
+fn is_whole_argument(text: Str, lexer: Lexer) -> Bool {
+  has_query(text) or lexer.is_before([")"]) or lexer.is_before([","])
 }
 
 // Any other specifier, such as "react", is looked up in the page's import map.

@@ -3,18 +3,24 @@
 import scan { Scanner }
 
 // A `word` is a name, a keyword or a number. A template with no `${…}` is a `string`, and any
-// other has a `template_part` on each side of those.
-pub type Token = word(Str) | mark(Str) | string(Text) | template_part(Text) | regular_expression
+// other has a `template_start`, and then a `template_part` after each of those.
+pub type Token =
+  | word(Str)
+  | mark(Str)
+  | string(Text)
+  | template_start(Text)
+  | template_part(Text)
+  | regular_expression
 
 // What a `(` or a `{` began.
-type Bracket = condition | substitution | plain
+type Bracket = condition | import_scripts | substitution | plain
 
 pub type Lexer {
   scanner: Scanner,
   open_brackets: List<Bracket> = [],
   slash_divides: Bool = false,  // If not, a slash here begins a regular expression.
   follows_dot: Bool = false,
-  awaits_condition: Bool = false,
+  next_bracket: Bracket = :plain,  // what a `(` here would begin
 }
 
 pub fn Lexer.new(source: Str) -> Lexer {
@@ -53,25 +59,36 @@ pub fn Lexer.is_before(self, tokens: [Str]) -> Bool {
   true
 }
 
+// Returns whether this is among the arguments of a worker's `importScripts(…)`.
+pub fn Lexer.is_in_import_scripts(self) -> Bool { @open_brackets.last() == :import_scripts }
+
 fn is_word_char(char: Char) -> Bool {
   char is 'a'..='z' | 'A'..='Z' | '0'..='9' | '_' | '$' | '#'
     or (Int(char) >= 128 and not is_space(char))
 }
 
 fn expects_value(keyword: Str) -> Bool {
-  keyword is "return" | "typeof" | "case" | "in" | "of" | "instanceof" | "new" | "delete" | "void"
+  keyword is "return" | "typeof" | "case" | "in" | "instanceof" | "new" | "delete" | "void"
     | "throw" | "do" | "else" | "yield" | "await" | "default"
 }
 
 pub fn Lexer.next(edit self) -> Token? {
   skip_blanks(edit @scanner)
   is_property = replace(edit @follows_dot, false)
-  begins_condition = replace(edit @awaits_condition, false)
+  bracket = replace(edit @next_bracket, :plain)
 
   word = @scanner.eat_chars_while(is_word_char)
   if word != "" {
-    @slash_divides = is_property or not expects_value(word)
-    @awaits_condition = not is_property and word is "if" | "while" | "for" | "with"
+    // Unless it follows a loop's variable, `of` is a name like any other, and minifiers use it.
+    is_loops_of = word == "of" and @slash_divides
+    @slash_divides = is_property or not (expects_value(word) or is_loops_of)
+    @next_bracket = match word {
+      "if" | "while" | "for" | "with" if not is_property => :condition
+      "await" => bracket  // as in `for await (…)`
+      "importScripts" => :import_scripts
+      else => :plain
+    }
+
     return :word(word)
   }
 
@@ -87,7 +104,7 @@ pub fn Lexer.next(edit self) -> Token? {
     '`' => return @read_template(is_start: true)
     '/' => if not is_division { return @skip_regular_expression() }
     '.' => @follows_dot = true
-    '(' => @open_brackets.push(if begins_condition { :condition } else { :plain })
+    '(' => @open_brackets.push(bracket)
     ')' => @slash_divides = @open_brackets.pop() != :condition
     ']' => @slash_divides = true
     '{' => @open_brackets.push(:plain)
@@ -114,7 +131,7 @@ fn Lexer.read_template(edit self, is_start: Bool) -> Token {
   while @scanner.next() is some(char) and char != '`' {
     if char == '$' and @scanner.eat("\{") {
       @open_brackets.push(:substitution)
-      return :template_part(text)
+      return if is_start { :template_start(text) } else { :template_part(text) }
     }
 
     if char == '\\' { @read_escape(edit text) } else { text.push_char(char) }
