@@ -43,6 +43,11 @@ test "so is every way that an SVG does" {
   expect found("<?xml version=\"1.0\"?><svg>{element}</svg>").needs == ["b.png"]
 }
 
+test "an SVG that a tool has saved with a prefix of its own needs its picture" {
+  source = `<svg xmlns:ns1="http://www.w3.org/1999/xlink"><image ns1:href="b.png"/></svg>`
+  expect found(source).needs == ["b.png"]
+}
+
 test "each picture of a srcset is needed" {
   expect found(`<img srcset=" a.png 1x,b,c.png 640w , d.png, data:image/png,AA 3x,">`).needs
     == ["a.png", "b,c.png", "d.png"]
