@@ -15,6 +15,12 @@ test "every way that a page loads a file is needed" {
     `<iframe src="b.png"></iframe>`,
     `<object data="b.png"></object>`,
     `<link rel="preload" as="image" imagesrcset="b.png 2x">`,
+    `<link rel="mask-icon" href="b.png">`,
+    `<link rel="apple-touch-icon-precomposed" href="b.png">`,
+    `<link rel="apple-touch-startup-image" href="b.png">`,
+    `<body background="b.png">`,
+    `<table><tr><td background="b.png">`,
+    `<frameset><frame src="b.png">`,
     `<video poster="b.png"></video>`,
     `<p style="background: url(&quot;b.png&quot;)">`,
     `<style>p { background: url(b.png) }</style>`,
@@ -46,6 +52,24 @@ test "so is every way that an SVG does" {
 test "an SVG that a tool has saved with a prefix of its own needs its picture" {
   source = `<svg xmlns:ns1="http://www.w3.org/1999/xlink"><image ns1:href="b.png"/></svg>`
   expect found(source).needs == ["b.png"]
+}
+
+test "an SVG needs the same files whatever its prefixes are" {
+  (svg, xlink) = (each("", "svg:", "ns0:"), each("xlink", "ns1", "L"))
+  element = each(
+    `<§image ¶:href="b.png"/>`,
+    `<§use ¶:href="b.png#cart" v-bind:href="icon" :href="icon"/>`,
+    `<§style>@import "b.png";</§style>`,
+    `<§script>import("./b.png")</§script>`,
+    `<§style/><§text>url(c.png)</§text><§script ¶:href="b.png"/>`,
+    `<§path marker-start="url(b.png#arrow)"/>`,
+    `<§path marker-mid="url(b.png#arrow)"/>`,
+    `<§path marker-end="url(b.png#arrow)"/>`,
+    `<§path cursor="url(b.png), auto"/>`,
+  )
+
+  source = `<§svg xmlns:¶="http://www.w3.org/1999/xlink">` + element + "</§svg>"
+  expect found(source.replace("§", svg).replace("¶", xlink)).needs == ["b.png"]
 }
 
 test "each picture of a srcset is needed" {
