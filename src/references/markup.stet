@@ -10,23 +10,40 @@ type Use = url | url_list | css | other
 
 table use_of(element: Str, attribute: Str) -> Use {
   "script" or "img" or "source" or "video" or "audio" or "track" | "src" => :url
-  "iframe" or "embed" or "input"            | "src"                      => :url
+  "iframe" or "frame" or "embed" or "input" | "src"                      => :url
   "video"                                   | "poster"                   => :url
+  "body" or "table" or "td" or "th"         | "background"               => :url
   "object"                                  | "data"                     => :url
-  "image" or "use" or "feimage" or "script" | "href" or "xlink:href"     => :url
+  "image" or "use" or "feimage" or "script" | "href"                     => :url
   "img" or "source"                         | "srcset"                   => :url_list
   "link"                                    | "imagesrcset"              => :url_list
   _                                         | "style" or "fill" or "stroke" or "filter" or "mask" or "clip-path" => :css
+  _                                         | "marker-start" or "marker-mid" or "marker-end" or "cursor" => :css
   _                                         | _                          => :other
 }
 
 // Other links, such as `canonical`, only point somewhere.
 const fetched_relations: [Str] = [
   "stylesheet", "icon", "apple-touch-icon", "manifest", "preload", "modulepreload", "prefetch",
+  "mask-icon", "apple-touch-icon-precomposed", "apple-touch-startup-image",
 ]
+
+// Returns it without its prefix, as in `svg:image`.
+fn element_of(tag: Tag) -> Str { tag.name.cut(':').1 else tag.name }
+
+// An SVG chooses its own prefix for what's usually `xlink:href`.
+fn add_xlink_hrefs(edit hrefs: Set<Text>, tag: Tag) {
+  for (attribute, value) in tag.attributes {
+    if value == "http://www.w3.org/1999/xlink"
+        and attribute.strip_prefix("xmlns:") is some(prefix) {
+      hrefs.add("{prefix}:href")
+    }
+  }
+}
 
 pub fn find_in_markup(edit finder: Finder, source: Str) {
   var has_base = false
+  var xlink_hrefs = Set<Text>.of(["xlink:href"])
   var open_code: Tag? = none, code = ""  // the script or style element that's being read
   for token in html.tokenizer(source) {
     match token {
@@ -36,9 +53,10 @@ pub fn find_in_markup(edit finder: Finder, source: Str) {
           if finder.base.resolve(href) is some(base) { finder.base = base }
         }
 
-        find_in_tag(edit finder, tag)
-        is_empty = tag.foreign and tag.is_self_closing
-        if tag.name is "script" | "style" and not is_empty { open_code = tag }
+        add_xlink_hrefs(edit xlink_hrefs, tag)
+        find_in_tag(edit finder, tag, xlink_hrefs)
+        is_empty = tag.is_self_closing and (tag.foreign or tag.name.has(':'))
+        if element_of(tag) is "script" | "style" and not is_empty { open_code = tag }
       }
       :text(text) => if open_code is not none {
         code.add(text)
@@ -66,8 +84,7 @@ fn find_in_instruction(edit finder: Finder, comment: Str) {
   }
 }
 
-fn find_in_tag(edit finder: Finder, tag: Tag) {
-  element = tag.name.cut(':').1 else tag.name  // without a namespace, as in `svg:image`
+fn find_in_tag(edit finder: Finder, tag: Tag, xlink_hrefs: Set<Text>) {
   relations = (tag.get("rel") else "").lower_ascii()
   is_fetched_link =
     tag.name == "link" and relations.words().any(word => fetched_relations.has(word))
@@ -80,7 +97,7 @@ fn find_in_tag(edit finder: Finder, tag: Tag) {
     match if is_fetched_link and attribute == "href" {
       Use.url
     } else {
-      use_of(element, attribute)
+      use_of(element_of(tag), if xlink_hrefs.has(attribute) { "href" } else { attribute })
     } {
       :url => finder.need(value)
       :url_list => find_in_srcset(edit finder, value)
@@ -104,7 +121,7 @@ fn find_in_srcset(edit finder: Finder, srcset: Str) {
 }
 
 fn find_in_code(edit finder: Finder, tag: Tag, code: Str) {
-  if tag.name == "style" { return find_in_style(edit finder, code) }
+  if element_of(tag) == "style" { return find_in_style(edit finder, code) }
 
   kind = (tag.get("type") else "").trim().lower_ascii()
   if kind == "importmap" {
