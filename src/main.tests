@@ -429,6 +429,17 @@ test "a cleanup keeps the parts of a live model and a live video" {
   })
 }
 
+test "a cleanup keeps a download that the live page links to" {
+  with_server(() => {
+    _ = upload("index.html", `<a href="sizes.xlsx">Sizes</a>`)
+    _ = upload("sizes.xlsx", "table")
+    _ = declare("r1", ["index.html"])
+    expect go_live("r1").status() == 200
+    move_clock(6h)
+    expect run_cleanup() == 0
+  })
+}
+
 test "a name that was cleaned up only takes its own bytes back" {
   with_server(() => {
     _ = upload("a.js", "first")
