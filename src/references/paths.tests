@@ -134,6 +134,20 @@ test "a name is found whatever characters it has" (stem: Stem, is_known: Bool, p
   }
 }
 
+test "what's sure to be a URL is found, even with no folder or extension" (stem: Stem) {
+  name = "b{stem.map(byte => "{Char(byte)}").join("")}"
+  for (file, pattern) in [
+    ("a.html", `<a href="§">`),
+    ("a.html", `<area href="§#top">`),
+    ("a.html", `<link rel="alternate" href="§">`),
+    ("a.svg", `<svg><a xlink:href="§"/></svg>`),
+    ("a.js", `fetch(new URL("§", import.meta.url))`),
+    ("a.css", `a { b: url("https://other.example/assets/§") }`),
+  ] {
+    expect is_found(name, file, pattern.replace("§", name.percent_encode()))
+  }
+}
+
 type Wrapping = in_json | in_ascii_json | in_attribute
 
 fn Wrapping.around(self, text: Str) -> Text {
