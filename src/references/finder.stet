@@ -46,6 +46,12 @@ pub fn Finder.need(edit self, reference: Str) {
   @check_size()
 }
 
+// Notes what's sure to be a URL, though it may be a folder's or never be followed.
+pub fn Finder.link(edit self, reference: Str) {
+  if @own_file(reference) is some(name) { @add_mention(name) }
+  @note_string(reference)
+}
+
 const pattern_marks = ascii_set(" *:$\{}[]()<>|,")
 
 // A mark that's escaped is part of a name, and a `%` that begins no escape is a placeholder.

@@ -6,7 +6,7 @@ import ./paths { find_in_text }
 import ./script { find_in_script }
 import ./style { find_in_style }
 
-type Use = url | url_list | css | other
+type Use = url | url_list | link | css | other
 
 table use_of(element: Str, attribute: Str) -> Use {
   "script" or "img" or "source" or "video" or "audio" or "track" | "src" => :url
@@ -19,6 +19,7 @@ table use_of(element: Str, attribute: Str) -> Use {
   "link"                                    | "imagesrcset"              => :url_list
   _                                         | "style" or "fill" or "stroke" or "filter" or "mask" or "clip-path" => :css
   _                                         | "marker-start" or "marker-mid" or "marker-end" or "cursor" => :css
+  _                                         | "href"                     => :link
   _                                         | _                          => :other
 }
 
@@ -101,6 +102,7 @@ fn find_in_tag(edit finder: Finder, tag: Tag, xlink_hrefs: Set<Text>) {
     } {
       :url => finder.need(value)
       :url_list => find_in_srcset(edit finder, value)
+      :link => finder.link(value)
       :css => find_in_style(edit finder, value)
       :other => finder.note_string(value)
     }

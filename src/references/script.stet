@@ -9,7 +9,7 @@ import ./script_lexer { Lexer }
 pub type Dialect = code | import_map | web_manifest | model
 
 // What a string is, going by the tokens around it.
-type Use = module | url | whole_string | part_of_string
+type Use = module | url | link | whole_string | part_of_string
 
 pub fn find_in_script(edit finder: Finder, source: Str, dialect: Dialect) {
   var lexer = Lexer(source)
@@ -23,6 +23,7 @@ pub fn find_in_script(edit finder: Finder, source: Str, dialect: Dialect) {
       match use_of(text, before, lexer, dialect) {
         :module => if is_url_specifier(text) { finder.need(text) } else { finder.mention(text) }
         :url => finder.need(text)
+        :link => finder.link(text)
         :whole_string => finder.note_string(text)
         :part_of_string => finder.mention(text)
       }
@@ -58,8 +59,8 @@ fn use_of(text: Str, before: [Str; 3], lexer: Lexer, dialect: Dialect) -> Use {
       if is_whole_argument(text, lexer) { :url } else { :part_of_string }
     }
     (:code, ["new", "URL", "("]) if lexer.is_before([",", "import", ".", "meta", ".", "url"]) => {
-      // Without an extension it's a folder, for other URLs to start from.
-      if extension_of(text.cut_in(query_or_fragment).0) is none { :part_of_string } else { :url }
+      // Without an extension it may be a folder, for other URLs to start from.
+      if extension_of(text.cut_in(query_or_fragment).0) is none { :link } else { :url }
     }
     (:import_map, [_, _, ":"]) => :module
     (:import_map, _) => :part_of_string  // A key is replaced, and not fetched.
