@@ -106,3 +106,9 @@ test "a file with too many references is refused, and not cut short" {
   text = List.filled_by(200_001, i => "{i}.png").join(" ")
   expect find("a.txt", text, []) fails TooManyReferences {}
 }
+
+test "a catalog of 70,000 pictures isn't too many" {
+  set_time_limit(120s)
+  catalog = List.filled_by(70_000, i => "\"/assets/{i}.png\"").join(",")
+  expect find("a.json", "[{catalog}]", []).needs.size == 70_000
+}
