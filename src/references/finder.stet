@@ -33,6 +33,8 @@ pub type Finder {
   needs: Set<Text> = Set(),
   mentions: Set<Text> = Set(),
 }
+  // So each name counts once toward the limit.
+  claim every name in @needs { not @mentions.has(name) }
 
 // `own_hosts` are the hosts, in lower case, that serve this store's files.
 pub fn Finder.new(name: Str, own_hosts: [Text]) -> Finder {
