@@ -44,6 +44,7 @@ pub fn Finder.new(name: Str, own_hosts: [Text]) -> Finder {
 // Notes a URL that a browser fetches.
 pub fn Finder.need(edit self, reference: Str) {
   name = @own_file(reference) else return @mention(reference)
+  _ = @mentions.swap_remove(name)
   @needs.add(name)
   @check_size()
 }
@@ -103,7 +104,7 @@ fn could_name_a_file(path: Str) -> Bool {
 }
 
 fn Finder.add_mention(edit self, name: Str) {
-  if is_name(name) { @mentions.add(name) }
+  if is_name(name) and not @needs.has(name) { @mentions.add(name) }
   @check_size()
 }
 
@@ -120,6 +121,6 @@ fn Finder.check_size(self) {
 pub fn Finder.references(self) -> References {
   References {
     needs: @needs.keys().filter(name => name != @name).sorted(),
-    mentions: @mentions.difference(@needs).keys().filter(name => name != @name).sorted(),
+    mentions: @mentions.keys().filter(name => name != @name).sorted(),
   }
 }
