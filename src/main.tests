@@ -138,6 +138,14 @@ test "text that can't be scanned is refused, and leaves its name free" {
   })
 }
 
+test "a compressed upload is refused, and leaves its name free" {
+  with_server(() => {
+    compressor = builder().with_header("content-encoding", "br")
+    expect compressor.call_with_bytes("PUT", "/assets/a.js", [0x1b, 0x0e, 0xf8]).status() == 415
+    expect upload("a.js", `import "./b.js"`).status() == 201
+  })
+}
+
 test "an upload's reply lists what the file needs" {
   with_server(() => {
     reply = upload("css/a.css", "@import 'b.css'; @import url(https://cdn.example/assets/c.css);")
