@@ -146,6 +146,26 @@ test "a compressed upload is refused, and leaves its name free" {
   })
 }
 
+test "a name is only taken by a body that's the whole file, as it's to be served" {
+  (header, value, is_whole_file) = each(
+    ("content-encoding", "gzip", false),
+    ("content-encoding", "identity, zstd", false),
+    ("content-encoding", "Identity", true),
+    ("content-range", "bytes 0-3/8", false),
+    ("content-type", "Multipart/Form-Data; boundary=a", false),
+    ("content-type", "application/x-www-form-urlencoded", true),  // which is curl's default
+    ("content-type", "application/gzip", true),
+  )
+
+  with_server(() => {
+    for name in ["a.js", "a.png", "a.gz"] {
+      reply = builder().with_header(header, value).call_with_bytes("PUT", "/assets/{name}", "body")
+      expect reply.status() == if is_whole_file { 201 } else { 415 }
+      expect upload(name, "other").status() == if is_whole_file { 409 } else { 201 }
+    }
+  })
+}
+
 test "an upload's reply lists what the file needs" {
   with_server(() => {
     reply = upload("css/a.css", "@import 'b.css'; @import url(https://cdn.example/assets/c.css);")
