@@ -65,9 +65,24 @@ fn references_for(known: File?, scanned: Scan) -> References {
   }
 }
 
+// A name is for good, so it mustn't go to a part of a file, or to a file in some wrapping.
+fn sends_whole_file(request: Request) -> Bool {
+  (request.header("content-encoding") else "identity").equals_no_case_ascii("identity")
+    and request.header("content-range") is none
+    and request.media_type() != "multipart/form-data"
+}
+
 fn upload(by: Builder, request: Request, path: http.Rest, body: http.Body) -> Response {
   name =
     Name.of(path.text) else fail error.bad_request("That can't be a file's name.", code: "bad_name")
+  if not sends_whole_file(request) {
+    fail error.new(
+      415,
+      "Send the whole file as the body, with no encoding.",
+      code: "not_whole_file",
+    )
+  }
+
   own_hosts = settings.Given<OwnHosts>.get()
   scanned = request.compute(() => scan(name, body.bytes, own_hosts))
   database.write(request, by.caller, (state, tx) => {
