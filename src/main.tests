@@ -320,6 +320,14 @@ test "a report keeps a release for a day, even beside an unknown id" {
   })
 }
 
+test "a shopper with no release doesn't cost the others their report" {
+  with_server(() => {
+    _ = declare("canary", ["a.js"])
+    expect storefront().post("/visits", `{"releases": [null, "canary"]}`).status() == 200
+    expect reasons_to_keep("canary").has("visited")
+  })
+}
+
 test "a report under a slow clock doesn't shorten a hold" {
   with_server(() => {
     _ = declare("canary", ["a.js"])
