@@ -328,6 +328,16 @@ test "a shopper with no release doesn't cost the others their report" {
   })
 }
 
+test "a report counts its known releases beside any kind of JSON value" {
+  junk = each(`""`, `"\u0000"`, `"\ud800"`, "1e999", "false", `["a"]`, `{"a": 1, "a": 2}`)
+  with_server(() => {
+    for id in ["r1", "r2"] { _ = declare(id, ["a.js"]) }
+    reply = storefront().post("/visits", `{"releases": ["r1", §, "r2"]}`.replace("§", junk))
+    expect reply.status() == 200 and reply.int_at("unknown.size") == 1
+    expect ["r1", "r2"].all(id => reasons_to_keep(id).has("visited"))
+  })
+}
+
 test "a report under a slow clock doesn't shorten a hold" {
   with_server(() => {
     _ = declare("canary", ["a.js"])
