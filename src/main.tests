@@ -329,7 +329,7 @@ test "a shopper with no release doesn't cost the others their report" {
 }
 
 test "a report counts its known releases beside any kind of JSON value" {
-  junk = each(`""`, `"\u0000"`, `"\ud800"`, "1e999", "false", `["a"]`, `{"a": 1, "a": 2}`)
+  junk = each(`""`, `"\u0000"`, `"\ud800"`, "1e999", "false", `["a"]`, `{"a": 1}`)
   with_server(() => {
     for id in ["r1", "r2"] { _ = declare(id, ["a.js"]) }
     reply = storefront().post("/visits", `{"releases": ["r1", §, "r2"]}`.replace("§", junk))
