@@ -110,6 +110,14 @@ test "a file is served with its type, to any site, and can be cached for good" {
   })
 }
 
+test "a page is served with no policy that stops it from loading its files" {
+  with_server(() => {
+    _ = upload("a.html", `<object data="sizes.pdf"></object>`)
+    reply = anonymous().get("/assets/a.html")
+    expect reply.status() == 200 and not reply.contains("'none'") and not reply.contains("sandbox")
+  })
+}
+
 test "every kind of file comes back as it was sent" {
   with_server(() => {
     for name in [
