@@ -97,8 +97,7 @@ fn upload(by: Builder, request: Request, path: http.Rest, body: http.Body) -> Re
 
 // Pages and workers are the retailer's own code, and run as they were built. This origin has no
 // cookies for them to use.
-const run_as_built =
-  "script-src * blob: data: 'unsafe-inline' 'unsafe-eval'; base-uri *; frame-ancestors *"
+const run_as_built = "script-src * blob: data: 'unsafe-inline' 'unsafe-eval'; object-src *; base-uri *; frame-ancestors *"
 
 fn response_for(format: Format, take bytes: List<u8>) -> Response {
   if format is :script | :page {
