@@ -1,5 +1,6 @@
 // Each test breaks a rule in `State.rules` on purpose, so that it's noticed if the rule is
 // weakened.
+import tasks
 
 const dawn = Moment.epoch()
 
@@ -190,4 +191,16 @@ test "a cleanup goes on from where its last batch stopped" {
     == Batch { collected: Tally { files: 2, bytes: 2 }, is_last: false }
   expect state.collect(dawn + 6h, limit)
     == Batch { collected: Tally { files: 1, bytes: 1 }, is_last: true }
+}
+
+test "a cleanup holds an entry once, however many releases share it" {
+  var state = shop()
+  entries = List.filled_by(100, i => "{i}".pad_end(1000, 'x'))
+  for n in 0..100 { _ = state.declare("all{n}", entries, dawn + 6h) }
+  batch = tasks.isolated(limits: tasks.Limits { memory: 4 << 20 }, () => {
+    var after = copy state
+    after.collect(dawn + 6h, Tally { files: 9, bytes: 9 })
+  })
+
+  expect batch.collected.files == 2
 }
