@@ -89,6 +89,13 @@ def upload_ring(release):
     assert ask("PUT", f"/releases/{release}", {"entries": [f"{release}/0.js"]}, 201)["missing"] == []
 
 
+def declare_same_entries_often():
+    """Declares more bytes of entries than one request could hold twice."""
+    entries = [str(n).ljust(1000, "x") for n in range(4000)]
+    for n in range(140):
+        call("PUT", f"/releases/often{n}", {"entries": entries}, 201)
+
+
 server = start()
 try:
     large_files = upload_largest_files()
@@ -96,6 +103,7 @@ try:
         upload_ring(release)
         ask("PUT", "/live", {"release": release})
     ask("PUT", "/releases/wide", {"entries": [f"r2/{n}.js" for n in range(FILES)]}, 201)
+    declare_same_entries_often()
     ask("POST", "/visits", {"releases": ["r2"] * 10_000})
 
     server.kill()
@@ -104,6 +112,7 @@ try:
     assert [release["id"] for release in ask("GET", "/rollbacks")["releases"]] == ["r1"]
     assert len(ask("GET", f"/cleanup/files/r2/{FILES - 1}.js")["kept_by"][0]["path"]) == FILES
     assert ask("GET", "/cleanup?limit=10000")["collect"]["files"] == 0
+    assert ask("POST", "/cleanup")["collected"]["files"] == 0
 
     ask("PUT", "/policy", {"visit_window_seconds": 0, "rollback_releases": 0, "build_grace_seconds": 0})
     planned = ask("GET", "/cleanup")["collect"]
