@@ -63,64 +63,97 @@ pub fn State.holds_on(self, id: Str, release: Release, now: Moment) -> List<Hold
   holds
 }
 
-// A release that has holds, with its entries as the roots, or else one recent upload.
-pub data Keeper { release: Text?, holds: List<Hold>, roots: List<Text> }
+pub type Held = release(Text) | upload(Text)
 
-spec fn has_root(keepers: [Keeper], name: Str) -> Bool {
-  any keeper in keepers { keeper.roots.has(name) }
+// A release that has holds, or else one recent upload.
+pub data Keeper { held: Held, holds: List<Hold> }
+
+pub fn Keeper.release(self) -> Text? {
+  if @held is :release(id) { id } else { none }
+}
+
+spec fn State.is_root_of(self, held: Held, name: Str) -> Bool {
+  match held {
+    :release(id) => @entries.contents().get(id) is some(entries) and entries.has(name)
+    :upload(uploaded) => uploaded == name
+  }
+}
+
+// Releases may each list all of a shop's files, so their entries are read one release at a time.
+pub fn State.roots_of(self, held: Held) -> List<Text> {
+  claim every name: Text { result.has(name) == @is_root_of(held, name) }
+
+  match held {
+    :release(id) => @entries_of(id)
+    :upload(name) => [name]
+  }
+}
+
+spec fn State.has_root(self, keepers: [Keeper], name: Str) -> Bool {
+  any keeper in keepers { @is_root_of(keeper.held, name) }
 }
 
 fn State.held_releases(self, now: Moment) -> List<Keeper> {
-  claim every name: Text { has_root(result, name) == @is_held_entry(name, now) }
+  claim every name: Text { @has_root(result, name) == @is_held_entry(name, now) }
 
   var keepers = List<Keeper>()
   rows = @releases.all().to_list()
   for done, (id, release) in rows {
-    invariant every keeper in keepers {
-      every name in keeper.roots { @is_held_entry(name, now) }
-    }
-
+    invariant every keeper in keepers { keeper.held is :release(other) and @is_held(other, now) }
     invariant every i in 0..done {
       if @is_held(rows[i].0, now) {
-        any keeper in keepers { @entries.row(rows[i].0) == keeper.roots }
+        any keeper in keepers { keeper.held == :release(rows[i].0) }
       }
     }
 
     holds = @holds_on(id, release, now)
-    if not holds.is_empty() {
-      keepers.push(Keeper { release: id, holds, roots: @entries_of(id) })
-    }
+    if not holds.is_empty() { keepers.push(Keeper { held: :release(id), holds }) }
   }
 
   keepers
 }
 
 fn State.recent_uploads(self, now: Moment) -> List<Keeper> {
-  claim every name: Text { has_root(result, name) == @is_recent_upload(name, now) }
+  claim every name: Text { @has_root(result, name) == @is_recent_upload(name, now) }
 
   var keepers = List<Keeper>()
   rows = @stored.all().to_list()
   for (name, file) in rows {
     hold = timed_hold(:uploaded, file.uploaded_at, @policy.build_grace_seconds, now) else continue
-    keepers.push(Keeper { release: none, holds: [hold], roots: [name] })
+    keepers.push(Keeper { held: :upload(name), holds: [hold] })
   }
 
   keepers
 }
 
+// Returns each root in the keepers' order, with the position of the first one that has it.
+fn State.first_keepers(self, keepers: [Keeper]) -> Map<Text, Int> {
+  claim every name: Text { result.has(name) == @has_root(keepers, name) }
+
+  var positions = Map<Text, Int>()
+  for position, keeper in keepers {
+    invariant every name: Text { positions.has(name) == @has_root(keepers[..position], name) }
+
+    for root in @roots_of(keeper.held) { _ = positions.get_or_insert(root, position) }
+  }
+
+  positions
+}
+
 // The keepers are in the order of their first reasons, and then have the longest hold first. Each
 // name that has to stay has a trail, from the first keeper that leads to it.
-pub data Kept { keepers: List<Keeper>, trails: Map<Text, Trail> }
+pub data Kept { keepers: List<Keeper>, first_keepers: Map<Text, Int>, trails: Map<Text, Trail> }
 
 pub fn State.kept(self, now: Moment) -> Kept {
   claim every name: Text { result.trails.has(name) == @is_kept(name, now) }
 
   var keepers = @held_releases(now) + @recent_uploads(now)
   keepers.sort_by(keeper => (Int(keeper.holds[0].reason), now - (keeper.holds[0].until else now)))
-  prove every name: Text { has_root(keepers, name) == @is_root(name, now) }
-  roots = keepers.flat_map(keeper => copy keeper.roots)
+  prove every name: Text { @has_root(keepers, name) == @is_root(name, now) }
+  first_keepers = @first_keepers(keepers)
+  roots = first_keepers.keys()
   prove every name: Text { roots.has(name) == @is_root(name, now) }
-  Kept { keepers, trails: reachable(@files, roots) }
+  Kept { keepers, first_keepers, trails: reachable(@files, roots) }
 }
 
 pub data Tally { files: Int = 0, bytes: Int = 0 }

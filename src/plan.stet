@@ -2,7 +2,7 @@
 import json { Json }
 import ./reach { links_from }
 import ./retention { Hold }
-import ./state { Keeper, Kept, State, Tally }
+import ./state { Kept, State, Tally }
 
 pub type Action = keep | collect
 
@@ -27,7 +27,7 @@ pub fn make(state: State, now: Moment, only: Action?, cursor: Str, limit: Int) -
     }
   }
 
-  Kept { keepers, trails: kept } = state.kept(now)
+  Kept { keepers, first_keepers, trails: kept } = state.kept(now)
 
   var keep = Tally {}, collect = Tally {}
   for row in state.stored.all() {
@@ -36,30 +36,19 @@ pub fn make(state: State, now: Moment, only: Action?, cursor: Str, limit: Int) -
     tally.bytes += row.value().size
   }
 
-  first_keepers = first_keeper_of_each_root(keepers)
   page = state.stored.all().page(cursor, limit, (name, file) => {
     action: Action = if kept.has(name) { :keep } else { :collect }
     if only is some(wanted) and action != wanted { return none }
 
     kept_by = kept.get(name).map(trail => {
       keeper = keepers[first_keepers[trail.root]]
-      Cause { release: keeper.release, holds: keeper.holds, root: trail.root, via: trail.via }
+      Cause { release: keeper.release(), holds: keeper.holds, root: trail.root, via: trail.via }
     })
 
     some(Line { name, size: file.size, action, kept_by })
   })
 
   Plan { keep, collect, files: page.items, next: page.next }
-}
-
-// Returns positions in `keepers`.
-fn first_keeper_of_each_root(keepers: [Keeper]) -> Map<Text, Int> {
-  var positions = Map<Text, Int>()
-  for position, keeper in keepers {
-    for root in keeper.roots { _ = positions.get_or_insert(root, position) }
-  }
-
-  positions
 }
 
 // ## One file
@@ -73,17 +62,17 @@ pub Explanation is Json
 // Lists every release that keeps a stored file, and the recent upload that keeps it longest.
 pub fn explain(state: State, now: Moment, name: Str) -> Explanation? {
   file = try state.stored.get(name)
-  Kept { keepers, trails } = state.kept(now)
+  Kept { keepers, trails, .. } = state.kept(now)
   steps = steps_toward(state, trails.keys(), name)
 
   var kept_by = List<Chain>()
   for keeper in keepers {
-    roots = keeper.roots.filter(root => steps.has(root))
+    roots = state.roots_of(keeper.held).filter(root => steps.has(root))
     nearest = roots.min_by(root => steps[root].distance) else continue
     var path: List<Text> = [nearest]
     while steps[path[path.size - 1]].next is some(next) { path.push(next) }
-    kept_by.push(Chain { release: keeper.release, holds: keeper.holds, path })
-    if keeper.release is none { break }
+    kept_by.push(Chain { release: keeper.release(), holds: keeper.holds, path })
+    if keeper.release() is none { break }
   }
 
   Explanation {

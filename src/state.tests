@@ -170,7 +170,7 @@ test "the largest policy keeps a hundred releases for rollback, even if it's set
   expect broken_by_deploy(state, "r102", _ => {}) == ""
   state.deploy("r102")
   state.policy.rollback_releases = 100
-  kept = state.kept(dawn + 24h).keepers.filter_map(keeper => keeper.release)
+  kept = state.kept(dawn + 24h).keepers.filter_map(keeper => keeper.release())
   expect kept.size == 101 and not kept.has("r1")
 }
 
@@ -197,10 +197,6 @@ test "a cleanup holds an entry once, however many releases share it" {
   var state = shop()
   entries = List.filled_by(100, i => "{i}".pad_end(1000, 'x'))
   for n in 0..100 { _ = state.declare("all{n}", entries, dawn + 6h) }
-  batch = tasks.isolated(limits: tasks.Limits { memory: 4 << 20 }, () => {
-    var after = copy state
-    after.collect(dawn + 6h, Tally { files: 9, bytes: 9 })
-  })
-
-  expect batch.collected.files == 2
+  limits = tasks.Limits { memory: 4 << 20 }
+  expect tasks.isolated(limits: limits, () => state.kept(dawn + 6h).trails.size) == 100
 }
