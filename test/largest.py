@@ -96,6 +96,11 @@ def declare_same_entries_often():
         call("PUT", f"/releases/often{n}", {"entries": entries}, 201)
 
 
+def declare_largest_releases():
+    pictures = [f"static/media/product-picture-{n}.3f9a1c2b.webp" for n in range(100_000)]
+    assert len(ask("PUT", "/releases/all", {"entries": pictures}, 201)["missing"]) == len(pictures)
+
+
 server = start()
 try:
     large_files = upload_largest_files()
@@ -104,6 +109,7 @@ try:
         ask("PUT", "/live", {"release": release})
     ask("PUT", "/releases/wide", {"entries": [f"r2/{n}.js" for n in range(FILES)]}, 201)
     declare_same_entries_often()
+    declare_largest_releases()
     ask("POST", "/visits", {"releases": ["r2"] * 10_000})
 
     server.kill()
