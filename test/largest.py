@@ -6,6 +6,7 @@ from concurrent.futures import ThreadPoolExecutor
 PORT = int(os.environ["PORT"])
 FILES = int(os.environ.get("FILES", 6000))  # more than one batch of a cleanup
 MAX_FILE_BYTES = 32 << 20
+MAX_DECLARATION_BYTES = 8 << 20
 TOKEN = "operator-token-for-tests"
 
 
@@ -99,6 +100,13 @@ def declare_same_entries_often():
 def declare_largest_releases():
     pictures = [f"static/media/product-picture-{n}.3f9a1c2b.webp" for n in range(100_000)]
     assert len(ask("PUT", "/releases/all", {"entries": pictures}, 201)["missing"]) == len(pictures)
+
+    # Short names cost the most for each byte that's sent.
+    names = [f"{n:05x}" for n in range(MAX_DECLARATION_BYTES // 8 - 2)]
+    body = json.dumps({"entries": names}, separators=(",", ":")).ljust(MAX_DECLARATION_BYTES)
+    timed("PUT", "/releases/widest", body, 201)
+    timed("GET", "/releases/widest")
+    assert len(ask("PUT", "/live", {"release": "widest"}, 409)["missing"]) == len(names)
 
 
 server = start()
