@@ -11,7 +11,7 @@ import ./state { database, Missing, Release, State }
 
 pub fn add_routes(edit router: http.Router<Text>) {
   // Each of these follows all of a release's references.
-  router.with(http.Options { max_body: 4 << 20, cpu: 10s }, group => {
+  router.with(http.Options { max_body: 8 << 20, cpu: 30s, memory: 1 << 30 }, group => {
     group.write("PUT /releases/:id", declare)
     group.read("GET /releases/:id", show)
     group.write("PUT /live", go_live)
