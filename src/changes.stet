@@ -38,6 +38,17 @@ pub fn State.upload(
       and (every mention in references.mentions { file.references.mentions.has(mention) })
   }
 
+  // Nothing else is added, which could block a deploy or keep a file for good.
+  claim if (old self).files.contents().get(name) is some(known) {
+    @files.contents().get(name) is some(file)
+      and (every need in file.references.needs {
+        known.references.needs.has(need) or references.needs.has(need)
+      })
+      and (every mention in file.references.mentions {
+        known.references.mentions.has(mention) or references.mentions.has(mention)
+      })
+  }
+
   hash = hash_of(bytes)
   match @files.get(name) {
     some(known) => {
@@ -215,6 +226,9 @@ pub fn State.record_visits(edit self, ids: [Text], now: Moment) -> List<Text> {
   }
 
   claim every id in ids { result.has(id) or @was_visited_since(id, now) }
+
+  // Otherwise a report could keep every old release for good.
+  claim every id: Text { ids.has(id) or @releases.row(id) == (old @releases).row(id) }
 
   var unknown = List<Text>()
   for id in ids {

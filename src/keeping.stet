@@ -171,6 +171,11 @@ pub fn State.collect(edit self, now: Moment, limit: Tally) -> Batch {
     every name, _ in @stored.contents() { (old self).is_kept(name, now) }
   }
 
+  // Each batch but the last removes something, so a cleanup doesn't go round for good.
+  claim if not result.is_last and limit.files > 0 and limit.bytes > 0 {
+    any name, _ in (old @stored).contents() { not @stored.contents().has(name) }
+  }
+
   // No shopper and no rollback finds a hole that a cleanup made.
   claim every id: Text {
     if (old self).is_held(id, now) and (old self).is_whole(id) { @is_whole(id) }
@@ -186,6 +191,7 @@ pub fn State.collect(edit self, now: Moment, limit: Tally) -> Batch {
 
     invariant every other, _ in @stored.contents() { (old @stored).contents().has(other) }
     invariant every i in 0..done { kept.has(rows[i].0) or not @stored.has(rows[i].0) }
+    invariant collected == Tally {} or any i in 0..done { not kept.has(rows[i].0) }
 
     if kept.has(name) { continue }
     if collected.files >= limit.files or collected.bytes >= limit.bytes {
