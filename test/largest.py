@@ -1,6 +1,6 @@
 #!/usr/bin/env python3
 """Runs the largest files and a large release through each route of the built server."""
-import http.client, json, os, subprocess, time
+import hashlib, http.client, json, os, subprocess, time
 from concurrent.futures import ThreadPoolExecutor
 
 PORT = int(os.environ["PORT"])
@@ -70,7 +70,8 @@ def upload_largest_files():
     for name, text in texts.items():
         assert ask("PUT", f"/assets/{name}", text, 201)["needs"] == ["end.png"]
     video = os.urandom(MAX_FILE_BYTES)
-    timed("PUT", "/assets/big.mp4", video, 201)
+    assert ask("PUT", "/assets/big.mp4", video, 201)["sha256"] == hashlib.sha256(video).hexdigest()
+    timed("PUT", "/assets/big.mp4", video[:-1] + bytes([video[-1] ^ 1]), 409)
     assert timed("GET", "/assets/big.mp4") == video
 
     most = "".join(f"@import'{n}';" for n in range(200_000))
