@@ -29,6 +29,11 @@ test "every way of writing a URL is needed" {
   expect found(css).needs == ["b.png"]
 }
 
+test "any one space or line break ends an escape" {
+  space = each(" ", "\t", "\n", "\r", "\r\n", "\u{c}")
+  expect found("@import '\\62{space}.css';").needs == ["b.css"]
+}
+
 test "comments, strings and other sites aren't needed" {
   css = each(
     `/* url(b.png) */`,
