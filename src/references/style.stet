@@ -93,6 +93,9 @@ fn read_escape(edit scanner: Scanner) -> Char? {
   }
 
   if digit_count == 0 { return scanner.next() }
-  if scanner.peek_byte() is some(byte) and spaces.has(byte) { _ = scanner.next() }
+  if not scanner.eat("\r\n") and scanner.peek_byte() is some(byte) and spaces.has(byte) {
+    _ = scanner.next()
+  }
+
   Char.of(code) else '\u{fffd}'
 }
