@@ -73,6 +73,7 @@ test "each part that a model or a playlist loads is needed" {
     ("a.gltf", `{"buffers": [{"uri": "§", "name": "c.bin"}, {"uri": "data:,"}]}`),
     ("a.gltf", `{"images": [{"uri": "§"}], "extras": {"src": "c.blend"}}`),
     ("a.m3u8", "#EXTM3U\r\n# c.ts\r\n#EXTINF:4,c.ts\r\n§?v=1\r\n\r\n#EXT-X-ENDLIST"),
+    ("a.m3u8", "\{$folder}/c.ts\n§?token=\{$token}"),
     ("a.m3u8", `#EXT-X-MAP:URI="§",BYTERANGE="720@0"`),
     ("a.m3u8", `#EXT-X-MEDIA:TYPE=AUDIO,NAME="English",URI="§"`),
   )
