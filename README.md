@@ -28,14 +28,14 @@ A builder may also do what a storefront may, and an operator may do everything.
 | Route | Who | What it does |
 |-|-|-|
 | `GET /assets/NAME` | anyone | Serves a file, cacheable for good. 410 if it was cleaned up |
-| `PUT /assets/NAME` | builder | Stores the body, of up to 32 MiB. 409 if the name has ever had other bytes |
-| `PUT /releases/ID` | builder | Declares `{"entries": […]}`. 409 if the id has other entries |
+| `PUT /assets/NAME` | builder | Stores the body, of up to 32 MiB. 409 if the name has ever had other bytes, and 415 if it's sent encoded, in parts or in a form |
+| `PUT /releases/ID` | builder | Declares `{"entries": […]}`, in up to 8 MiB. 409 if the id has other entries |
 | `GET /releases/ID` | builder | Shows its entries, its `missing` files and the holds that it's `kept_by` |
 | `GET /releases` | builder | Lists releases, most recently declared first |
 | `PUT /live` | builder | Deploys, or rolls back to, `{"release": ID}`. 409 with the `missing` files |
 | `GET /rollbacks` | builder | Lists the once-live releases whose files are all here. One with an empty `kept_by` may not survive the next cleanup |
 | `GET /live` | storefront | Names the live release |
-| `POST /visits` | storefront | Reports `{"releases": […]}` that have visitors, and returns the `unknown` ids. Send it every few minutes |
+| `POST /visits` | storefront | Reports `{"releases": […]}` that have visitors, and returns the `unknown` ids. Send it every few minutes. Over 64 KiB is refused, so drop ids of over 128 bytes and split a long list |
 | `GET /cleanup` | operator | The plan: totals, and each file with its strongest reason to stay. `?action=keep` or `collect` filters it |
 | `GET /cleanup/files/NAME` | operator | Every release that keeps one file, each with a chain of references |
 | `POST /cleanup` | operator | Removes what nothing keeps at that moment. Nothing is removed otherwise |
@@ -47,20 +47,20 @@ A file is kept if it can be reached from a release that's `live`, one of the las
 
 ## References
 A file's extension decides its type and how it's scanned.
-- **Needed:** what a browser fetches. That's `url()`, `@import` and `image-set()` in CSS; imports and `new URL(…, import.meta.url)` in scripts; `src`, `srcset`, fetched links, import maps and inline code in HTML and SVG; a web manifest's pictures; and a whole string or attribute such as `"/assets/logo.png"`, if src/formats.stet lists its extension.
-- **Mentioned:** any other text that looks like a file's path, such as a bundler's list of chunks, or a path in some markup, CSS or JSON that's inside a string, under up to four more layers of escapes. A relative one is tried from the file's folder and each one above it. It counts just as a needed file does, once a file has been uploaded under that name.
+- **Needed:** what a browser fetches. That's `url()`, `@import` and `image-set()` in CSS; imports, `importScripts(…)` and `new URL(…, import.meta.url)` in scripts; `src`, `srcset`, fetched links, import maps and inline code in HTML and SVG; a web manifest's pictures; the parts of a `.gltf` model or an `.m3u8` playlist; and a whole string or attribute such as `"/assets/logo.png"`, if src/formats.stet lists its extension and any spaces and brackets in it are escaped.
+- **Mentioned:** any other text that looks like a file's path, such as a bundler's list of chunks, or a path in some markup, CSS or JSON that's inside a string, under up to four more layers of escapes. A relative one is tried from the file's folder and each one above it. It counts just as a needed file does, once a file has been uploaded under that name. **So a deploy doesn't notice a mentioned file that was never uploaded,** such as a lazy chunk's style sheet or the target of `fetch("a.json")`, unless it's an entry.
 - **Not found:** the cases below. **Declare those files as entries,** or they'll be cleaned up. Declaring all of a build's output is always safe.
-  - A name that a script puts together, as in `"chunk." + hash + ".js"`, or takes from a folder that isn't above its own.
-  - A name in a file that isn't scanned, such as a `.gltf` model or an `.m3u8` playlist.
-  - A name whose extension isn't in src/formats.stet, if it's written with no folder and no digit. One with no extension has to be written with `/assets/`.
-  - Inside a longer text: a name with over 24 spaces and unusual marks, or one with any of those and no extension. If the extension isn't listed, a name that has such marks, or whose extension starts with a digit, needs a folder too.
+  - A name that a script puts together, as in `"chunk." + hash + ".js"`, or takes from a folder that isn't above its own. Webpack names its lazy chunks the first way, and an import map's prefix can do the second.
+  - A name in a source map, or in a file that isn't text, such as a `.glb` model. In text that has no format in src/formats.stet, such as a `.csv`, only plain paths are found: with no spaces, unusual marks or escaped slashes, and with a listed extension or `/assets/`.
+  - A name whose extension isn't in src/formats.stet, if it's written with no folder and no digit. One with no extension has to be written with `/assets/`. A needed name or a link's `href` is found whatever it looks like.
+  - Inside a longer text: a name with over 24 spaces and unusual marks, or one with any of those and no extension. If the extension isn't listed, a name that has such marks, or whose extension starts with a digit, needs a folder too. A mark that isn't ASCII, such as a curly quote, is taken as part of a name that it touches.
 
 ## What's proved, and what isn't
-"Reach" here means a chain of any length through the references that were recorded at upload. **Finding those references is only tested.** The proofs take the store's tables to work as documented, and two contents with one SHA-256 to be the same. Times are by the server's clock, so one that jumps ahead ends holds early.
+"Reach" here means a chain of any length through the references that were recorded at uploads. **Finding those references is only tested.** The proofs take the store's tables to work as documented, and two contents with one SHA-256 to be the same. Times are by the server's clock, so one that jumps ahead ends holds early.
 
 Proved for every change that any route can make, and also checked as each is saved:
-- A release only goes live if every file that it reaches is stored.
-- A name's hash never changes and is never forgotten, and only bytes with that hash are stored under it.
+- A release only goes live if every file that it reaches at that moment is stored. A later upload can make it reach more (see NOTES.md).
+- A name's hash never changes and is never forgotten, and only bytes with that hash are stored under it. It never loses a reference.
 - No file is removed while a kept release or a recent upload reaches it.
 - A release's entries never change.
 - The time of a visit, a declaration or a stored file's upload is never forgotten or moved back, and is only ever set to the present.
@@ -71,16 +71,17 @@ Also proved for every change, unless it changes the policy: no release or upload
 Proved of the functions that decide:
 - A declared release with all of its files can always go live. An upload is refused as taken just if its hash differs, and a declaration just if its set of entries does. A refusal changes nothing.
 - An upload or a declaration that's accepted starts its grace period, or starts it again.
-- Every known release in a report counts as visited from that moment, and just the others are returned as unknown.
-- When a cleanup finishes, no file is left that nothing kept reaches, so stray cycles are gone.
+- An upload that's accepted adds just the references that its scan found, even to an old name.
+- Every known release in a report counts as visited from that moment, and just the others are returned as unknown. No other release's times change.
+- When a cleanup finishes, no file is left that nothing kept reaches, so stray cycles are gone. Each batch before its last removes a file.
 - A file that's listed in the plan is marked `keep` just if something kept reaches it.
 - A release is judged safe to roll back to just if it was once live, isn't now, and has all of its files.
 
 Checked as each change is saved, but not proved: only an operator changes the policy.
 
-Only tested: the scanners, that each route passes its request to those functions, the replies (including the bytes served, and the plan's totals, pages and explanations), roles, that tokens don't leak, races, and surviving crashes and bad disks. src/references/paths.tests hides generated names in each kind of file, src/model.tests compares the server with a plain model, and test/largest.py runs the largest inputs through the built program.
+Only tested: the scanners, that a hash is the SHA-256 of the whole file, that each route passes its request to those functions, the replies (including the bytes served, and the plan's totals, pages and explanations), roles, that tokens don't leak, races, and surviving crashes and bad disks. src/references/paths.tests hides generated names in each kind of file, src/model.tests compares the server with a plain model, and test/largest.py runs the largest inputs through the built program.
 
 ## Size
-With 100,000 files in a release, a deploy takes about a second, the plan one or two, and collecting as many again 20 s. Uploading 32 MiB of text takes about a second, or up to five if it's one long string that's full of paths. Other writes wait for a deploy and for each batch of a cleanup. A file is read whole even for a range, so put a CDN in front of large videos.
+With 100,000 files in a release, a deploy takes about a second, the plan one or two, and collecting as many again 20 s. Uploading 32 MiB of text takes about a second, or up to five if it's one long string that's full of paths. Listing rollbacks takes about 0.2 s for each such release. Other writes wait for a deploy and for each batch of a cleanup. A file is read whole even for a range, a HEAD or a 304, and 64 callers who do that to a 32 MiB file delay other shoppers by a second, so put a CDN in front. A cleanup needs memory too: if that has run out and it gets 503, raise `STET_MEMORY`.
 
 Start reading at src/state.stet, which has the data and its rules.
