@@ -132,8 +132,6 @@ fn State.first_keepers(self, keepers: [Keeper]) -> Map<Text, Int> {
 
   var positions = Map<Text, Int>()
   for position, keeper in keepers {
-    invariant every name: Text { positions.has(name) == @has_root(keepers[..position], name) }
-
     for root in @roots_of(keeper.held) { _ = positions.get_or_insert(root, position) }
   }
 
@@ -149,7 +147,6 @@ pub fn State.kept(self, now: Moment) -> Kept {
 
   var keepers = @held_releases(now) + @recent_uploads(now)
   keepers.sort_by(keeper => (Int(keeper.holds[0].reason), now - (keeper.holds[0].until else now)))
-  prove every name: Text { @has_root(keepers, name) == @is_root(name, now) }
   first_keepers = @first_keepers(keepers)
   roots = first_keepers.keys()
   prove every name: Text { roots.has(name) == @is_root(name, now) }

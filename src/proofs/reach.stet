@@ -34,6 +34,7 @@ proof fn has_all_led_to(files: Files, found: Map<Text, Trail>, root: Str, name: 
   prove every chain: Chain {
     if chain.connects(files, root, name) { found.has(name) }
   } by {
+    // The induction, taken as far as the last name.
     has_link_of_chain(files, found, chain, root, name, chain.names.size - 1)
   }
 }
