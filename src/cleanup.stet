@@ -5,13 +5,11 @@ import server/http { Request, Response }
 import server/verbs { Verbs }
 import ./access { Operator }
 import ./plan { Action, Explanation, Plan }
-import ./retention { Policy }
+import ./retention { Policy, RollbackCount, Seconds }
 import ./state { database, Tally }
 
 pub fn add_routes(edit router: http.Router<Text>) {
   router.read("GET /policy", show_policy)
-
-  // allow(mass-assignment): every field of a policy is the operator's to set
   router.write("PUT /policy", set_policy)
 
   // Each of these follows the references of every file that's kept.
@@ -24,10 +22,25 @@ pub fn add_routes(edit router: http.Router<Text>) {
 
 fn show_policy(_: Operator) -> Policy { database.state().policy }
 
-fn set_policy(by: Operator, request: Request, policy: Policy) -> Response {
+data NewPolicy {
+  visit_window_seconds: Seconds,
+  rollback_releases: RollbackCount,
+  build_grace_seconds: Seconds,
+  report_silence_seconds: Seconds?,  // It keeps its value if it's left out.
+}
+
+NewPolicy is Json { null_is_none = false }
+
+fn set_policy(by: Operator, request: Request, new: NewPolicy) -> Response {
   database.write(request, by.caller, (state, _) => {
-    state.policy = policy
-    http.json_of(200, policy)
+    state.policy = Policy {
+      visit_window_seconds: new.visit_window_seconds,
+      rollback_releases: new.rollback_releases,
+      build_grace_seconds: new.build_grace_seconds,
+      report_silence_seconds: new.report_silence_seconds else state.policy.report_silence_seconds,
+    }
+
+    http.json_of(200, state.policy)
   })
 }
 

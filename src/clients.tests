@@ -32,11 +32,17 @@ pub fn report_visits(ids: [Text]) -> Reply {
   storefront().post("/visits", json.object().put("releases", ids).finish())
 }
 
-pub fn set_policy(visit_seconds: Int, rollbacks: Int, grace_seconds: Int) -> Reply {
-  policy = json.object()
+pub fn set_policy(
+  visit_seconds: Int,
+  rollbacks: Int,
+  grace_seconds: Int,
+  silence_seconds: Int? = none,
+) -> Reply {
+  var policy = json.object()
     .put("visit_window_seconds", visit_seconds)
     .put("rollback_releases", rollbacks)
     .put("build_grace_seconds", grace_seconds)
+  if silence_seconds is some(seconds) { policy = policy.put("report_silence_seconds", seconds) }
   operator().put("/policy", policy.finish())
 }
 

@@ -384,6 +384,44 @@ test "a new policy applies at once to what has already happened, and is saved" {
   })
 }
 
+fn allowed_silence() -> Int { operator().get("/policy").int_at("report_silence_seconds") }
+
+test "the allowed silence is 900 seconds until it's set, and a policy that leaves it out keeps it" {
+  seconds = each(0, 315_360_000)
+  with_server(() => {
+    expect allowed_silence() == 900
+    expect set_policy(0, 0, 0).int_at("report_silence_seconds") == 900
+    expect set_policy(0, 0, 0, silence_seconds: seconds).status() == 200
+    expect set_policy(1, 2, 3).int_at("report_silence_seconds") == seconds
+    power_loss()
+    start([])
+    expect allowed_silence() == seconds
+  })
+}
+
+test "a policy with a bad allowed silence, or with nothing else, changes nothing" {
+  with_server(() => {
+    before = operator().get("/policy").body
+    for seconds in [-1, 315_360_001] {
+      expect set_policy(0, 0, 0, silence_seconds: seconds).status() == 400
+    }
+
+    expect operator().put("/policy", before.replace("900", "null")).status() == 400
+    expect operator().put("/policy", `{"report_silence_seconds": 5}`).status() == 400
+    expect operator().get("/policy").body == before
+  })
+}
+
+test "a policy that leaves out the allowed silence doesn't undo one that races it" {
+  with_server(() => {
+    _ = simulate(only: [], () => {
+      tasks.all(() => set_policy(0, 0, 0), () => set_policy(0, 0, 0, silence_seconds: 5))
+    })
+
+    expect allowed_silence() == 5
+  })
+}
+
 // ## The plan
 
 fn planned(action: Str) -> List<Text> {

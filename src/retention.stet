@@ -11,6 +11,7 @@ pub data Policy {
   visit_window_seconds: Seconds,
   rollback_releases: RollbackCount,
   build_grace_seconds: Seconds,
+  report_silence_seconds: Seconds = 900,  // 0 lets a cleanup run without reports.
 }
 
 pub Policy is Json
