@@ -5,7 +5,7 @@ import server/config
 import server/http
 import server/verbs
 
-const storefront_role = 1
+pub const storefront_role = 1
 const builder_role = 2
 pub const operator_role = 3
 

@@ -237,3 +237,7 @@ pub fn State.record_visits(edit self, ids: [Text], now: Moment) -> List<Text> {
 
   unknown
 }
+
+// Unlike a hold's time, this one follows a clock that's set back. If it stayed in the future, it
+// would hide every silence until then.
+pub fn State.record_storefront_report(edit self, now: Moment) { @last_report_at = now }

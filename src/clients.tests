@@ -28,8 +28,8 @@ pub fn go_live(id: Str) -> Reply {
   builder().put("/live", json.object().put("release", id).finish())
 }
 
-pub fn report_visits(ids: [Text]) -> Reply {
-  storefront().post("/visits", json.object().put("releases", ids).finish())
+pub fn report_visits(ids: [Text], by: TestClient = storefront()) -> Reply {
+  by.post("/visits", json.object().put("releases", ids).finish())
 }
 
 pub fn set_policy(

@@ -153,6 +153,14 @@ pub fn State.kept(self, now: Moment) -> Kept {
   Kept { keepers, first_keepers, trails: reachable(@files, roots) }
 }
 
+// Without recent reports, a release that seems to have no visitors may still have some.
+pub fn State.is_cleanup_blocked(self, now: Moment) -> Bool {
+  if @policy.report_silence_seconds == 0 { return false }
+
+  reported_at = @last_report_at else return true
+  now >= reported_at + Duration.from_seconds(@policy.report_silence_seconds)
+}
+
 pub data Tally { files: Int = 0, bytes: Int = 0 }
 pub Tally is Json
 

@@ -1,4 +1,5 @@
 // These tests run the real server on a simulated network, disk and clock.
+import json
 import tasks
 import server/access_test { Customer }
 import server/request_search
@@ -585,6 +586,112 @@ test "a rollback that races a cleanup is either whole or refused" {
   })
 }
 
+// ## Silent storefronts
+
+// Nothing keeps r1's a.js afterward, and no storefront has reported yet.
+fn replace_first_release() {
+  _ = set_policy(0, 0, 0)
+  for (id, name, contents) in [("r1", "a.js", "a"), ("r2", "b.js", "bb")] {
+    _ = upload(name, contents)
+    _ = declare(id, [name])
+    expect go_live(id).status() == 200
+  }
+}
+
+fn is_blocked() -> Bool {
+  json.decode<Bool>(operator().get("/cleanup").json_at("blocked"))
+}
+
+fn last_report_json() -> Text { operator().get("/cleanup").json_at("last_report_at") }
+
+test "a new store is silent, and still plans, serves and rolls back" {
+  with_server(() => {
+    replace_first_release()
+    expect is_blocked() and last_report_json() == "null"
+    expect planned("collect") == ["a.js"]
+    expect is_served("a.js") and go_live("r1").status() == 200
+    expect is_blocked()
+  })
+}
+
+test "an empty report ends a silence, and its time survives a crash" {
+  with_server(() => {
+    replace_first_release()
+    expect report_visits([]).status() == 200
+    expect operator().get("/cleanup").is_time_near("last_report_at", 0s)
+    reported_at = last_report_json()
+    power_loss()
+    start([])
+    expect not is_blocked() and last_report_json() == reported_at
+  })
+}
+
+test "only a storefront's report that's accepted ends a silence" {
+  with_server(() => {
+    replace_first_release()
+    for (caller, id) in [(operator(), "r2"), (builder(), "r2"), (builder(), "canary")] {
+      _ = declare(id, ["b.js"])
+      expect report_visits([id], by: caller).status() == 200
+      expect operator().get("/releases/{id}").is_time_near("visited_at", 0s)
+    }
+
+    expect storefront().post("/visits", `{}`).status() == 400
+    expect report_visits([], by: signed_in("stranger")).status() == 401
+    expect live() == "r2"
+    expect is_blocked() and last_report_json() == "null"
+
+    expect report_visits(["nope"]).status() == 200
+    expect not is_blocked()
+  })
+}
+
+test "every page of the plan says whether the storefronts are silent" {
+  with_server(() => {
+    replace_first_release()
+    _ = report_visits([])
+    for blocked in ["false", "true"] {
+      first = operator().get("/cleanup?limit=1")
+      second = operator().get("/cleanup?limit=1&from={first.text_at("next")}")
+      for page in [first, second] {
+        expect page.json_at("blocked") == blocked
+        expect page.json_at("last_report_at") == last_report_json()
+      }
+
+      move_clock(900s)
+    }
+  })
+}
+
+test "a report that only repeats an idempotency key doesn't end a silence" {
+  with_server(() => {
+    repeater = storefront().with_header("idempotency-key", "always-the-same")
+    expect report_visits([], by: repeater).status() == 200 and not is_blocked()
+    move_clock(900s)
+    expect report_visits([], by: repeater).status() == 200 and is_blocked()
+  })
+}
+
+test "a clock that once ran fast doesn't hide a later silence" {
+  with_server(() => {
+    for jump in [1000h, -1000h] {
+      move_clock(jump)
+      expect report_visits([]).status() == 200
+    }
+
+    move_clock(900s)
+    expect is_blocked()
+  })
+}
+
+test "an allowed silence of 0 turns the check off" {
+  with_server(() => {
+    replace_first_release()
+    _ = set_policy(0, 0, 0, silence_seconds: 0)
+    _ = set_policy(0, 0, 0)
+    expect not is_blocked() and last_report_json() == "null"
+  })
+}
+
 // ## Rolling back
 
 fn listed(path: Str) -> List<Text> {
@@ -631,7 +738,10 @@ test "whatever fails, a deploy and a visit that were acknowledged are kept" {
     start([])
     if sent.end is :status(201) { expect anonymous().get("/assets/r2.js").body == "let a" }
     if deployed.end is :status(200) { expect live() == "r2" }
-    if reported.end is :status(200) { expect reasons_to_keep("canary").has("visited") }
+    if reported.end is :status(200) {
+      expect reasons_to_keep("canary").has("visited") and last_report_json() != "null"
+    }
+
     expect is_served("{live()}.js")
   })
 }

@@ -12,8 +12,17 @@ pub data Cause { release: Text?, holds: List<Hold>, root: Text, via: Text? }
 
 pub data Line { name: Text, size: Size, action: Action, kept_by: Cause? }
 
-// The tallies cover every stored file, and `files` is one page of them.
-pub data Plan { keep: Tally, collect: Tally, files: List<Line>, next: Text? }
+// The tallies cover every stored file, and `files` is one page of them. They're the same whether or
+// not a cleanup is `blocked` by silent storefronts.
+pub data Plan {
+  keep: Tally,
+  collect: Tally,
+  files: List<Line>,
+  next: Text?,
+  last_report_at: Moment?,
+  blocked: Bool,
+}
+
 pub Plan is Json { writes_null = true }
 pub Line is Json { writes_null = true }
 pub Cause is Json { writes_null = true }
@@ -48,7 +57,14 @@ pub fn make(state: State, now: Moment, only: Action?, cursor: Str, limit: Int) -
     some(Line { name, size: file.size, action, kept_by })
   })
 
-  Plan { keep, collect, files: page.items, next: page.next }
+  Plan {
+    keep,
+    collect,
+    files: page.items,
+    next: page.next,
+    last_report_at: state.last_report_at,
+    blocked: state.is_cleanup_blocked(now),
+  }
 }
 
 // ## One file

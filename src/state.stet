@@ -7,7 +7,7 @@ import json { Json }
 import sha256
 import server/saved_state { Tx }
 import server/store
-import ./access { operator_role }
+import ./access { operator_role, storefront_role }
 import ./reach { File, Files, leads_to, reachable, Trail }
 import ./references/finder { References }
 import ./retention { default_policy, Hold, max_rollback_releases, Policy, timed_hold }
@@ -43,6 +43,9 @@ pub type State {
   replaced: List<Text> = [],
 
   pub policy: Policy = default_policy,
+
+  // When a report was last accepted from a storefront, and not from a builder or an operator.
+  pub readonly last_report_at: Moment? = none,
 }
 
 pub State is store.Tables
@@ -51,7 +54,8 @@ pub const database = saved_state.Database<State>.new()
 
 pub State is saved_state.Stored {
   fn rules(before: State, after: State, edit tx: Tx) {
-    State { files, stored, contents, releases, entries, live, replaced, policy } = after
+    State { files, stored, contents, releases, entries, live, replaced, policy, last_report_at } =
+      after
 
     names_are_permanent = files.all_changes(before.files, (_, old_file, new_file) => {
       earlier = old_file else return true
@@ -154,6 +158,14 @@ pub State is saved_state.Stored {
 
     by_operator = policy == before.policy or tx.role >= operator_role
     tx.guard_rule("only an operator changes the policy", by_operator)
+
+    reported_by_storefront = last_report_at == before.last_report_at
+      or (last_report_at == tx.now and tx.role == storefront_role)
+    kept_reported_by_storefront = tx.keeps_rule(
+      "only a storefront sets the time of the last report, and only to the present",
+      reported_by_storefront,
+    )
+    proved require kept_reported_by_storefront
 
     // The harm that those rules are there to prevent: a change that lets a later cleanup take
     // something which would otherwise have stayed.

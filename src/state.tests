@@ -183,6 +183,22 @@ test "only an operator changes the policy" {
   expect (tx.broken_rule is none) == (role == operator_role)
 }
 
+test "only a storefront sets the time of the last report, and only to the present" {
+  before = State { last_report_at: dawn }
+  role = each(0..=operator_role)
+  saved = each(none, some(dawn + 1h), some(dawn + 2h), some(dawn + 3h))
+  var after = copy before, tx = saved_state.fake_tx("ann", dawn + 2h, role)
+  after.last_report_at = saved
+  saved_state.run_rules(before, after, edit tx)
+  expect (tx.broken_rule is none) == (role == storefront_role and saved == dawn + 2h)
+}
+
+test "a silence begins just when the last report is as old as the policy allows" {
+  state = State { last_report_at: dawn }
+  expect not state.is_cleanup_blocked(dawn + 900s - 1ms)
+  expect state.is_cleanup_blocked(dawn + 900s)
+}
+
 test "a cleanup goes on from where its last batch stopped" {
   var state = shop()
   state.add_file("c")
