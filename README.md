@@ -12,13 +12,13 @@ Each of those three is required, and is a list of `name:token` pairs with commas
 
 In another shell:
 
-    api() { curl -s -H 'authorization: Bearer [REDACTED]' -X "$1" "127.0.0.1:8080$2" "${@:3}"; echo; }
+    api() { curl -s -H "authorization: Bearer change-me-${role:-operator}" -X "$1" "127.0.0.1:8080$2" "${@:3}"; echo; }
     api PUT /assets/app.1.js --data-binary 'import "./cart.1.js"'
     api PUT /releases/r1 --json '{"entries": ["app.1.js"]}'
     api PUT /live --json '{"release": "r1"}'      # 409: cart.1.js is missing
     api PUT /assets/cart.1.js --data-binary 'export const cart = []'
     api PUT /live --json '{"release": "r1"}'
-    api POST /visits --json '{"releases": ["r1"]}'
+    role=storefront api POST /visits --json '{"releases": ["r1"]}'
     api GET /cleanup/files/cart.1.js              # kept by r1, through app.1.js
     api POST /cleanup
 

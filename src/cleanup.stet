@@ -6,7 +6,7 @@ import server/verbs { Verbs }
 import ./access { Operator }
 import ./plan { Action, Explanation, Plan }
 import ./retention { Policy, RollbackCount, Seconds }
-import ./state { database, Tally }
+import ./state { database, StorefrontsSilent, Tally }
 
 pub fn add_routes(edit router: http.Router<Text>) {
   router.read("GET /policy", show_policy)
@@ -61,19 +61,33 @@ fn explain(_: Operator, request: Request, path: http.Rest) -> Explanation {
 const batch_limit = Tally { files: 5000, bytes: 64 << 20 }
 
 data Cleaned is Json { collected: Tally }
+data Blocked { code: Text, message: Text, last_report_at: Moment?, collected: Tally }
 
-// Each batch works out afresh what's kept, in the change that removes the rest. So a visit or a
-// deploy counts even if it came after the operator read the plan, or between two batches.
-fn clean_up(by: Operator) -> Cleaned {
+Blocked is Json {
+  code as "error"
+  writes_null = true
+}
+
+// Each batch works out afresh what's kept, in the change that removes the rest. So a visit, a
+// deploy or a silence counts even if it came after the operator read the plan, or between two
+// batches.
+fn clean_up(by: Operator) -> Response {
   var total = Tally {}
   loop {
     batch = database.change(by.caller, (state, tx) => {
       tx.allow_when_full()
       state.collect(tx.now, batch_limit)
-    })
+    }) catch StorefrontsSilent(silence) {
+      return http.json(409, json.encode(Blocked {
+        code: "storefronts_silent",
+        message: "No storefront has reported recently, so open tabs may still need old files.",
+        last_report_at: silence.last_report_at,
+        collected: total,
+      }))
+    }
 
     total.files += batch.collected.files
     total.bytes += batch.collected.bytes
-    if batch.is_last { return Cleaned { collected: total } }
+    if batch.is_last { return http.json_of(200, Cleaned { collected: total }) }
   }
 }

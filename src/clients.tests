@@ -47,4 +47,8 @@ pub fn set_policy(
 }
 
 // Returns how many files it removed.
-pub fn run_cleanup() -> Int { operator().post("/cleanup", "").int_at("collected.files") }
+pub fn run_cleanup() -> Int {
+  reply = operator().post("/cleanup", "")
+  expect reply.status() == 200
+  reply.int_at("collected.files")
+}

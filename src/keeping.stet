@@ -165,6 +165,7 @@ pub data Tally { files: Int = 0, bytes: Int = 0 }
 pub Tally is Json
 
 pub data Batch { collected: Tally, is_last: Bool }
+pub data StorefrontsSilent { last_report_at: Moment? }
 
 // Removes files that nothing keeps, and stops early once it has reached either part of `limit`.
 pub fn State.collect(edit self, now: Moment, limit: Tally) -> Batch {
@@ -172,12 +173,12 @@ pub fn State.collect(edit self, now: Moment, limit: Tally) -> Batch {
     if (old self).is_kept(name, now) { @stored.contents().has(name) }
   }
 
-  claim if result.is_last {
+  claim if succeeds and result.is_last {
     every name, _ in @stored.contents() { (old self).is_kept(name, now) }
   }
 
   // Each batch but the last removes something, so a cleanup doesn't go round for good.
-  claim if not result.is_last and limit.files > 0 and limit.bytes > 0 {
+  claim if succeeds and not result.is_last and limit.files > 0 and limit.bytes > 0 {
     any name, _ in (old @stored).contents() { not @stored.contents().has(name) }
   }
 
@@ -185,6 +186,8 @@ pub fn State.collect(edit self, now: Moment, limit: Tally) -> Batch {
   claim every id: Text {
     if (old self).is_held(id, now) and (old self).is_whole(id) { @is_whole(id) }
   }
+
+  if @is_cleanup_blocked(now) { fail StorefrontsSilent { last_report_at: @last_report_at } }
 
   kept = @kept(now).trails
   var collected = Tally {}

@@ -4,7 +4,8 @@ import tasks
 import server/access_test { Customer }
 import server/request_search
 import server/scenarios {
-  anonymous, checkpoint, count_writes_containing, move_clock, power_loss, start,
+  anonymous, checkpoint, count_writes_containing, move_clock, power_loss, set_disk_fault, start,
+  wait,
 }
 import ./clients {
   builder, declare, go_live, operator, report_visits, run_cleanup, set_policy, signed_in,
@@ -15,6 +16,12 @@ with scenarios
 
 fn with_server(scene: fn()) {
   scenarios.run(main, settings: token_settings + ["ASSET_HOSTS=CDN.example"], scene)
+}
+
+// Sends an empty report first, so that the storefronts aren't silent.
+fn report_and_clean_up() -> Int {
+  expect report_visits([]).status() == 200
+  run_cleanup()
 }
 
 // ## Access
@@ -366,7 +373,7 @@ test "nor does an upload or a declaration that's repeated under one" {
     expect upload("b.js", "b").status() == 200 and declare("r1", ["a.js"]).status() == 200
     move_clock(49h)
     expect reasons_to_keep("r1") == ["declared"]
-    expect run_cleanup() == 0
+    expect report_and_clean_up() == 0
   })
 }
 
@@ -497,7 +504,7 @@ test "a cleanup keeps live, rollback and visited releases, and takes the rest" {
     for id in ["old", "visited", "rollback", "live"] { deploy(id) }
     _ = upload("x.css", "@import 'y.css';")
     _ = upload("y.css", "@import 'x.css'; @import 'live.png';")
-    expect run_cleanup() == 0
+    expect report_and_clean_up() == 0
 
     // The visit comes after the operator has read the plan.
     move_clock(2h)
@@ -518,7 +525,7 @@ test "a cleanup keeps the parts of a live model and a live video" {
     _ = declare("r1", ["shoe.gltf", "show.m3u8"])
     expect go_live("r1").status() == 200
     move_clock(6h)
-    expect run_cleanup() == 0
+    expect report_and_clean_up() == 0
   })
 }
 
@@ -529,7 +536,7 @@ test "a cleanup keeps a download that the live page links to" {
     _ = declare("r1", ["index.html"])
     expect go_live("r1").status() == 200
     move_clock(6h)
-    expect run_cleanup() == 0
+    expect report_and_clean_up() == 0
   })
 }
 
@@ -537,7 +544,7 @@ test "a name that was cleaned up only takes its own bytes back" {
   with_server(() => {
     _ = upload("a.js", "first")
     move_clock(6h)
-    expect run_cleanup() == 1
+    expect report_and_clean_up() == 1
     power_loss()
     start([])
     gone = anonymous().get("/assets/a.js")
@@ -555,7 +562,7 @@ test "a build in progress keeps the old files that it reuses" {
     expect upload("sent-again.png", "old").status() == 200
     _ = upload("new.css", "p \{ background: url(used.png) }")
     _ = declare("r1", ["entry.png"])
-    expect run_cleanup() == 0
+    expect report_and_clean_up() == 0
   })
 }
 
@@ -566,7 +573,7 @@ test "a tab that wakes up late keeps what's left of its release" {
     _ = declare("r2", ["r1.png"])
     _ = go_live("r2")
     move_clock(2h)
-    expect run_cleanup() == 1 and go_live("r1").status() == 409
+    expect report_and_clean_up() == 1 and go_live("r1").status() == 409
 
     // The tab has r1.js in its cache, and that's all that leads to the picture.
     deploy("r3")
@@ -580,6 +587,7 @@ test "a rollback that races a cleanup is either whole or refused" {
   with_server(() => {
     _ = set_policy(0, 0, 0)
     for id in ["r1", "r2"] { deploy(id) }
+    _ = report_visits([])
     (status, _) = simulate(only: [], () => tasks.all(() => go_live("r1").status(), run_cleanup))
     expect (status, live()) is (200, "r1") | (409, "r2")
     expect is_served("{live()}.js") and is_served("{live()}.png")
@@ -604,11 +612,20 @@ fn is_blocked() -> Bool {
 
 fn last_report_json() -> Text { operator().get("/cleanup").json_at("last_report_at") }
 
+fn expect_refused_cleanup(last_report_at: Str) {
+  reply = operator().post("/cleanup", "")
+  expect reply.status() == 409 and reply.text_at("error") == "storefronts_silent"
+  expect reply.json_at("last_report_at") == last_report_at
+  expect reply.json_at("collected") == `{"files":0,"bytes":0}`
+}
+
 test "a new store is silent, and still plans, serves and rolls back" {
   with_server(() => {
+    expect_refused_cleanup("null")  // even with nothing to collect
     replace_first_release()
     expect is_blocked() and last_report_json() == "null"
     expect planned("collect") == ["a.js"]
+    expect_refused_cleanup("null")
     expect is_served("a.js") and go_live("r1").status() == 200
     expect is_blocked()
   })
@@ -623,6 +640,7 @@ test "an empty report ends a silence, and its time survives a crash" {
     power_loss()
     start([])
     expect not is_blocked() and last_report_json() == reported_at
+    expect operator().post("/cleanup", "").body == `{"collected":{"files":1,"bytes":1}}`
   })
 }
 
@@ -639,9 +657,58 @@ test "only a storefront's report that's accepted ends a silence" {
     expect report_visits([], by: signed_in("stranger")).status() == 401
     expect live() == "r2"
     expect is_blocked() and last_report_json() == "null"
+    expect_refused_cleanup("null")
 
     expect report_visits(["nope"]).status() == 200
     expect not is_blocked()
+    expect run_cleanup() == 1 and not is_served("a.js")
+  })
+}
+
+test "an open tab keeps its files when the reports stop" {
+  with_server(() => {
+    replace_first_release()
+    _ = set_policy(2, 0, 0, silence_seconds: 2)
+    _ = report_visits(["r1"])
+    reported_at = operator().get("/releases/r1").json_at("visited_at")
+    wait(3s)
+    expect_refused_cleanup(reported_at)
+    expect is_served("a.js")
+    _ = report_visits(["r1"])
+    expect run_cleanup() == 0
+  })
+}
+
+test "a cleanup stops if a silence begins between its batches, and says what it had removed" {
+  set_time_limit(120s)
+  with_server(() => {
+    _ = set_policy(0, 0, 0, silence_seconds: 2)
+    largest = "\u{0}".repeat(32 << 20)
+    for name in ["a.mp4", "b.mp4"] { _ = upload(name, largest) }  // These fill the first batch.
+    _ = upload("c.js", "c")
+    _ = report_visits([])
+
+    set_disk_fault(:slow(3s))
+    reply = operator().with_timeout(10m).post("/cleanup", "")
+    set_disk_fault(:ok)
+    expect reply.status() == 409 and reply.text_at("error") == "storefronts_silent"
+    expect reply.json_at("last_report_at") == last_report_json()
+    expect reply.int_at("collected.files") == 2 and reply.int_at("collected.bytes") == 64 << 20
+    expect planned("collect") == ["c.js"] and is_served("c.js")
+    expect report_and_clean_up() == 1
+  })
+}
+
+test "a cleanup that races the first report after a silence spares its releases" {
+  with_server(() => {
+    replace_first_release()
+    _ = set_policy(60, 0, 0)
+    move_clock(1h)
+    _ = simulate(only: [], () => {
+      tasks.all(() => report_visits(["r1"]), () => operator().post("/cleanup", ""))
+    })
+
+    expect is_served("a.js") and not is_blocked()
   })
 }
 
@@ -689,6 +756,7 @@ test "an allowed silence of 0 turns the check off" {
     _ = set_policy(0, 0, 0, silence_seconds: 0)
     _ = set_policy(0, 0, 0)
     expect not is_blocked() and last_report_json() == "null"
+    expect run_cleanup() == 1 and not is_served("a.js")
   })
 }
 
@@ -712,7 +780,7 @@ test "a release is safe to roll back to just while all of its files are here" {
     expect listed("/rollbacks") == ["r2", "r1"] and listed("/rollbacks?limit=1") == ["r2"]
     expect operator().get("/rollbacks").json_at("releases.1.kept_by") == "[]"
 
-    expect run_cleanup() == 2
+    expect report_and_clean_up() == 2
     expect listed("/rollbacks") == ["r2"]
     _ = upload("r1.js", "show('/assets/r1.png')")
     expect listed("/rollbacks") == ["r2"] and go_live("r1").status() == 409
@@ -751,8 +819,9 @@ test "whatever fails, a cleanup spares the live release and can be run again" {
   with_server(() => {
     _ = set_policy(0, 0, 0)
     for id in ["r1", "r2"] { deploy(id) }
+    _ = report_visits([])
     _ = simulate(() => operator().post("/cleanup", ""))
-    _ = run_cleanup()
+    _ = report_and_clean_up()
     expect is_served("r2.js") and is_served("r2.png")
     expect not is_served("r1.js") and upload("r1.js", "other").status() == 409
   })
@@ -763,6 +832,7 @@ test "a visit that races a cleanup keeps all of its release or none" {
     _ = set_policy(60, 0, 0)
     for id in ["r1", "r2"] { deploy(id) }
     move_clock(1h)
+    _ = report_visits([])
     (_, count) = simulate(only: [], () => tasks.all(() => report_visits(["r1"]), run_cleanup))
     expect (count, is_served("r1.js"), is_served("r1.png")) is (0, true, true) | (2, false, false)
   })
@@ -774,7 +844,7 @@ test "deploys that race each leave their release live or ready for rollback" {
     for n in 0..4 { deploy("r{n}") }
     statuses = simulate(only: [], () => tasks.map_index(3, n => go_live("r{n}").status()))
     expect statuses == [200, 200, 200]
-    expect run_cleanup() == 2 and not is_served("r3.js")
+    expect report_and_clean_up() == 2 and not is_served("r3.js")
     expect (listed("/rollbacks") + [live()]).sorted() == ["r0", "r1", "r2"]
   })
 }
@@ -783,6 +853,7 @@ test "a file that's sent again during a cleanup is there afterward" {
   with_server(() => {
     _ = upload("a.js", "a")
     move_clock(6h)
+    _ = report_visits([])
     outcome = simulate(only: [], () => tasks.all(() => upload("a.js", "a").status(), run_cleanup))
     expect outcome is (200, 0) | (201, 1)
     expect is_served("a.js")

@@ -1,7 +1,8 @@
 // Runs generated steps on the server and on a plain model of NOTES.md's rules, and compares them.
-import server/scenarios { Reply, anonymous, move_clock, power_loss, start }
+import server/scenarios { Reply, TestClient, anonymous, move_clock, power_loss, start }
 import ./clients {
-  declare, go_live, operator, report_visits, run_cleanup, set_policy, token_settings, upload,
+  builder, declare, go_live, operator, report_visits, run_cleanup, set_policy, storefront,
+  token_settings, upload,
 }
 import ./main
 
@@ -62,8 +63,10 @@ type Step =
   | go_live(Version)
   | deploy(Version)
   | visit(Version)
-  | set_policy(Hours, Count, Hours)
+  | staff_visit(Version, is_operator: Bool)
+  | set_policy(Hours, Count, Hours, silence: Hours?)
   | wait_and_clean_up(Hours)
+  | wait_in_silence_and_clean_up(Hours)
   | set_clock_back(Hours)
   | lose_power
 
@@ -74,6 +77,8 @@ type Model {
   visit_hours: Int = 2,
   rollbacks: Int = 1,
   grace_hours: Int = 1,
+  silence_seconds: Int = 900,
+  last_report_hour: Int? = none,
   ever_uploaded: Set<Asset> = Set(),
   uploaded: Map<Asset, Int> = Map(),  // the stored files, and when
   declared: Map<Version, Int> = Map(),
@@ -138,6 +143,21 @@ fn Model.visit(edit self, version: Version) {
   @visited[version] = max(@visited.get(version) else @hour, @hour)
 }
 
+fn Model.report(edit self, versions: [Version], staff: TestClient? = none) {
+  reply = report_visits(versions.map(version => "{version}"), by: staff else storefront())
+  expect reply.int_at("unknown.size") == versions.count(version => not @declared.has(version))
+  for version in versions {
+    if @declared.has(version) { @visit(version) }
+  }
+
+  if staff is none { @last_report_hour = @hour }
+}
+
+fn Model.is_silent(self) -> Bool {
+  has_recent_report = @last_report_hour is some(hour) and (@hour - hour) * 3600 < @silence_seconds
+  @silence_seconds > 0 and not has_recent_report
+}
+
 fn Model.go_live(edit self, version: Version) {
   status = go_live(version.name).status()
   expect status == if @is_whole(version) { 200 } else if @declared.has(version) { 409 } else { 404 }
@@ -153,11 +173,18 @@ fn listed(reply: Reply, list: Str, field: Str) -> List<Text> {
 fn Model.clean_up(edit self) {
   kept = @kept()
   garbage = Asset.all.filter(asset => @uploaded.has(asset) and not kept.has(asset))
-  planned = listed(operator().get("/cleanup?action=collect"), "files", "name")
-  expect planned == garbage.map(asset => copy name_of(asset))
+  plan = operator().get("/cleanup?action=collect")
+  expect listed(plan, "files", "name") == garbage.map(asset => copy name_of(asset))
+  expect plan.json_at("blocked") == "{@is_silent()}"
+  expect (plan.json_at("last_report_at") == "null") == (@last_report_hour is none)
   for asset, _ in @uploaded {
     expect operator().get("/cleanup/files/{asset.path()}").text_at("action")
       == if kept.has(asset) { "keep" } else { "collect" }
+  }
+
+  if @is_silent() {
+    expect operator().post("/cleanup", "").text_at("error") == "storefronts_silent"
+    return
   }
 
   expect run_cleanup() == garbage.size
@@ -185,18 +212,19 @@ fn Model.take_step(edit self, step: Step) {
       @declare(version)
       @go_live(version)
     }
-    :visit(version) => {
-      expect report_visits([version.name]).int_at("unknown.size")
-        == if @declared.has(version) { 0 } else { 1 }
-      if @declared.has(version) { @visit(version) }
-    }
-    :set_policy(visit_hours, rollbacks, grace_hours) => {
+    :visit(version) => @report([version])
+    :staff_visit(version, is_operator) =>
+      @report([version], if is_operator { operator() } else { builder() })
+    :set_policy(visit_hours, rollbacks, grace_hours, silence_hours) => {
       (@visit_hours, @rollbacks, @grace_hours) = (visit_hours, rollbacks, grace_hours)
-      @send_policy()
+      silence_seconds = silence_hours.map(hours => hours * 3600)
+      @silence_seconds = silence_seconds else @silence_seconds
+      @send_policy(silence_seconds)
     }
-    :wait_and_clean_up(hours) => {
+    :wait_and_clean_up(hours) | :wait_in_silence_and_clean_up(hours) => {
       move_clock(1h * hours)
       @hour += hours
+      if step is :wait_and_clean_up(_) { @report([]) }
       @clean_up()
     }
     :set_clock_back(hours) => {
@@ -210,8 +238,9 @@ fn Model.take_step(edit self, step: Step) {
   }
 }
 
-fn Model.send_policy(self) {
-  expect set_policy(@visit_hours * 3600, @rollbacks, @grace_hours * 3600).status() == 200
+fn Model.send_policy(self, silence_seconds: Int? = none) {
+  reply = set_policy(@visit_hours * 3600, @rollbacks, @grace_hours * 3600, silence_seconds)
+  expect reply.status() == 200
 }
 
 fn Model.check_rollbacks(self) {

@@ -132,6 +132,12 @@ pub State is saved_state.Stored {
       if before.is_kept(name, tx.now) { stored.contents().has(name) }
     }
 
+    waits_for_reports = not before.is_cleanup_blocked(tx.now)
+      or stored.all_changes(before.stored, (_, _, file) => file is not none)
+    kept_waits_for_reports =
+      tx.keeps_rule("no file is removed while the storefronts are silent", waits_for_reports)
+    proved require kept_waits_for_reports
+
     deploys_are_dated = releases.all_changes(before.releases, (id, old_release, new_release) => {
       new_release?.went_live_at == old_release?.went_live_at or (live == id and before.live != id)
     })

@@ -126,10 +126,22 @@ fn State.drop(edit self, name: Str) {
 test "a file that's kept is never removed" {
   rule = "a file that's kept is never removed"
   var before = shop()
+  before.record_storefront_report(dawn + 6h)
   expect broken_rule(before, state => state.drop("b")) == rule
   expect broken_rule(before, state => state.drop("b"), dawn + 6h) == ""
   expect before.go_live("r1", dawn) is :done
   expect broken_rule(before, state => state.drop("b"), dawn + 6h) == rule
+}
+
+test "no file is removed while the storefronts are silent" {
+  rule = "no file is removed while the storefronts are silent"
+  var before = shop()
+  expect broken_rule(before, state => state.drop("b"), dawn + 6h) == rule
+  before.record_storefront_report(dawn + 6h)
+  expect broken_rule(before, state => state.drop("b"), dawn + 6h) == ""
+  expect broken_rule(before, state => state.drop("b"), dawn + 7h) == rule
+  before.policy.report_silence_seconds = 0
+  expect broken_rule(before, state => state.drop("b"), dawn + 7h) == ""
 }
 
 // Returns the rule that's broken by a deploy an hour after dawn that also makes this slip.
@@ -202,6 +214,7 @@ test "a silence begins just when the last report is as old as the policy allows"
 test "a cleanup goes on from where its last batch stopped" {
   var state = shop()
   state.add_file("c")
+  state.record_storefront_report(dawn + 6h)
   limit = each(Tally { files: 2, bytes: 100 }, Tally { files: 100, bytes: 2 })
   expect state.collect(dawn + 6h, limit)
     == Batch { collected: Tally { files: 2, bytes: 2 }, is_last: false }

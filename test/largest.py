@@ -8,13 +8,14 @@ FILES = int(os.environ.get("FILES", 6000))  # more than one batch of a cleanup
 MAX_FILE_BYTES = 32 << 20
 MAX_DECLARATION_BYTES = 8 << 20
 TOKEN = "operator-token-for-tests"
+STOREFRONT_TOKEN = "storefront-token-for-tests"
 
 
-def call(method, path, body=None, status=200):
+def call(method, path, body=None, status=200, token=TOKEN):
     connection = http.client.HTTPConnection("127.0.0.1", PORT, timeout=120)
     if isinstance(body, dict):
         body = json.dumps(body)
-    connection.request(method, path, body, {"authorization": f"Bearer {TOKEN}"})
+    connection.request(method, path, body, {"authorization": f"Bearer {token}"})
     reply = connection.getresponse()
     data = reply.read()
     connection.close()
@@ -22,21 +23,21 @@ def call(method, path, body=None, status=200):
     return data
 
 
-def timed(method, path, body=None, status=200):
+def timed(method, path, body=None, status=200, token=TOKEN):
     began = time.monotonic()
-    data = call(method, path, body, status)
+    data = call(method, path, body, status, token)
     print(f"{time.monotonic() - began:6.2f} s  {method} {path}", flush=True)
     return data
 
 
-def ask(method, path, body=None, status=200):
-    return json.loads(timed(method, path, body, status))
+def ask(method, path, body=None, status=200, token=TOKEN):
+    return json.loads(timed(method, path, body, status, token))
 
 
 def start():
     settings = {
         "DATA": "data",
-        "STOREFRONT_TOKENS": "storefront:storefront-token-for-tests",
+        "STOREFRONT_TOKENS": f"storefront:{STOREFRONT_TOKEN}",
         "BUILDER_TOKENS": "builder:builder-token-for-tests",
         "OPERATOR_TOKENS": f"operator:{TOKEN}",
     }
@@ -119,7 +120,8 @@ try:
     ask("PUT", "/releases/wide", {"entries": [f"r2/{n}.js" for n in range(FILES)]}, 201)
     declare_same_entries_often()
     declare_largest_releases()
-    ask("POST", "/visits", {"releases": ["r2"] * 10_000})
+    assert ask("POST", "/cleanup", status=409)["error"] == "storefronts_silent"
+    ask("POST", "/visits", {"releases": ["r2"] * 10_000}, token=STOREFRONT_TOKEN)
 
     server.kill()
     server.wait()
