@@ -42,6 +42,11 @@ pub spec fn State.is_kept(self, name: Str, now: Moment) -> Bool {
   any root: Text { @is_root(root, now) and leads_to(@files, root, name) }
 }
 
+pub spec fn State.is_silent(self, now: Moment) -> Bool {
+  allowed = Duration.from_seconds(@policy.report_silence_seconds)
+  allowed > 0s and not (@last_report_at is some(at) and now < at + allowed)
+}
+
 pub fn State.holds_on(self, id: Str, release: Release, now: Moment) -> List<Hold> {
   claim if @releases.get(id) == release { result.is_empty() != @is_held(id, now) }
 
@@ -155,6 +160,8 @@ pub fn State.kept(self, now: Moment) -> Kept {
 
 // Without recent reports, a release that seems to have no visitors may still have some.
 pub fn State.is_cleanup_blocked(self, now: Moment) -> Bool {
+  claim result == @is_silent(now)
+
   if @policy.report_silence_seconds == 0 { return false }
 
   reported_at = @last_report_at else return true
@@ -169,6 +176,9 @@ pub data StorefrontsSilent { last_report_at: Moment? }
 
 // Removes files that nothing keeps, and stops early once it has reached either part of `limit`.
 pub fn State.collect(edit self, now: Moment, limit: Tally) -> Batch {
+  claim fails == (old self).is_silent(now)
+  claim if fails { identical(self, old self) }
+
   claim every name, _ in (old @stored).contents() {
     if (old self).is_kept(name, now) { @stored.contents().has(name) }
   }
@@ -185,6 +195,15 @@ pub fn State.collect(edit self, now: Moment, limit: Tally) -> Batch {
   // No shopper and no rollback finds a hole that a cleanup made.
   claim every id: Text {
     if (old self).is_held(id, now) and (old self).is_whole(id) { @is_whole(id) }
+  }
+
+  // However long the reports stop for, the tabs that were open at the last one lose nothing, so
+  // long as a silence begins before the visit window ends.
+  claim if 0 < @policy.report_silence_seconds <= @policy.visit_window_seconds
+      and @last_report_at is some(at) {
+    every id: Text {
+      if (old self).was_visited_since(id, at) and (old self).is_whole(id) { @is_whole(id) }
+    }
   }
 
   if @is_cleanup_blocked(now) { fail StorefrontsSilent { last_report_at: @last_report_at } }

@@ -36,6 +36,10 @@ pub fn make(state: State, now: Moment, only: Action?, cursor: Str, limit: Int) -
     }
   }
 
+  claim if succeeds {
+    result.blocked == state.is_silent(now) and result.last_report_at == state.last_report_at
+  }
+
   Kept { keepers, first_keepers, trails: kept } = state.kept(now)
 
   var keep = Tally {}, collect = Tally {}

@@ -191,6 +191,10 @@ pub State is saved_state.Stored {
           }
         }
       }
+
+      proved require tx.role == storefront_role or every later: Moment {
+        if later >= tx.now and before.is_silent(tx.now) { after.is_silent(later) }
+      }
     }
   }
 }
