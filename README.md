@@ -10,6 +10,8 @@ An HTTP asset store for frequent deploys. Builds upload files under permanent na
 
 Each of those three is required, and is a list of `name:token` pairs with commas between them. `HOST` and `PORT` default to 127.0.0.1:8080, and `DATA` to the folder `data`. If builds write absolute URLs, list the hosts that serve this store in `ASSET_HOSTS`, as in `cdn.shop.example`, before the first upload.
 
+Stored files aren't scanned again. So **after an upgrade or a change to `ASSET_HOSTS`, send the kept releases' text files again** before the next cleanup. A name may gain references that way, and never loses one.
+
 In another shell:
 
     api() { curl -s -H "authorization: Bearer change-me-${role:-operator}" -X "$1" "127.0.0.1:8080$2" "${@:3}"; echo; }
@@ -36,14 +38,23 @@ A builder may also do what a storefront may, and an operator may do everything.
 | `GET /rollbacks` | builder | Lists the once-live releases whose files are all here. One with an empty `kept_by` may not survive the next cleanup |
 | `GET /live` | storefront | Names the live release |
 | `POST /visits` | storefront | Reports `{"releases": […]}` that have visitors, and returns the `unknown` ids. Send it every few minutes. Over 64 KiB is refused, so drop ids of over 128 bytes and split a long list |
-| `GET /cleanup` | operator | The plan: totals, and each file with its strongest reason to stay. `?action=keep` or `collect` filters it |
+| `GET /cleanup` | operator | The plan: totals, and each file with its strongest reason to stay. `?action=keep` or `collect` filters it. Every page has `last_report_at`, and is `blocked` if the storefronts are silent |
 | `GET /cleanup/files/NAME` | operator | Every release that keeps one file, each with a chain of references |
-| `POST /cleanup` | operator | Removes what nothing keeps at that moment. Nothing is removed otherwise |
-| `GET /policy`, `PUT /policy` | operator | `visit_window_seconds` (86400), `rollback_releases` (10, at most 100) and `build_grace_seconds` (21600) |
+| `POST /cleanup` | operator | Removes what nothing keeps at that moment. Nothing is removed otherwise. 409 while the storefronts are silent |
+| `GET /policy`, `PUT /policy` | operator | `visit_window_seconds` (86400), `rollback_releases` (10, at most 100), `build_grace_seconds` (21600) and `report_silence_seconds` (900). Only the last may be left out, and it then keeps its value |
 
 A list takes `?limit=`, and `?from=` with the `next` of the page before. An error is `{"error": CODE, "message": …}`. `GET /healthz` is a readiness check.
 
 A file is kept if it can be reached from a release that's `live`, one of the last few for `rollback`, `visited` within the window or `declared` within the grace period, or from a file `uploaded` within the grace period.
+
+## Silent storefronts
+If reports stop arriving, the store can't tell which releases still have visitors. The storefronts are *silent* if no `POST /visits` with a storefront's token has been accepted in the last `report_silence_seconds`. A new store starts out that way, as does one that's upgraded from before this check. An empty report counts, so send one even when nobody is shopping. A builder's or an operator's report keeps its releases, but doesn't end a silence. Setting `report_silence_seconds` to 0 turns the check off.
+
+During a silence, `POST /cleanup` gets 409 `storefronts_silent`, and one that's under way stops before its next batch. The reply has `last_report_at`, which is a time or null, and the files and bytes that this call had already `collected`.
+
+The check has two limits:
+- Any one storefront's report ends a silence. So **after an outage, wait for all of them to report before cleaning up.**
+- If `report_silence_seconds` is more than `visit_window_seconds`, a visit can run out before a silence begins.
 
 ## References
 A file's extension decides its type and how it's scanned.
@@ -62,6 +73,8 @@ Proved for every change that any route can make, and also checked as each is sav
 - A release only goes live if every file that it reaches at that moment is stored. A later upload can make it reach more (see NOTES.md).
 - A name's hash never changes and is never forgotten, and only bytes with that hash are stored under it. It never loses a reference.
 - No file is removed while a kept release or a recent upload reaches it.
+- No file is removed by a change that begins while the storefronts are silent.
+- The time of the last report is only set with a storefront's token, and only to the present. No other caller's change ends a silence, except a new policy. A clock that's set back can (see NOTES.md).
 - A release's entries never change.
 - The time of a visit, a declaration or a stored file's upload is never forgotten or moved back, and is only ever set to the present.
 - Only a deploy changes the rollback list. The outgoing release goes first and counts as visited, the incoming one leaves the list, and the others keep their order, up to 100 in all.
@@ -73,13 +86,15 @@ Proved of the functions that decide:
 - An upload or a declaration that's accepted starts its grace period, or starts it again.
 - An upload that's accepted adds just the references that its scan found, even to an old name.
 - Every known release in a report counts as visited from that moment, and just the others are returned as unknown. No other release's times change.
+- A batch of a cleanup is refused, and the plan is `blocked`, just if the storefronts are silent.
+- However long reports stop for, a cleanup leaves a whole release whole if it was visited at or after the last report, provided that `report_silence_seconds` isn't 0 or more than the visit window.
 - When a cleanup finishes, no file is left that nothing kept reaches, so stray cycles are gone. Each batch before its last removes a file.
 - A file that's listed in the plan is marked `keep` just if something kept reaches it.
 - A release is judged safe to roll back to just if it was once live, isn't now, and has all of its files.
 
 Checked as each change is saved, but not proved: only an operator changes the policy.
 
-Only tested: the scanners, that a hash is the SHA-256 of the whole file, that each route passes its request to those functions, the replies (including the bytes served, and the plan's totals, pages and explanations), roles, that tokens don't leak, races, and surviving crashes and bad disks. src/references/paths.tests hides generated names in each kind of file, src/model.tests compares the server with a plain model, and test/largest.py runs the largest inputs through the built program.
+Only tested: the scanners, that a hash is the SHA-256 of the whole file, that each route passes its request to those functions, that a storefront's accepted reports and none of its other requests set the time of the last one, the replies (including the bytes served, and the plan's totals, pages and explanations), roles, that tokens don't leak, races, and surviving crashes and bad disks. src/references/paths.tests hides generated names in each kind of file, src/model.tests compares the server with a plain model, and test/largest.py runs the largest inputs through the built program.
 
 ## Size
 With 100,000 files in a release, a deploy takes about a second, the plan one or two, and collecting as many again 20 s. Uploading 32 MiB of text takes about a second, or up to five if it's one long string that's full of paths. Listing rollbacks takes about 0.2 s for each such release. Other writes wait for a deploy and for each batch of a cleanup. A file is read whole even for a range, a HEAD or a 304, and 64 callers who do that to a 32 MiB file delay other shoppers by a second, so put a CDN in front. A cleanup needs memory too: if that has run out and it gets 503, raise `STET_MEMORY`.
