@@ -1,33 +1,38 @@
 # Notes
 
 ## Open questions
-- **Should a silence outlast a clock that's set back?** It doesn't, since silence is defined by the
-  last report's age, and that's read from this server's clock. So setting the clock back can make an
-  old report recent again, despite rule 10. It lengthens the holds by as much, and the next report
-  puts the time right. The alternative is to save a silence once a cleanup has met it.
+None.
 
 ## Rules that must always hold
 1. A release never goes live while a file that it can reach is missing.
 2. A name never serves different bytes, even after its file has been cleaned up.
-3. A cleanup never takes a file that the live release, a recently visited release, a rollback release
-   or a build in progress can reach.
+3. A cleanup never takes a file that the live release, a pinned release, a recently visited release,
+   a rollback release or a build in progress can reach.
 4. Unless the storefronts are silent, a cleanup takes every other file, including those that only
    refer to each other.
 5. A release is called safe to roll back to only if every file that it can reach is there.
-6. An upload, a deploy or a visit that was acknowledged survives a crash.
-7. Only a new policy, which only an operator can set, or a deploy that pushes out the oldest rollback
-   release, ends a hold early. The time of a visit, an upload or a declaration never moves back.
+6. An upload, a deploy, a visit, a withdrawal, a pin or an unpinning that was acknowledged survives a
+   crash.
+7. Only an operator's new policy, withdrawal or unpinning, or a deploy that pushes out the oldest
+   rollback release, ends a hold early. The time of a visit, an upload or a declaration never moves
+   back.
 8. A release's entries never change, and a valid declaration is only refused if its entries differ.
 9. No file is removed while the storefronts are silent. They are if `report_silence_seconds` isn't 0,
    and no report with a storefront's token was accepted less than that long ago.
 10. Only an accepted report from a storefront, or an operator's new policy, ends a silence. The time
-    of the last such report survives a crash.
+    of the last such report survives a crash. The owner accepts one limit: a clock that's set back can
+    make an old report recent again.
+11. A withdrawn release is never live, pinned or offered for rollback again.
+12. Only an operator's unpinning ends a pin.
+13. A withdrawal ends no hold but that release's `rollback` and `declared`.
+14. Working out `reload` never stops a report from being recorded, and it never lists the live release.
 
 ## Other rules
 - A name is a path of up to 1,024 bytes, with no control character or backslash, and no empty, `.` or
   `..` part. A release's id is up to 128 letters, digits and `-._+:`.
 - Uploading the same bytes again restores a file that was cleaned up, and restarts its grace period.
-  Declaring the same entries again, in any order, restarts a release's.
+  Declaring the same entries again, in any order, restarts a release's. A withdrawn release has none,
+  though its `declared_at` still moves.
 - A build needn't declare all of its output, though only that is sure to keep all of it.
 - A file is only scanned when it's uploaded. Its name may gain references when it's sent again, and
   never loses one, even if `ASSET_HOSTS` changes.
@@ -44,7 +49,11 @@
   names, and one path often yields several. A file with no format of its own counts as text if it
   has no zero byte and isn't gzipped.
 - References are followed through files that were cleaned up, since an open tab may have them cached.
-- The rollback releases are the most recently live ones, each counted once, without the live one.
+- The rollback releases are the most recently live ones, each counted once, without the live one or
+  any that's withdrawn. Only the last 100 are remembered, and a withdrawal brings none back.
+- A second pin keeps the first one's `by`, `at` and `reason`, and gets 200 even if files have since
+  gone missing. To change the reason, unpin the release first.
+- A bad `reason` gets 400 even if the release is unknown, or is already pinned or withdrawn.
 - Holds are timed by this server's clock. If it's set back, the later times stand.
 - `last_report_at` is what the clock said at the last report, even if that's earlier than before, so
   a clock that once ran fast doesn't hide later silences.
