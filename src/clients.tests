@@ -5,7 +5,7 @@ import server/scenarios { Reply, TestClient, as_user }
 pub const token_settings: List<Text> = [
   "STOREFRONT_TOKENS=storefront:storefront-token-for-tests",
   "BUILDER_TOKENS=builder:builder-token-for-tests",
-  "OPERATOR_TOKENS=operator:operator-token-for-tests",
+  "OPERATOR_TOKENS=operator:operator-token-for-tests,ops:ops-token-for-tests",
 ]
 
 pub fn signed_in(name: Str) -> TestClient {
@@ -27,6 +27,12 @@ pub fn declare(id: Str, entries: [Text]) -> Reply {
 pub fn go_live(id: Str) -> Reply {
   builder().put("/live", json.object().put("release", id).finish())
 }
+
+pub fn pin(id: Str, reason: Str = "known good") -> Reply {
+  signed_in("ops").put("/releases/{id}/pin", json.object().put("reason", reason).finish())
+}
+
+pub fn unpin(id: Str) -> Reply { signed_in("ops").delete("/releases/{id}/pin") }
 
 pub fn report_visits(ids: [Text], by: TestClient = storefront()) -> Reply {
   by.post("/visits", json.object().put("releases", ids).finish())

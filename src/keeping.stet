@@ -7,12 +7,15 @@ spec fn State.is_held(self, id: Str, now: Moment) -> Bool {
   build_grace = Duration.from_seconds(@policy.build_grace_seconds)
   @releases.contents().get(id) is some(release)
     and ((@live is some(live) and live == id)
+      or release.pinned is not none
       or (any rank in 0..@replaced.size {
         rank < @policy.rollback_releases and @replaced[rank] == id
       })
       or (release.visited_at is some(at) and now < at + visit_window)
       or now < release.declared_at + build_grace)
 }
+
+spec fn State.is_pinned(self, id: Str) -> Bool { @releases.row(id)?.pinned is not none }
 
 // Whether `id` has the last place for rollback, and `incoming` doesn't have one yet. With no such
 // places, it's the live release that has to give way.
@@ -52,6 +55,7 @@ pub fn State.holds_on(self, id: Str, release: Release, now: Moment) -> List<Hold
 
   var holds = List<Hold>()
   if @live == id { holds.push(Hold { reason: :live }) }
+  if release.pinned is not none { holds.push(Hold { reason: :pinned }) }
   if @replaced.first_items(@policy.rollback_releases).has(id) {
     holds.push(Hold { reason: :rollback })
   }

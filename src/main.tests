@@ -4,12 +4,12 @@ import tasks
 import server/access_test { Customer }
 import server/request_search
 import server/scenarios {
-  anonymous, checkpoint, count_writes_containing, move_clock, power_loss, set_disk_fault, start,
-  wait,
+  Reply, anonymous, checkpoint, count_writes_containing, move_clock, power_loss, set_disk_fault,
+  start, wait,
 }
 import ./clients {
-  builder, declare, go_live, operator, report_visits, run_cleanup, set_policy, signed_in,
-  storefront, token_settings, upload,
+  builder, declare, go_live, operator, pin, report_visits, run_cleanup, set_policy, signed_in,
+  storefront, token_settings, unpin, upload,
 }
 
 with scenarios
@@ -31,6 +31,8 @@ const guarded_routes: List<(Text, Text, Int)> = [
   ("PUT", "/assets/a.js", 1),
   ("PUT", "/releases/r1", 1),
   ("GET", "/releases/r1", 1),
+  ("PUT", "/releases/r1/pin", 2),
+  ("DELETE", "/releases/r1/pin", 2),
   ("GET", "/releases", 1),
   ("GET", "/rollbacks", 1),
   ("PUT", "/live", 1),
@@ -787,6 +789,141 @@ test "a release is safe to roll back to just while all of its files are here" {
     _ = upload("r1.png", "r1")
     expect listed("/rollbacks") == ["r2", "r1"] and go_live("r1").status() == 200
     expect listed("/rollbacks") == ["r3", "r2"]
+  })
+}
+
+// ## Pinning
+
+// Afterward r3 is live and r2 has the one place for rollback. Nothing keeps r1, which was live
+// before them, or r4, which never was.
+fn set_up_four_releases() {
+  _ = set_policy(0, 1, 0, silence_seconds: 0)
+  for i, name in ["a.js", "b.js", "c.js", "d.js"] {
+    _ = upload(name, "x".repeat(1 << i))
+    _ = declare("r{i + 1}", [name])
+  }
+
+  for id in ["r1", "r2", "r3"] { expect go_live(id).status() == 200 }
+}
+
+fn shown(id: Str) -> Reply { builder().get("/releases/{id}") }
+fn collected() -> Text { operator().post("/cleanup", "").json_at("collected") }
+
+fn is_conflict(reply: Reply, code: Str) -> Bool {
+  reply.status() == 409 and reply.text_at("error") == code
+}
+
+test "a pin keeps a release until it's unpinned, whatever the policy" {
+  with_server(() => {
+    set_up_four_releases()
+    for id in ["r1", "r2", "r3", "r4"] { expect pin(id).status() == 200 }
+    expect reasons_to_keep("r3") == ["live", "pinned"]
+    expect reasons_to_keep("r2") == ["pinned", "rollback"]
+    for id in ["r1", "r4"] {
+      expect shown(id).json_at("kept_by") == `[{"reason":"pinned"}]`
+    }
+
+    expect listed("/rollbacks") == ["r2", "r1"]
+
+    _ = set_policy(0, 0, 0)
+    power_loss()
+    start([])
+    expect run_cleanup() == 0
+    for _ in 0..2 { expect unpin("r1").status() == 200 }
+    power_loss()
+    start([])
+    expect collected() == `{"files":1,"bytes":1}` and not is_served("a.js")
+  })
+}
+
+test "a pin shows who made it, when and why, and a second one changes nothing" {
+  with_server(() => {
+    set_up_four_releases()
+    first = pin("r2", "the sale")
+    expect first.text_at("pinned.by") == "ops" and first.text_at("pinned.reason") == "the sale"
+    expect first.is_time_near("pinned.at", 0s) and first.body == shown("r2").body
+    expect builder().get("/rollbacks").json_at("releases.0.pinned") == first.json_at("pinned")
+    expect builder().get("/releases").json_at("releases.2.pinned") == first.json_at("pinned")
+
+    move_clock(1h)
+    expect pin("r2", "another").body == first.body
+    last = unpin("r2")
+    expect last.json_at("pinned") == "null" and last.body == shown("r2").body
+  })
+}
+
+test "the plan and an explanation put a pin after the live release and before a rollback" {
+  with_server(() => {
+    _ = set_policy(0, 1, 0)
+    for name in ["a.js", "b.js"] { _ = upload(name, name) }
+    for id in ["old", "sale"] { _ = declare(id, ["a.js", "b.js"]) }
+    _ = declare("today", ["a.js"])
+    for id in ["old", "today"] { _ = go_live(id) }
+    _ = pin("sale")
+
+    plan = operator().get("/cleanup")
+    expect plan.text_at("files.0.kept_by.release") == "today"
+    expect plan.json_at("files.1.kept_by")
+      == `{"release":"sale","holds":[{"reason":"pinned"}],"root":"b.js","via":null}`
+    explanation = operator().get("/cleanup/files/a.js")
+    for i, id in ["today", "sale", "old"] {
+      expect explanation.text_at("kept_by.{i}.release") == id
+    }
+  })
+}
+
+test "a release that's missing a file can't be pinned" {
+  with_server(() => {
+    set_up_four_releases()
+    expect collected() == `{"files":2,"bytes":9}`
+    refusal = pin("r1")
+    expect is_conflict(refusal, "incomplete")
+    expect refusal.json_at("missing") == `[{"name":"a.js","needed_by":null}]`
+    expect shown("r1").json_at("pinned") == "null"
+  })
+}
+
+// Afterward r5 is live and pinned, but has come to reach a file that was never uploaded.
+fn break_live_release() {
+  _ = upload("e.js", `f("x.1.js")`)
+  _ = declare("r5", ["e.js"])
+  expect go_live("r5").status() == 200 and pin("r5").status() == 200
+  _ = upload("x.1.js", `import "./y.1.js"`)
+}
+
+test "a pinned release can be pinned again after a file has gone missing" {
+  with_server(() => {
+    set_up_four_releases()
+    break_live_release()
+    again = pin("r5")
+    expect again.status() == 200 and again.text_at("missing.0.name") == "y.1.js"
+  })
+}
+
+test "a decision needs a known release, and a reason of 1 to 500 bytes" {
+  route = "pin"
+  with_server(() => {
+    set_up_four_releases()
+    expect operator().put("/releases/r9/{route}", `{"reason": "x"}`).status() == 404
+    expect unpin("r9").status() == 404
+
+    path = "/releases/r1/{route}"
+    longest = json.object().put("reason", "é".repeat(249) + "xx").finish()
+    for body in [`{}`, `{"reason": null}`, `{"reason": ""}`, longest.replace("xx", "xxx")] {
+      expect operator().put(path, body).status() == 400
+    }
+
+    expect builder().put(path, longest).status() == 403
+    expect shown("r1").json_at("pinned") == "null"
+    expect operator().put(path, longest).status() == 200
+  })
+}
+
+test "a pin that races a cleanup is either whole or refused" {
+  with_server(() => {
+    set_up_four_releases()
+    (status, _) = simulate(only: [], () => tasks.all(() => pin("r1").status(), run_cleanup))
+    expect (status, is_served("a.js")) is (200, true) | (409, false)
   })
 }
 

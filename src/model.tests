@@ -1,8 +1,8 @@
 // Runs generated steps on the server and on a plain model of NOTES.md's rules, and compares them.
 import server/scenarios { Reply, TestClient, anonymous, move_clock, power_loss, start }
 import ./clients {
-  builder, declare, go_live, operator, report_visits, run_cleanup, set_policy, storefront,
-  token_settings, upload,
+  builder, declare, go_live, operator, pin, report_visits, run_cleanup, set_policy, storefront,
+  token_settings, unpin, upload,
 }
 import ./main
 
@@ -62,6 +62,8 @@ type Step =
   | declare_other_entries(Version)
   | go_live(Version)
   | deploy(Version)
+  | pin(Version)
+  | unpin(Version)
   | visit(Version)
   | staff_visit(Version, is_operator: Bool)
   | set_policy(Hours, Count, Hours, silence: Hours?)
@@ -83,6 +85,7 @@ type Model {
   uploaded: Map<Asset, Int> = Map(),  // the stored files, and when
   declared: Map<Version, Int> = Map(),
   visited: Map<Version, Int> = Map(),
+  pinned: Set<Version> = Set(),
   deploys: List<Version> = [],  // every one that went through, oldest first
 }
 
@@ -111,6 +114,7 @@ fn Model.reasons_to_keep(self, version: Version) -> List<Text> {
     reasons.push(if age == 0 { "live" } else { "rollback" })
   }
 
+  if @pinned.has(version) { reasons.push("pinned") }
   if @visited.get(version) is some(hour) and @hour - hour < @visit_hours { reasons.push("visited") }
   if @declared.get(version) is some(hour) and @hour - hour < @grace_hours {
     reasons.push("declared")
@@ -166,6 +170,16 @@ fn Model.go_live(edit self, version: Version) {
   @deploys.push(version)
 }
 
+fn Model.status_for(self, version: Version, is_allowed: Bool) -> Int {
+  if not @declared.has(version) { 404 } else if is_allowed { 200 } else { 409 }
+}
+
+fn Model.pin(edit self, version: Version) {
+  status = pin(version.name).status()
+  expect status == @status_for(version, @pinned.has(version) or @is_whole(version))
+  if status == 200 { @pinned.add(version) }
+}
+
 fn listed(reply: Reply, list: Str, field: Str) -> List<Text> {
   List.filled_by(reply.int_at("{list}.size"), i => reply.text_at("{list}.{i}.{field}")).sorted()
 }
@@ -211,6 +225,11 @@ fn Model.take_step(edit self, step: Step) {
 
       @declare(version)
       @go_live(version)
+    }
+    :pin(version) => @pin(version)
+    :unpin(version) => {
+      expect unpin(version.name).status() == @status_for(version, is_allowed: true)
+      @pinned.retain(other => other != version)
     }
     :visit(version) => @report([version])
     :staff_visit(version, is_operator) =>

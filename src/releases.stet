@@ -1,13 +1,14 @@
-// The routes that declare releases, show them and make them live.
+// The routes that declare releases, show them, make them live and pin them.
 import error
 import format
 import json { Json }
 import server/http { Request, Response }
+import server/saved_state { Tx }
 import server/verbs { Verbs }
-import ./access { Builder, Storefront }
+import ./access { Builder, Operator, Storefront }
 import ./names { Name, ReleaseId }
 import ./retention { Hold }
-import ./state { database, Missing, Release, State }
+import ./state { database, Decision, Missing, Release, Remark, State }
 
 pub fn add_routes(edit router: http.Router<Text>) {
   // Each of these follows all of a release's references.
@@ -15,6 +16,8 @@ pub fn add_routes(edit router: http.Router<Text>) {
     group.write("PUT /releases/:id", declare)
     group.read("GET /releases/:id", show)
     group.write("PUT /live", go_live)
+    group.write("PUT /releases/:id/pin", pin)
+    group.write("DELETE /releases/:id/pin", unpin)
   })
 
   router.with(http.Options { cpu: 30s }, group => group.read("GET /rollbacks", list_rollbacks))
@@ -27,14 +30,16 @@ data Summary {
   declared_at: Moment,
   went_live_at: Moment?,
   visited_at: Moment?,
+  pinned: Decision?,
   kept_by: List<Hold>,
 }
 
 Summary is Json { writes_null = true }
 
 fn summary_of(state: State, id: Str, release: Release, now: Moment) -> Summary {
-  Release { declared_at, went_live_at, visited_at } = release
-  Summary { id, declared_at, went_live_at, visited_at, kept_by: state.holds_on(id, release, now) }
+  Release { declared_at, went_live_at, visited_at, pinned } = release
+  kept_by = state.holds_on(id, release, now)
+  Summary { id, declared_at, went_live_at, visited_at, pinned, kept_by }
 }
 
 data ReleaseView is Json {
@@ -102,9 +107,17 @@ fn declare(by: Builder, request: Request, id: Str, declaration: Declaration) -> 
   })
 }
 
-data Live is Json { release: Text }
+fn no_such_release() -> error.Error { error.not_found("No such release has been declared.") }
+
 data Incomplete { code: Text, message: Text, missing: List<Missing> }
 Incomplete is Json { code as "error" }
+
+fn refuse_incomplete(take missing: List<Missing>) -> Response {
+  message = "That release can reach files that aren't here."
+  http.json(409, json.encode(Incomplete { code: "incomplete", message, missing }))
+}
+
+data Live is Json { release: Text }
 
 fn show_live(_: Storefront) -> Live { Live { release: error.found(database.state().live) } }
 
@@ -112,11 +125,31 @@ fn go_live(by: Builder, request: Request, wanted: Live) -> Response {
   database.write(request, by.caller, (state, tx) => {
     match state.go_live(wanted.release, tx.now) {
       :done => http.json_of(200, wanted)
-      :unknown_release => fail error.not_found("No such release has been declared.")
-      :incomplete(missing) => {
-        message = "That release can reach files that aren't here."
-        http.json(409, json.encode(Incomplete { code: "incomplete", message, missing }))
-      }
+      :unknown_release => fail no_such_release()
+      :incomplete(missing) => refuse_incomplete(missing)
     }
+  })
+}
+
+data NewDecision is Json { reason: Remark }
+
+fn NewDecision.made_in(self, tx: Tx) -> Decision {
+  Decision { by: tx.user_id, at: tx.now, reason: @reason }
+}
+
+fn pin(by: Operator, request: Request, id: Str, new: NewDecision) -> Response {
+  database.write(request, by.caller, (state, tx) => {
+    match state.pin(id, new.made_in(tx)) {
+      :done => http.json_of(200, view_of(state, id, tx.now))
+      :unknown_release => fail no_such_release()
+      :incomplete(missing) => refuse_incomplete(missing)
+    }
+  })
+}
+
+fn unpin(by: Operator, request: Request, id: Str) -> Response {
+  database.write(request, by.caller, (state, tx) => {
+    if not state.unpin(id) { fail no_such_release() }
+    http.json_of(200, view_of(state, id, tx.now))
   })
 }

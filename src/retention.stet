@@ -23,10 +23,10 @@ pub const default_policy = Policy {
 }
 
 // A file that's kept for several reasons is explained by the one that comes first here.
-pub type Reason = live | rollback | visited | declared | uploaded
+pub type Reason = live | pinned | rollback | visited | declared | uploaded
 
 // A reason to keep a release's entries or an uploaded file, and all that they lead to. `until` is
-// none if only a deploy can end it.
+// none if it doesn't run out with time.
 pub data Hold { reason: Reason, until: Moment? = none }
 pub Hold is Json
 

@@ -1,6 +1,6 @@
 // The stored data, and the rules that every change to it has to follow. Only this module and its
 // parts can edit the tables.
-part changes, keeping, proofs/state
+part changes, decisions, keeping, proofs/state
 
 import codec
 import json { Json }
@@ -12,9 +12,21 @@ import ./reach { File, Files, leads_to, reachable, Trail }
 import ./references/finder { References }
 import ./retention { default_policy, Hold, max_rollback_releases, Policy, timed_hold }
 
+pub type Remark = Text where 1 <= it.size <= 500, "must be 1 to 500 bytes"
+
+// An operator's decision about a release. `by` is the name of their token.
+pub data Decision { by: Text, at: Moment, reason: Remark }
+pub Decision is Json
+
 // Each time is the latest at which that happened.
 pub data StoredFile { size: Size, uploaded_at: Moment }
-pub data Release { declared_at: Moment, went_live_at: Moment? = none, visited_at: Moment? = none }
+
+pub data Release {
+  declared_at: Moment,
+  went_live_at: Moment? = none,
+  visited_at: Moment? = none,
+  pinned: Decision? = none,
+}
 
 pub data ReleaseIndexes { declared_at: store.Index<Moment>, went_live_at: store.Index<Moment> }
 
@@ -165,6 +177,24 @@ pub State is saved_state.Stored {
     by_operator = policy == before.policy or tx.role >= operator_role
     tx.guard_rule("only an operator changes the policy", by_operator)
 
+    decided_by_operator = tx.role >= operator_role
+      or releases.all_changes(before.releases, (_, old_release, new_release) => {
+        new_release?.pinned == old_release?.pinned
+      })
+
+    tx.guard_rule("only an operator pins or unpins a release", decided_by_operator)
+
+    // An unpinning is an edit that does nothing else to the release.
+    pins_stay = releases.all_changes(before.releases, (_, old_release, new_release) => {
+      earlier = old_release else return true
+      earlier.pinned is none
+        or new_release?.pinned == earlier.pinned
+        or new_release == Release { ..earlier, pinned: none }
+    })
+
+    kept_pins_stay = tx.keeps_rule("a pin stays as it is until the release is unpinned", pins_stay)
+    proved require kept_pins_stay
+
     reported_by_storefront = last_report_at == before.last_report_at
       or (last_report_at == tx.now and tx.role == storefront_role)
     kept_reported_by_storefront = tx.keeps_rule(
@@ -179,7 +209,9 @@ pub State is saved_state.Stored {
       proved require every id: Text {
         every later: Moment {
           if before.is_held(id, later) {
-            after.is_held(id, later) or before.is_pushed_out(id, live)
+            after.is_held(id, later)
+              or before.is_pushed_out(id, live)
+              or (before.is_pinned(id) and not after.is_pinned(id))
           }
         }
       }

@@ -30,8 +30,8 @@ fn after_deploys(count: Int) -> State {
 }
 
 // Returns the name of the rule that a change breaks, or "" if it's allowed.
-fn broken_rule(before: State, change: fn(edit State), now: Moment = dawn) -> Text {
-  var after = copy before, tx = saved_state.fake_tx("", now)
+fn broken_rule(before: State, change: fn(edit State), now: Moment = dawn, role: Int = 0) -> Text {
+  var after = copy before, tx = saved_state.fake_tx("ann", now, role)
   change(edit after)
   saved_state.run_rules(before, after, edit tx)
   tx.broken_rule?.text() else ""
@@ -193,6 +193,37 @@ test "only an operator changes the policy" {
   after.policy.rollback_releases = 0
   saved_state.run_rules(before, after, edit tx)
   expect (tx.broken_rule is none) == (role == operator_role)
+}
+
+fn decision(reason: Remark = "why") -> Decision { Decision { by: "ann", at: dawn, reason } }
+
+fn broken_by_operator(before: State, change: fn(edit State)) -> Text {
+  broken_rule(before, change, role: operator_role)
+}
+
+test "only an operator pins or unpins a release" {
+  rule = "only an operator pins or unpins a release"
+  var before = after_deploys(3)
+  _ = before.pin("r1", decision())
+  role = each(0..=operator_role)
+  broken = broken_rule(before, role: role, change: state => match each(0..2) {
+    0 => expect state.unpin("r1")
+    else => expect state.pin("r2", decision()) is :done
+  })
+
+  expect broken == if role == operator_role { "" } else { rule }
+}
+
+test "a pin stays as it is until the release is unpinned" {
+  rule = "a pin stays as it is until the release is unpinned"
+  var before = shop()
+  _ = before.pin("r1", decision())
+  edited = each(
+    Release { declared_at: dawn, visited_at: dawn },
+    Release { declared_at: dawn, pinned: decision("another") },
+  )
+
+  expect broken_by_operator(before, state => state.releases.put("r1", edited)) == rule
 }
 
 test "only a storefront sets the time of the last report, and only to the present" {
