@@ -149,11 +149,12 @@ pub fn State.missing_from(self, id: Str) -> List<Missing> {
   missing
 }
 
-pub type Deploy = done | unknown_release | incomplete(List<Missing>)
+pub type Deploy = done | unknown_release | withdrawn(Decision) | incomplete(List<Missing>)
 
 // A rollback is the same as any other deploy.
 pub fn State.go_live(edit self, id: Str, now: Moment) -> Deploy {
-  claim (result is :done) == ((old @releases).has(id) and (old self).is_whole(id))
+  claim (result is :done)
+    == ((old @releases).has(id) and not (old self).is_withdrawn(id) and (old self).is_whole(id))
   claim if result is :done { @live == id } else { identical(self, old self) }
   claim if result is :done and old @live != id { @releases.get(id)?.went_live_at == now }
 
@@ -176,7 +177,8 @@ pub fn State.go_live(edit self, id: Str, now: Moment) -> Deploy {
     moves_none_down(old @replaced, id, rank)
   }
 
-  if not @releases.has(id) { return :unknown_release }
+  incoming = @releases.get(id) else return :unknown_release
+  if incoming.withdrawn is some(withdrawal) { return :withdrawn(withdrawal) }
   missing = @missing_from(id)
   if not missing.is_empty() { return :incomplete(missing) }
   if @live == id { return :done }
@@ -194,9 +196,13 @@ pub fn State.go_live(edit self, id: Str, now: Moment) -> Deploy {
 }
 
 pub fn State.can_roll_back_to(self, id: Str) -> Bool {
-  claim result == (@releases.get(id)?.went_live_at is not none and @live != id and @is_whole(id))
+  claim result
+    == (@releases.get(id)?.went_live_at is not none
+      and @live != id
+      and not @is_withdrawn(id)
+      and @is_whole(id))
 
-  if @releases.get(id)?.went_live_at is none or @live == id { return false }
+  if @releases.get(id)?.went_live_at is none or @live == id or @is_withdrawn(id) { return false }
 
   // Most old releases have lost an entry, which saves a search.
   for entry in @entries_of(id) {

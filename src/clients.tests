@@ -28,6 +28,10 @@ pub fn go_live(id: Str) -> Reply {
   builder().put("/live", json.object().put("release", id).finish())
 }
 
+pub fn withdraw(id: Str, reason: Str = "broken") -> Reply {
+  signed_in("ops").put("/releases/{id}/withdrawal", json.object().put("reason", reason).finish())
+}
+
 pub fn pin(id: Str, reason: Str = "known good") -> Reply {
   signed_in("ops").put("/releases/{id}/pin", json.object().put("reason", reason).finish())
 }

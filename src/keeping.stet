@@ -2,17 +2,23 @@
 // the same in the words of SPEC.md, and only claims use them.
 part of state
 
-spec fn State.is_held(self, id: Str, now: Moment) -> Bool {
+// Whether a release is live, pinned or recently visited.
+spec fn State.is_in_use(self, id: Str, now: Moment) -> Bool {
   visit_window = Duration.from_seconds(@policy.visit_window_seconds)
-  build_grace = Duration.from_seconds(@policy.build_grace_seconds)
   @releases.contents().get(id) is some(release)
     and ((@live is some(live) and live == id)
       or release.pinned is not none
+      or (release.visited_at is some(at) and now < at + visit_window))
+}
+
+spec fn State.is_held(self, id: Str, now: Moment) -> Bool {
+  build_grace = Duration.from_seconds(@policy.build_grace_seconds)
+  @releases.contents().get(id) is some(release)
+    and (@is_in_use(id, now)
       or (any rank in 0..@replaced.size {
         rank < @policy.rollback_releases and @replaced[rank] == id
       })
-      or (release.visited_at is some(at) and now < at + visit_window)
-      or now < release.declared_at + build_grace)
+      or (release.withdrawn is none and now < release.declared_at + build_grace))
 }
 
 spec fn State.is_pinned(self, id: Str) -> Bool { @releases.row(id)?.pinned is not none }
@@ -65,7 +71,9 @@ pub fn State.holds_on(self, id: Str, release: Release, now: Moment) -> List<Hold
     holds.push(hold)
   }
 
-  if timed_hold(:declared, release.declared_at, @policy.build_grace_seconds, now) is some(hold) {
+  if release.withdrawn is none
+      and timed_hold(:declared, release.declared_at, @policy.build_grace_seconds, now)
+        is some(hold) {
     holds.push(hold)
   }
 

@@ -9,7 +9,7 @@ import server/scenarios {
 }
 import ./clients {
   builder, declare, go_live, operator, pin, report_visits, run_cleanup, set_policy, signed_in,
-  storefront, token_settings, unpin, upload,
+  storefront, token_settings, unpin, upload, withdraw,
 }
 
 with scenarios
@@ -31,6 +31,7 @@ const guarded_routes: List<(Text, Text, Int)> = [
   ("PUT", "/assets/a.js", 1),
   ("PUT", "/releases/r1", 1),
   ("GET", "/releases/r1", 1),
+  ("PUT", "/releases/r1/withdrawal", 2),
   ("PUT", "/releases/r1/pin", 2),
   ("DELETE", "/releases/r1/pin", 2),
   ("GET", "/releases", 1),
@@ -901,7 +902,7 @@ test "a pinned release can be pinned again after a file has gone missing" {
 }
 
 test "a decision needs a known release, and a reason of 1 to 500 bytes" {
-  route = "pin"
+  route = each("pin", "withdrawal")
   with_server(() => {
     set_up_four_releases()
     expect operator().put("/releases/r9/{route}", `{"reason": "x"}`).status() == 404
@@ -914,7 +915,7 @@ test "a decision needs a known release, and a reason of 1 to 500 bytes" {
     }
 
     expect builder().put(path, longest).status() == 403
-    expect shown("r1").json_at("pinned") == "null"
+    for field in ["pinned", "withdrawn"] { expect shown("r1").json_at(field) == "null" }
     expect operator().put(path, longest).status() == 200
   })
 }
@@ -927,7 +928,107 @@ test "a pin that races a cleanup is either whole or refused" {
   })
 }
 
+// ## Withdrawing
+
+fn expect_withdrawn(refusal: Reply, reason: Str) {
+  expect is_conflict(refusal, "withdrawn") and refusal.text_at("reason") == reason
+}
+
+test "a withdrawn release gives up its place for rollback, and never goes live again" {
+  with_server(() => {
+    set_up_four_releases()
+    reply = withdraw("r2", "breaks checkout")
+    expect reply.status() == 200 and reply.body == shown("r2").body
+    expect reply.text_at("withdrawn.reason") == "breaks checkout"
+    expect reply.text_at("withdrawn.by") == "ops" and reply.is_time_near("withdrawn.at", 0s)
+    expect reply.json_at("pinned") == "null" and reply.json_at("kept_by") == "[]"
+    expect builder().get("/releases").json_at("releases.2.withdrawn") == reply.json_at("withdrawn")
+    expect listed("/rollbacks") == ["r1"] and reasons_to_keep("r1") == ["rollback"]
+    expect builder().get("/rollbacks").json_at("releases.0.withdrawn") == "null"
+    expect collected() == `{"files":2,"bytes":10}`
+
+    power_loss()
+    start([])
+    expect_withdrawn(go_live("r2"), "breaks checkout")
+    expect upload("b.js", "xx").status() == 201 and declare("r2", ["b.js"]).status() == 200
+    expect_withdrawn(go_live("r2"), "breaks checkout")
+    expect declare("r5", ["b.js"]).status() == 201 and go_live("r5").status() == 200
+  })
+}
+
+test "a withdrawn release is still kept by its visitors, and its files by their uploads" {
+  with_server(() => {
+    set_up_four_releases()
+    _ = set_policy(3600, 1, 3600)
+    for id in ["r2", "r4"] { expect withdraw(id).status() == 200 }
+    expect reasons_to_keep("r2") == ["visited"] and reasons_to_keep("r4") == []
+    expect declare("r4", ["d.js"]).json_at("kept_by") == "[]"
+    expect operator().get("/cleanup/files/d.js").text_at("kept_by.0.holds.0.reason") == "uploaded"
+
+    _ = set_policy(3600, 1, 0)
+    receipt = report_visits(["r2", "nope", "r3", "r1", "r2"])
+    expect receipt.json_at("unknown") == `["nope"]`
+    expect collected() == `{"files":1,"bytes":8}` and is_served("b.js")
+
+    move_clock(2h)
+    _ = report_visits(["r2"])
+    expect run_cleanup() == 0
+  })
+}
+
+test "a live or a pinned release can't be withdrawn, and a withdrawn one can't be pinned" {
+  with_server(() => {
+    set_up_four_releases()
+    for id in ["r2", "r3"] { _ = pin(id) }
+    before = builder().get("/releases").body
+    expect is_conflict(withdraw("r3"), "release_live")
+    expect is_conflict(withdraw("r2"), "release_pinned")
+    expect builder().get("/releases").body == before
+
+    first = withdraw("r1", "one")
+    move_clock(1h)
+    expect_withdrawn(pin("r1"), "one")
+    for again in [withdraw("r1", "two"), unpin("r1")] {
+      expect again.status() == 200 and again.body == first.body
+    }
+
+    expect run_cleanup() == 2
+    expect_withdrawn(pin("r1"), "one")
+  })
+}
+
+test "a withdrawal that races a rollback and a pin either stops both or is refused" {
+  with_server(() => {
+    set_up_four_releases()
+    statuses = simulate(only: [], () => {
+      tasks.all(
+        () => withdraw("r2").status(),
+        () => go_live("r2").status(),
+        () => pin("r2").status(),
+      )
+    })
+
+    expect (statuses, live()) is ((200, 409, 409), "r3") | ((409, 200, 200), "r2")
+  })
+}
+
 // ## Failures
+
+test "whatever fails, a withdrawal, a pin and an unpinning that were acknowledged are kept" {
+  set_time_limit(120s)
+  with_server(() => {
+    set_up_four_releases()
+    _ = pin("r3")
+    (withdrawn, pinned, unpinned) = simulate(() => (withdraw("r2"), pin("r4"), unpin("r3")))
+
+    power_loss()
+    start([])
+    if withdrawn.end is :status(200) { expect listed("/rollbacks") == ["r1"] }
+    if pinned.end is :status(200) { expect reasons_to_keep("r4") == ["pinned"] }
+    if unpinned.end is :status(200) { expect reasons_to_keep("r3") == ["live"] }
+    expect reasons_to_keep(listed("/rollbacks")[0]) == ["rollback"]
+  })
+}
 
 test "whatever fails, a deploy and a visit that were acknowledged are kept" {
   set_time_limit(120s)

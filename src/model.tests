@@ -2,7 +2,7 @@
 import server/scenarios { Reply, TestClient, anonymous, move_clock, power_loss, start }
 import ./clients {
   builder, declare, go_live, operator, pin, report_visits, run_cleanup, set_policy, storefront,
-  token_settings, unpin, upload,
+  token_settings, unpin, upload, withdraw,
 }
 import ./main
 
@@ -62,6 +62,7 @@ type Step =
   | declare_other_entries(Version)
   | go_live(Version)
   | deploy(Version)
+  | withdraw(Version)
   | pin(Version)
   | unpin(Version)
   | visit(Version)
@@ -85,6 +86,7 @@ type Model {
   uploaded: Map<Asset, Int> = Map(),  // the stored files, and when
   declared: Map<Version, Int> = Map(),
   visited: Map<Version, Int> = Map(),
+  withdrawn: Set<Version> = Set(),
   pinned: Set<Version> = Set(),
   deploys: List<Version> = [],  // every one that went through, oldest first
 }
@@ -107,16 +109,23 @@ fn Model.is_whole(self, version: Version) -> Bool {
   @declared.has(version) and @reached(version.entry_assets()).all(asset => @uploaded.has(asset))
 }
 
+fn Model.is_usable(self, version: Version) -> Bool {
+  @is_whole(version) and not @withdrawn.has(version)
+}
+
 fn Model.reasons_to_keep(self, version: Version) -> List<Text> {
   var latest_first = List<Version>(), reasons = List<Text>()
   for deployed in @deploys.reversed() { latest_first.push_unique(deployed) }
+  latest_first.retain(deployed => not @withdrawn.has(deployed))
   if latest_first.find(version) is some(age) and age <= @rollbacks {
     reasons.push(if age == 0 { "live" } else { "rollback" })
   }
 
   if @pinned.has(version) { reasons.push("pinned") }
   if @visited.get(version) is some(hour) and @hour - hour < @visit_hours { reasons.push("visited") }
-  if @declared.get(version) is some(hour) and @hour - hour < @grace_hours {
+  if not @withdrawn.has(version)
+      and @declared.get(version) is some(hour)
+      and @hour - hour < @grace_hours {
     reasons.push("declared")
   }
 
@@ -164,7 +173,7 @@ fn Model.is_silent(self) -> Bool {
 
 fn Model.go_live(edit self, version: Version) {
   status = go_live(version.name).status()
-  expect status == if @is_whole(version) { 200 } else if @declared.has(version) { 409 } else { 404 }
+  expect status == @status_for(version, @is_usable(version))
   if status != 200 { return }
   if @deploys.last() is some(outgoing) and outgoing != version { @visit(outgoing) }
   @deploys.push(version)
@@ -174,9 +183,15 @@ fn Model.status_for(self, version: Version, is_allowed: Bool) -> Int {
   if not @declared.has(version) { 404 } else if is_allowed { 200 } else { 409 }
 }
 
+fn Model.withdraw(edit self, version: Version) {
+  status = withdraw(version.name).status()
+  expect status == @status_for(version, @deploys.last() != version and not @pinned.has(version))
+  if status == 200 { @withdrawn.add(version) }
+}
+
 fn Model.pin(edit self, version: Version) {
   status = pin(version.name).status()
-  expect status == @status_for(version, @pinned.has(version) or @is_whole(version))
+  expect status == @status_for(version, @pinned.has(version) or @is_usable(version))
   if status == 200 { @pinned.add(version) }
 }
 
@@ -226,6 +241,7 @@ fn Model.take_step(edit self, step: Step) {
       @declare(version)
       @go_live(version)
     }
+    :withdraw(version) => @withdraw(version)
     :pin(version) => @pin(version)
     :unpin(version) => {
       expect unpin(version.name).status() == @status_for(version, is_allowed: true)
@@ -264,7 +280,7 @@ fn Model.send_policy(self, silence_seconds: Int? = none) {
 
 fn Model.check_rollbacks(self) {
   safe = Version.all.filter(
-    version => @deploys.has(version) and @deploys.last() != version and @is_whole(version)
+    version => @deploys.has(version) and @deploys.last() != version and @is_usable(version)
   )
   expect listed(operator().get("/rollbacks"), "releases", "id") == safe.map(version => "{version}")
 }

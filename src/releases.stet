@@ -1,4 +1,4 @@
-// The routes that declare releases, show them, make them live and pin them.
+// The routes that declare releases, show them, make them live, withdraw them and pin them.
 import error
 import format
 import json { Json }
@@ -16,6 +16,7 @@ pub fn add_routes(edit router: http.Router<Text>) {
     group.write("PUT /releases/:id", declare)
     group.read("GET /releases/:id", show)
     group.write("PUT /live", go_live)
+    group.write("PUT /releases/:id/withdrawal", withdraw)
     group.write("PUT /releases/:id/pin", pin)
     group.write("DELETE /releases/:id/pin", unpin)
   })
@@ -30,6 +31,7 @@ data Summary {
   declared_at: Moment,
   went_live_at: Moment?,
   visited_at: Moment?,
+  withdrawn: Decision?,
   pinned: Decision?,
   kept_by: List<Hold>,
 }
@@ -37,9 +39,9 @@ data Summary {
 Summary is Json { writes_null = true }
 
 fn summary_of(state: State, id: Str, release: Release, now: Moment) -> Summary {
-  Release { declared_at, went_live_at, visited_at, pinned } = release
+  Release { declared_at, went_live_at, visited_at, withdrawn, pinned } = release
   kept_by = state.holds_on(id, release, now)
-  Summary { id, declared_at, went_live_at, visited_at, pinned, kept_by }
+  Summary { id, declared_at, went_live_at, visited_at, withdrawn, pinned, kept_by }
 }
 
 data ReleaseView is Json {
@@ -117,6 +119,14 @@ fn refuse_incomplete(take missing: List<Missing>) -> Response {
   http.json(409, json.encode(Incomplete { code: "incomplete", message, missing }))
 }
 
+data Withdrawn { code: Text, message: Text, reason: Text }
+Withdrawn is Json { code as "error" }
+
+fn refuse_withdrawn(withdrawal: Decision) -> Response {
+  message = "That release has been withdrawn."
+  http.json(409, json.encode(Withdrawn { code: "withdrawn", message, reason: withdrawal.reason }))
+}
+
 data Live is Json { release: Text }
 
 fn show_live(_: Storefront) -> Live { Live { release: error.found(database.state().live) } }
@@ -126,6 +136,7 @@ fn go_live(by: Builder, request: Request, wanted: Live) -> Response {
     match state.go_live(wanted.release, tx.now) {
       :done => http.json_of(200, wanted)
       :unknown_release => fail no_such_release()
+      :withdrawn(withdrawal) => refuse_withdrawn(withdrawal)
       :incomplete(missing) => refuse_incomplete(missing)
     }
   })
@@ -137,11 +148,23 @@ fn NewDecision.made_in(self, tx: Tx) -> Decision {
   Decision { by: tx.user_id, at: tx.now, reason: @reason }
 }
 
+fn withdraw(by: Operator, request: Request, id: Str, new: NewDecision) -> Response {
+  database.write(request, by.caller, (state, tx) => {
+    match state.withdraw(id, new.made_in(tx)) {
+      :done => http.json_of(200, view_of(state, id, tx.now))
+      :unknown_release => fail no_such_release()
+      :live => fail error.conflict("That release is live. Roll back first.", code: "release_live")
+      :pinned => fail error.conflict("That release is pinned.", code: "release_pinned")
+    }
+  })
+}
+
 fn pin(by: Operator, request: Request, id: Str, new: NewDecision) -> Response {
   database.write(request, by.caller, (state, tx) => {
     match state.pin(id, new.made_in(tx)) {
       :done => http.json_of(200, view_of(state, id, tx.now))
       :unknown_release => fail no_such_release()
+      :withdrawn(withdrawal) => refuse_withdrawn(withdrawal)
       :incomplete(missing) => refuse_incomplete(missing)
     }
   })

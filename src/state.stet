@@ -25,6 +25,7 @@ pub data Release {
   declared_at: Moment,
   went_live_at: Moment? = none,
   visited_at: Moment? = none,
+  withdrawn: Decision? = none,
   pinned: Decision? = none,
 }
 
@@ -52,6 +53,7 @@ pub type State {
   pub readonly live: Text? = none,
 
   // The other releases that have been live, most recent first, and as many as a policy can keep.
+  // One that's withdrawn is taken out.
   replaced: List<Text> = [],
 
   pub policy: Policy = default_policy,
@@ -161,7 +163,9 @@ pub State is saved_state.Stored {
     proved require kept_deploys_are_recorded
 
     rollbacks_follow_deploys = if live == before.live {
-      replaced == before.replaced
+      replaced == before.replaced or before.replaced.any(gone => {
+        after.is_withdrawn(gone) and replaced == before.replaced.filter(id => id != gone)
+      })
     } else {
       var others = before.replaced.filter(id => live != id)
       if before.live is some(outgoing) { others.insert(0, outgoing) }
@@ -174,15 +178,37 @@ pub State is saved_state.Stored {
     )
     proved require kept_rollbacks_follow_deploys
 
+    withdrawals_are_permanent = releases.all_changes(
+      before.releases,
+      (_, old_release, new_release) => {
+        old_release?.withdrawn is none or new_release?.withdrawn == old_release?.withdrawn
+      },
+    )
+
+    kept_withdrawals_are_permanent =
+      tx.keeps_rule("a withdrawal is never changed or undone", withdrawals_are_permanent)
+    proved require kept_withdrawals_are_permanent
+
+    // A release only gets on the rollback list by having been live.
+    withdrawn_stay_out = releases.all_changes(
+      before.releases,
+      (id, _, _) => after.is_out_if_withdrawn(id),
+    ) and not (live is some(id) and after.is_withdrawn(id))
+    tx.guard_rule(
+      "a withdrawn release is never live, pinned or on the rollback list",
+      withdrawn_stay_out,
+    )
+
     by_operator = policy == before.policy or tx.role >= operator_role
     tx.guard_rule("only an operator changes the policy", by_operator)
 
     decided_by_operator = tx.role >= operator_role
       or releases.all_changes(before.releases, (_, old_release, new_release) => {
         new_release?.pinned == old_release?.pinned
+          and new_release?.withdrawn == old_release?.withdrawn
       })
 
-    tx.guard_rule("only an operator pins or unpins a release", decided_by_operator)
+    tx.guard_rule("only an operator withdraws, pins or unpins a release", decided_by_operator)
 
     // An unpinning is an edit that does nothing else to the release.
     pins_stay = releases.all_changes(before.releases, (_, old_release, new_release) => {
@@ -212,6 +238,9 @@ pub State is saved_state.Stored {
             after.is_held(id, later)
               or before.is_pushed_out(id, live)
               or (before.is_pinned(id) and not after.is_pinned(id))
+              or (after.is_withdrawn(id)
+                and not before.is_withdrawn(id)
+                and not before.is_in_use(id, later))
           }
         }
       }
@@ -241,6 +270,11 @@ fn State.has_recorded_deploy(self, before: State, now: Moment) -> Bool {
 
   outgoing = @releases.get(before.live else return true) else return true
   outgoing.visited_at is some(at) and at >= now
+}
+
+fn State.is_out_if_withdrawn(self, id: Str) -> Bool {
+  not @is_withdrawn(id)
+    or (@live != id and @releases.get(id)?.pinned is none and not @replaced.has(id))
 }
 
 fn State.has_lost_no_kept_file(self, before: State, now: Moment) -> Bool {

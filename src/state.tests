@@ -201,13 +201,14 @@ fn broken_by_operator(before: State, change: fn(edit State)) -> Text {
   broken_rule(before, change, role: operator_role)
 }
 
-test "only an operator pins or unpins a release" {
-  rule = "only an operator pins or unpins a release"
+test "only an operator withdraws, pins or unpins a release" {
+  rule = "only an operator withdraws, pins or unpins a release"
   var before = after_deploys(3)
   _ = before.pin("r1", decision())
   role = each(0..=operator_role)
-  broken = broken_rule(before, role: role, change: state => match each(0..2) {
+  broken = broken_rule(before, role: role, change: state => match each(0..3) {
     0 => expect state.unpin("r1")
+    1 => expect state.withdraw("r2", decision()) is :done
     else => expect state.pin("r2", decision()) is :done
   })
 
@@ -224,6 +225,46 @@ test "a pin stays as it is until the release is unpinned" {
   )
 
   expect broken_by_operator(before, state => state.releases.put("r1", edited)) == rule
+}
+
+test "a withdrawal is never changed or undone" {
+  rule = "a withdrawal is never changed or undone"
+  var before = shop()
+  _ = before.withdraw("r1", decision())
+  edited = Release { declared_at: dawn, withdrawn: each(none, some(decision("another"))) }
+  expect broken_by_operator(before, state => state.releases.put("r1", edited)) == rule
+}
+
+test "a withdrawn release is never live, pinned or on the rollback list" {
+  rule = "a withdrawn release is never live, pinned or on the rollback list"
+  var before = after_deploys(3)
+  _ = before.withdraw("r1", decision())
+  expect rule == broken_by_operator(before, state => match each(0..3) {
+    0 => state.edit_release(each("r2", "r3"), release => { release.withdrawn = decision() })
+    1 => state.edit_release("r1", release => { release.pinned = decision() })
+    else => {
+      _ = state.record_visit("r3", dawn)
+      state.live = "r1"
+      state.replaced = ["r3", "r2"]
+    }
+  })
+}
+
+test "a withdrawal takes just its own release off the rollback list" {
+  rule = "the rollback list is the other releases that have been live, most recent first"
+  wrong = each("r3", "r1", "r1 r3", "r3 r2").words().map(id => copy id)
+  expect rule == broken_by_operator(after_deploys(4), state => {
+    _ = state.withdraw("r2", decision())
+    state.replaced = wrong
+  })
+}
+
+test "a withdrawal doesn't bring back a release that dropped out of the last hundred" {
+  var state = after_deploys(102)
+  state.policy.rollback_releases = 100
+  expect state.withdraw("r50", decision()) is :done
+  kept = state.kept(dawn + 24h).keepers.filter_map(keeper => keeper.release())
+  expect kept.size == 100 and not kept.has("r1") and not kept.has("r50")
 }
 
 test "only a storefront sets the time of the last report, and only to the present" {
