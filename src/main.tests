@@ -967,7 +967,7 @@ test "a withdrawn release is still kept by its visitors, and its files by their 
 
     _ = set_policy(3600, 1, 0)
     receipt = report_visits(["r2", "nope", "r3", "r1", "r2"])
-    expect receipt.json_at("unknown") == `["nope"]`
+    expect receipt.json_at("unknown") == `["nope"]` and receipt.json_at("reload") == `["r2"]`
     expect collected() == `{"files":1,"bytes":8}` and is_served("b.js")
 
     move_clock(2h)
@@ -1009,6 +1009,55 @@ test "a withdrawal that races a rollback and a pin either stops both or is refus
     })
 
     expect (statuses, live()) is ((200, 409, 409), "r3") | ((409, 200, 200), "r2")
+  })
+}
+
+// ## Reloading
+
+fn told_to_reload(ids: [Text]) -> List<Text> {
+  json.decode<List<Text>>(report_visits(ids).json_at("reload"))
+}
+
+test "tabs are told to reload while their release is missing a file, or once it's withdrawn" {
+  with_server(() => {
+    set_up_four_releases()
+    expect run_cleanup() == 2
+    expect told_to_reload(["r4", "r2", "r1"]) == ["r4", "r1"]
+    expect told_to_reload(["r1", "r4", "r1"]) == ["r1", "r4"]
+    expect shown("r4").is_time_near("visited_at", 0s)
+
+    _ = withdraw("r2")
+    expect reasons_to_keep("r1") == ["rollback"] and listed("/rollbacks") == []
+    _ = upload("a.js", "x")
+    expect listed("/rollbacks") == ["r1"]
+    expect told_to_reload(["r4", "r2", "r1"]) == ["r4", "r2"]
+  })
+}
+
+test "the live release's tabs aren't told to reload, even if it's missing a file" {
+  with_server(() => {
+    set_up_four_releases()
+    break_live_release()
+    expect told_to_reload(["r5"]) == []
+    _ = go_live("r3")
+    expect told_to_reload(["r5"]) == ["r5"]
+  })
+}
+
+test "a report that repeats an idempotency key gets the first reply, and counts no visits" {
+  with_server(() => {
+    set_up_four_releases()
+    _ = withdraw("r1")
+    repeater = storefront().with_header("idempotency-key", "always-the-same")
+    first = report_visits(["r1", "r2", "nope"], by: repeater)
+    expect first.body == `{"unknown":["nope"],"reload":["r1"]}`
+
+    move_clock(1h)
+    _ = withdraw("r2")
+    before = builder().get("/releases").body
+    expect report_visits(["r1", "r2", "nope"], by: repeater).body == first.body
+    expect is_conflict(report_visits(["r4"], by: repeater), "key_reused")
+    expect builder().get("/releases").body == before
   })
 }
 

@@ -1,4 +1,5 @@
 // Runs generated steps on the server and on a plain model of NOTES.md's rules, and compares them.
+import json
 import server/scenarios { Reply, TestClient, anonymous, move_clock, power_loss, start }
 import ./clients {
   builder, declare, go_live, operator, pin, report_visits, run_cleanup, set_policy, storefront,
@@ -66,6 +67,7 @@ type Step =
   | pin(Version)
   | unpin(Version)
   | visit(Version)
+  | visit_all
   | staff_visit(Version, is_operator: Bool)
   | set_policy(Hours, Count, Hours, silence: Hours?)
   | wait_and_clean_up(Hours)
@@ -159,6 +161,11 @@ fn Model.visit(edit self, version: Version) {
 fn Model.report(edit self, versions: [Version], staff: TestClient? = none) {
   reply = report_visits(versions.map(version => "{version}"), by: staff else storefront())
   expect reply.int_at("unknown.size") == versions.count(version => not @declared.has(version))
+  stale = versions.filter(version => {
+    @declared.has(version) and @deploys.last() != version and not @is_usable(version)
+  })
+
+  expect reply.json_at("reload") == json.encode(stale.map(version => "{version}"))
   for version in versions {
     if @declared.has(version) { @visit(version) }
   }
@@ -248,6 +255,7 @@ fn Model.take_step(edit self, step: Step) {
       @pinned.retain(other => other != version)
     }
     :visit(version) => @report([version])
+    :visit_all => @report(Version.all.reversed())
     :staff_visit(version, is_operator) =>
       @report([version], if is_operator { operator() } else { builder() })
     :set_policy(visit_hours, rollbacks, grace_hours, silence_hours) => {
