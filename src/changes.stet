@@ -247,14 +247,3 @@ pub fn State.record_visits(edit self, ids: [Text], now: Moment) -> List<Text> {
 // Unlike a hold's time, this one follows a clock that's set back. If it stayed in the future, it
 // would hide every silence until then.
 pub fn State.record_storefront_report(edit self, now: Moment) { @last_report_at = now }
-
-// Returns each of these releases whose tabs should reload, once.
-pub fn State.stale_releases(self, ids: [Text]) -> List<Text> {
-  var stale = List<Text>()
-  for id in Set.of(ids) {
-    if not @releases.has(id) or @live == id { continue }
-    if @is_withdrawn(id) or not @missing_from(id).is_empty() { stale.push(id) }
-  }
-
-  stale
-}

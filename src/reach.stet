@@ -38,6 +38,21 @@ pub fn links_from(files: Files, name: Str) -> List<Text> {
   file.references.needs + file.references.mentions.filter(mention => files.has(mention))
 }
 
+// The same, but it only asks the disk about the mentions that aren't in `was_uploaded` yet.
+pub fn cached_links_from(
+  files: Files,
+  name: Str,
+  edit was_uploaded: Map<Text, Bool>,
+) -> List<Text> {
+  file = files.get(name) else return []
+  var links = file.references.needs
+  for mention in file.references.mentions {
+    if was_uploaded.get_or_insert_by(mention, () => files.has(mention)) { links.push(mention) }
+  }
+
+  links
+}
+
 // How a search came to a name. `via` is the file that refers to it, or none for the root itself.
 pub data Trail { root: Text, via: Text? }
 

@@ -1,6 +1,6 @@
 // The stored data, and the rules that every change to it has to follow. Only this module and its
 // parts can edit the tables.
-part changes, decisions, keeping, proofs/state
+part changes, decisions, keeping, reloading, proofs/state
 
 import codec
 import json { Json }

@@ -301,3 +301,40 @@ test "a cleanup holds an entry once, however many releases share it" {
   limits = tasks.Limits { memory: 4 << 20 }
   expect tasks.isolated(limits: limits, () => state.kept(dawn + 6h).trails.size) == 100
 }
+
+type Digit = Int where 0 <= it <= 5
+type Links = List<Digit> where it.size <= 2
+data DrawnFile { name: Digit, needs: Links, mentions: Links, is_collected: Bool }
+
+test "searches that share their findings agree with a search of each release" (
+  files: List<DrawnFile>,
+  reported: List<Digit>,
+) {
+  var state = State {}
+  for n in 0..=5 { _ = state.declare("r{n}", ["{n}"], dawn) }
+  for file in files {
+    references = References {
+      needs: file.needs.map(n => "{n}"),
+      mentions: file.mentions.map(n => "{n}"),
+    }
+
+    _ = state.upload("{file.name}", "", references, dawn)
+    if file.is_collected { state.drop("{file.name}") }
+  }
+
+  ids = reported.map(n => "r{n}")
+  expect state.stale_releases(ids)
+    == Set.of(ids).keys().filter(id => not state.missing_from(id).is_empty())
+}
+
+test "a search for stale releases stops at the first missing file" {
+  var state = State {}
+  entries = List.filled_by(100, i => "{i}")
+  for entry in entries {
+    state.add_file(entry, List.filled_by(100, i => "{entry}/{i}".pad_end(1000, 'x')))
+  }
+
+  _ = state.declare("r1", entries, dawn)
+  limits = tasks.Limits { memory: 4 << 20 }
+  expect tasks.isolated(limits: limits, () => state.stale_releases(["r1"])) == ["r1"]
+}

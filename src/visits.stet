@@ -6,9 +6,10 @@ import ./access { Storefront, storefront_role }
 import ./state { database }
 
 pub fn add_routes(edit router: http.Router<Text>) {
-  // This follows the references of each release in a report.
+  // This follows the references of each release in a report. A time limit makes it a long call, so
+  // a new report doesn't wait behind other reports' searches to be saved.
   router.with(
-    http.Options { cpu: 30s, memory: 1 << 30 },
+    http.Options { cpu: 30s, memory: 1 << 30, time_limit: 5m },
     group => group.write("POST /visits", report),
   )
 }
