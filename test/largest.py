@@ -111,6 +111,27 @@ def declare_largest_releases():
     assert len(ask("PUT", "/live", {"release": "widest"}, 409)["missing"]) == len(names)
 
 
+def report_largest_releases():
+    """Reports every large release, and thirty more that share one ring."""
+    sharing = [f"sharing{n}" for n in range(30)]
+    for n, release in enumerate(sharing):
+        call("PUT", f"/releases/{release}", {"entries": [f"r2/{n}.js"]}, 201)
+    assert ask("POST", "/visits", {"releases": sharing})["reload"] == []
+
+    stale = ["widest", "most", "all"] + [f"often{n}" for n in range(140)]
+    assert ask("POST", "/visits", {"releases": (stale + sharing + ["r1", "wide"]) * 20})["reload"] == stale
+    assert ask("GET", "/releases/widest")["visited_at"]
+
+
+def pin_and_withdraw_largest_releases():
+    reason = {"reason": "x" * 500}
+    assert ask("PUT", "/releases/widest/pin", reason, 409)["error"] == "incomplete"
+    assert ask("PUT", "/releases/wide/pin", reason)["pinned"]
+    for release in ["wide", "widest"]:
+        assert ask("DELETE", f"/releases/{release}/pin")["pinned"] is None
+        assert ask("PUT", f"/releases/{release}/withdrawal", reason)["withdrawn"]
+
+
 server = start()
 try:
     large_files = upload_largest_files()
@@ -120,6 +141,8 @@ try:
     ask("PUT", "/releases/wide", {"entries": [f"r2/{n}.js" for n in range(FILES)]}, 201)
     declare_same_entries_often()
     declare_largest_releases()
+    report_largest_releases()
+    pin_and_withdraw_largest_releases()
     assert ask("POST", "/cleanup", status=409)["error"] == "storefronts_silent"
     ask("POST", "/visits", {"releases": ["r2"] * 10_000}, token=STOREFRONT_TOKEN)
 
