@@ -95,7 +95,7 @@ pub fn State.declare(edit self, id: Str, names: [Text], now: Moment) -> Outcome 
 
   claim every later: Moment {
     if result is not :taken and later < now + Duration.from_seconds(@policy.build_grace_seconds) {
-      @is_held(id, later)
+      @is_held(id, later) or (old self).is_withdrawn(id)
     }
   }
 

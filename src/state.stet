@@ -198,6 +198,8 @@ pub State is saved_state.Stored {
       "a withdrawn release is never live, pinned or on the rollback list",
       withdrawn_stay_out,
     )
+    proved require tx.skips_proof
+      or if before.honors_withdrawals() { withdrawn_stay_out and after.honors_withdrawals() }
 
     by_operator = policy == before.policy or tx.role >= operator_role
     tx.guard_rule("only an operator changes the policy", by_operator)
@@ -276,6 +278,17 @@ fn State.is_out_if_withdrawn(self, id: Str) -> Bool {
   not @is_withdrawn(id)
     or (@live != id and @releases.get(id)?.pinned is none and not @replaced.has(id))
 }
+
+spec fn State.honors_withdrawals(self) -> Bool {
+  every id: Text {
+    if @releases.row(id) is some(release) and release.withdrawn is not none {
+      @live != id and release.pinned is none and not @replaced.has(id)
+    }
+  }
+}
+
+// So does data from before there were withdrawals, since it has none.
+pub proof fn new_store_honors_withdrawals() { claim State {}.honors_withdrawals() }
 
 fn State.has_lost_no_kept_file(self, before: State, now: Moment) -> Bool {
   // Most changes remove nothing, and needn't search.

@@ -1,4 +1,4 @@
-// Why a deploy moves each rollback release down by one place at most.
+// Why a deploy moves each rollback release down by one place at most, and a withdrawal none.
 part of state
 
 spec fn without(ids: [Text], gone: Str) -> [Text] { ids.filter(id => id != gone) }
