@@ -38,12 +38,20 @@ pub fn links_from(files: Files, name: Str) -> List<Text> {
   file.references.needs + file.references.mentions.filter(mention => files.has(mention))
 }
 
-// The same, but it only asks the disk about the mentions that aren't in `was_uploaded` yet.
+pub spec fn is_true_cache(files: Files, was_uploaded: Map<Text, Bool>) -> Bool {
+  every name, answer in was_uploaded { answer == files.contents().has(name) }
+}
+
+// Like `links_from`, but it only asks the disk about mentions that aren't in `was_uploaded`.
 pub fn cached_links_from(
   files: Files,
   name: Str,
   edit was_uploaded: Map<Text, Bool>,
 ) -> List<Text> {
+  proved require is_true_cache(files, was_uploaded)
+  claim is_true_cache(files, was_uploaded)
+  claim every link: Text { result.has(link) == refers_to(files, name, link) }
+
   file = files.get(name) else return []
   var links = file.references.needs
   for mention in file.references.mentions {
@@ -87,7 +95,7 @@ pub fn reachable(files: Files, roots: [Text]) -> Map<Text, Trail> {
       if leads_to(files, root, name) { found.has(name) }
     }
   } by {
-    has_all_led_to(files, found, root, name)
+    has_all_led_to(files, found.keys(), root, name)
   }
 
   found

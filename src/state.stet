@@ -1,6 +1,6 @@
 // The stored data, and the rules that every change to it has to follow. Only this module and its
 // parts can edit the tables.
-part changes, decisions, keeping, reloading, proofs/state
+part changes, decisions, keeping, reloading, proofs/reloading, proofs/state
 
 import codec
 import json { Json }
@@ -8,7 +8,9 @@ import sha256
 import server/saved_state { Tx }
 import server/store
 import ./access { operator_role, storefront_role }
-import ./reach { File, Files, leads_to, reachable, Trail }
+import ./reach {
+  cached_links_from, File, Files, is_true_cache, leads_to, reachable, refers_to, Trail,
+}
 import ./references/finder { References }
 import ./retention { default_policy, Hold, max_rollback_releases, Policy, timed_hold }
 

@@ -16,7 +16,7 @@ pub proof fn leads_to_itself(files: Files, name: Str) {
   prove Chain { names: [name] }.connects(files, name, name)
 }
 
-proof fn leads_one_further(files: Files, root: Str, name: Str, link: Str) {
+pub proof fn leads_one_further(files: Files, root: Str, name: Str, link: Str) {
   require leads_to(files, root, name), refers_to(files, name, link)
   claim leads_to(files, root, link)
   prove every chain: Chain {
@@ -26,8 +26,16 @@ proof fn leads_one_further(files: Files, root: Str, name: Str, link: Str) {
   }
 }
 
-proof fn has_all_led_to(files: Files, found: Map<Text, Trail>, root: Str, name: Str) {
-  require is_closed(files, found), found.has(root), leads_to(files, root, name)
+spec fn has_own_links(files: Files, names: [Text]) -> Bool {
+  every name in names {
+    every link: Text {
+      if refers_to(files, name, link) { names.has(link) }
+    }
+  }
+}
+
+pub proof fn has_all_led_to(files: Files, found: [Text], root: Str, name: Str) {
+  require has_own_links(files, found), found.has(root), leads_to(files, root, name)
   claim found.has(name)
 
   // By induction along a chain: its first name was found, and each found name's links were too.
@@ -41,13 +49,13 @@ proof fn has_all_led_to(files: Files, found: Map<Text, Trail>, root: Str, name: 
 
 proof fn has_link_of_chain(
   files: Files,
-  found: Map<Text, Trail>,
+  found: [Text],
   chain: Chain,
   root: Str,
   name: Str,
   at: Int,
 ) {
-  require is_closed(files, found),
+  require has_own_links(files, found),
     found.has(root),
     chain.connects(files, root, name),
     0 <= at < chain.names.size
