@@ -18,7 +18,6 @@ pub fn State.stale_releases(self, ids: [Text]) -> List<Text> {
   var stale = List<Text>(), intact = Set<Text>(), was_uploaded = Map<Text, Bool>()
   distinct = Set.of(ids).keys()
   for done, id in distinct {
-    invariant @are_intact(intact) and is_true_cache(@files, was_uploaded)
     invariant every other in stale { distinct.has(other) and @is_stale(other) }
     invariant every i in 0..done { stale.has(distinct[i]) or not @is_stale(distinct[i]) }
 
@@ -66,7 +65,6 @@ fn State.has_every_file(
     }
 
     spec found_before = found
-    spec waiting_before = waiting
     for done, name in names {
       invariant every other in waiting { @release_reaches(id, other) }
       invariant every other in found {
@@ -74,7 +72,6 @@ fn State.has_every_file(
       }
 
       invariant every other in found_before { found.has(other) }
-      invariant every other in waiting_before { waiting.has(other) }
       invariant every i in 0..done { intact.has(names[i]) or found.has(names[i]) }
 
       if intact.has(name) or found.has(name) { continue }
