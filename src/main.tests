@@ -1061,6 +1061,23 @@ test "a report that repeats an idempotency key gets the first reply, and counts 
   })
 }
 
+test "two copies of a report that race a withdrawal get the same reply" {
+  with_server(() => {
+    set_up_four_releases()
+    repeater = storefront().with_header("idempotency-key", "always-the-same")
+    (first, second, _) = simulate(only: [], () => {
+      tasks.all(
+        () => report_visits(["r4"], by: repeater),
+        () => report_visits(["r4"], by: repeater),
+        () => withdraw("r4"),
+      )
+    })
+
+    expect first.status() == 200 and second.body == first.body
+    expect shown("r4").json_at("visited_at") != "null"
+  })
+}
+
 // ## Failures
 
 test "whatever fails, a withdrawal, a pin and an unpinning that were acknowledged are kept" {
