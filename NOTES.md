@@ -58,7 +58,10 @@ None.
 - `last_report_at` is what the clock said at the last report, even if that's earlier than before, so
   a clock that once ran fast doesn't hide later silences.
 - A report that repeats an `idempotency-key` only gets the first reply again. It counts no visits, so
-  it doesn't end a silence either.
+  it doesn't end a silence either. The key is only used once that reply is ready, so a copy that's
+  sent sooner, or after `reload` couldn't be worked out, counts as a report too.
+- `reload` is worked out just after the report is saved. If that fails, as it may on a server that's
+  overloaded, the reply is a 5xx, but the report stands.
 - A cleanup looks for a silence as each batch begins, and a batch is removed as of that moment.
 - A new policy applies at once, including to earlier visits, reports and deploys. One whose
   `report_silence_seconds` is null gets 400.

@@ -32,12 +32,15 @@ A builder may also do what a storefront may, and an operator may do everything.
 | `GET /assets/NAME` | anyone | Serves a file, cacheable for good. 410 if it was cleaned up |
 | `PUT /assets/NAME` | builder | Stores the body, of up to 32 MiB. 409 if the name has ever had other bytes, and 415 if it's sent encoded, in parts or in a form |
 | `PUT /releases/ID` | builder | Declares `{"entries": […]}`, in up to 8 MiB. 409 if the id has other entries |
-| `GET /releases/ID` | builder | Shows its entries, its `missing` files and the holds that it's `kept_by` |
+| `GET /releases/ID` | builder | Shows its entries, its `missing` files, the holds that it's `kept_by`, and whether it's `withdrawn` or `pinned` |
 | `GET /releases` | builder | Lists releases, most recently declared first |
-| `PUT /live` | builder | Deploys, or rolls back to, `{"release": ID}`. 409 with the `missing` files |
-| `GET /rollbacks` | builder | Lists the once-live releases whose files are all here. One with an empty `kept_by` may not survive the next cleanup |
+| `PUT /releases/ID/withdrawal` | operator | Withdraws it for good, with `{"reason": TEXT}` of 1 to 500 bytes. 409 `release_live` or `release_pinned` |
+| `PUT /releases/ID/pin` | operator | Pins it, with the same body. 409 as for a deploy, unless it's already pinned |
+| `DELETE /releases/ID/pin` | operator | Unpins it |
+| `PUT /live` | builder | Deploys, or rolls back to, `{"release": ID}`. 409 `withdrawn` with the `reason`, or else `incomplete` with the `missing` files |
+| `GET /rollbacks` | builder | Lists the once-live releases that aren't withdrawn, and whose files are all here. One with an empty `kept_by` may not survive the next cleanup |
 | `GET /live` | storefront | Names the live release |
-| `POST /visits` | storefront | Reports `{"releases": […]}` that have visitors, and returns the `unknown` ids. Send it every few minutes. Over 64 KiB is refused, so drop ids of over 128 bytes and split a long list |
+| `POST /visits` | storefront | Reports `{"releases": […]}` that have visitors, and returns the `unknown` ids and those whose tabs should `reload`. Send it every few minutes. Over 64 KiB is refused, so drop ids of over 128 bytes and split a long list |
 | `GET /cleanup` | operator | The plan: totals, and each file with its strongest reason to stay. `?action=keep` or `collect` filters it. Every page has `last_report_at`, and is `blocked` if the storefronts are silent |
 | `GET /cleanup/files/NAME` | operator | Every release that keeps one file, each with a chain of references |
 | `POST /cleanup` | operator | Removes what nothing keeps at that moment. Nothing is removed otherwise. 409 while the storefronts are silent |
@@ -45,16 +48,43 @@ A builder may also do what a storefront may, and an operator may do everything.
 
 A list takes `?limit=`, and `?from=` with the `next` of the page before. An error is `{"error": CODE, "message": …}`. `GET /healthz` is a readiness check.
 
-A file is kept if it can be reached from a release that's `live`, one of the last few for `rollback`, `visited` within the window or `declared` within the grace period, or from a file `uploaded` within the grace period.
+A file is kept if it can be reached from a release that's `live`, `pinned`, one of the last few for `rollback`, `visited` within the window or `declared` within the grace period, or from a file `uploaded` within the grace period.
+
+## An incident
+Going on from the example above, r2 goes live and breaks the checkout:
+
+    api PUT /assets/app.2.js --data-binary 'throw "oops"'
+    api PUT /releases/r2 --json '{"entries": ["app.2.js"]}'
+    api PUT /live --json '{"release": "r2"}'
+
+Roll back first, since the live release can't be withdrawn. Pin the good release, so that attempts at a fix can't push it out, and withdraw the bad one:
+
+    api PUT /live --json '{"release": "r1"}'
+    api PUT /releases/r1/pin --json '{"reason": "last good checkout"}'
+    api PUT /releases/r2/withdrawal --json '{"reason": "breaks checkout"}'
+    api PUT /live --json '{"release": "r2"}'      # 409: a retried deploy is refused
+
+Each storefront's next report tells it which tabs to reload. Once a fix has proved itself, unpin:
+
+    role=storefront api POST /visits --json '{"releases": ["r1", "r2"]}'      # "reload": ["r2"]
+    api DELETE /releases/r1/pin
+
+**Withdrawing doesn't stop files from being served.** They stay until a cleanup finds that nothing keeps them, and other releases may still use them.
+
+- **A withdrawn release** loses its `rollback` and `declared` holds, and each older release moves up a place. Its visitors, earlier or later, still keep it, and its files keep their own grace periods.
+- **A pin** never runs out, and neither uses nor frees a place for rollback. A release that has never been live can have one, such as a sale that's prepared weeks ahead.
+- A release's `withdrawn` and `pinned` are each null or `{"by": the token's name, "at": …, "reason": …}`. The three routes reply with the release, and doing the same again changes nothing.
+- **`reload`** has each known release in the report that's withdrawn or is missing files, once, in the report's order. It never has the live release, whose tabs would reload forever. The report is saved first, and those releases count as visited too.
 
 ## Silent storefronts
 If reports stop arriving, the store can't tell which releases still have visitors. The storefronts are *silent* if no `POST /visits` with a storefront's token has been accepted in the last `report_silence_seconds`. A new store starts out that way, as does one that's upgraded from before this check. An empty report counts, so send one even when nobody is shopping. A builder's or an operator's report keeps its releases, but doesn't end a silence. Setting `report_silence_seconds` to 0 turns the check off.
 
 During a silence, `POST /cleanup` gets 409 `storefronts_silent`, and one that's under way stops before its next batch. The reply has `last_report_at`, which is a time or null, and the files and bytes that this call had already `collected`.
 
-The check has two limits:
+The check has three limits:
 - Any one storefront's report ends a silence. So **after an outage, wait for all of them to report before cleaning up.**
 - If `report_silence_seconds` is more than `visit_window_seconds`, a visit can run out before a silence begins.
+- Setting the server's clock back can make an old report recent again, and so end a silence.
 
 ## References
 A file's extension decides its type and how it's scanned.
@@ -74,29 +104,38 @@ Proved for every change that any route can make, and also checked as each is sav
 - A name's hash never changes and is never forgotten, and only bytes with that hash are stored under it. It never loses a reference.
 - No file is removed while a kept release or a recent upload reaches it.
 - No file is removed by a change that begins while the storefronts are silent.
-- The time of the last report is only set with a storefront's token, and only to the present. No other caller's change ends a silence, except a new policy. A clock that's set back can (see NOTES.md).
+- The time of the last report is only set with a storefront's token, and only to the present. No other caller's change ends a silence, except a new policy. A clock that's set back can.
 - A release's entries never change.
 - The time of a visit, a declaration or a stored file's upload is never forgotten or moved back, and is only ever set to the present.
-- Only a deploy changes the rollback list. The outgoing release goes first and counts as visited, the incoming one leaves the list, and the others keep their order, up to 100 in all.
+- A withdrawal is never changed or undone, and a withdrawn release is never live, pinned or on the rollback list.
+- A pin is never changed, and only ends in a change that does nothing else to the release's record.
+- Only a deploy changes the rollback list, except to take out a withdrawn release. The outgoing release goes first and counts as visited, the incoming one leaves the list, and the others keep their order, up to 100 in all.
 
-Also proved for every change, unless it changes the policy: no release or upload stops being held sooner than it would have. The one exception is a deploy of a release that has no place for rollback, which pushes the oldest out of its place. If the policy has no such places, it's the outgoing release that loses its hold.
+Also proved for every change, unless it changes the policy: no release or upload stops being held sooner than it would have. There are three exceptions:
+- A deploy of a release that has no place for rollback pushes the oldest out of its place. If the policy has no such places, it's the outgoing release that loses its hold.
+- A release that's unpinned may stop being held.
+- So may one that's withdrawn, but not until its visits have run out.
 
 Proved of the functions that decide:
-- A declared release with all of its files can always go live. An upload is refused as taken just if its hash differs, and a declaration just if its set of entries does. A refusal changes nothing.
-- An upload or a declaration that's accepted starts its grace period, or starts it again.
+- A declared release with all of its files can always go live, unless it's withdrawn. An upload is refused as taken just if its hash differs, and a declaration just if its set of entries does. A refusal changes nothing.
+- An upload or a declaration that's accepted starts its grace period, or starts it again. A withdrawn release has none.
+- A declared release can be withdrawn just if it isn't live or pinned. That only marks it and takes it off the rollback list, and all that it reaches is still kept for as long as it was for its visitors.
+- A declared release can be pinned just if it isn't withdrawn, and has all of its files or is already pinned. All that it reaches is then kept, however much time passes. Pinning and unpinning change nothing but the pin.
+- A withdrawal or a pin that's refused or repeated changes nothing.
+- A reported release is to `reload` just if it's known, isn't live, and is withdrawn or missing a file.
 - An upload that's accepted adds just the references that its scan found, even to an old name.
 - Every known release in a report counts as visited from that moment, and just the others are returned as unknown. No other release's times change.
 - A batch of a cleanup is refused, and the plan is `blocked`, just if the storefronts are silent.
 - However long reports stop for, a cleanup leaves a whole release whole if it was visited at or after the last report, provided that `report_silence_seconds` isn't 0 or more than the visit window.
 - When a cleanup finishes, no file is left that nothing kept reaches, so stray cycles are gone. Each batch before its last removes a file.
 - A file that's listed in the plan is marked `keep` just if something kept reaches it.
-- A release is judged safe to roll back to just if it was once live, isn't now, and has all of its files.
+- A release is judged safe to roll back to just if it was once live, isn't now, isn't withdrawn, and has all of its files.
 
-Checked as each change is saved, but not proved: only an operator changes the policy.
+Checked as each change is saved, but not proved: only an operator changes the policy, or withdraws, pins or unpins a release.
 
-Only tested: the scanners, that a hash is the SHA-256 of the whole file, that each route passes its request to those functions, that a storefront's accepted reports and none of its other requests set the time of the last one, the replies (including the bytes served, and the plan's totals, pages and explanations), roles, that tokens don't leak, races, and surviving crashes and bad disks. src/references/paths.tests hides generated names in each kind of file, src/model.tests compares the server with a plain model, and test/largest.py runs the largest inputs through the built program.
+Only tested: the scanners, that a hash is the SHA-256 of the whole file, that each route passes its request to those functions, that a storefront's accepted reports and none of its other requests set the time of the last one, the replies (including the bytes served, which refusal is given, the order of holds, that `reload` is in order with no repeats, and the plan's totals, pages and explanations), roles, that tokens don't leak, races, and surviving crashes and bad disks. src/references/paths.tests hides generated names in each kind of file, src/model.tests compares the server with a plain model, and test/largest.py runs the largest inputs through the built program.
 
 ## Size
-With 100,000 files in a release, a deploy takes about a second, the plan one or two, and collecting as many again 20 s. Uploading 32 MiB of text takes about a second, or up to five if it's one long string that's full of paths. Listing rollbacks takes about 0.2 s for each such release. Other writes wait for a deploy and for each batch of a cleanup. A file is read whole even for a range, a HEAD or a 304, and 64 callers who do that to a 32 MiB file delay other shoppers by a second, so put a CDN in front. A cleanup needs memory too: if that has run out and it gets 503, raise `STET_MEMORY`.
+With 100,000 files in a release, a deploy takes about a second, the plan one or two, and collecting as many again 20 s. Uploading 32 MiB of text takes about a second, or up to five if it's one long string that's full of paths. Listing rollbacks takes about 0.2 s for each such release. A report of 30 releases with 2,000 files each takes about 0.25 s, and less if they share files. Other writes wait for a deploy, a withdrawal, a pin, an unpinning and each batch of a cleanup, but not for a report's `reload`. A file is read whole even for a range, a HEAD or a 304, and 64 callers who do that to a 32 MiB file delay other shoppers by a second, so put a CDN in front. A cleanup needs memory too: if that has run out and it gets 503, raise `STET_MEMORY`.
 
 Start reading at src/state.stet, which has the data and its rules.
