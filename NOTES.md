@@ -26,6 +26,9 @@ None.
 12. Only an operator's unpinning ends a pin.
 13. A withdrawal ends no hold but that release's `rollback` and `declared`.
 14. Working out `reload` never stops a report from being recorded, and it never lists the live release.
+15. A file that's sent by its hash serves exactly the bytes with that hash, even after a crash. It
+    counts as an upload of that name, and of no other.
+16. A reuse that's refused changes nothing, so it never uses up a name.
 
 ## Other rules
 - A name is a path of up to 1,024 bytes, with no control character or backslash, and no empty, `.` or
@@ -48,6 +51,10 @@ None.
 - A text file is refused with 422 if it's UTF-16 or gzipped, or yields more than 200,000 possible
   names, and one path often yields several. A file with no format of its own counts as text if it
   has no zero byte and isn't gzipped.
+- A reused file is scanned under its new name, whose folder and extension may give it other references
+  than the file that its bytes came from. So it gets 422 just where uploading it would, as when a
+  stored `a.gz` is offered as `a.js`. Taking it unscanned could break rules 1 and 3.
+- A reuse with a bad name gets `bad_name` even if its hash is left out, or isn't 64 hexadecimal digits.
 - References are followed through files that were cleaned up, since an open tab may have them cached.
 - The rollback releases are the most recently live ones, each counted once, without the live one or
   any that's withdrawn. Only the last 100 are remembered, and a withdrawal brings none back.
