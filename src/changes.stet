@@ -64,6 +64,7 @@ pub fn State.upload(
   @stored.put(name, StoredFile {
     size: bytes.size,
     uploaded_at: renewed(earlier?.uploaded_at, now),
+    sha256: hash,
   })
 
   if earlier is not none { return :repeated }

@@ -1,10 +1,11 @@
 // The stored data, and the rules that every change to it has to follow. Only this module and its
 // parts can edit the tables.
-part changes, decisions, keeping, reloading, proofs/reloading, proofs/state
+part changes, decisions, hashes, keeping, reloading, proofs/reloading, proofs/state
 
 import codec
 import json { Json }
 import sha256
+import server/rules
 import server/saved_state { Tx }
 import server/store
 import ./access { operator_role, storefront_role }
@@ -20,9 +21,19 @@ pub type Remark = Text where 1 <= it.size <= 500, "must be 1 to 500 bytes"
 pub data Decision { by: Text, at: Moment, reason: Remark }
 pub Decision is Json
 
-// Each time is the latest at which that happened.
-pub data StoredFile { size: Size, uploaded_at: Moment }
+// What a file that an older build stored has for a hash, until `index_old_files` has run.
+const not_indexed = ""
 
+// The hash is repeated here so that its index has none of the names that were cleaned up, which a
+// file that's renamed in every build keeps adding to.
+pub data StoredFile { size: Size, uploaded_at: Moment, sha256: Text = not_indexed }
+pub data StoredIndexes { sha256: store.Index<Text> }
+
+pub StoredIndexes is store.Indexes<Text, StoredFile> {
+  fn add_keys(edit self, _name: Text, file: StoredFile) { @sha256.add(file.sha256) }
+}
+
+// Each time, like a file's, is the latest at which that happened.
 pub data Release {
   declared_at: Moment,
   went_live_at: Moment? = none,
@@ -45,7 +56,7 @@ pub type State {
   pub readonly files: Files = store.Table(),
 
   // The files that are here now, and their bytes, by name.
-  pub readonly stored: store.Table<Text, StoredFile> = store.Table(),
+  pub readonly stored: store.Table<Text, StoredFile, store.InMemory, StoredIndexes> = store.Table(),
   pub readonly contents: store.Table<Text, List<u8>, store.OnDisk> = store.Table(),
 
   // Every release that was ever declared, and its entry files, by id.
@@ -106,6 +117,14 @@ pub State is saved_state.Stored {
       bytes_follow_files and files_follow_bytes,
     )
     proved require kept_stored_means_bytes
+
+    hashes_match = stored.all_changes(before.stored, (name, _, new_file) => {
+      file = new_file else return true
+      files.get(name)?.sha256 == file.sha256
+    })
+
+    kept_hashes_match = tx.keeps_rule("a stored file is indexed by its own hash", hashes_match)
+    proved require kept_hashes_match
 
     releases_are_permanent = entries.all_old_rows(before.entries, _ => false)
       and releases.all_changes(before.releases, (id, old_release, new_release) => {

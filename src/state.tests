@@ -68,6 +68,21 @@ test "a file counts as stored just when its bytes are here" {
   })) == rule
 }
 
+test "a stored file is indexed by its own hash" {
+  rule = "a stored file is indexed by its own hash"
+  wrong = StoredFile { size: 1, uploaded_at: dawn, sha256: each(hash_of("b"), not_indexed) }
+  expect broken_rule(shop(), state => state.stored.put("a", wrong)) == rule
+}
+
+test "indexing an old file gives it its hash, and doesn't restart its grace period" {
+  var state = shop()
+  state.stored.put("a", StoredFile { size: 1, uploaded_at: dawn })
+  expect state.unindexed_names() == ["a"]
+  expect broken_rule(state, after => after.index_files(["a"]), dawn + 1h) == ""
+  state.index_files(["a"])
+  expect state.stored.get("a") == shop().stored.get("a") and state.unindexed_names() == []
+}
+
 test "a release is never forgotten or given other entries" {
   rule = "a release is never forgotten or given other entries"
   expect broken_rule(shop(), state => { _ = state.declare("r2", ["b"], dawn) }) == ""
@@ -94,7 +109,7 @@ test "a time that keeps files only moves forward, to the present" {
   expect expected == broken_rule(before, now: now, change: state => match each(0..3) {
     0 => state.edit_release("r1", release => { release.visited_at = saved })
     1 => state.edit_release("r1", release => { release.declared_at = saved })
-    else => state.stored.put("a", StoredFile { size: 1, uploaded_at: saved })
+    else => state.stored.put("a", StoredFile { size: 1, uploaded_at: saved, sha256: hash_of("a") })
   })
 }
 
