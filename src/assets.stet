@@ -1,4 +1,5 @@
 // The routes that take files from builds and serve them to shoppers.
+import codec
 import error
 import json { Json }
 import settings
@@ -32,6 +33,9 @@ pub fn add_routes(edit router: http.Router<Text>) {
   router.with(http.Options { max_body: max_file_bytes, cpu: 30s }, group => {
     group.write("PUT /assets/*", upload)
   })
+
+  // The request is small, but the file that it scans may be as large as any upload.
+  router.with(http.Options { cpu: 30s }, group => group.write("POST /reuse", reuse))
 }
 
 data FileView is Json { name: Text, sha256: Text, size: Size, needs: List<Text> }
@@ -72,9 +76,25 @@ fn sends_whole_file(request: Request) -> Bool {
     and request.media_type() != "multipart/form-data"
 }
 
+fn checked_name(text: Str) -> Name {
+  Name.of(text) else fail error.bad_request("That can't be a file's name.", code: "bad_name")
+}
+
+fn name_taken() -> error.Error {
+  error.conflict("That name stands for other bytes.", code: "name_taken")
+}
+
+fn save_file(edit state: State, name: Str, bytes: [u8], scanned: Scan, now: Moment) -> Response {
+  found = references_for(state.files.get(name), scanned)
+  match state.upload(name, bytes, found, now) {
+    :created => http.json_of(201, view_of(state, name))
+    :repeated => http.json_of(200, view_of(state, name))
+    :taken => fail name_taken()
+  }
+}
+
 fn upload(by: Builder, request: Request, path: http.Rest, body: http.Body) -> Response {
-  name =
-    Name.of(path.text) else fail error.bad_request("That can't be a file's name.", code: "bad_name")
+  name = checked_name(path.text)
   if not sends_whole_file(request) {
     fail error.new(
       415,
@@ -86,11 +106,37 @@ fn upload(by: Builder, request: Request, path: http.Rest, body: http.Body) -> Re
   own_hosts = settings.Given<OwnHosts>.get()
   scanned = request.compute(() => scan(name, body.bytes, own_hosts))
   database.write(request, by.caller, (state, tx) => {
-    found = references_for(state.files.get(name), scanned)
-    match state.upload(name, body.bytes, found, tx.now) {
-      :created => http.json_of(201, view_of(state, name))
-      :repeated => http.json_of(200, view_of(state, name))
-      :taken => fail error.conflict("That name stands for other bytes.", code: "name_taken")
+    save_file(edit state, name, body.bytes, scanned, tx.now)
+  })
+}
+
+fn parse_hash(text: Str) -> Text? {
+  digest = try codec.from_hex(text)
+  if digest.size == 32 { codec.hex(digest) } else { none }
+}
+
+// The hash is required too, but a bad name is reported first.
+data Offer is Json { name: Text, sha256: Text = "" }
+
+fn reuse(by: Builder, request: Request, offer: Offer) -> Response {
+  name = checked_name(offer.name)
+  sha256 = error.check_field("sha256", parse_hash(offer.sha256), "must be 64 hexadecimal digits")
+
+  // The same bytes have other references in another folder, or under another extension.
+  own_hosts = settings.Given<OwnHosts>.get()
+  scan_if_stored = database.read(request, state => {
+    :found(bytes) = state.bytes_for(name, sha256) else return none
+    some(scan(name, bytes, own_hosts))
+  })
+
+  // This looks again, since a cleanup or another build may have come in between. A refusal is made
+  // here too, so that a repeated idempotency key gets its first reply instead.
+  database.write(request, by.caller, (state, tx) => {
+    match state.bytes_for(name, sha256) {
+      :found(bytes) if scan_if_stored is some(scanned) =>
+        save_file(edit state, name, bytes, scanned, tx.now)
+      :taken => fail name_taken()
+      else => fail error.new(404, "No stored file has that hash. Send it.", code: "bytes_needed")
     }
   })
 }

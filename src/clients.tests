@@ -1,5 +1,7 @@
 // The callers that the scenes share.
+import codec
 import json
+import sha256
 import server/scenarios { Reply, TestClient, as_user }
 
 pub const token_settings: List<Text> = [
@@ -18,6 +20,12 @@ pub fn operator() -> TestClient { signed_in("operator") }
 
 pub fn upload(name: Str, contents: Str) -> Reply {
   builder().call_with_bytes("PUT", "/assets/{name}", contents)
+}
+
+pub fn hash_of(contents: [u8]) -> Text { codec.hex(sha256.sha256(contents)) }
+
+pub fn reuse(name: Str, hash: Str, by: TestClient = builder()) -> Reply {
+  by.post("/reuse", json.object().put("name", name).put("sha256", hash).finish())
 }
 
 pub fn declare(id: Str, entries: [Text]) -> Reply {
