@@ -1245,7 +1245,54 @@ test "a reuse that repeats an idempotency key gets the first reply, even after a
   })
 }
 
+test "when a reuse and an upload want one name, only one gets it" {
+  with_one_file(() => {
+    statuses = simulate(only: [], () => {
+      tasks.all(() => reuse("b.png", abc_hash).status(), () => upload("b.png", "xyz").status())
+    })
+
+    expect (statuses, fetch("b.png").body) is ((201, 409), "abc") | ((409, 201), "xyz")
+  })
+}
+
+test "a reuse that races a cleanup either comes first or is asked for the bytes" {
+  with_one_file(() => {
+    outcome =
+      simulate(only: [], () => tasks.all(() => reuse("b.png", abc_hash).status(), run_cleanup))
+    expect (outcome, fetch("b.png").status()) is ((201, 2), 410) | ((404, 1), 404)
+  })
+}
+
+test "a reuse that races the upload of its bytes is either scanned or asked for them" {
+  css = "@import 'b.css';"
+  with_server(() => {
+    (_, reused) = simulate(only: [], () => {
+      tasks.all(() => upload("v1/a.css", css), () => reuse("v2/a.css", hash_of(css)))
+    })
+
+    expect needs_bytes(reused) or reused.json_at("needs") == `["v2/b.css"]`
+    expect is_served("v2/a.css") != needs_bytes(reused)
+  })
+}
+
 // ## Failures
+
+test "whatever fails, a reuse serves its bytes or leaves its name free" {
+  set_time_limit(120s)
+  with_one_file(() => {
+    reused = simulate(() => reuse("b.png", abc_hash))
+
+    power_loss()
+    start([])
+    if reused.end is :status(201) or is_served("b.png") {
+      expect fetch("b.png").body == "abc"
+    } else {
+      expect upload("b.png", "other").status() == 201
+    }
+
+    expect reuse("c.png", abc_hash).status() == 201 and fetch("c.png").body == "abc"
+  })
+}
 
 test "whatever fails, a withdrawal, a pin and an unpinning that were acknowledged are kept" {
   set_time_limit(120s)

@@ -2,8 +2,8 @@
 import json
 import server/scenarios { Reply, TestClient, anonymous, move_clock, power_loss, start }
 import ./clients {
-  builder, declare, go_live, operator, pin, report_visits, run_cleanup, set_policy, storefront,
-  token_settings, unpin, upload, withdraw,
+  builder, declare, go_live, hash_of, operator, pin, report_visits, reuse, run_cleanup, set_policy,
+  storefront, token_settings, unpin, upload, withdraw,
 }
 import ./main
 
@@ -59,6 +59,8 @@ type Count = Int where 0 <= it <= 2
 type Step =
   | upload(Asset)
   | upload_other_bytes(Asset)
+  | reuse(Asset)
+  | reuse_hash_of(Asset, other: Asset)
   | declare(Version)
   | declare_other_entries(Version)
   | go_live(Version)
@@ -142,8 +144,23 @@ fn Model.kept(self) -> List<Asset> {
 }
 
 fn Model.upload(edit self, asset: Asset) {
-  expect upload(asset.path(), source_of(asset)).status()
-    == if @uploaded.has(asset) { 200 } else { 201 }
+  @count_upload(asset, upload(asset.path(), source_of(asset)))
+}
+
+// e, f and i have the same bytes, so each can stand in for the others.
+fn Model.reuse(edit self, asset: Asset, source: Str) {
+  reply = reuse(name_of(asset), hash_of(source))
+  if @ever_uploaded.has(asset) and source_of(asset) != source {
+    expect reply.status() == 409
+  } else if not @uploaded.any((stored, _) => source_of(stored) == source) {
+    expect reply.status() == 404
+  } else {
+    @count_upload(asset, reply)
+  }
+}
+
+fn Model.count_upload(edit self, asset: Asset, reply: Reply) {
+  expect reply.status() == if @uploaded.has(asset) { 200 } else { 201 }
   @ever_uploaded.add(asset)
   @uploaded[asset] = max(@uploaded.get(asset) else @hour, @hour)
 }
@@ -233,6 +250,8 @@ fn Model.take_step(edit self, step: Step) {
     :upload_other_bytes(asset) => if @ever_uploaded.has(asset) {
       expect upload(asset.path(), "other").status() == 409
     }
+    :reuse(asset) => @reuse(asset, source_of(asset))
+    :reuse_hash_of(asset, other) => if @ever_uploaded.has(asset) { @reuse(asset, source_of(other)) }
     :declare(version) => @declare(version)
     :declare_other_entries(version) => if @declared.has(version) {
       expect declare(version.name, [name_of(:g)]).status() == 409
