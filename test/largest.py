@@ -1,6 +1,6 @@
 #!/usr/bin/env python3
 """Runs the largest files and a large release through each route of the built server."""
-import hashlib, http.client, json, os, subprocess, time
+import hashlib, http.client, json, os, statistics, subprocess, time
 from concurrent.futures import ThreadPoolExecutor
 
 PORT = int(os.environ["PORT"])
@@ -59,6 +59,10 @@ def filled(part, end, start=b""):
     return start + (part * (room // len(part))).ljust(room) + end
 
 
+def offer(name, contents):
+    return {"name": name, "sha256": hashlib.sha256(contents).hexdigest()}
+
+
 def upload_largest_files():
     markup = rb'<p title=\"Shoes &amp; boots\">Now only 9.50, while stocks last</p><img src=m/a+b.png>'
     texts = {
@@ -70,16 +74,23 @@ def upload_largest_files():
     }
     for name, text in texts.items():
         assert ask("PUT", f"/assets/{name}", text, 201)["needs"] == ["end.png"]
+        assert ask("POST", "/reuse", offer(f"v2/{name}", text), 201)["needs"] == ["v2/end.png"]
     video = os.urandom(MAX_FILE_BYTES)
     assert ask("PUT", "/assets/big.mp4", video, 201)["sha256"] == hashlib.sha256(video).hexdigest()
     timed("PUT", "/assets/big.mp4", video[:-1] + bytes([video[-1] ^ 1]), 409)
     assert timed("GET", "/assets/big.mp4") == video
+    copies = [f"copy{n}.mp4" for n in range(8)]
+    with ThreadPoolExecutor(len(copies)) as builders:
+        list(builders.map(lambda name: timed("POST", "/reuse", offer(name, video), 201), copies))
+    assert all(call("GET", f"/assets/{name}") == video for name in copies)
 
     most = "".join(f"@import'{n}';" for n in range(200_000))
     assert len(ask("PUT", "/assets/most.css", most, 201)["needs"]) == 200_000
     assert len(ask("PUT", "/releases/most", {"entries": ["most.css"]}, 201)["missing"]) == 200_000
     ask("PUT", "/assets/too-many.css", most + "@import'one-more';", 422)
-    return len(texts) + 2
+    assert len(ask("POST", "/reuse", offer("v2/most.css", most.encode()), 201)["needs"]) == 200_000
+    ask("POST", "/reuse", offer("v2/most.css", most.encode()))
+    return 2 * len(texts) + len(copies) + 3
 
 
 def upload_ring(release):
@@ -90,6 +101,23 @@ def upload_ring(release):
     with ThreadPoolExecutor(16) as builders:
         list(builders.map(upload, range(FILES)))
     assert ask("PUT", f"/releases/{release}", {"entries": [f"{release}/0.js"]}, 201)["missing"] == []
+
+
+def compare_reusing_with_sending():
+    """Takes turns, so that a busy machine slows both alike. Returns how many files it stored."""
+    def seconds_for(method, path, body):
+        began = time.monotonic()
+        call(method, path, body, 201)
+        return time.monotonic() - began
+
+    script, sent, reused = b'import "./small.js"', [], []
+    for n in range(100):
+        sent.append(seconds_for("PUT", f"/assets/small/sent{n}.js", script))
+        reused.append(seconds_for("POST", "/reuse", offer(f"small/reused{n}.js", script)))
+    sending, reusing = statistics.median(sent), statistics.median(reused)
+    print(f"A small file takes {sending * 1000:.2f} ms to send, and {reusing * 1000:.2f} ms to reuse")
+    assert reusing < 3 * sending
+    return len(sent) + len(reused)
 
 
 def declare_same_entries_often():
@@ -139,6 +167,7 @@ try:
         upload_ring(release)
         ask("PUT", "/live", {"release": release})
     ask("PUT", "/releases/wide", {"entries": [f"r2/{n}.js" for n in range(FILES)]}, 201)
+    small_files = compare_reusing_with_sending()
     declare_same_entries_often()
     declare_largest_releases()
     report_largest_releases()
@@ -156,7 +185,7 @@ try:
 
     ask("PUT", "/policy", {"visit_window_seconds": 0, "rollback_releases": 0, "build_grace_seconds": 0})
     planned = ask("GET", "/cleanup")["collect"]
-    assert planned["files"] == FILES + large_files
+    assert planned["files"] == FILES + large_files + small_files
     assert ask("POST", "/cleanup")["collected"] == planned
     assert ask("GET", "/releases/r2")["missing"] == [] and ask("GET", "/rollbacks")["releases"] == []
     call("GET", "/assets/big.mp4", status=410)
