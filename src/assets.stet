@@ -4,6 +4,7 @@ import error
 import json { Json }
 import settings
 import server/http { Anyone, Request, Response }
+import server/slots
 import server/verbs { Verbs }
 import ./access { Builder }
 import ./formats { format_of, Format }
@@ -14,6 +15,10 @@ import ./references/references { NotPlainText }
 import ./state { database, State }
 
 const max_file_bytes = 32 << 20
+
+// How much stored data the running reuses may be loading, while the rest wait their turn. Two of
+// the largest files still leave room for small ones.
+const max_reused_bytes = 80 << 20
 
 // The hosts that shoppers fetch this store's files from, such as a CDN's, in lower case.
 pub data OwnHosts { names: List<Text> }
@@ -35,7 +40,7 @@ pub fn add_routes(edit router: http.Router<Text>) {
   })
 
   // The request is small, but the file that it scans may be as large as any upload.
-  router.with(http.Options { cpu: 30s }, group => group.write("POST /reuse", reuse))
+  router.with(http.Options { cpu: 30s, time_limit: 5m }, group => group.write("POST /reuse", reuse))
 }
 
 data FileView is Json { name: Text, sha256: Text, size: Size, needs: List<Text> }
@@ -122,6 +127,16 @@ fn reuse(by: Builder, request: Request, offer: Offer) -> Response {
   name = checked_name(offer.name)
   sha256 = error.check_field("sha256", parse_hash(offer.sha256), "must be 64 hexadecimal digits")
 
+  // The server limits the memory that uploads hold between them, but only counts their bodies.
+  size = database.state().stored_with(sha256)?.1.size else 0
+  reply = slots.run_when_free_by_size("reuse", size, max_reused_bytes, forever, () => {
+    save_from_hash(by, request, name, sha256)
+  })
+
+  reply else fail error.unavailable("too many large files are being reused")
+}
+
+fn save_from_hash(by: Builder, request: Request, name: Str, sha256: Str) -> Response {
   // The same bytes have other references in another folder, or under another extension.
   own_hosts = settings.Given<OwnHosts>.get()
   scan_if_stored = database.read(request, state => {

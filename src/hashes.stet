@@ -1,13 +1,18 @@
 // Finds stored files by their hashes.
 part of state
 
+// Returns any one of the stored files that have a hash, and its name.
+pub fn State.stored_with(self, sha256: Str) -> (Text, StoredFile)? {
+  @stored.all_with_key(it => it.sha256, sha256).limit(1).to_list().first()
+}
+
 pub type Lookup = found(List<u8>) | taken | bytes_needed
 
 // Looks for the bytes that a build wants `name` to have. The hash is in lower case.
 pub fn State.bytes_for(self, name: Str, sha256: Str) -> Lookup {
   if @files.get(name) is some(known) and known.sha256 != sha256 { return :taken }
 
-  [source] = @stored.all_with_key(it => it.sha256, sha256).limit(1).keys() else return :bytes_needed
+  (source, _) = @stored_with(sha256) else return :bytes_needed
   :found(@contents.get(source) else panic("a stored file has its bytes"))
 }
 

@@ -34,8 +34,8 @@ def ask(method, path, body=None, status=200, token=TOKEN):
     return json.loads(timed(method, path, body, status, token))
 
 
-def start():
-    settings = {
+def start(**more_settings):
+    settings = more_settings | {
         "DATA": "data",
         "STOREFRONT_TOKENS": f"storefront:{STOREFRONT_TOKEN}",
         "BUILDER_TOKENS": "builder:builder-token-for-tests",
@@ -160,6 +160,13 @@ def pin_and_withdraw_largest_releases():
         assert ask("PUT", f"/releases/{release}/withdrawal", reason)["withdrawn"]
 
 
+def reuse_more_than_memory_holds():
+    video = os.urandom(MAX_FILE_BYTES)
+    call("PUT", "/assets/a.mp4", video, 201)
+    with ThreadPoolExecutor(64) as builders:
+        list(builders.map(lambda body: call("POST", "/reuse", body), [offer("a.mp4", video)] * 64))
+
+
 server = start()
 try:
     large_files = upload_largest_files()
@@ -189,6 +196,11 @@ try:
     assert ask("POST", "/cleanup")["collected"] == planned
     assert ask("GET", "/releases/r2")["missing"] == [] and ask("GET", "/rollbacks")["releases"] == []
     call("GET", "/assets/big.mp4", status=410)
+
+    server.kill()
+    server.wait()
+    server = start(STET_MEMORY="1G")
+    reuse_more_than_memory_holds()
 finally:
     server.kill()
     server.wait()
