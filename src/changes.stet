@@ -27,6 +27,15 @@ pub fn State.upload(
       == max((old @stored).contents().get(name)?.uploaded_at else now, now)
   }
 
+  // The name then has these bytes, and no other file changes, even one that they were copied from.
+  claim if result is not :taken and (old self).has_true_hashes() {
+    @contents.row(name) is some(saved) and hash_of(saved) == hash_of(bytes)
+  }
+
+  claim @stored.differs_only_at(old @stored, name)
+    and @files.differs_only_at(old @files, name)
+    and @contents.differs_only_at(old @contents, name)
+
   claim if not (old self).files.contents().has(name) {
     @files.contents().get(name)?.references == references
   }

@@ -125,6 +125,9 @@ pub State is saved_state.Stored {
 
     kept_hashes_match = tx.keeps_rule("a stored file is indexed by its own hash", hashes_match)
     proved require kept_hashes_match
+    proved require tx.skips_proof or if before.has_true_hashes() { after.has_true_hashes() }
+    proved require tx.skips_proof
+      or if before.has_true_hashes() and before.is_fully_indexed() { after.is_fully_indexed() }
 
     releases_are_permanent = entries.all_old_rows(before.entries, _ => false)
       and releases.all_changes(before.releases, (id, old_release, new_release) => {
