@@ -10,7 +10,7 @@ An HTTP asset store for frequent deploys. Builds upload files under permanent na
 
 Each of those three is required, and is a list of `name:token` pairs with commas between them. `HOST` and `PORT` default to 127.0.0.1:8080, and `DATA` to the folder `data`. If builds write absolute URLs, list the hosts that serve this store in `ASSET_HOSTS`, as in `cdn.shop.example`, before the first upload.
 
-Stored files aren't scanned again. So **after an upgrade or a change to `ASSET_HOSTS`, send the kept releases' text files again** before the next cleanup. A name may gain references that way, and never loses one.
+Stored files aren't scanned again. So **after an upgrade or a change to `ASSET_HOSTS`, send the kept releases' text files again** before the next cleanup. Their hashes will do. A name may gain references that way, and never loses one.
 
 In another shell:
 
@@ -31,6 +31,7 @@ A builder may also do what a storefront may, and an operator may do everything.
 |-|-|-|
 | `GET /assets/NAME` | anyone | Serves a file, cacheable for good. 410 if it was cleaned up |
 | `PUT /assets/NAME` | builder | Stores the body, of up to 32 MiB. 409 if the name has ever had other bytes, and 415 if it's sent encoded, in parts or in a form |
+| `POST /reuse` | builder | Uploads `{"name": NAME, "sha256": HASH}` from any stored file with that hash. 409 `name_taken` if the name has ever had other bytes, or else 404 `bytes_needed` if there's no such file |
 | `PUT /releases/ID` | builder | Declares `{"entries": […]}`, in up to 8 MiB. 409 if the id has other entries |
 | `GET /releases/ID` | builder | Shows its entries, its `missing` files, the holds that it's `kept_by`, and whether it's `withdrawn` or `pinned` |
 | `GET /releases` | builder | Lists releases, most recently declared first |
@@ -50,8 +51,27 @@ A list takes `?limit=`, and `?from=` with the `next` of the page before. An erro
 
 A file is kept if it can be reached from a release that's `live`, `pinned`, one of the last few for `rollback`, `visited` within the window or `declared` within the grace period, or from a file `uploaded` within the grace period.
 
+## Sending only what's new
+A build can offer each file's hash, and send the file only if it's asked to:
+
+    send() {      # NAME FILE
+      hash=$(sha256sum < "$2" | cut -c1-64)
+      reply=$(role=builder api POST /reuse --json "{\"name\": \"$1\", \"sha256\": \"$hash\"}")
+      case $reply in
+        *'"error":"bytes_needed"'*) role=builder api PUT "/assets/$1" --data-binary "@$2" ;;
+        *) echo "$reply" ;;
+      esac
+    }
+    printf abc > logo.png
+    send v1/logo.png logo.png      # 404 bytes_needed, so the file is sent
+    send v2/logo.png logo.png      # 201 from the hash alone
+
+A reuse counts as an upload of that name, and is answered as one: 201 if the file wasn't here and 200 if it was, with `name`, `sha256`, `size` and `needs`. The bytes are scanned under the new name, so text that an upload would be refused for gets the same 422. The file that they came from gains no hold, and may be one that the next cleanup would take. Each name has its own copy, and counts for its full size.
+
+Files from before this route count too, since the first start after the upgrade indexes them by hash. That start needs some room on the disk. **Take a backup before it,** as older builds refuse the data afterward.
+
 ## An incident
-Going on from the example above, r2 goes live and breaks the checkout:
+Going on from the first example, r2 goes live and breaks the checkout:
 
     api PUT /assets/app.2.js --data-binary 'throw "oops"'
     api PUT /releases/r2 --json '{"entries": ["app.2.js"]}'
@@ -102,6 +122,7 @@ A file's extension decides its type and how it's scanned.
 Proved for every change that any route can make, and also checked as each is saved:
 - A release only goes live if every file that it reaches at that moment is stored. A later upload can make it reach more (see NOTES.md).
 - A name's hash never changes and is never forgotten, and only bytes with that hash are stored under it. It never loses a reference.
+- A file is indexed by its own hash whenever it's stored or sent again.
 - No file is removed while a kept release or a recent upload reaches it.
 - No file is removed by a change that begins while the storefronts are silent.
 - The time of the last report is only set with a storefront's token, and only to the present. No other caller's change ends a silence, except a new policy. A clock that's set back can.
@@ -118,6 +139,8 @@ Also proved for every change, unless it changes the policy: no release or upload
 
 Proved of the functions that decide:
 - A declared release with all of its files can always go live, unless it's withdrawn. An upload is refused as taken just if its hash differs, and a declaration just if its set of entries does. A refusal changes nothing.
+- Looking up a hash for a reuse says that the name is taken just if its hash differs. Otherwise, once older files have been indexed, it finds bytes just if a stored file has that hash, and they have that hash.
+- An upload that's accepted, whether its bytes were sent or found, leaves its name with those bytes. It changes no other file's bytes, references or time of upload.
 - An upload or a declaration that's accepted starts its grace period, or starts it again. A withdrawn release has none.
 - A declared release can be withdrawn just if it isn't live or pinned. That only marks it and takes it off the rollback list, and all that it reaches is still kept for as long as it was for its visitors.
 - A declared release can be pinned just if it isn't withdrawn, and has all of its files or is already pinned. All that it reaches is then kept, however much time passes. Pinning and unpinning change nothing but the pin.
@@ -133,9 +156,9 @@ Proved of the functions that decide:
 
 Checked as each change is saved, but not proved: only an operator changes the policy, or withdraws, pins or unpins a release.
 
-Only tested: the scanners, that a hash is the SHA-256 of the whole file, that each route passes its request to those functions, that a storefront's accepted reports and none of its other requests set the time of the last one, the replies (including the bytes served, which refusal is given, the order of holds, that `reload` is in order with no repeats, and the plan's totals, pages and explanations), roles, that tokens don't leak, races, and surviving crashes and bad disks. src/references/paths.tests hides generated names in each kind of file, src/model.tests compares the server with a plain model, and test/largest.py runs the largest inputs through the built program.
+Only tested: the scanners, that a hash is the SHA-256 of the whole file, that each route passes its request to those functions (and that a reuse uploads the bytes that it found, or else changes nothing), that a start indexes all older files, that a storefront's accepted reports and none of its other requests set the time of the last one, the replies (including the bytes served, which refusal is given, the order of holds, that `reload` is in order with no repeats, and the plan's totals, pages and explanations), roles, that tokens don't leak, races, and surviving crashes and bad disks. src/references/paths.tests hides generated names in each kind of file, src/model.tests compares the server with a plain model, and test/largest.py runs the largest inputs through the built program.
 
 ## Size
-With 100,000 files in a release, a deploy takes about a second, the plan one or two, and collecting as many again 20 s. Uploading 32 MiB of text takes about a second, or up to five if it's one long string that's full of paths. Listing rollbacks takes about 0.2 s for each such release. A report of 30 releases with 2,000 files each takes about 0.25 s, and less if they share files. Other writes wait for a deploy, a withdrawal, a pin, an unpinning and each batch of a cleanup, but not for a report's `reload`. A file is read whole even for a range, a HEAD or a 304, and 64 callers who do that to a 32 MiB file delay other shoppers by a second, so put a CDN in front. A cleanup needs memory too: if that has run out and it gets 503, raise `STET_MEMORY`.
+With 100,000 files in a release, a deploy takes about a second, the plan one or two, and collecting as many again 20 s. Uploading 32 MiB of text takes about a second, or up to five if it's one long string that's full of paths. Reusing a file takes about as long as uploading it from the same machine, which for a small one is under a millisecond with 100,000 stored. Reuses take turns once they have 80 MiB in hand between them. Indexing 100,000 older files adds about a second to one start. Listing rollbacks takes about 0.2 s for each such release. A report of 30 releases with 2,000 files each takes about 0.25 s, and less if they share files. Other writes wait for a deploy, a withdrawal, a pin, an unpinning and each batch of a cleanup, but not for a report's `reload`. A file is read whole even for a range, a HEAD or a 304, and 64 callers who do that to a 32 MiB file delay other shoppers by a second, so put a CDN in front. A cleanup needs memory too: if that has run out and it gets 503, raise `STET_MEMORY`.
 
 Start reading at src/state.stet, which has the data and its rules.
