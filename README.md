@@ -156,7 +156,7 @@ Proved of the functions that decide:
 
 Checked as each change is saved, but not proved: only an operator changes the policy, or withdraws, pins or unpins a release.
 
-Only tested: the scanners, that a hash is the SHA-256 of the whole file, that each route passes its request to those functions (and that a reuse uploads the bytes that it found, or else changes nothing), that a start indexes all older files, that a storefront's accepted reports and none of its other requests set the time of the last one, the replies (including the bytes served, which refusal is given, the order of holds, that `reload` is in order with no repeats, and the plan's totals, pages and explanations), roles, that tokens don't leak, races, and surviving crashes and bad disks. src/references/paths.tests hides generated names in each kind of file, src/model.tests compares the server with a plain model, and test/largest.py runs the largest inputs through the built program.
+Only tested: the scanners, that a hash is the SHA-256 of the whole file, that each route passes its request to those functions (and that a reuse uploads the bytes that it found, or else changes nothing), that a start indexes all older files, that a storefront's accepted reports and none of its other requests set the time of the last one, the replies (including the bytes served, which refusal is given, the order of holds, that `reload` is in order with no repeats, and the plan's totals, pages and explanations), roles, that tokens don't leak, races, and surviving crashes and bad disks. src/references/paths.tests hides generated names in each kind of file, src/model.tests compares the server with a plain model, and the scripts in test/ run the largest inputs through the built program.
 
 ## Size
 With 100,000 files in a release, a deploy takes about a second, the plan one or two, and collecting as many again 20 s. Uploading 32 MiB of text takes about a second, or up to five if it's one long string that's full of paths. Reusing a file takes about as long as uploading it from the same machine, which for a small one is under a millisecond with 100,000 stored. Reuses take turns once they have 80 MiB in hand between them. Indexing 100,000 older files adds about a second to one start. Listing rollbacks takes about 0.2 s for each such release. A report of 30 releases with 2,000 files each takes about 0.25 s, and less if they share files. Other writes wait for a deploy, a withdrawal, a pin, an unpinning and each batch of a cleanup, but not for a report's `reload`. A file is read whole even for a range, a HEAD or a 304, and 64 callers who do that to a 32 MiB file delay other shoppers by a second, so put a CDN in front. A cleanup needs memory too: if that has run out and it gets 503, raise `STET_MEMORY`.

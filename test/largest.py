@@ -1,96 +1,27 @@
 #!/usr/bin/env python3
 """Runs the largest files and a large release through each route of the built server."""
-import hashlib, http.client, json, os, statistics, subprocess, time
+import hashlib, json, os, statistics, time
 from concurrent.futures import ThreadPoolExecutor
+from server import MAX_FILE_BYTES, STOREFRONT_TOKEN, ask, call, largest_texts, offer, start, timed
 
-PORT = int(os.environ["PORT"])
 FILES = int(os.environ.get("FILES", 6000))  # more than one batch of a cleanup
-MAX_FILE_BYTES = 32 << 20
 MAX_DECLARATION_BYTES = 8 << 20
-TOKEN = "operator-token-for-tests"
-STOREFRONT_TOKEN = "storefront-token-for-tests"
-
-
-def call(method, path, body=None, status=200, token=TOKEN):
-    connection = http.client.HTTPConnection("127.0.0.1", PORT, timeout=120)
-    if isinstance(body, dict):
-        body = json.dumps(body)
-    connection.request(method, path, body, {"authorization": f"Bearer {token}"})
-    reply = connection.getresponse()
-    data = reply.read()
-    connection.close()
-    assert reply.status == status, (method, path, reply.status, data[:300])
-    return data
-
-
-def timed(method, path, body=None, status=200, token=TOKEN):
-    began = time.monotonic()
-    data = call(method, path, body, status, token)
-    print(f"{time.monotonic() - began:6.2f} s  {method} {path}", flush=True)
-    return data
-
-
-def ask(method, path, body=None, status=200, token=TOKEN):
-    return json.loads(timed(method, path, body, status, token))
-
-
-def start(**more_settings):
-    settings = more_settings | {
-        "DATA": "data",
-        "STOREFRONT_TOKENS": f"storefront:{STOREFRONT_TOKEN}",
-        "BUILDER_TOKENS": "builder:builder-token-for-tests",
-        "OPERATOR_TOKENS": f"operator:{TOKEN}",
-    }
-    with open("server.log", "a") as log:
-        server = subprocess.Popen([os.environ["PROGRAM"]], env=os.environ | settings, stdout=log, stderr=log)
-    for _ in range(600):
-        try:
-            call("GET", "/healthz")
-            return server
-        except ConnectionError:
-            time.sleep(0.1)
-    server.kill()
-    raise SystemExit("the server didn't start")
-
-
-def filled(part, end, start=b""):
-    """Returns a file of the largest size, with `part` repeated between `start` and `end`."""
-    room = MAX_FILE_BYTES - len(start) - len(end)
-    return start + (part * (room // len(part))).ljust(room) + end
-
-
-def offer(name, contents):
-    return {"name": name, "sha256": hashlib.sha256(contents).hexdigest()}
 
 
 def upload_largest_files():
-    markup = rb'<p title=\"Shoes &amp; boots\">Now only 9.50, while stocks last</p><img src=m/a+b.png>'
-    texts = {
-        "big.js": filled(b'function f(a){return a.map(x=>x/2+"text"+`${x}`)};', b'import"./end.png"'),
-        "big.css": filled(b".a>b{color:red;background:url(end.png)}", b""),
-        "big.html": filled(b'<p class="a b"><a href="/cart">text</a></p>', b"<img src=end.png>"),
-        "one-string.js": filled(markup, b"';import'./end.png'", start=b"x='"),
-        "nested.js": filled(b"(`${", b'import"./end.png"'),
-    }
+    texts = largest_texts()
     for name, text in texts.items():
         assert ask("PUT", f"/assets/{name}", text, 201)["needs"] == ["end.png"]
-        assert ask("POST", "/reuse", offer(f"v2/{name}", text), 201)["needs"] == ["v2/end.png"]
     video = os.urandom(MAX_FILE_BYTES)
     assert ask("PUT", "/assets/big.mp4", video, 201)["sha256"] == hashlib.sha256(video).hexdigest()
     timed("PUT", "/assets/big.mp4", video[:-1] + bytes([video[-1] ^ 1]), 409)
     assert timed("GET", "/assets/big.mp4") == video
-    copies = [f"copy{n}.mp4" for n in range(8)]
-    with ThreadPoolExecutor(len(copies)) as builders:
-        list(builders.map(lambda name: timed("POST", "/reuse", offer(name, video), 201), copies))
-    assert all(call("GET", f"/assets/{name}") == video for name in copies)
 
     most = "".join(f"@import'{n}';" for n in range(200_000))
     assert len(ask("PUT", "/assets/most.css", most, 201)["needs"]) == 200_000
     assert len(ask("PUT", "/releases/most", {"entries": ["most.css"]}, 201)["missing"]) == 200_000
     ask("PUT", "/assets/too-many.css", most + "@import'one-more';", 422)
-    assert len(ask("POST", "/reuse", offer("v2/most.css", most.encode()), 201)["needs"]) == 200_000
-    ask("POST", "/reuse", offer("v2/most.css", most.encode()))
-    return 2 * len(texts) + len(copies) + 3
+    return len(texts) + 2
 
 
 def upload_ring(release):
@@ -160,13 +91,6 @@ def pin_and_withdraw_largest_releases():
         assert ask("PUT", f"/releases/{release}/withdrawal", reason)["withdrawn"]
 
 
-def reuse_more_than_memory_holds():
-    video = os.urandom(MAX_FILE_BYTES)
-    call("PUT", "/assets/a.mp4", video, 201)
-    with ThreadPoolExecutor(64) as builders:
-        list(builders.map(lambda body: call("POST", "/reuse", body), [offer("a.mp4", video)] * 64))
-
-
 server = start()
 try:
     large_files = upload_largest_files()
@@ -196,11 +120,6 @@ try:
     assert ask("POST", "/cleanup")["collected"] == planned
     assert ask("GET", "/releases/r2")["missing"] == [] and ask("GET", "/rollbacks")["releases"] == []
     call("GET", "/assets/big.mp4", status=410)
-
-    server.kill()
-    server.wait()
-    server = start(STET_MEMORY="1G")
-    reuse_more_than_memory_holds()
 finally:
     server.kill()
     server.wait()
