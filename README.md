@@ -117,10 +117,16 @@ A file's extension decides its type and how it's scanned.
   - Inside a longer text: a name with over 24 spaces and unusual marks, or one with any of those and no extension. If the extension isn't listed, a name that has such marks, or whose extension starts with a digit, needs a folder too. A mark that isn't ASCII, such as a curly quote, is taken as part of a name that it touches.
 
 ## What's proved, and what isn't
-"Reach" here means a chain of any length through the references that were recorded at uploads. **Finding those references is only tested.** The proofs take the store's tables to work as documented, and two contents with one SHA-256 to be the same. Times are by the server's clock, so one that jumps ahead ends holds early.
+A release *reaches* its entries, the files that they refer to, and so on. A *hold* is a reason to keep a release or an upload, such as a recent visit. The *rollback history* is the store's record of earlier live releases, whose first `rollback_releases` have a `rollback` hold. It isn't what `GET /rollbacks` lists, which also depends on the files that are left.
+
+All of the proofs have these limits:
+- **Finding references is only tested.** The proofs follow those that were recorded at uploads, and leave out a mention of a name that was never uploaded. If a scan misses a reference, a release can go live without that file, and a cleanup can take it.
+- **That a request finishes isn't proved.** One that the rules allow can still fail for lack of time, memory or disk. REVIEWS.md has cases of both this and missed references.
+- Times are by the server's clock, so one that jumps ahead ends holds early.
+- They assume that the store's tables work as documented, that data from older builds followed the same rules, and that two contents with one SHA-256 are the same.
 
 Proved for every change that any route can make, and also checked as each is saved:
-- A release only goes live if every file that it reaches at that moment is stored. A later upload can make it reach more (see NOTES.md).
+- A release only goes live if every file that it reaches at that moment is stored. A later upload can make it reach a missing file, even while it's live or pinned (see NOTES.md).
 - A name's hash never changes and is never forgotten, and only bytes with that hash are stored under it. It never loses a reference.
 - A file is indexed by its own hash whenever it's stored or sent again.
 - No file is removed while a kept release or a recent upload reaches it.
@@ -128,35 +134,44 @@ Proved for every change that any route can make, and also checked as each is sav
 - The time of the last report is only set with a storefront's token, and only to the present. No other caller's change ends a silence, except a new policy. A clock that's set back can.
 - A release's entries never change.
 - The time of a visit, a declaration or a stored file's upload is never forgotten or moved back, and is only ever set to the present.
-- A withdrawal is never changed or undone, and a withdrawn release is never live, pinned or on the rollback list.
-- A pin is never changed, and only ends in a change that does nothing else to the release's record.
-- Only a deploy changes the rollback list, except to take out a withdrawn release. The outgoing release goes first and counts as visited, the incoming one leaves the list, and the others keep their order, up to 100 in all.
+- A withdrawal is never changed or undone, and a withdrawn release is never live, pinned or in the rollback history.
+- A pin is never edited. It can only be removed, by a change that leaves the release's times and withdrawal as they were.
+- Only a deploy changes the rollback history, except to take out a withdrawn release. The outgoing release goes first and counts as visited, the incoming one is taken out, and the others keep their order, up to 100 in all.
 
 Also proved for every change, unless it changes the policy: no release or upload stops being held sooner than it would have. There are three exceptions:
-- A deploy of a release that has no place for rollback pushes the oldest out of its place. If the policy has no such places, it's the outgoing release that loses its hold.
+- Deploying a release that has no `rollback` hold can end the oldest such hold. If `rollback_releases` is 0, it's the outgoing release that loses its hold.
 - A release that's unpinned may stop being held.
 - So may one that's withdrawn, but not until its visits have run out.
 
 Proved of the functions that decide:
-- A declared release with all of its files can always go live, unless it's withdrawn. An upload is refused as taken just if its hash differs, and a declaration just if its set of entries does. A refusal changes nothing.
+- A declared release is allowed to go live just if it has all of its files and isn't withdrawn. An upload is refused as taken just if its name has had another hash, and a declaration just if its id has another set of entries. Those refusals change nothing.
 - Looking up a hash for a reuse says that the name is taken just if its hash differs. Otherwise, once older files have been indexed, it finds bytes just if a stored file has that hash, and they have that hash.
 - An upload that's accepted, whether its bytes were sent or found, leaves its name with those bytes. It changes no other file's bytes, references or time of upload.
 - An upload or a declaration that's accepted starts its grace period, or starts it again. A withdrawn release has none.
-- A declared release can be withdrawn just if it isn't live or pinned. That only marks it and takes it off the rollback list, and all that it reaches is still kept for as long as it was for its visitors.
-- A declared release can be pinned just if it isn't withdrawn, and has all of its files or is already pinned. All that it reaches is then kept, however much time passes. Pinning and unpinning change nothing but the pin.
+- A declared release can be withdrawn just if it isn't live or pinned. That only marks it and takes it out of the rollback history. Its visitors keep its files for as long as they would have.
+- A declared release can be pinned just if it isn't withdrawn, and has all of its files or is already pinned. All that it reaches is then kept for as long as it's pinned. Pinning and unpinning change nothing but the pin.
 - A withdrawal or a pin that's refused or repeated changes nothing.
 - A reported release is to `reload` just if it's known, isn't live, and is withdrawn or missing a file.
 - An upload that's accepted adds just the references that its scan found, even to an old name.
 - Every known release in a report counts as visited from that moment, and just the others are returned as unknown. No other release's times change.
 - A batch of a cleanup is refused, and the plan is `blocked`, just if the storefronts are silent.
-- However long reports stop for, a cleanup leaves a whole release whole if it was visited at or after the last report, provided that `report_silence_seconds` isn't 0 or more than the visit window.
+- However long reports stop for, a release that has all of its files loses none if it was visited at or after the very last report from any storefront. That doesn't cover one that only another storefront's earlier report named. `report_silence_seconds` has to be above 0, and no more than the visit window.
 - When a cleanup finishes, no file is left that nothing kept reaches, so stray cycles are gone. Each batch before its last removes a file.
 - A file that's listed in the plan is marked `keep` just if something kept reaches it.
 - A release is judged safe to roll back to just if it was once live, isn't now, isn't withdrawn, and has all of its files.
 
 Checked as each change is saved, but not proved: only an operator changes the policy, or withdraws, pins or unpins a release.
 
-Only tested: the scanners, that a hash is the SHA-256 of the whole file, that each route passes its request to those functions (and that a reuse uploads the bytes that it found, or else changes nothing), that a start indexes all older files, that a storefront's accepted reports and none of its other requests set the time of the last one, the replies (including the bytes served, which refusal is given, the order of holds, that `reload` is in order with no repeats, and the plan's totals, pages and explanations), roles, that tokens don't leak, races, and surviving crashes and bad disks. src/references/paths.tests hides generated names in each kind of file, src/model.tests compares the server with a plain model, and the scripts in test/ run the largest inputs through the built program.
+Only tested:
+- The scanners, and that a hash is the SHA-256 of the whole file.
+- That each route reads its request and passes it to those functions. That includes a reuse uploading the bytes that it found or else changing nothing, and a cleanup going on to its last batch.
+- That a start indexes all older files.
+- That a storefront's accepted reports, and none of its other requests, set the time of the last report.
+- That a stored file can be fetched, and is served with its own bytes.
+- The other replies: which refusal is given, the order of holds, the pages and order of `GET /rollbacks`, that `reload` is in order with no repeats, and the plan's totals, pages and explanations.
+- Roles, that tokens don't leak, races, and surviving crashes and bad disks.
+
+src/references/paths.tests hides generated names in each kind of file, src/model.tests compares the server with a plain model, and the scripts in test/ run the largest inputs through the built program.
 
 ## Size
 With 100,000 files in a release, a deploy takes about a second, the plan one or two, and collecting as many again 20 s. Uploading 32 MiB of text takes about a second, or up to five if it's one long string that's full of paths. Reusing a file takes about as long as uploading it from the same machine, which for a small one is under a millisecond with 100,000 stored. Reuses take turns once they have 80 MiB in hand between them. Indexing 100,000 older files adds about a second to one start. Listing rollbacks takes about 0.2 s for each such release. A report of 30 releases with 2,000 files each takes about 0.25 s, and less if they share files. Other writes wait for a deploy, a withdrawal, a pin, an unpinning and each batch of a cleanup, but not for a report's `reload`. A file is read whole even for a range, a HEAD or a 304, and 64 callers who do that to a 32 MiB file delay other shoppers by a second, so put a CDN in front. A cleanup needs memory too: if that has run out and it gets 503, raise `STET_MEMORY`.
