@@ -1,0 +1,60 @@
+// Follows what the scanners find all the way to deploys and cleanups, on the real server.
+import server/scenarios { anonymous }
+import ./clients { declare, go_live, report_visits, run_cleanup, set_policy, token_settings }
+import ./main
+
+with scenarios
+
+// Only the live release keeps anything.
+fn with_no_holds(scene: fn()) {
+  scenarios.run(main.main, settings: token_settings, () => {
+    expect set_policy(0, 0, 0, silence_seconds: 0).status() == 200
+    scene()
+  })
+}
+
+fn path_of(name: Str) -> Text { name.percent_encode().replace("%2F", "/") }
+
+fn store(name: Str, contents: Str = "x") {
+  expect clients.upload(path_of(name), contents).status() == 201
+}
+
+fn status_of(name: Str) -> Int { anonymous().get("/assets/{path_of(name)}").status() }
+
+fn declare_entry(name: Str, contents: Str) {
+  store(name, contents)
+  expect declare("r", [name]).status() == 201
+}
+
+fn deploy_entry(name: Str, contents: Str) {
+  declare_entry(name, contents)
+  expect go_live("r").status() == 200
+}
+
+test "an old file with a name like a needed one neither blocks a deploy nor is kept" {
+  (entry, source, meant, other) = each(
+    ("v3/app.js", `import "./util.js"`, "v3/util.js", "util.js"),
+    ("v2/a.css", `a{background:url(logo.png)}`, "v2/logo.png", "logo.png"),
+    ("a.html", `<img src="red shoe.png">`, "red shoe.png", "shoe.png"),
+  )
+
+  is_collected_first = each(true, false)
+  with_no_holds(() => {
+    store(other)
+    if is_collected_first { expect run_cleanup() == 1 }
+    store(meant)
+    declare_entry(entry, source)
+    expect report_visits(["r"]).json_at("reload") == "[]"
+    expect go_live("r").status() == 200
+    expect run_cleanup() == if is_collected_first { 0 } else { 1 }
+    expect status_of(other) == 410
+  })
+}
+
+test "a second string that names it is still a mention" {
+  with_no_holds(() => {
+    for name in ["util.js", "v3/util.js"] { store(name) }
+    deploy_entry("v3/app.js", `import "./util.js";load("util.js")`)
+    expect run_cleanup() == 0
+  })
+}
