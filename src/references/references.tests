@@ -113,3 +113,75 @@ test "a catalog of 70,000 pictures isn't too many" {
   catalog = List.filled_by(70_000, i => "\"/assets/{i}.png\"").join(",")
   expect find("a.json", "[{catalog}]", []).needs.size == 70_000
 }
+
+// Each way for a file to need the URL at its `§`. Other text may go at its `¶`.
+const loaders: [(Str, Str)] = [
+  ("a.js", `import "§";f("¶")`),
+  ("a.js", "import(`§`) // ¶"),
+  ("a.js", `/* ¶ */importScripts('§')`),
+  ("a.js", `f("¶",new URL("§",import.meta.url))`),
+  ("a.css", `a{b:url(§);c:"¶"}`),
+  ("a.css", `/*¶*/@import "§";`),
+  ("a.html", `<img src="§" alt="¶">`),
+  ("a.html", `<IMG / alt = '>' SRC = § src="¶">`),
+  ("a.html", `<base href="./"><link href='§' rel=icon>¶`),
+  ("a.html", `<img srcset="§ 1x, //other.example/¶ 2x">`),
+  ("a.html", `<p style="b:url(&quot;§&quot;);c:'¶'">`),
+  ("a.html", `<style>/* ¶ */a{b:url(§)}</style>`),
+  ("a.html", `<script>import("§") // ¶`),
+  ("a.html", `<script type=importmap>{"imports":{"¶":"§"}}</script>`),
+  ("a.svg", `<svg><style>a&gt;b{<![CDATA[c:url(§)]]>/* ¶ */}</style></svg>`),
+  ("a.svg", `<?xml-stylesheet title="¶" href="§"?><svg/>`),
+  ("a.webmanifest", `{"name":"¶","icons":[{"src":"§"}]}`),
+  ("a.gltf", `{"images":[{"uri":"§","name":"¶"}]}`),
+  ("a.m3u8", "# ¶\n§\n"),
+  ("a.m3u8", `#EXT-X-MEDIA:URI="§",NAME="¶"`),
+]
+
+type NameByte = u8 where it.is_letter() or it.is_digit() or "+,=@$[]~-.".has(it)
+type Stem = List<NameByte> where it.size <= 6
+
+test "a needed URL adds its own file to what the rest of the text refers to, and no other" (
+  stem: Stem,
+  is_absolute: Bool,
+) {
+  name = "m/b{stem.map(byte => "{Char(byte)}").join("")}c.png"
+  url = if is_absolute { "/assets/shop/v3/{name}" } else { "./{name}" }
+  for (file, pattern) in loaders {
+    for other_text in ["", name, "./{name}", "d.png"] {
+      source = pattern.replace("¶", other_text)
+      rest = found("shop/v3/{file}", source.replace("§", "#"))
+      expect other_text == "" or rest.mentions != []
+      expect found("shop/v3/{file}", source.replace("§", url)) == References {
+        needs: ["shop/v3/{name}"],
+        mentions: rest.mentions.filter(other => other != "shop/v3/{name}"),
+      }
+    }
+  }
+}
+
+test "so does one that's a whole string, or has escapes" {
+  (file, source) = each(
+    ("a.js", `show("/assets/v3/red%20b.png")`),
+    ("a.json", `["\/assets\/v3\/red%20\u0062.png"]`),
+    ("a.html", `<a href="/assets/v3/red%20b.png">`),
+    ("a.html", `<img src="red&#32;b.png">`),
+    ("a.css", `a{b:url(red\ b.png)}`),
+  )
+
+  expect found("v3/{file}", source) == References { needs: ["v3/red b.png"] }
+}
+
+test "a path after a needed URL's own is still a mention, as for a viewer that's given a file" {
+  for (file, pattern) in loaders {
+    expect found(file, pattern.replace("§", "./viewer.html?file=b.pdf")).mentions.has("b.pdf")
+  }
+
+  expect found("a.js", `"/assets/a.png?w=1 1x, /assets/b.png?w=2 2x"`).mentions.has("b.png")
+}
+
+test "a page's text is tried from its own folder, whatever its base" {
+  source = `<base href="/assets/m/"><img src=b.png alt=c.png><script>import("./b.png") // d.png`
+  expect found("v3/a.html", source).mentions
+    == ["c.png", "d.png", "m/c.png", "v3/c.png", "v3/d.png"]
+}
