@@ -1,7 +1,9 @@
 # Notes
 
 ## Open questions
-None.
+- A needed URL is to refer to just the file that it means. Is its query part of that? A path there, as
+  in `viewer.html?file=guide.pdf`, is still a mention, since the page does fetch it, and a cleanup
+  would otherwise take it against rule 3.
 
 ## Rules that must always hold
 1. A release never goes live while a file that it can reach is missing.

@@ -10,7 +10,7 @@ An HTTP asset store for frequent deploys. Builds upload files under permanent na
 
 Each of those three is required, and is a list of `name:token` pairs with commas between them. `HOST` and `PORT` default to 127.0.0.1:8080, and `DATA` to the folder `data`. If builds write absolute URLs, list the hosts that serve this store in `ASSET_HOSTS`, as in `cdn.shop.example`, before the first upload.
 
-Stored files aren't scanned again. So **after an upgrade or a change to `ASSET_HOSTS`, send the kept releases' text files again** before the next cleanup. Their hashes will do. A name may gain references that way, and never loses one.
+Stored files aren't scanned again. So **after an upgrade or a change to `ASSET_HOSTS`, send the kept releases' text files again** before the next cleanup. Their hashes will do. A name may gain references that way, and never loses one. So **a file that an earlier build stored needs a new name to lose a wrong reference,** such as the `util.js` that those builds took `import "./util.js"` in `v3/app.js` to mention.
 
 In another shell:
 
@@ -108,7 +108,7 @@ The check has three limits:
 
 ## References
 A file's extension decides its type and how it's scanned.
-- **Needed:** what a browser fetches. That's `url()`, `@import` and `image-set()` in CSS; imports, `importScripts(…)` and `new URL(…, import.meta.url)` in scripts; `src`, `srcset`, fetched links, import maps and inline code in HTML and SVG; a web manifest's pictures; the parts of a `.gltf` model or an `.m3u8` playlist; and a whole string or attribute such as `"/assets/logo.png"`, if src/formats.stet lists its extension and any spaces and brackets in it are escaped.
+- **Needed:** what a browser fetches. That's `url()`, `@import` and `image-set()` in CSS; imports, `importScripts(…)` and `new URL(…, import.meta.url)` in scripts; `src`, `srcset`, fetched links, import maps and inline code in HTML and SVG; a web manifest's pictures; the parts of a `.gltf` model or an `.m3u8` playlist; and a whole string or attribute such as `"/assets/logo.png"`, if src/formats.stet lists its extension and any spaces and brackets in it are escaped. A needed URL refers to just the file that it means, though a path in its query or fragment, as in `viewer.html?file=guide.pdf`, is mentioned.
 - **Mentioned:** any other text that looks like a file's path, such as a bundler's list of chunks, or a path in some markup, CSS or JSON that's inside a string, under up to four more layers of escapes. A relative one is tried from the file's folder and each one above it. It counts just as a needed file does, once a file has been uploaded under that name. **So a deploy doesn't notice a mentioned file that was never uploaded,** such as a lazy chunk's style sheet or the target of `fetch("a.json")`, unless it's an entry.
 - **Not found:** the cases below. **Declare those files as entries,** or they'll be cleaned up. Declaring all of a build's output is always safe.
   - A name that a script puts together, as in `"chunk." + hash + ".js"`, or takes from a folder that isn't above its own. Webpack names its lazy chunks the first way, and an import map's prefix can do the second.

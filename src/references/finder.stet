@@ -27,7 +27,7 @@ pub const max_references = 200_000
 pub data TooManyReferences {}
 
 pub type Finder {
-  name: Str,
+  pub readonly name: Str,
   own_hosts: [Text],
   pub base: Address,
   needs: Set<Text> = Set(),
@@ -41,16 +41,25 @@ pub fn Finder.new(name: Str, own_hosts: [Text]) -> Finder {
   Finder { name, own_hosts, base: Address.of_file(name) }
 }
 
-// Notes a URL that a browser fetches.
-pub fn Finder.need(edit self, reference: Str) {
-  name = @own_file(reference) else return @mention(reference)
+// Notes a URL that a browser fetches. Returns whether it's needed, which it is if it leads to a
+// file in this store.
+pub fn Finder.need(edit self, reference: Str) -> Bool {
+  name = @own_file(reference) else return @only_mention(reference)
   _ = @mentions.swap_remove(name)
   @needs.add(name)
   @check_size()
+  true
 }
 
-// Notes what's sure to be a URL, though it may be a folder's or never be followed.
-pub fn Finder.link(edit self, reference: Str) {
+// Like `mention`, for a caller that has to say whether the text is needed.
+pub fn Finder.only_mention(edit self, text: Str) -> Bool {
+  @mention(text)
+  false
+}
+
+// Notes what's sure to be a URL, though it may be a folder's or never be followed. Returns whether
+// it's needed.
+pub fn Finder.link(edit self, reference: Str) -> Bool {
   if @own_file(reference) is some(name) { @add_mention(name) }
   @note_string(reference)
 }
@@ -63,8 +72,8 @@ fn is_pattern(path: Str) -> Bool {
 }
 
 // Notes a whole string or attribute, whatever it's for. If it spells out a path into the store,
-// it's taken to be fetched, unless it looks like a pattern or a list.
-pub fn Finder.note_string(edit self, text: Str) {
+// it's taken to be fetched, unless it looks like a pattern or a list. Returns whether it's needed.
+pub fn Finder.note_string(edit self, text: Str) -> Bool {
   if is_absolute(text)
       and @own_file(text) is some(name)
       and has_known_extension(name)
@@ -73,7 +82,7 @@ pub fn Finder.note_string(edit self, text: Str) {
       and not is_pattern(address.path) {
     @need(text)
   } else {
-    @mention(text)
+    @only_mention(text)
   }
 }
 

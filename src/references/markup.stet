@@ -2,7 +2,8 @@
 import html { Tag }
 import scan
 import ./finder { Finder }
-import ./paths { find_in_text }
+import ./needed { Needed, query_of }
+import ./paths { find_around, find_in_source, find_in_text }
 import ./script { find_in_script }
 import ./style { find_in_style }
 
@@ -42,11 +43,18 @@ fn add_xlink_hrefs(edit hrefs: Set<Text>, tag: Tag) {
   }
 }
 
-pub fn find_in_markup(edit finder: Finder, source: Str) {
+// A script or a style element, and where the parts of its text are written.
+data Code { tag: Tag, text: Text = "", parts: List<(Int, Int)> = [] }
+
+pub fn find_in_markup(edit finder: Finder, source: Str) -> Needed {
+  var tokenizer = html.tokenizer(source), needed = Needed()
   var has_base = false
   var xlink_hrefs = Set<Text>.of(["xlink:href"])
-  var open_code: Tag? = none, code = ""  // the script or style element that's being read
-  for token in html.tokenizer(source) {
+  var open_code: Code? = none
+  loop {
+    start = tokenizer.position
+    token = tokenizer.next() else break
+    end = tokenizer.position
     match token {
       :start(tag) => {
         if tag.name == "base" and not has_base and tag.get("href") is some(href) {
@@ -55,82 +63,111 @@ pub fn find_in_markup(edit finder: Finder, source: Str) {
         }
 
         add_xlink_hrefs(edit xlink_hrefs, tag)
-        find_in_tag(edit finder, tag, xlink_hrefs)
+        needed.add_values(start, source[start..end], find_in_tag(edit finder, tag, xlink_hrefs))
         is_empty = tag.is_self_closing and (tag.foreign or tag.name.has(':'))
-        if element_of(tag) is "script" | "style" and not is_empty { open_code = tag }
+        if element_of(tag) is "script" | "style" and not is_empty {
+          if edit open_code is some(code) { code.tag = tag } else { open_code = Code { tag } }
+        }
       }
-      :text(text) => if open_code is not none {
-        code.add(text)
+      :text(text) => if edit open_code is some(code) {
+        code.text.add(text)
+        code.parts.push((start, end))
       } else {
         find_in_text(edit finder, text)
       }
-      :end(_) => if open_code.take() is some(tag) {
-        find_in_code(edit finder, tag, replace(edit code, ""))
-      }
-      :comment(text) => {
-        find_in_text(edit finder, text)
-        find_in_instruction(edit finder, text)
+      :end(_) => if open_code.take() is some(code) { find_in_code(edit finder, code, edit needed) }
+      :comment(text) => if find_around(edit finder, text, find_in_instruction(edit finder, text)) {
+        needed.add(start, end)
       }
     }
   }
 
-  if open_code is some(tag) { find_in_code(edit finder, tag, code) }
+  if open_code is some(code) { find_in_code(edit finder, code, edit needed) }
+  needed
 }
 
 // An SVG may begin with `<?xml-stylesheet href="a.css"?>`, which HTML takes for a comment.
-fn find_in_instruction(edit finder: Finder, comment: Str) {
-  attributes = comment.strip_prefix("?xml-stylesheet") else return
-  if html.tokens("<link{attributes}>") is [:start(tag), ..] and tag.get("href") is some(href) {
-    finder.need(href)
+fn find_in_instruction(edit finder: Finder, comment: Str) -> Needed {
+  var needed = Needed()
+  if comment.strip_prefix("?xml-stylesheet") is some(attributes)
+      and html.tokens("<link{attributes}>") is [:start(tag), ..]
+      and tag.get("href") is some(href)
+      and finder.need(href) {
+    needed.add_values(0, comment, Set<Text>.of(["href"]))
+    find_in_text(edit finder, query_of(href))
   }
+
+  needed
 }
 
-fn find_in_tag(edit finder: Finder, tag: Tag, xlink_hrefs: Set<Text>) {
+// Returns the attributes that have a needed URL.
+fn find_in_tag(edit finder: Finder, tag: Tag, xlink_hrefs: Set<Text>) -> Set<Text> {
   relations = (tag.get("rel") else "").lower_ascii()
   is_fetched_link =
     tag.name == "link" and relations.words().any(word => fetched_relations.has(word))
+  var with_needs = Set<Text>()
   for (attribute, value) in tag.attributes {
-    find_in_text(edit finder, value)
-
-    // A template's placeholder is filled in later.
-    if value.contains("\{\{") or value.contains("$\{") { continue }
-
-    match if is_fetched_link and attribute == "href" {
+    use = if is_fetched_link and attribute == "href" {
       Use.url
     } else {
       use_of(element_of(tag), if xlink_hrefs.has(attribute) { "href" } else { attribute })
-    } {
-      :url => finder.need(value)
-      :url_list => find_in_srcset(edit finder, value)
-      :link => finder.link(value)
-      :css => find_in_style(edit finder, value)
-      :other => finder.note_string(value)
     }
+
+    needed = find_in_value(edit finder, value, use)
+    if find_around(edit finder, value, needed) { with_needs.add(attribute) }
   }
+
+  with_needs
+}
+
+fn find_in_value(edit finder: Finder, value: Str, use: Use) -> Needed {
+  // A template's placeholder is filled in later.
+  if value.contains("\{\{") or value.contains("$\{") { return Needed() }
+
+  is_needed = match use {
+    :url => finder.need(value)
+    :url_list => return find_in_srcset(edit finder, value)
+    :link => finder.link(value)
+    :css => return find_in_style(edit finder, value)
+    :other => finder.note_string(value)
+  }
+
+  var needed = Needed()
+  if is_needed { needed.add_url(0, value) }
+  needed
 }
 
 const srcset_separators = ascii_set(", \t\r\n\u{c}")
 
 // A URL in a srcset may have commas in it, so only a space ends one.
-fn find_in_srcset(edit finder: Finder, srcset: Str) {
-  var scanner = scan.new(srcset)
+fn find_in_srcset(edit finder: Finder, srcset: Str) -> Needed {
+  var scanner = scan.new(srcset), needed = Needed()
   while not scanner.is_at_end() {
     scanner.skip_while(srcset_separators)
+    start = scanner.offset()
     candidate = scanner.eat_until_one_of(srcset_separators.without(","))
-    finder.need(candidate.trim_end_chars(","))
+    if finder.need(candidate.trim_end_chars(",")) { needed.add_url(start, candidate) }
     if not candidate.ends_with(",") { _ = scanner.eat_until(',') }  // its width or density
   }
+
+  needed
 }
 
-fn find_in_code(edit finder: Finder, tag: Tag, code: Str) {
-  if element_of(tag) == "style" { return find_in_style(edit finder, code) }
-
-  kind = (tag.get("type") else "").trim().lower_ascii()
-  if kind == "importmap" {
-    find_in_script(edit finder, code, :import_map)
+fn find_in_code(edit finder: Finder, code: Code, edit needed_in_page: Needed) {
+  kind = (code.tag.get("type") else "").trim().lower_ascii()
+  needed = if element_of(code.tag) == "style" {
+    find_in_style(edit finder, code.text)
+  } else if kind == "importmap" {
+    find_in_script(edit finder, code.text, :import_map)
   } else if kind == "" or kind == "module" or kind.contains("script") or kind.contains("json") {
-    find_in_script(edit finder, code, :code)
+    find_in_script(edit finder, code.text, :code)
   } else {
-    find_in_text(edit finder, code)
+    return find_in_text(edit finder, code.text)
   }
+
+  if needed.is_empty() { return }
+
+  // An SVG's code may have had escapes, so its offsets aren't the page's.
+  find_in_source(edit finder, code.text, except: needed)
+  for (start, end) in code.parts { needed_in_page.add(start, end) }
 }

@@ -2,7 +2,7 @@ import ./finder { References }
 
 fn found(source: Str) -> References {
   var finder = Finder("index.html", ["cdn.example"])
-  find_in_markup(edit finder, source)
+  _ = find_in_markup(edit finder, source)
   finder.references()
 }
 

@@ -3,8 +3,9 @@
 import html
 import /src/formats { extension_of, has_known_extension }
 import /src/names { max_name_bytes }
-import ./address { mount }
+import ./address { Address, mount }
 import ./finder { Finder }
+import ./needed { Needed }
 import ./script_lexer
 
 const separators = ascii_set_where(byte => {
@@ -29,13 +30,28 @@ fn for_each_word<E>(text: Str, visit: fn(Int, Int) fails E) fails E {
 fn is_call(text: Str, word_end: Int) -> Bool { text.get(word_end) == '(' }
 
 // For a whole file. Code is full of words such as `a/b.length`, so this takes only the clear cases.
-pub fn find_in_source(edit finder: Finder, source: Str) {
-  for_each_word(source, (start, end) => {
-    if is_call(source, end) { return }
+// It doesn't trust a page's `<base>`, which may have been misread.
+pub fn find_in_source(edit finder: Finder, source: Str, except: Needed) {
+  base = replace(edit finder.base, Address.of_file(finder.name))
+  except.for_each_gap(source, gap => for_each_word(gap, (start, end) => {
+    if is_call(gap, end) { return }
 
-    word = source[start..end]
+    word = gap[start..end]
     if has_known_extension(word) or word.contains(mount) { finder.mention(word) }
-  })
+  }))
+
+  finder.base = base
+}
+
+// For text such as an attribute's value, which may have had escapes in the file. Its offsets aren't
+// the file's, so if any of it is needed, the search of the source has to skip all of it. This then
+// does that search's job for the rest, and returns true.
+pub fn find_around(edit finder: Finder, text: Str, needed: Needed) -> Bool {
+  needed.for_each_gap(text, gap => find_in_text(edit finder, gap))
+  if needed.is_empty() { return false }
+
+  find_in_source(edit finder, text, except: needed)
+  true
 }
 
 // For a string, an attribute or any other text that isn't code.

@@ -1,18 +1,29 @@
 // Finds the URLs in an HLS playlist.
 import ./address { query_or_fragment }
 import ./finder { Finder }
+import ./needed { Needed }
 
-pub fn find_in_playlist(edit finder: Finder, playlist: Str) {
+pub fn find_in_playlist(edit finder: Finder, playlist: Str) -> Needed {
+  var needed = Needed(), line_start = 0
   for line in playlist.split('\n') {
-    if not line.trim().starts_with("#") {
-      note_url(edit finder, line)
-    } else if line.starts_with("#EXT") and line.cut_text(`URI="`).1 is some(rest) {
-      note_url(edit finder, rest.cut('"').0)
+    if url_in(line) is some((offset, url)) and not has_variable(url) and finder.need(url) {
+      needed.add_url(line_start + offset, url)
     }
+
+    line_start += line.size + 1
   }
+
+  needed
+}
+
+// Returns it with its offset in the line.
+fn url_in(line: Str) -> (Int, Str)? {
+  if not line.trim().starts_with("#") { return (0, line) }
+  if not line.starts_with("#EXT") { return none }
+
+  rest = try line.cut_text(`URI="`).1
+  (line.size - rest.size, rest.cut('"').0)
 }
 
 // A variable, as in `{$folder}/a.ts`, is filled in by the player.
-fn note_url(edit finder: Finder, url: Str) {
-  if not url.cut_in(query_or_fragment).0.contains(`{$`) { finder.need(url) }
-}
+fn has_variable(url: Str) -> Bool { url.cut_in(query_or_fragment).0.contains(`{$`) }

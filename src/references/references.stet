@@ -2,6 +2,7 @@
 import /src/formats { format_of, Format }
 import ./finder { Finder, References }
 import ./markup { find_in_markup }
+import ./needed { Needed }
 import ./paths { find_in_source, find_in_text }
 import ./playlist { find_in_playlist }
 import ./script { find_in_script }
@@ -32,17 +33,20 @@ pub fn find(name: Str, bytes: [u8], own_hosts: [Text]) -> References {
 
   text = (bytes.strip_prefix("\u{feff}") else bytes).utf8_lossy()
   var finder = Finder(name, own_hosts)
-  find_in_source(edit finder, text)
-  match format {
+  needed = match format {
     :style_sheet => find_in_style(edit finder, text)
     :script | :json => find_in_script(edit finder, text, :code)
     :web_manifest => find_in_script(edit finder, text, :web_manifest)
     :page | :svg => find_in_markup(edit finder, text)
     :model => find_in_script(edit finder, text, :model)
     :playlist => find_in_playlist(edit finder, text)
-    :unknown => {}  // It may be a table of dates and prices, which would look like paths.
-    else => find_in_text(edit finder, text)
+    :unknown => Needed()  // It may be a table of dates and prices, which would look like paths.
+    else => {
+      find_in_text(edit finder, text)
+      Needed()
+    }
   }
 
+  find_in_source(edit finder, text, except: needed)
   finder.references()
 }

@@ -2,6 +2,7 @@
 import /src/formats { extension_of }
 import ./address { is_absolute, query_or_fragment }
 import ./finder { Finder }
+import ./needed { Needed, query_of }
 import ./paths { find_in_text }
 import ./script_lexer { Lexer }
 
@@ -11,22 +12,15 @@ pub type Dialect = code | import_map | web_manifest | model
 // What a string is, going by the tokens around it.
 type Use = module | url | link | whole_string | part_of_string
 
-pub fn find_in_script(edit finder: Finder, source: Str, dialect: Dialect) {
-  var lexer = Lexer(source)
+pub fn find_in_script(edit finder: Finder, source: Str, dialect: Dialect) -> Needed {
+  var lexer = Lexer(source), needed = Needed()
   var before = ["", "", ""]  // the last three tokens, with the latest last
   while lexer.next() is some(token) {
     if token is :string(text) | :template_start(text) | :template_part(text) {
-      find_in_text(edit finder, text)
-    }
-
-    if token is :string(text) | :template_start(text) and (token is :string(_) or has_query(text)) {
-      match use_of(text, before, lexer, dialect) {
-        :module => if is_url_specifier(text) { finder.need(text) } else { finder.mention(text) }
-        :url => finder.need(text)
-        :link => finder.link(text)
-        :whole_string => finder.note_string(text)
-        :part_of_string => finder.mention(text)
-      }
+      may_be_url = token is :string(_) or (token is :template_start(_) and has_query(text))
+      is_needed = may_be_url and note(edit finder, text, use_of(text, before, lexer, dialect))
+      if is_needed { needed.add_url(lexer.token_start, lexer.token_source()) }
+      find_in_text(edit finder, if is_needed { query_of(text) } else { text })
     }
 
     before = [
@@ -40,6 +34,19 @@ pub fn find_in_script(edit finder: Finder, source: Str, dialect: Dialect) {
         else => ""
       },
     ]
+  }
+
+  needed
+}
+
+// Returns whether the string is needed.
+fn note(edit finder: Finder, text: Str, use: Use) -> Bool {
+  match use {
+    :module => if is_url_specifier(text) { finder.need(text) } else { finder.only_mention(text) }
+    :url => finder.need(text)
+    :link => finder.link(text)
+    :whole_string => finder.note_string(text)
+    :part_of_string => finder.only_mention(text)
   }
 }
 

@@ -2,7 +2,7 @@ import ./finder { References }
 
 fn found(source: Str, dialect: Dialect = :code) -> References {
   var finder = Finder("js/a.js", ["cdn.example"])
-  find_in_script(edit finder, source, dialect)
+  _ = find_in_script(edit finder, source, dialect)
   finder.references()
 }
 

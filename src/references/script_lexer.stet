@@ -17,6 +17,7 @@ type Bracket = condition | import_scripts | substitution | plain
 
 pub type Lexer {
   scanner: Scanner,
+  pub readonly token_start: Size = 0,
   open_brackets: List<Bracket> = [],
   slash_divides: Bool = false,  // If not, a slash here begins a regular expression.
   follows_dot: Bool = false,
@@ -48,6 +49,9 @@ fn skip_blanks(edit scanner: Scanner) {
   }
 }
 
+// Returns the latest token as it's written.
+pub fn Lexer.token_source(self) -> Str { @scanner.text_since(@token_start) }
+
 // Returns whether these words and marks come next.
 pub fn Lexer.is_before(self, tokens: [Str]) -> Bool {
   var ahead = copy @scanner
@@ -74,6 +78,7 @@ fn expects_value(keyword: Str) -> Bool {
 
 pub fn Lexer.next(edit self) -> Token? {
   skip_blanks(edit @scanner)
+  @token_start = @scanner.offset()
   is_property = replace(edit @follows_dot, false)
   bracket = replace(edit @next_bracket, :plain)
 
@@ -93,8 +98,7 @@ pub fn Lexer.next(edit self) -> Token? {
   }
 
   // `++` and `--` leave it as it was, since `i++` is a value and `++` alone expects one.
-  start = @scanner.offset()
-  if @scanner.eat("++") or @scanner.eat("--") { return :mark(@scanner.text_since(start)) }
+  if @scanner.eat("++") or @scanner.eat("--") { return :mark(@scanner.text_since(@token_start)) }
   is_division = replace(edit @slash_divides, false)
   if @scanner.eat("...") { return :mark("...") }
 
@@ -112,7 +116,7 @@ pub fn Lexer.next(edit self) -> Token? {
     else => {}
   }
 
-  :mark(@scanner.text_since(start))
+  :mark(@scanner.text_since(@token_start))
 }
 
 // A line break ends a string that was left open.

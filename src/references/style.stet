@@ -1,6 +1,7 @@
 // Finds the URLs in CSS.
 import scan { Scanner }
 import ./finder { Finder }
+import ./needed { Needed, query_of }
 import ./paths { find_in_text }
 
 const spaces = ascii_set(" \t\r\n\u{c}")
@@ -14,7 +15,8 @@ fn takes_urls(function: Str) -> Bool {
   function is "url" | "src" | "image-set" | "-webkit-image-set"
 }
 
-pub fn find_in_style(edit finder: Finder, css: Str) {
+pub fn find_in_style(edit finder: Finder, css: Str) -> Needed {
+  var needed = Needed()
   var scanner = scan.new(css, scan.Comments { open: "/*", close: "*/" })
   var open_functions = List<Bool>()  // whether each takes URLs, with the innermost last
   var follows_import = false
@@ -23,17 +25,22 @@ pub fn find_in_style(edit finder: Finder, css: Str) {
     word = read_name(edit scanner)
     if scanner.eat("(") {
       if word == "url" and not is_at_string(edit scanner) {
-        finder.need(read_until(edit scanner, ')'))
+        start = scanner.offset()
+        if finder.need(read_until(edit scanner, ')')) {
+          needed.add_url(start, scanner.text_since(start))
+        }
       } else {
         open_functions.push(takes_urls(word))
       }
     } else if word == "" {
       match scanner.next() {
         some(quote) if quote is '"' | '\'' => {
+          start = scanner.offset()
           text = read_until(edit scanner, quote)
           is_url = follows_import or open_functions.last() == true
-          if is_url { finder.need(text) } else { finder.mention(text) }
-          find_in_text(edit finder, text)
+          is_needed = if is_url { finder.need(text) } else { finder.only_mention(text) }
+          if is_needed { needed.add_url(start, scanner.text_since(start)) }
+          find_in_text(edit finder, if is_needed { query_of(text) } else { text })
         }
         some(')') => _ = open_functions.pop()
         else => {}
@@ -42,6 +49,8 @@ pub fn find_in_style(edit finder: Finder, css: Str) {
 
     follows_import = is_at_rule and word == "import"
   }
+
+  needed
 }
 
 // Returns it in lower case. It may have escapes, as in the class name `w-1\/2` or `before\'`.

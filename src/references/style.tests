@@ -2,7 +2,7 @@ import ./finder { References }
 
 fn found(css: Str) -> References {
   var finder = Finder("a.css", ["cdn.example"])
-  find_in_style(edit finder, css)
+  _ = find_in_style(edit finder, css)
   finder.references()
 }
 
