@@ -58,3 +58,37 @@ test "a second string that names it is still a mention" {
     expect run_cleanup() == 0
   })
 }
+
+// Expects the release to go live once it has just these files, and a cleanup to keep them.
+fn expect_to_need(names: [Str]) {
+  refusal = go_live("r")
+  expect refusal.status() == 409 and refusal.text_at("error") == "incomplete"
+  expect List.filled_by(refusal.int_at("missing.size"), i => refusal.text_at("missing.{i}.name"))
+    == names.map(name => copy name)
+  for name in names { store(name) }
+  expect go_live("r").status() == 200 and run_cleanup() == 0
+}
+
+fn video_with(segments: Str) -> Text {
+  `<MPD xmlns="urn:mpeg:dash:schema:mpd:2011" type="static" mediaPresentationDuration="PT8S">`
+    + `<Period><AdaptationSet><Representation id="1">`
+    + segments
+    + "</Representation></AdaptationSet></Period></MPD>"
+}
+
+test "a DASH video needs the segments that it lists, under its BaseURL" {
+  segments = `<BaseURL>hd/</BaseURL><SegmentList><SegmentURL media="seg1.mp4"/></SegmentList>`
+  with_no_holds(() => {
+    declare_entry("v.mpd", video_with(segments))
+    expect_to_need(["hd/seg1.mp4"])
+    expect anonymous().get("/assets/v.mpd").header("content-type") == "application/octet-stream"
+  })
+}
+
+test "a cleanup keeps the segments that a DASH video's template yields" {
+  with_no_holds(() => {
+    for name in ["seg-1.m4s", "seg-2.m4s", "other.m4s"] { store(name) }
+    deploy_entry("v.mpd", video_with(`<SegmentTemplate media="seg-$Number$.m4s" duration="4"/>`))
+    expect run_cleanup() == 1 and status_of("other.m4s") == 410
+  })
+}
