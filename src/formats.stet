@@ -29,40 +29,42 @@ pub table Format | media_type: Literal {
   wasm           | "application/wasm"
   model          | "application/octet-stream"
   playlist       | "application/octet-stream"
+  dash           | "application/octet-stream"
   other_text     | "application/octet-stream"
   unknown        | "application/octet-stream"
 }
 
 table format_for(extension: Str) -> Format {
-  "js" or "mjs" or "cjs"   => :script
-  "css"                    => :style_sheet
-  "html" or "htm"          => :page
-  "svg"                    => :svg
-  "json"                   => :json
-  "map"                    => :source_map
-  "webmanifest"            => :web_manifest
-  "xml"                    => :xml
-  "txt"                    => :plain_text
-  "vtt"                    => :captions
-  "png"                    => :png
-  "jpg" or "jpeg"          => :jpeg
-  "gif"                    => :gif
-  "webp"                   => :webp
-  "avif"                   => :avif
-  "ico"                    => :icon
-  "woff"                   => :woff
-  "woff2"                  => :woff2
-  "ttf"                    => :true_type
-  "otf"                    => :open_type
-  "mp3"                    => :mp3
-  "mp4"                    => :mp4
-  "webm"                   => :webm
-  "pdf"                    => :pdf
-  "wasm"                   => :wasm
-  "gltf"                   => :model
-  "m3u8"                   => :playlist
-  "md" or "mpd" or "xhtml" => :other_text
-  else                     => :unknown
+  "js" or "mjs" or "cjs" => :script
+  "css"                  => :style_sheet
+  "html" or "htm"        => :page
+  "svg"                  => :svg
+  "json"                 => :json
+  "map"                  => :source_map
+  "webmanifest"          => :web_manifest
+  "xml"                  => :xml
+  "txt"                  => :plain_text
+  "vtt"                  => :captions
+  "png"                  => :png
+  "jpg" or "jpeg"        => :jpeg
+  "gif"                  => :gif
+  "webp"                 => :webp
+  "avif"                 => :avif
+  "ico"                  => :icon
+  "woff"                 => :woff
+  "woff2"                => :woff2
+  "ttf"                  => :true_type
+  "otf"                  => :open_type
+  "mp3"                  => :mp3
+  "mp4"                  => :mp4
+  "webm"                 => :webm
+  "pdf"                  => :pdf
+  "wasm"                 => :wasm
+  "gltf"                 => :model
+  "m3u8"                 => :playlist
+  "mpd"                  => :dash
+  "md" or "xhtml"        => :other_text
+  else                   => :unknown
 }
 
 // Returns what follows the last dot of the path's last part, if that's only letters and digits.

@@ -45,10 +45,21 @@ pub fn Finder.new(name: Str, own_hosts: [Text]) -> Finder {
 // file in this store.
 pub fn Finder.need(edit self, reference: Str) -> Bool {
   name = @own_file(reference) else return @only_mention(reference)
-  _ = @mentions.swap_remove(name)
-  @needs.add(name)
-  @check_size()
+  @add_need(name)
   true
+}
+
+// Like `need`, for a URL that has been resolved.
+pub fn Finder.need_at(edit self, address: Address) -> Bool {
+  name = @own_file_at(address)
+  if name is some(own) { @add_need(own) } else { @mention_at(address) }
+  name is not none
+}
+
+// Notes a URL that's sure to be one, though it's no loss if its file was never uploaded.
+pub fn Finder.mention_at(edit self, address: Address) {
+  if @own_file_at(address) is some(name) { return @add_mention(name) }
+  for name in address.possible_names() { @add_mention(name) }
 }
 
 // Like `mention`, for a caller that has to say whether the text is needed.
@@ -112,13 +123,20 @@ fn could_name_a_file(path: Str) -> Bool {
     and (has_known_extension(path) or path.bytes.any(byte => byte == '/' or byte.is_digit()))
 }
 
+fn Finder.add_need(edit self, name: Str) {
+  _ = @mentions.swap_remove(name)
+  @needs.add(name)
+  @check_size()
+}
+
 fn Finder.add_mention(edit self, name: Str) {
   if is_name(name) and not @needs.has(name) { @mentions.add(name) }
   @check_size()
 }
 
-fn Finder.own_file(self, reference: Str) -> Text? {
-  address = try @base.resolve(reference)
+fn Finder.own_file(self, reference: Str) -> Text? { @own_file_at(try @base.resolve(reference)) }
+
+fn Finder.own_file_at(self, address: Address) -> Text? {
   if address.host is some(host) and not @own_hosts.has(host) { return none }
   address.file_name()
 }

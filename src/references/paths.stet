@@ -108,7 +108,7 @@ fn find_in_layer(edit finder: Finder, text: Str) {
 const never_in_a_path = ascii_set_where(byte => byte < ' ' or "\"<>?#`".has(byte))
 
 // There's room for every byte of a name to be escaped, and for a host and a prefix.
-const max_path_bytes = 4 * max_name_bytes
+pub const max_path_bytes = 4 * max_name_bytes
 
 // Without a limit, each path in a long list would look back over hundreds of others.
 const max_separators_in_a_path = 24

@@ -1,5 +1,6 @@
 // Finds the files that a file refers to.
 import /src/formats { format_of, Format }
+import ./dash { find_in_dash }
 import ./finder { Finder, References }
 import ./markup { find_in_markup }
 import ./needed { Needed }
@@ -23,7 +24,7 @@ fn is_scanned(format: Format, bytes: [u8]) -> Bool {
   if format is :unknown { return is_plain_text(bytes) and not bytes.has(0) }
 
   format is :script | :style_sheet | :page | :svg | :json | :web_manifest | :xml | :plain_text
-    | :captions | :model | :playlist | :other_text
+    | :captions | :model | :playlist | :dash | :other_text
 }
 
 pub fn find(name: Str, bytes: [u8], own_hosts: [Text]) -> References {
@@ -40,6 +41,7 @@ pub fn find(name: Str, bytes: [u8], own_hosts: [Text]) -> References {
     :page | :svg => find_in_markup(edit finder, text)
     :model => find_in_script(edit finder, text, :model)
     :playlist => find_in_playlist(edit finder, text)
+    :dash => find_in_dash(edit finder, text)
     :unknown => Needed()  // It may be a table of dates and prices, which would look like paths.
     else => {
       find_in_text(edit finder, text)
