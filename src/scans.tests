@@ -92,3 +92,16 @@ test "a cleanup keeps the segments that a DASH video's template yields" {
     expect run_cleanup() == 1 and status_of("other.m4s") == 410
   })
 }
+
+test "a cleanup keeps a live file's source map, which needn't have been uploaded" {
+  name = each("[id]-3f9a.js", "products.$id-3f9a.js", "(shop)-3f9a.js", "a+b-3f9a.js", "t (1).css")
+  comment = "# sourceMappingURL={name}.map"
+  with_no_holds(() => {
+    deploy_entry(
+      name,
+      if name.ends_with(".css") { "a\{}\n/*{comment} */" } else { "f()\n//{comment}" },
+    )
+    store("{name}.map")
+    expect run_cleanup() == 0
+  })
+}
