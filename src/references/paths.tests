@@ -176,3 +176,30 @@ test "numbers and code aren't paths" {
 
   expect references.find(file, source, []).mentions == []
 }
+
+test "a source map is mentioned whatever it's called, and is never needed" (
+  stem: Stem,
+  prefix: Prefix,
+) {
+  name = "b{stem.map(byte => "{Char(byte)}").join("")}c"
+  url = Snippet.alone.naming(prefix, name)
+  for (file, pattern) in [
+    ("a.js", "f()\n//# sourceMappingURL=§"),
+    ("a.js", "f('//# sourceMappingURL=')//@ sourceMappingURL=§ \r\n//# debugId=1\n"),
+    ("a.js", "/*\n//# sourceMappingURL=§\n*/"),
+    ("a.js", "/*# sourceMappingURL=§*/f()"),
+    ("a.css", "a\{}\n/*# sourceMappingURL=§ */\n"),
+    ("a.html", "<style>/*# sourceMappingURL=§ */</style>"),
+    ("a.html", "<script>//# sourceMappingURL=§</script>"),
+  ] {
+    for extension in ["", ".js.map"] {
+      found = references.find(file, pattern.replace("§", url + extension), ["cdn.example"])
+      expect found.mentions.has(name + extension) and found.needs == []
+    }
+  }
+}
+
+test "a source map's odd name isn't tried from the folders above" {
+  mentions = references.find("v3/[id].js", "//# sourceMappingURL=[id].js.map", []).mentions
+  expect mentions.has("v3/[id].js.map") and not mentions.has("[id].js.map")
+}
