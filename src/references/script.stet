@@ -5,6 +5,7 @@ import ./finder { Finder }
 import ./needed { Needed, query_of }
 import ./paths { find_in_text }
 import ./script_lexer { Lexer }
+import ./source_map { find_source_maps }
 
 // `code` also covers any JSON whose fields have no known meaning.
 pub type Dialect = code | import_map | web_manifest | model
@@ -13,6 +14,8 @@ pub type Dialect = code | import_map | web_manifest | model
 type Use = module | url | link | whole_string | part_of_string
 
 pub fn find_in_script(edit finder: Finder, source: Str, dialect: Dialect) -> Needed {
+  if dialect == :code { find_source_maps(edit finder, source) }
+
   var lexer = Lexer(source), needed = Needed()
   var before = ["", "", ""]  // the last three tokens, with the latest last
   while lexer.next() is some(token) {

@@ -3,6 +3,7 @@ import scan { Scanner }
 import ./finder { Finder }
 import ./needed { Needed, query_of }
 import ./paths { find_in_text }
+import ./source_map { find_source_maps }
 
 const spaces = ascii_set(" \t\r\n\u{c}")
 
@@ -16,6 +17,8 @@ fn takes_urls(function: Str) -> Bool {
 }
 
 pub fn find_in_style(edit finder: Finder, css: Str) -> Needed {
+  find_source_maps(edit finder, css)
+
   var needed = Needed()
   var scanner = scan.new(css, scan.Comments { open: "/*", close: "*/" })
   var open_functions = List<Bool>()  // whether each takes URLs, with the innermost last
