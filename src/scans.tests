@@ -105,3 +105,18 @@ test "a cleanup keeps a live file's source map, which needn't have been uploaded
     expect run_cleanup() == 0
   })
 }
+
+test "a release can't go live without a file that it imports or shows" {
+  (entry, source, missing) = each(
+    ("a.js", `import(fr?"./fr.js":"./en.js")`, "en.js fr.js"),
+    ("a.js", `import(x=="./no.js"?"./fr.js":"./en.js")`, "en.js fr.js"),
+    ("a.js", `x=1./2;import("./en.js")`, "en.js"),
+    ("a.html", `<button onclick="import('./en.js')">`, "en.js"),
+    ("a.html", `<iframe srcdoc="<img src=t.png>"></iframe>`, "t.png"),
+  )
+
+  with_no_holds(() => {
+    declare_entry(entry, source)
+    expect_to_need(missing.words().list())
+  })
+}
