@@ -98,3 +98,41 @@ test "a link to a file is a mention" {
 }
 
 test "any text can be scanned" (text: Text) { _ = found("<img srcset='{text}'><style>{text}") }
+
+fn quoted(text: Str) -> Text { "\"{text.replace("&", "&amp;").replace(`"`, "&quot;")}\"" }
+
+type Frames = Int where 0 <= it <= 4
+
+test "code needs the same files wherever a page has it, in any number of frames" (frames: Frames) {
+  code = each(`import("./b.js")`, `if(a<b){{import(a?'./b.js':c)}}`, "import(`./b.js?v=$\{v}`)")
+  var page = each(
+    "<script>{code}</script>",
+    "<button onclick={quoted(code)}>",
+    "<body ONLOAD={quoted(code)}>",
+    "<svg><g onpointerdown={quoted(code)}/></svg>",
+    "<a href={quoted(" JavaScript:{code}")}>",
+  )
+
+  for _ in 0..frames { page = "<iframe srcdoc={quoted(page)}></iframe>" }
+  expect found(page) == References { needs: ["b.js"] }
+}
+
+test "a frame starts with its page's base, and a base of its own stays inside it" {
+  frames = `<iframe srcdoc="<img src=a.png>"></iframe>`
+    + `<iframe srcdoc="<base href=f/><img src=b.png>"></iframe>`
+  expect found("<base href=p/>{frames}<img src=c.png>").needs == ["p/a.png", "p/c.png", "p/f/b.png"]
+}
+
+test "nothing is needed for a placeholder in such code, or for code in any other attribute" {
+  source = each(
+    `<button onclick="import('./{{lang}}.js')">`,
+    `<iframe srcdoc="<style>a{b:url(${picture})}</style>"></iframe>`,
+    `<p title="import('./b.js')" data-onclick="import('./b.js')" srcdoc="<img src=b.png>">`,
+  )
+
+  expect found(source).needs == []
+}
+
+test "an attribute that only looks like a handler can still be a whole path" {
+  expect found(`<x-tour onboarding="/assets/b.png">`).needs == ["b.png"]
+}

@@ -92,3 +92,66 @@ test "an import map needs its targets, and a web manifest its pictures" {
   manifest = `{"name": "shop.png", "icons": [{"src": "b.png", "sizes": "48x48"}]}`
   expect found(manifest, :web_manifest).needs == ["js/b.png"]
 }
+
+// Ways to build a larger expression around one, which is at the `§`. Each says whether it can have
+// that one's value. A `¶` is a new string that it can have as its value, and "./no.js" never is.
+table Context  | pattern: Str         | keeps_value: Bool {
+  first        | `a?§:¶`              | true
+  second       | `a?.b?¶:§`           | true
+  compared     | `x=="./no.js"?§:¶`   | true
+  compared_to  | `"./no.js?v"!=x?¶:§` | true
+  looked_up    | `f(a?"./no.js":b,{c:"./no.js"})[a?"./no.js":b]?§:¶` | true
+  bracketed    | `(§)`                | true
+  or_else      | `a||(§)`             | true
+  if_null      | `(a??(§))`           | true
+  guarded      | `(a&&(§)||¶)`        | true
+  sequence     | `("./no.js",§)`      | true
+  condition    | `(§)?¶:¶`            | false
+  tested       | `(§)==a?¶:¶`         | false
+  with_suffix  | `(§)+".map"`         | false
+  with_prefix  | `a+(§)`              | false
+  with_method  | `(§).trim()`         | false
+  argument     | `f(§)`               | false
+  key          | `a[b,§]`             | false
+  field        | `({a:§})`            | false
+  substitution | "`$\{§}.map`"        | false
+}
+
+type Contexts = List<Context> where it.size <= 5
+
+test "a loader needs just the strings that its argument can be" (contexts: Contexts) {
+  var argument = "'./0.js'", values: List<Text> = ["js/0.js"], count = 0
+  for context in contexts {
+    if not context.keeps_value { values.clear() }
+    var pattern = copy context.pattern
+    while pattern.cut_text("¶") is (before, some(after)) {
+      count += 1
+      values.push("js/{count}.js")
+      pattern = "{before}'./{count}.js'{after}"
+    }
+
+    argument = pattern.replace("§", argument)
+  }
+
+  for call in [
+    `import(§)`,
+    `import(§,a?"./no.js":{with:{type:"./no.js"}})`,
+    `importScripts(a,§,b)`,
+    `new URL(§,import.meta.url)`,
+  ] {
+    expect found(call.replace("§", argument)).needs == values.sorted()
+  }
+
+  for call in [`f(§)`, `a.import(§)`, `new URL(§,base)`, `new URL(§)`, `import(a,§)`] {
+    expect found(call.replace("§", argument)).needs == []
+  }
+}
+
+test "an import is needed after a number, however that's written" {
+  number = each("1", "1_0", "0", "") + each("", ".", ".5") + each("", "e3", "E-3")
+  if number == "" or number is "." | ".e3" | ".E-3" { return }
+
+  for pattern in [`x=§/2;¶`, `x=§ /2;¶`, "x=§\n¶", "x=§\nif(a)/'/;¶", "x=§ .if(a)/2;¶"] {
+    expect found(pattern.replace("§", number).replace("¶", `import("./b.js")`)).needs == ["js/b.js"]
+  }
+}
