@@ -12,8 +12,8 @@ pub type Token =
   | template_part(Text)
   | regular_expression
 
-// What a `(` or a `{` began.
-type Bracket = condition | import_scripts | substitution | plain
+// What a `(`, a `[` or a `{` began.
+type Bracket = condition | substitution | plain
 
 pub type Lexer {
   scanner: Scanner,
@@ -63,8 +63,8 @@ pub fn Lexer.is_before(self, tokens: [Str]) -> Bool {
   true
 }
 
-// Returns whether this is among the arguments of a worker's `importScripts(…)`.
-pub fn Lexer.is_in_import_scripts(self) -> Bool { @open_brackets.last() == :import_scripts }
+// Returns how many brackets are open, counting a template's `${`.
+pub fn Lexer.depth(self) -> Int { @open_brackets.size }
 
 fn is_word_char(char: Char) -> Bool {
   char is 'a'..='z' | 'A'..='Z' | '0'..='9' | '_' | '$' | '#'
@@ -90,7 +90,6 @@ pub fn Lexer.next(edit self) -> Token? {
     @next_bracket = match word {
       "if" | "while" | "for" | "with" if not is_property => :condition
       "await" => bracket  // as in `for await (…)`
-      "importScripts" => :import_scripts
       else => :plain
     }
 
@@ -110,8 +109,14 @@ pub fn Lexer.next(edit self) -> Token? {
     '.' => @follows_dot = true
     '(' => @open_brackets.push(bracket)
     ')' => @slash_divides = @open_brackets.pop() != :condition
-    ']' => @slash_divides = true
-    '{' => @open_brackets.push(:plain)
+    ']' => {
+      _ = @open_brackets.pop()
+      @slash_divides = true
+    }
+    '|' => _ = @scanner.eat("|")
+    '&' => _ = @scanner.eat("&")
+    '?' => _ = @scanner.eat("?")
+    '[' | '{' => @open_brackets.push(:plain)
     '}' => if @open_brackets.pop() == :substitution { return @read_template(is_start: false) }
     else => {}
   }
