@@ -71,6 +71,8 @@ fn is_word_char(char: Char) -> Bool {
     or (Int(char) >= 128 and not is_space(char))
 }
 
+fn is_whole_number(word: Str) -> Bool { word.bytes.all(byte => byte.is_digit() or byte == '_') }
+
 fn expects_value(keyword: Str) -> Bool {
   keyword is "return" | "typeof" | "case" | "in" | "instanceof" | "new" | "delete" | "void"
     | "throw" | "do" | "else" | "yield" | "await" | "default"
@@ -84,6 +86,11 @@ pub fn Lexer.next(edit self) -> Token? {
 
   word = @scanner.eat_chars_while(is_word_char)
   if word != "" {
+    // The dot in `1.` is part of the number, so what follows it is no property.
+    if word[0].is_digit() and not is_property and is_whole_number(word) and @scanner.eat(".") {
+      _ = @scanner.eat_chars_while(is_word_char)
+    }
+
     // Unless it follows a loop's variable, `of` is a name like any other, and minifiers use it.
     is_loops_of = word == "of" and @slash_divides
     @slash_divides = is_property or not (expects_value(word) or is_loops_of)
@@ -93,7 +100,7 @@ pub fn Lexer.next(edit self) -> Token? {
       else => :plain
     }
 
-    return :word(word)
+    return :word(@scanner.text_since(@token_start))
   }
 
   // `++` and `--` leave it as it was, since `i++` is a value and `++` alone expects one.
