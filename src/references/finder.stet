@@ -30,6 +30,7 @@ pub type Finder {
   pub readonly name: Str,
   own_hosts: [Text],
   pub base: Address,
+  pub attribute_depth: Int = 0,  // how many attributes the code or page that's being read is inside
   needs: Set<Text> = Set(),
   mentions: Set<Text> = Set(),
 }
@@ -41,10 +42,15 @@ pub fn Finder.new(name: Str, own_hosts: [Text]) -> Finder {
   Finder { name, own_hosts, base: Address.of_file(name) }
 }
 
+// A template's placeholder in an attribute is filled in later.
+pub fn has_placeholder(text: Str) -> Bool { text.contains("\{\{") or text.contains("$\{") }
+
 // Notes a URL that a browser fetches. Returns whether it's needed, which it is if it leads to a
 // file in this store.
 pub fn Finder.need(edit self, reference: Str) -> Bool {
   name = @own_file(reference) else return @only_mention(reference)
+  if @attribute_depth > 0 and has_placeholder(name) { return @only_mention(reference) }
+
   @add_need(name)
   true
 }

@@ -1,13 +1,13 @@
 // Finds the URLs in HTML and SVG.
 import html { Tag }
 import scan
-import ./finder { Finder }
+import ./finder { Finder, has_placeholder }
 import ./needed { Needed, query_of }
 import ./paths { find_around, find_in_source, find_in_text }
 import ./script { find_in_script }
 import ./style { find_in_style }
 
-type Use = url | url_list | link | css | other
+type Use = url | url_list | link | css | page | other
 
 table use_of(element: Str, attribute: Str) -> Use {
   "script" or "img" or "source" or "video" or "audio" or "track" | "src" => :url
@@ -16,6 +16,7 @@ table use_of(element: Str, attribute: Str) -> Use {
   "body" or "table" or "td" or "th"         | "background"               => :url
   "object"                                  | "data"                     => :url
   "image" or "use" or "feimage" or "script" | "href"                     => :url
+  "iframe"                                  | "srcdoc"                   => :page
   "img" or "source"                         | "srcset"                   => :url_list
   "link"                                    | "imagesrcset"              => :url_list
   _                                         | "style" or "fill" or "stroke" or "filter" or "mask" or "clip-path" => :css
@@ -46,6 +47,7 @@ fn add_xlink_hrefs(edit hrefs: Set<Text>, tag: Tag) {
 // A script or a style element, and where the parts of its text are written.
 data Code { tag: Tag, text: Text = "", parts: List<(Int, Int)> = [] }
 
+// allow(may-not-terminate): it only calls itself for a frame, up to `max_attribute_depth`.
 pub fn find_in_markup(edit finder: Finder, source: Str) -> Needed {
   var tokenizer = html.tokenizer(source), needed = Needed()
   var has_base = false
@@ -113,28 +115,60 @@ fn find_in_tag(edit finder: Finder, tag: Tag, xlink_hrefs: Set<Text>) -> Set<Tex
       use_of(element_of(tag), if xlink_hrefs.has(attribute) { "href" } else { attribute })
     }
 
-    needed = find_in_value(edit finder, value, use)
+    needed = find_in_value(edit finder, attribute, value, use)
     if find_around(edit finder, value, needed) { with_needs.add(attribute) }
   }
 
   with_needs
 }
 
-fn find_in_value(edit finder: Finder, value: Str, use: Use) -> Needed {
-  // A template's placeholder is filled in later.
-  if value.contains("\{\{") or value.contains("$\{") { return Needed() }
+fn find_in_value(edit finder: Finder, attribute: Str, value: Str, use: Use) -> Needed {
+  var needed = Needed()
+  if not has_placeholder(value) {
+    is_needed = match use {
+      :url => finder.need(value)
+      :url_list => return find_in_srcset(edit finder, value)
+      :link => finder.link(value)
+      :css => return find_in_style(edit finder, value)
+      :page | :other => finder.note_string(value)
+    }
 
-  is_needed = match use {
-    :url => finder.need(value)
-    :url_list => return find_in_srcset(edit finder, value)
-    :link => finder.link(value)
-    :css => return find_in_style(edit finder, value)
-    :other => finder.note_string(value)
+    if is_needed {
+      needed.add_url(0, value)
+      return needed
+    }
   }
 
-  var needed = Needed()
-  if is_needed { needed.add_url(0, value) }
+  is_script = is_event_handler(attribute) or (use == :link and is_script_url(value))
+  if not (is_script or use == :page) or finder.attribute_depth == max_attribute_depth {
+    return needed
+  }
+
+  // A frame starts with its page's base, and may have one of its own.
+  base = copy finder.base
+  finder.attribute_depth += 1
+  needed = if is_script {
+    find_in_script(edit finder, value, :code)
+  } else {
+    find_in_markup(edit finder, value)
+  }
+
+  finder.attribute_depth -= 1
+  finder.base = base
   needed
+}
+
+// Each frame in a frame is another copy of nearly all of the text.
+const max_attribute_depth = 16
+
+fn is_event_handler(attribute: Str) -> Bool {
+  attribute.strip_prefix("on") is some(event)
+    and event != ""
+    and event.bytes.all(byte => byte.is_letter())
+}
+
+fn is_script_url(url: Str) -> Bool {
+  url.trim().first_bytes(11).equals_no_case_ascii("javascript:")
 }
 
 const srcset_separators = ascii_set(", \t\r\n\u{c}")

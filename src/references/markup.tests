@@ -136,3 +136,11 @@ test "nothing is needed for a placeholder in such code, or for code in any other
 test "an attribute that only looks like a handler can still be a whole path" {
   expect found(`<x-tour onboarding="/assets/b.png">`).needs == ["b.png"]
 }
+
+test "a file in more frames than are read is still mentioned" {
+  var page = "<img src=b.png>"
+  for _ in 0..max_attribute_depth { page = "<iframe srcdoc={quoted(page)}>" }
+  expect found(page) == References { needs: ["b.png"] }
+  deeper = found("<iframe srcdoc={quoted(page)}>")
+  expect deeper.needs == [] and deeper.mentions.has("b.png")
+}
