@@ -120,3 +120,12 @@ test "a release can't go live without a file that it imports or shows" {
     expect_to_need(missing.words().list())
   })
 }
+
+test "a model's free-form notes don't block its release" {
+  with_no_holds(() => {
+    model = `{"images":[{"uri":"t.png"}],"extras":{"uri":"not a file"}}`
+    expect clients.upload("m.gltf", model).json_at("needs") == `["t.png"]`
+    _ = declare("r", ["m.gltf"])
+    expect_to_need(["t.png"])
+  })
+}
