@@ -155,3 +155,31 @@ test "an import is needed after a number, however that's written" {
     expect found(pattern.replace("§", number).replace("¶", `import("./b.js")`)).needs == ["js/b.js"]
   }
 }
+
+// Ways to put JSON, which is at the `§`, inside more. Each says whether that's in a model's extras.
+table Nesting        | pattern: Str                                     | is_extras: Bool {
+  extras             | `{"extras":§}`                                   | true
+  escaped_extras     | `{ "\u0065xtras" : § }`                          | true
+  list               | `[1,§,{}]`                                       | false
+  extension          | `{"extensions":§}`                               | false
+  after_extras       | `{"extras":{"a":[{"extras":[]}],"b":"}"},"c":§}` | false
+  after_plain_extras | `{"extras":"a","c":§}`                           | false
+  after_the_word     | `["extras",§]`                                   | false
+}
+
+test "a model needs a uri just if it's outside all extras, where it's like any string" (
+  nestings: List<Nesting>,
+  is_absolute: Bool,
+) {
+  var inner = if is_absolute { `{"uri":"/assets/b.png"}` } else { `{"uri":"b.png"}` }
+  for nesting in nestings { inner = nesting.pattern.replace("§", inner) }
+  model = "\{\"a\":{inner},\"uri\":\"c.png\"}"
+  if nestings.any(nesting => nesting.is_extras) {
+    expect found(model, :model)
+      == found(model.replace(`"uri":"b`, `"name":"b`).replace(`"uri":"/`, `"name":"/`), :model)
+  } else {
+    expect found(model, :model).needs.has(if is_absolute { "b.png" } else { "js/b.png" })
+  }
+
+  expect found(model, :model).needs.has("js/c.png")
+}
