@@ -108,7 +108,7 @@ The check has three limits:
 
 ## References
 A file's extension decides its type and how it's scanned.
-- **Needed:** what a browser fetches. That's `url()`, `@import` and `image-set()` in CSS; imports, `importScripts(…)` and `new URL(…, import.meta.url)` in scripts, with each string that their argument may choose, as by `?:`, `||` or `??`; `src`, `srcset`, fetched links, import maps and inline code in HTML and SVG, including event handlers, `javascript:` links and up to 16 levels of `srcdoc`; a web manifest's pictures; the parts of a `.gltf` model or an `.m3u8` playlist; the files that a DASH manifest (`.mpd`) spells out, under each of its `BaseURL`s; and a whole string or attribute such as `"/assets/logo.png"`, if src/formats.stet lists its extension and any spaces and brackets in it are escaped. A needed URL refers to just the file that it means, though a path in its query or fragment, as in `viewer.html?file=guide.pdf`, is mentioned.
+- **Needed:** what a browser fetches. That's `url()`, `@import` and `image-set()` in CSS; imports, `importScripts(…)` and `new URL(…, import.meta.url)` in scripts, with each string that their argument may choose, as by `?:`, `||` or `??`; `src`, `srcset`, fetched links, import maps and inline code in HTML and SVG, including event handlers, `javascript:` links and up to 16 levels of `srcdoc`; a web manifest's pictures; the parts of a `.gltf` model, outside its `extras`, or of an `.m3u8` playlist; the files that a DASH manifest (`.mpd`) spells out, under each of its `BaseURL`s; and a whole string or attribute such as `"/assets/logo.png"`, if src/formats.stet lists its extension and any spaces and brackets in it are escaped. A needed URL refers to just the file that it means, though a path in its query or fragment, as in `viewer.html?file=guide.pdf`, is mentioned.
 - **Mentioned:** any other text that looks like a file's path, such as a bundler's list of chunks, or a path in some markup, CSS or JSON that's inside a string, under up to four more layers of escapes. A relative one is tried from the file's folder and each one above it. The segments that a DASH template yields are mentioned too, and so is the map in a `sourceMappingURL` comment, whatever their names look like. A mention counts just as a needed file does, once a file has been uploaded under that name. **So a deploy doesn't notice a mentioned file that was never uploaded,** such as a lazy chunk's style sheet or the target of `fetch("a.json")`, unless it's an entry.
 - **Not found:** the cases below. **Declare those files as entries,** or they'll be cleaned up. Declaring all of a build's output is always safe.
   - A name that a script puts together, as in `"chunk." + hash + ".js"`, or takes from a folder that isn't above its own. Webpack names its lazy chunks the first way, and an import map's prefix can do the second.

@@ -27,7 +27,8 @@ pub fn find_in_script(edit finder: Finder, source: Str, dialect: Dialect) -> Nee
   if dialect == :code { find_source_maps(edit finder, source) }
 
   var lexer = Lexer(source), needed = Needed(), arguments = Arguments<Quoted>()
-  var before = ["", "", ""]  // the last three tokens, with the latest last
+  var before = ["", "", ""]      // the last three tokens, with the latest last
+  var extras_depth: Int? = none  // inside a model's free-form notes, the depth at which they began
   while lexer.next() is some(token) {
     if token is :string(text) | :template_start(text) and (token is :string(_) or has_query(text)) {
       loader = arguments.loader()
@@ -48,13 +49,20 @@ pub fn find_in_script(edit finder: Finder, source: Str, dialect: Dialect) -> Nee
       })
     }
 
+    if extras_depth is some(depth) {
+      if lexer.depth() < depth { extras_depth = none }
+    } else if before is [_, `"extras"`, ":"] and token is :mark("\{" | "[") {
+      extras_depth = lexer.depth()
+    }
+
     before = [
       before[1],
       before[2],
       match token {
         :word(text) | :mark(text) => text
         :string("src") => `"src"`
-        :string("uri") => `"uri"`
+        :string("uri") if extras_depth is none => `"uri"`
+        :string("extras") => `"extras"`
         else => ""
       },
     ]
