@@ -794,6 +794,36 @@ test "a release is safe to roll back to just while all of its files are here" {
   })
 }
 
+fn listed_one_at_a_time() -> List<Text> {
+  var ids = List<Text>(), cursor = ""
+  loop {
+    reply = operator().get("/rollbacks?limit=1&from={cursor.percent_encode()}")
+    if reply.int_at("releases.size") == 1 { ids.push(reply.text_at("releases.0.id")) }
+    if reply.json_at("next") == "null" { return ids }
+    cursor = reply.text_at("next")
+  }
+}
+
+test "rollbacks are listed in the order that they went live, whatever the clock said" {
+  step = each(0s, -1h)
+  with_server(() => {
+    _ = upload("a.js", "a")
+    for id in ["b", "c", "a", "d"] { _ = declare(id, ["a.js"]) }
+    for id in ["b", "c", "a", "d"] {
+      began = Clock.monotonic()
+      expect go_live(id).status() == 200
+      move_clock(step - (Clock.monotonic() - began))
+    }
+
+    expect step != 0s or shown("b").text_at("went_live_at") == shown("d").text_at("went_live_at")
+    expect listed("/rollbacks") == ["a", "c", "b"] and listed_one_at_a_time() == ["a", "c", "b"]
+    power_loss()
+    start([])
+    expect listed("/rollbacks") == ["a", "c", "b"]
+    expect go_live("c").status() == 200 and listed("/rollbacks") == ["d", "a", "b"]
+  })
+}
+
 // ## Pinning
 
 // Afterward r3 is live and r2 has the one place for rollback. Nothing keeps r1, which was live
