@@ -117,10 +117,15 @@ fn Model.is_usable(self, version: Version) -> Bool {
   @is_whole(version) and not @withdrawn.has(version)
 }
 
+fn Model.latest_first(self) -> List<Version> {
+  var versions = List<Version>()
+  for deployed in @deploys.reversed() { versions.push_unique(deployed) }
+  versions
+}
+
 fn Model.reasons_to_keep(self, version: Version) -> List<Text> {
-  var latest_first = List<Version>(), reasons = List<Text>()
-  for deployed in @deploys.reversed() { latest_first.push_unique(deployed) }
-  latest_first.retain(deployed => not @withdrawn.has(deployed))
+  var reasons = List<Text>()
+  latest_first = @latest_first().filter(deployed => not @withdrawn.has(deployed))
   if latest_first.find(version) is some(age) and age <= @rollbacks {
     reasons.push(if age == 0 { "live" } else { "rollback" })
   }
@@ -219,8 +224,12 @@ fn Model.pin(edit self, version: Version) {
   if status == 200 { @pinned.add(version) }
 }
 
+fn listed_in_order(reply: Reply, list: Str, field: Str) -> List<Text> {
+  List.filled_by(reply.int_at("{list}.size"), i => reply.text_at("{list}.{i}.{field}"))
+}
+
 fn listed(reply: Reply, list: Str, field: Str) -> List<Text> {
-  List.filled_by(reply.int_at("{list}.size"), i => reply.text_at("{list}.{i}.{field}")).sorted()
+  listed_in_order(reply, list, field).sorted()
 }
 
 fn Model.clean_up(edit self) {
@@ -306,10 +315,9 @@ fn Model.send_policy(self, silence_seconds: Int? = none) {
 }
 
 fn Model.check_rollbacks(self) {
-  safe = Version.all.filter(
-    version => @deploys.has(version) and @deploys.last() != version and @is_usable(version)
-  )
-  expect listed(operator().get("/rollbacks"), "releases", "id") == safe.map(version => "{version}")
+  safe = @latest_first().filter(version => @deploys.last() != version and @is_usable(version))
+  expect listed_in_order(operator().get("/rollbacks"), "releases", "id")
+    == safe.map(version => "{version}")
 }
 
 fn Model.check_files(self) {
