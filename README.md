@@ -12,6 +12,8 @@ Each of those three is required, and is a list of `name:token` pairs with commas
 
 Stored files aren't scanned again. So **after an upgrade or a change to `ASSET_HOSTS`, send the kept releases' text files again** before the next cleanup. Their hashes will do. A name may gain references that way, and never loses one. So **a file that an earlier build stored needs a new name to lose a wrong reference,** such as the `util.js` that those builds took `import "./util.js"` in `v3/app.js` to mention.
 
+The first start after an upgrade from a build that didn't number its deploys puts the last 100 of them in their true order. Any before those stay in the order of their times. **Take a backup before it,** as older builds refuse the data afterward.
+
 In another shell:
 
     api() { curl -s -H "authorization: Bearer change-me-${role:-operator}" -X "$1" "127.0.0.1:8080$2" "${@:3}"; echo; }
@@ -39,7 +41,7 @@ A builder may also do what a storefront may, and an operator may do everything.
 | `PUT /releases/ID/pin` | operator | Pins it, with the same body. 409 as for a deploy, unless it's already pinned |
 | `DELETE /releases/ID/pin` | operator | Unpins it |
 | `PUT /live` | builder | Deploys, or rolls back to, `{"release": ID}`. 409 `withdrawn` with the `reason`, or else `incomplete` with the `missing` files |
-| `GET /rollbacks` | builder | Lists the once-live releases that aren't withdrawn, and whose files are all here. One with an empty `kept_by` may not survive the next cleanup |
+| `GET /rollbacks` | builder | Lists the once-live releases that aren't withdrawn, and whose files are all here. The one that went live last comes first, whatever the clock said. One with an empty `kept_by` may not survive the next cleanup |
 | `GET /live` | storefront | Names the live release |
 | `POST /visits` | storefront | Reports `{"releases": […]}` that have visitors, and returns the `unknown` ids and those whose tabs should `reload`. Send it every few minutes. Over 64 KiB is refused, so drop ids of over 128 bytes and split a long list |
 | `GET /cleanup` | operator | The plan: totals, and each file with its strongest reason to stay. `?action=keep` or `collect` filters it. Every page has `last_report_at`, and is `blocked` if the storefronts are silent |

@@ -193,7 +193,8 @@ pub fn State.go_live(edit self, id: Str, now: Moment) -> Deploy {
   if not missing.is_empty() { return :incomplete(missing) }
   if @live == id { return :done }
 
-  _ = @releases.update(id, release => { release.went_live_at = now })
+  @last_deploy_number += 1
+  @releases.put(id, Release { ..incoming, went_live_at: now, deploy_number: @last_deploy_number })
   @replaced.retain(other => other != id)
   if replace(edit @live, id) is some(outgoing) {
     // Shoppers have it open at this moment, whether or not a storefront has said so yet.
@@ -203,6 +204,29 @@ pub fn State.go_live(edit self, id: Str, now: Moment) -> Deploy {
 
   @replaced.truncate(max_rollback_releases)
   :done
+}
+
+// Numbers the live release and the rollback list, if they're from before there were numbers. Any
+// release that has dropped off that list went live before all of them.
+fn State.number_old_deploys(edit self) {
+  live = @live else return
+  if @last_deploy_number != 0 { return }
+
+  for id in @replaced.reversed() + [live] {
+    number = @last_deploy_number + 1
+    @last_deploy_number = number
+    _ = @releases.update(id, release => { release.deploy_number = number })
+  }
+}
+
+// This has to finish before any request is served.
+pub fn number_old_deploys() {
+  if database.state().live is none or database.state().last_deploy_number != 0 { return }
+
+  database.change(rules.no_caller(), (state, tx) => {
+    tx.allow_when_full()  // since the server has to start before anyone can clean up
+    state.number_old_deploys()
+  })
 }
 
 pub fn State.can_roll_back_to(self, id: Str) -> Bool {

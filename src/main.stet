@@ -12,7 +12,7 @@ import ./access
 import ./assets
 import ./cleanup
 import ./releases
-import ./state { database, index_old_files }
+import ./state { database, index_old_files, number_old_deploys }
 import ./visits
 
 fn add_routes(edit router: http.Router<Text>) {
@@ -36,6 +36,7 @@ fn main() {
   with saved_state.Store = saved_state_disk.open(database),
       settings.Given = settings.give(own_hosts) {
     index_old_files()
+    number_old_deploys()
     cores.each(config.core_count(port), _ => {
       http.serve(
         host,

@@ -39,7 +39,7 @@ data Summary {
 Summary is Json { writes_null = true }
 
 fn summary_of(state: State, id: Str, release: Release, now: Moment) -> Summary {
-  Release { declared_at, went_live_at, visited_at, withdrawn, pinned } = release
+  Release { declared_at, went_live_at, visited_at, withdrawn, pinned, .. } = release
   kept_by = state.holds_on(id, release, now)
   Summary { id, declared_at, went_live_at, visited_at, withdrawn, pinned, kept_by }
 }
@@ -81,7 +81,7 @@ fn list(_: Builder, request: Request, wanted: Wanted) -> Releases {
 fn list_rollbacks(_: Builder, request: Request, wanted: Wanted) -> Releases {
   now = Clock.now()
   database.read(request, state => {
-    newest_first = state.releases.all_by(it => it.went_live_at).reversed()
+    newest_first = state.releases.all_by(it => it.went_live).reversed()
     page = newest_first.page(wanted.from, wanted.limit, (id, release) => {
       if state.can_roll_back_to(id) { some(summary_of(state, id, release, now)) } else { none }
     })

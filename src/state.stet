@@ -33,21 +33,23 @@ pub StoredIndexes is store.Indexes<Text, StoredFile> {
   fn add_keys(edit self, _name: Text, file: StoredFile) { @sha256.add(file.sha256) }
 }
 
-// Each time, like a file's, is the latest at which that happened.
+// Each time, like a file's, is the latest at which that happened. Times can be equal or go back, so
+// deploys are numbered too. The number is 0 if it was never live, or is from before there were any.
 pub data Release {
   declared_at: Moment,
   went_live_at: Moment? = none,
   visited_at: Moment? = none,
   withdrawn: Decision? = none,
   pinned: Decision? = none,
+  deploy_number: Int = 0,
 }
 
-pub data ReleaseIndexes { declared_at: store.Index<Moment>, went_live_at: store.Index<Moment> }
+pub data ReleaseIndexes { declared_at: store.Index<Moment>, went_live: store.Index<(Int, Moment)> }
 
 pub ReleaseIndexes is store.Indexes<Text, Release> {
   fn add_keys(edit self, _id: Text, release: Release) {
     @declared_at.add(release.declared_at)
-    if release.went_live_at is some(at) { @went_live_at.add(at) }
+    if release.went_live_at is some(at) { @went_live.add((release.deploy_number, at)) }
   }
 }
 
@@ -69,6 +71,8 @@ pub type State {
   // One that's withdrawn is taken out.
   replaced: List<Text> = [],
 
+  last_deploy_number: Int = 0,
+
   pub policy: Policy = default_policy,
 
   // When a report was last accepted from a storefront, and not from a builder or an operator.
@@ -81,8 +85,18 @@ pub const database = saved_state.Database<State>.new()
 
 pub State is saved_state.Stored {
   fn rules(before: State, after: State, edit tx: Tx) {
-    State { files, stored, contents, releases, entries, live, replaced, policy, last_report_at } =
-      after
+    State {
+      files,
+      stored,
+      contents,
+      releases,
+      entries,
+      live,
+      replaced,
+      last_deploy_number,
+      policy,
+      last_report_at,
+    } = after
 
     names_are_permanent = files.all_changes(before.files, (_, old_file, new_file) => {
       earlier = old_file else return true
@@ -185,6 +199,23 @@ pub State is saved_state.Stored {
       deploys_are_dated and (live == before.live or after.has_recorded_deploy(before, tx.now)),
     )
     proved require kept_deploys_are_recorded
+
+    // Data that has no numbers yet is given them by `number_old_deploys`.
+    numbers_rise = last_deploy_number >= before.last_deploy_number
+      and releases.all_changes(before.releases, (id, old_release, new_release) => {
+        number = new_release?.deploy_number else 0
+        number == (old_release?.deploy_number else 0)
+          or (before.last_deploy_number < number <= last_deploy_number
+            and ((live == id and before.live != id) or before.last_deploy_number == 0))
+      })
+
+    deploy_is_numbered = live == before.live
+      or (live is some(id) and (releases.get(id)?.deploy_number else 0) > before.last_deploy_number)
+    kept_deploys_are_numbered = tx.keeps_rule(
+      "a deploy gives the incoming release the highest number yet",
+      numbers_rise and deploy_is_numbered,
+    )
+    proved require kept_deploys_are_numbered
 
     rollbacks_follow_deploys = if live == before.live {
       replaced == before.replaced or before.replaced.any(gone => {

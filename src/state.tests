@@ -180,6 +180,17 @@ test "a deploy dates the incoming release, and counts the outgoing one as visite
   })
 }
 
+test "a deploy gives the incoming release the highest number yet" {
+  rule = "a deploy gives the incoming release the highest number yet"
+  before = after_deploys(2)
+  (id, number) = each(("r3", 0), ("r3", 2), ("r3", 4), ("r2", 3), ("r2", 0))
+  expect rule == broken_by_deploy(before, "r3", state => {
+    state.edit_release(id, release => { release.deploy_number = number })
+  })
+
+  expect broken_rule(before, state => state.last_deploy_number = 1) == rule
+}
+
 test "the rollback list is the other releases that have been live, most recent first" {
   rule = "the rollback list is the other releases that have been live, most recent first"
   before = after_deploys(4)
@@ -259,6 +270,8 @@ test "a withdrawn release is never live, pinned or on the rollback list" {
     1 => state.edit_release("r1", release => { release.pinned = decision() })
     else => {
       _ = state.record_visit("r3", dawn)
+      state.last_deploy_number = 4
+      state.edit_release("r1", release => { release.deploy_number = 4 })
       state.live = "r1"
       state.replaced = ["r3", "r2"]
     }

@@ -1,10 +1,11 @@
-// Starts the server on files that were stored before they were indexed by hash.
+// Starts the server on files that were stored before they were indexed by hash, and on releases
+// that went live before deploys were numbered.
 import server/rules
 import server/saved_state
 import server/saved_state_disk
 import server/scenarios { anonymous, power_loss, run_command, start }
 import server/store
-import ./clients { hash_of, operator, reuse, token_settings }
+import ./clients { go_live, hash_of, operator, reuse, token_settings }
 import ./main
 import ./reach { File, Files }
 import ./references/finder { References }
@@ -12,11 +13,16 @@ import ./references/finder { References }
 with scenarios
 
 data OldStoredFile { size: Size, uploaded_at: Moment }
+data OldRelease { declared_at: Moment, went_live_at: Moment? }
 
 type OldState {
   files: Files = store.Table(),
   stored: store.Table<Text, OldStoredFile> = store.Table(),
   contents: store.Table<Text, List<u8>, store.OnDisk> = store.Table(),
+  releases: store.Table<Text, OldRelease> = store.Table(),
+  entries: store.Table<Text, List<Text>, store.OnDisk> = store.Table(),
+  live: Text? = none,
+  replaced: List<Text> = [],
 }
 
 OldState is store.Tables
@@ -45,10 +51,30 @@ fn store_old_files() {
   }
 }
 
-fn either_build() -> u8 {
-  if Env.get("BUILD") != "old" { return main.main() }
+// b, c, a and d went live in that order at one time. y and then x had, under a faster clock, and
+// have dropped off the rollback list.
+fn deploy_old_releases() {
+  with saved_state.Store = saved_state_disk.open(old_database) {
+    old_database.change(rules.no_caller(), (state, _) => {
+      for (id, hour) in [("y", 1), ("x", 2), ("b", 0), ("c", 0), ("a", 0), ("d", 0)] {
+        at = Moment.epoch() + 1h * hour
+        state.releases.put(id, OldRelease { declared_at: at, went_live_at: at })
+        state.entries.put(id, [old_name(0)])
+      }
 
-  store_old_files() catch _ { return 1 }
+      state.live = "d"
+      state.replaced = ["a", "c", "b"]
+    })
+  }
+}
+
+fn either_build() -> u8 {
+  match Env.get("BUILD") {
+    some("old") => store_old_files() catch _ { return 1 }
+    some("old-deploys") => deploy_old_releases() catch _ { return 1 }
+    else => return main.main()
+  }
+
   0
 }
 
@@ -73,5 +99,23 @@ test "whatever fails in an upgrade, the older files can be reused, and have gain
     }
 
     expect operator().get("/cleanup?limit=1").int_at("collect.files") == old_files
+  })
+}
+
+fn rollbacks() -> Text {
+  reply = operator().get("/rollbacks")
+  List.filled_by(reply.int_at("releases.size"), i => reply.text_at("releases.{i}.id")).join(" ")
+}
+
+test "older deploys are listed in the order of the rollback list, and then by their times" {
+  with_old_files(() => {
+    expect run_command("BUILD=old-deploys").exit_code == 0
+    start(["BUILD=new"])
+    expect rollbacks() == "a c b x y"
+    expect go_live("y").status() == 200 and rollbacks() == "d a c b x"
+
+    power_loss()
+    start([])
+    expect rollbacks() == "d a c b x"
   })
 }
