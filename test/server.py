@@ -1,5 +1,6 @@
 """Starts and calls the built server, and makes the largest files, for the scripts beside this."""
 import hashlib, http.client, json, os, subprocess, time
+from concurrent.futures import ThreadPoolExecutor
 
 PORT = int(os.environ["PORT"])
 MAX_FILE_BYTES = 32 << 20
@@ -30,9 +31,9 @@ def ask(method, path, body=None, status=200, token=TOKEN):
     return json.loads(timed(method, path, body, status, token))
 
 
-def start(**more_settings):
+def start(DATA="data", **more_settings):
     settings = more_settings | {
-        "DATA": "data",
+        "DATA": DATA,
         "STOREFRONT_TOKENS": f"storefront:{STOREFRONT_TOKEN}",
         "BUILDER_TOKENS": "builder:builder-token-for-tests",
         "OPERATOR_TOKENS": f"operator:{TOKEN}",
@@ -69,3 +70,30 @@ def largest_texts():
         "one-string.js": filled(markup, b"';import'./end.png'", start=b"x='"),
         "nested.js": filled(b"(`${", b'import"./end.png"'),
     }
+
+
+def menu(link='<a href="/category/{}.html">Shop</a>'):
+    return "".join(link.format(n) for n in range(200))
+
+
+def upload_pages(release, count, contents):
+    """Returns their names."""
+    names = [f"{release}/p/{n}.html" for n in range(count)]
+
+    def upload_every_16th(first):
+        connection = http.client.HTTPConnection("127.0.0.1", PORT, timeout=120)
+        for name in names[first::16]:
+            connection.request("PUT", f"/assets/{name}", contents, {"authorization": f"Bearer {TOKEN}"})
+            reply = connection.getresponse()
+            assert reply.read() and reply.status == 201, (name, reply.status)
+        connection.close()
+
+    with ThreadPoolExecutor(16) as builders:
+        list(builders.map(upload_every_16th, range(16)))
+    return names
+
+
+def set_policy(visit_seconds, rollbacks):
+    """There's no grace period, and no check for silence."""
+    call("PUT", "/policy", {"visit_window_seconds": visit_seconds, "rollback_releases": rollbacks,
+                            "build_grace_seconds": 0, "report_silence_seconds": 0})
