@@ -179,4 +179,15 @@ src/references/paths.tests hides generated names in each kind of file, src/model
 ## Size
 With 100,000 files in a release, a deploy takes about a second, the plan one or two, and collecting as many again 20 s. Uploading 32 MiB of text takes about a second, or up to five if it's one long string that's full of paths. Reusing a file takes about as long as uploading it from the same machine, which for a small one is under a millisecond with 100,000 stored. Reuses take turns once they have 80 MiB in hand between them. Indexing 100,000 older files adds about a second to one start. Listing rollbacks takes about 0.2 s for each such release. A report of 30 releases with 2,000 files each takes about 0.25 s, and less if they share files. Other writes wait for a deploy, a withdrawal, a pin, an unpinning and each batch of a cleanup, but not for a report's `reload`. A file is read whole even for a range, a HEAD or a 304, and 64 callers who do that to a 32 MiB file delay other shoppers by a second, so put a CDN in front. A cleanup needs memory too: if that has run out and it gets 503, raise `STET_MEMORY`.
 
+slow/menus.py times pages that each have the same 200 links, on 4 cores:
+
+| Stored | Request | Time |
+|-|-|-|
+| 20,000 live pages | A cleanup of 500 pictures of 1 MiB | 4.8 s |
+| 40 kept releases of 5,000 pages | A cleanup of one file | 4.6 s, which a report and a rollback wait for |
+| | The plan, or one file's explanation | 2.6 s, or 4.5 s |
+| 100,000 pages | Declaring them, and then deploying them | 0.8 s, and 2.2 s |
+
+Each batch of a cleanup, which is 5,000 files or 64 MiB, reads the references of all kept files twice. That takes about 2.3 s for each 100,000 such pages.
+
 Start reading at src/state.stet, which has the data and its rules.

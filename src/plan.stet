@@ -1,6 +1,6 @@
 // Says what a cleanup would do, and what keeps each of the other files alive.
 import json { Json }
-import ./reach { links_from }
+import ./reach { is_true_cache, links_from }
 import ./retention { Hold }
 import ./state { Kept, State, Tally }
 
@@ -108,8 +108,13 @@ data Step { next: Text?, distance: Int }
 // Searches backward from `goal`, and returns the way there from each of the names that has one.
 fn steps_toward(state: State, names: [Text], goal: Str) -> Map<Text, Step> {
   var referrers = Map<Text, List<Int>>()  // as positions in `names`
+  var was_uploaded = Map<Text, Bool>()
   for position, name in names {
-    for link in links_from(state.files, name) { referrers.get_or_insert(link, []).push(position) }
+    invariant is_true_cache(state.files, was_uploaded)
+
+    for link in links_from(state.files, name, edit was_uploaded) {
+      referrers.get_or_insert(link, []).push(position)
+    }
   }
 
   var steps = Map<Text, Step>(), queue = Deque<Text>()

@@ -2,7 +2,7 @@
 part proofs/reach
 
 import server/store
-import ./references/finder { References }
+import ./references/finder { max_references, References }
 
 // What a name stands for. It outlives the file's bytes, so a search can go on through a file that
 // was cleaned up, which an open tab may still have in its cache.
@@ -30,29 +30,22 @@ pub spec fn leads_to(files: Files, from: Str, to: Str) -> Bool {
   any chain: Chain { chain.connects(files, from, to) }
 }
 
-// Returns the names that a file refers to.
-pub fn links_from(files: Files, name: Str) -> List<Text> {
-  claim every link: Text { result.has(link) == refers_to(files, name, link) }
-
-  file = files.get(name) else return []
-  file.references.needs + file.references.mentions.filter(mention => files.has(mention))
-}
-
 pub spec fn is_true_cache(files: Files, was_uploaded: Map<Text, Bool>) -> Bool {
   every name, answer in was_uploaded { answer == files.contents().has(name) }
 }
 
-// Like `links_from`, but it only asks the disk about mentions that aren't in `was_uploaded`.
-pub fn cached_links_from(
-  files: Files,
-  name: Str,
-  edit was_uploaded: Map<Text, Bool>,
-) -> List<Text> {
+// Returns the names that a file refers to. Many files mention the same names, as in a menu, so this
+// only asks the disk about those that aren't in `was_uploaded`.
+pub fn links_from(files: Files, name: Str, edit was_uploaded: Map<Text, Bool>) -> List<Text> {
   proved require is_true_cache(files, was_uploaded)
   claim is_true_cache(files, was_uploaded)
   claim every link: Text { result.has(link) == refers_to(files, name, link) }
 
   file = files.get(name) else return []
+
+  // Files may instead each mention other names, and together more than would fit in memory.
+  if was_uploaded.size > max_references { was_uploaded.clear() }
+
   var links = file.references.needs
   for mention in file.references.mentions {
     if was_uploaded.get_or_insert_by(mention, () => files.has(mention)) { links.push(mention) }
@@ -82,12 +75,12 @@ pub fn reachable(files: Files, roots: [Text]) -> Map<Text, Trail> {
 
   claim every name, trail in result { roots.has(trail.root) and is_true_trail(files, name, trail) }
 
-  var found = Map<Text, Trail>()
+  var found = Map<Text, Trail>(), was_uploaded = Map<Text, Bool>()
   for done, root in roots {
-    invariant is_closed(files, found)
+    invariant is_closed(files, found) and is_true_cache(files, was_uploaded)
     invariant every i in 0..done { found.has(roots[i]) }
 
-    if not found.has(root) { search_from(files, root, edit found) }
+    if not found.has(root) { search_from(files, root, edit found, edit was_uploaded) }
   }
 
   prove every root in roots {
@@ -101,8 +94,15 @@ pub fn reachable(files: Files, roots: [Text]) -> Map<Text, Trail> {
   found
 }
 
-fn search_from(files: Files, root: Str, edit found: Map<Text, Trail>) {
+fn search_from(
+  files: Files,
+  root: Str,
+  edit found: Map<Text, Trail>,
+  edit was_uploaded: Map<Text, Bool>,
+) {
+  proved require is_true_cache(files, was_uploaded)
   proved require is_closed(files, found) and not found.has(root)
+  claim is_true_cache(files, was_uploaded)
   claim is_closed(files, found) and found.has(root)
   claim every name, trail in old found { found.get(name) == trail }
   claim every name, trail in found {
@@ -113,13 +113,14 @@ fn search_from(files: Files, root: Str, edit found: Map<Text, Trail>) {
   found[root] = Trail { root, via: none }
   var queue: List<Text> = [root], next = 0
   while next < queue.size {
+    invariant is_true_cache(files, was_uploaded)
     invariant every queued in queue { leads_to(files, root, queued) }
     invariant every known, _ in found {
       queue[next..].has(known) or has_links_of(files, found, known)
     }
 
     name = copy queue[next]
-    links = links_from(files, name)
+    links = links_from(files, name, edit was_uploaded)
     for done, link in links {
       invariant 0 <= next < queue.size and queue[next] == name and found.has(root)
 

@@ -27,3 +27,11 @@ test "a file is credited to the first root that leads to it" {
   add(edit files, "c", ["shared"])
   expect reachable(files, ["a", "c", "shared"])["shared"].root == "a"
 }
+
+test "a search forgets its answers before they fill the memory, and still finds the rest" {
+  var files: Files = store.Table(), was_uploaded = Map<Text, Bool>()
+  add(edit files, "a", mentions: ["b"] + List.filled_by(max_references, i => "{i}"))
+  add(edit files, "b", mentions: ["a", "lost"])
+  expect links_from(files, "a", edit was_uploaded) == ["b"]
+  expect links_from(files, "b", edit was_uploaded) == ["a"] and was_uploaded.size == 2
+}

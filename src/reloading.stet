@@ -81,7 +81,7 @@ fn State.has_every_file(
     }
 
     next = waiting.pop() else break
-    names = cached_links_from(@files, next, edit was_uploaded)
+    names = links_from(@files, next, edit was_uploaded)
   }
 
   intact.add_all(found)

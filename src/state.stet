@@ -9,9 +9,7 @@ import server/rules
 import server/saved_state { Tx }
 import server/store
 import ./access { operator_role, storefront_role }
-import ./reach {
-  cached_links_from, File, Files, is_true_cache, leads_to, reachable, refers_to, Trail,
-}
+import ./reach { File, Files, is_true_cache, leads_to, links_from, reachable, refers_to, Trail }
 import ./references/finder { References }
 import ./retention { default_policy, Hold, max_rollback_releases, Policy, timed_hold }
 
