@@ -43,7 +43,9 @@ pub fn Finder.new(name: Str, own_hosts: [Text]) -> Finder {
 }
 
 // A template's placeholder in an attribute is filled in later.
-pub fn has_placeholder(text: Str) -> Bool { text.contains("\{\{") or text.contains("$\{") }
+pub fn has_placeholder(text: Str) -> Bool {
+  text.has('{') and (text.contains("\{\{") or text.contains("$\{"))
+}
 
 // Notes a URL that a browser fetches. Returns whether it's needed, which it is if it leads to a
 // file in this store.

@@ -65,7 +65,8 @@ pub fn find_in_markup(edit finder: Finder, source: Str) -> Needed {
         }
 
         add_xlink_hrefs(edit xlink_hrefs, tag)
-        needed.add_values(start, source[start..end], find_in_tag(edit finder, tag, xlink_hrefs))
+        with_needs = find_in_tag(edit finder, tag, xlink_hrefs)
+        if not with_needs.is_empty() { needed.add_values(start, source[start..end], with_needs) }
         is_empty = tag.is_self_closing and (tag.foreign or tag.name.has(':'))
         if element_of(tag) is "script" | "style" and not is_empty {
           if edit open_code is some(code) { code.tag = tag } else { open_code = Code { tag } }

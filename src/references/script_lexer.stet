@@ -40,6 +40,9 @@ fn skip_line(edit scanner: Scanner) {
 // Skips spaces and comments. JavaScript has more kinds of space and line break than a Scanner
 // knows.
 fn skip_blanks(edit scanner: Scanner) {
+  // Minified code has hardly any.
+  if scanner.peek_byte() is some(byte) and byte is '!'..='~' and byte != '/' { return }
+
   while scanner.skip_to_token() is some(byte) {
     if byte == '/' and scanner.eat("//") {
       skip_line(edit scanner)
