@@ -52,7 +52,7 @@
 - The URL `100%.png` counts as a reference to that name, but only `100%25.png` fetches it.
 - A text file is refused with 422 if it's UTF-16 or gzipped, or yields more than 200,000 possible
   names, and one path often yields several. A file with no format of its own counts as text if it
-  has no zero byte and isn't gzipped. A DASH manifest is also refused if it has over 400,000 elements
+  has no zero byte and isn't gzipped. A DASH manifest is also refused if it has over 250,000 elements
   that describe its files, or yields over a million URLs, counting repeats.
 - A reused file is scanned under its new name, whose folder and extension may give it other references
   than the file that its bytes came from. So it gets 422 just where uploading it would, as when a

@@ -24,6 +24,21 @@ def upload_largest_files():
     return len(texts) + 2
 
 
+def upload_largest_videos():
+    """Returns how many files it stored."""
+    opening = "<MPD><Period><AdaptationSet><Representation><BaseURL>hd/</BaseURL>"
+    segment = '<SegmentURL media="{0}.mp4" mediaRange="0-99" index="{0}.mp4" indexRange="0-9"/>'
+    for count, status in [(200_000, 201), (300_000, 422)]:
+        listed = opening + "<SegmentList>" + "".join(segment.format(n) for n in range(count))
+        reply = ask("PUT", f"/assets/list{count}.mpd", listed, status)
+        assert len(reply["needs"]) == count if status == 201 else reply["error"] == "too_many_references"
+
+    for count, status in [(199_000, 201), (10**18, 422)]:
+        series = f'<SegmentTemplate media="$Time$.m4s"><SegmentTimeline><S d="2" r="{count - 1}"/>'
+        timed("PUT", f"/assets/series{count}.mpd", opening + series, status)
+    return 2
+
+
 def upload_ring(release):
     """Uploads modules that import one another in one long cycle, and declares the first."""
     def upload(n):
@@ -93,7 +108,7 @@ def pin_and_withdraw_largest_releases():
 
 server = start()
 try:
-    large_files = upload_largest_files()
+    large_files = upload_largest_files() + upload_largest_videos()
     for release in ["r1", "r2"]:
         upload_ring(release)
         ask("PUT", "/live", {"release": release})

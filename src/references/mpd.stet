@@ -37,7 +37,7 @@ fn is_read(parent: Str, tag: Tag) -> Bool {
 }
 
 // Nearly every element names a file, so this leaves room for as many as any file may name.
-const max_elements = 2 * max_references
+const max_elements = max_references + 50_000
 
 type Reader { source: Str, position: Int = 0, element_count: Int = 0 }
 
