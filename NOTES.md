@@ -31,6 +31,7 @@
 15. A file that's sent by its hash serves exactly the bytes with that hash, even after a crash. It
     counts as an upload of that name, and of no other.
 16. A reuse that's refused changes nothing, so it never uses up a name.
+17. The order in which releases went live doesn't depend on the clock.
 
 ## Other rules
 - A name is a path of up to 1,024 bytes, with no control character or backslash, and no empty, `.` or
@@ -49,11 +50,18 @@
 - An id in a report that isn't a valid string is taken as it's written, so `7` is the release "7".
 - A URL under `/assets/` with no host is taken to be this store's. One on a host that isn't in
   `ASSET_HOSTS` is only a mention. A mention counts even in a comment.
+- An attribute whose name is `on` and then letters is read as a script. A URL in one, or in a `srcdoc`,
+  isn't needed if its path has `{{` or `${`.
+- A DASH template with no identifier, such as `initialization="init.mp4"`, spells out a needed file.
+  A timeline's segments are those that it lists, even in a live stream.
+- A source map's URL and a DASH segment's are read as a browser would, from one folder. A plain name
+  is also mentioned as it would be in any other text.
 - The URL `100%.png` counts as a reference to that name, but only `100%25.png` fetches it.
 - A text file is refused with 422 if it's UTF-16 or gzipped, or yields more than 200,000 possible
   names, and one path often yields several. A file with no format of its own counts as text if it
   has no zero byte and isn't gzipped. A DASH manifest is also refused if it has over 250,000 elements
-  that describe its files, or yields over a million URLs, counting repeats.
+  that describe its files, or yields over a million URLs, counting repeats. So is a script with
+  over 200,000 strings to choose from in one loader's argument.
 - A reused file is scanned under its new name, whose folder and extension may give it other references
   than the file that its bytes came from. So it gets 422 just where uploading it would, as when a
   stored `a.gz` is offered as `a.js`. Taking it unscanned could break rules 1 and 3.

@@ -139,6 +139,7 @@ Proved for every change that any route can make, and also checked as each is sav
 - The time of a visit, a declaration or a stored file's upload is never forgotten or moved back, and is only ever set to the present.
 - A withdrawal is never changed or undone, and a withdrawn release is never live, pinned or in the rollback history.
 - A pin is never edited. It can only be removed, by a change that leaves the release's times and withdrawal as they were.
+- A deploy gives the incoming release a number above the last one that was given. Once any have been given, nothing else changes a release's number. That `GET /rollbacks` follows those numbers is only tested.
 - Only a deploy changes the rollback history, except to take out a withdrawn release. The outgoing release goes first and counts as visited, the incoming one is taken out, and the others keep their order, up to 100 in all.
 
 Also proved for every change, unless it changes the policy: no release or upload stops being held sooner than it would have. There are three exceptions:
@@ -168,13 +169,13 @@ Checked as each change is saved, but not proved: only an operator changes the po
 Only tested:
 - The scanners, and that a hash is the SHA-256 of the whole file.
 - That each route reads its request and passes it to those functions. That includes a reuse uploading the bytes that it found or else changing nothing, and a cleanup going on to its last batch.
-- That a start indexes all older files.
+- That a start indexes all older files, and numbers older deploys in their order.
 - That a storefront's accepted reports, and none of its other requests, set the time of the last report.
 - That a stored file can be fetched, and is served with its own bytes.
 - The other replies: which refusal is given, the order of holds, the pages and order of `GET /rollbacks`, that `reload` is in order with no repeats, and the plan's totals, pages and explanations.
 - Roles, that tokens don't leak, races, and surviving crashes and bad disks.
 
-src/references/paths.tests hides generated names in each kind of file, src/model.tests compares the server with a plain model, and the scripts in test/ run the largest inputs through the built program.
+src/references/paths.tests hides generated names in each kind of file, the tests beside it draw loaders' arguments, models and DASH manifests, src/model.tests compares the server with a plain model, and the scripts in test/ run the largest inputs through the built program.
 
 ## Size
 With 100,000 files in a release, a deploy takes about a second, the plan one or two, and collecting as many again 20 s. Uploading 32 MiB of text takes about a second, or up to five if it's one long string that's full of paths. Reusing a file takes about as long as uploading it from the same machine, which for a small one is under a millisecond with 100,000 stored. Reuses take turns once they have 80 MiB in hand between them. Indexing 100,000 older files adds about a second to one start. Listing rollbacks takes about 0.2 s for each such release. A report of 30 releases with 2,000 files each takes about 0.25 s, and less if they share files. Other writes wait for a deploy, a withdrawal, a pin, an unpinning and each batch of a cleanup, but not for a report's `reload`. A file is read whole even for a range, a HEAD or a 304, and 64 callers who do that to a 32 MiB file delay other shoppers by a second, so put a CDN in front. A cleanup needs memory too: if that has run out and it gets 503, raise `STET_MEMORY`.

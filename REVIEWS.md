@@ -1,4 +1,5 @@
 # Reviews
+Bugs 1 to 4 and 8 have since been fixed, and so has the order of `GET /rollbacks` in the last known gap. The rest are open.
 
 ## 2027-01-07, at 4ecb21d
 Tried on the built server, with 4 cores: about 100 ways to write a reference, most followed by a deploy and a cleanup; about 200 odd names, each reused, sent and fetched; text files of up to 32 MiB, sent and reused; stores of up to 200,000 files or 4 GB; odd reports, ranges and the plan's pages; strangers and lower roles; uploads and data files that were cut short; and 12 callers who raced uploads, reuses, deploys and cleanups through 12 kills. No name served other bytes, and no acknowledged name was lost. Not tried: a real full disk, a clock that moves, or an older build's data.
