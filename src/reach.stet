@@ -88,6 +88,7 @@ pub fn reachable(files: Files, roots: [Text]) -> Map<Text, Trail> {
       if leads_to(files, root, name) { found.has(name) }
     }
   } by {
+    // What was found has all of its own links, so no chain leads out of it.
     has_all_led_to(files, found.keys(), root, name)
   }
 
