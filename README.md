@@ -189,6 +189,6 @@ slow/menus.py times pages that each have the same 200 links, on 4 cores:
 | | The plan, or one file's explanation | 2.6 s, or 4.5 s |
 | 100,000 pages | Declaring them, and then deploying them | 0.8 s, and 2.2 s |
 
-Each batch of a cleanup, which is 5,000 files or 64 MiB, reads the references of all kept files twice. That takes about 2.3 s for each 100,000 such pages.
+Each batch of a cleanup, which is 5,000 files or 64 MiB, reads the references of all kept files twice. That takes about 2.3 s for each 100,000 such pages. A name that only one file mentions costs more, about 0.15 s for each 100,000.
 
 Start reading at src/state.stet, which has the data and its rules.
