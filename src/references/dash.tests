@@ -1,5 +1,5 @@
 // Makes up a video's files, writes a manifest for them as a packager would, and scans it.
-import ./finder { References, TooManyReferences }
+import ./finder { References }
 import ./references
 
 fn found(manifest: Str) -> References { references.find("v/a.mpd", manifest, ["cdn.example"]) }
@@ -181,5 +181,6 @@ test "any text can be scanned" (text: Text, a: u64, b: u64) {
   _ = found(
     video("<BaseURL>{text}</BaseURL><SegmentTemplate {attributes} media='$Time%{b}d${text}'/>")
   )
-  _ = found("{text}<MPD><Period start='{text}'>{text}<![CDATA[{text}")
+  var finder = Finder("a.mpd", [])
+  _ = find_in_dash(edit finder, "{text}<MPD><Period start='{text}'>{text}<![CDATA[{text}")
 }
