@@ -84,6 +84,13 @@ fn State.has_every_file(
     names = links_from(@files, next, edit was_uploaded)
   }
 
+  // Nothing is waiting, so every link of what was found has been followed.
+  prove every name in found {
+    every link: Text {
+      if refers_to(@files, name, link) { intact.has(link) or found.has(link) }
+    }
+  }
+
   intact.add_all(found)
   proof whole_if_entries_are_intact(self, id, intact)
   true
