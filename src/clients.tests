@@ -1,8 +1,8 @@
-// The callers that the scenes share.
+// The callers and requests that the scenes share.
 import codec
 import json
 import sha256
-import server/scenarios { Reply, TestClient, as_user }
+import server/scenarios { Reply, TestClient, anonymous, as_user }
 
 pub const token_settings: List<Text> = [
   "STOREFRONT_TOKENS=storefront:storefront-token-for-tests",
@@ -18,9 +18,20 @@ pub fn storefront() -> TestClient { signed_in("storefront") }
 pub fn builder() -> TestClient { signed_in("builder") }
 pub fn operator() -> TestClient { signed_in("operator") }
 
-pub fn upload(name: Str, contents: Str) -> Reply {
-  builder().call_with_bytes("PUT", "/assets/{name}", contents)
+// Returns one field of each item in one of a reply's lists.
+pub fn field_of_each(reply: Reply, list: Str, field: Str) -> List<Text> {
+  List.filled_by(reply.int_at("{list}.size"), i => reply.text_at("{list}.{i}.{field}"))
 }
+
+// Returns a file's name as it's written in a URL.
+pub fn escaped(name: Str) -> Text { name.percent_encode().replace("%2F", "/") }
+
+pub fn upload(name: Str, contents: Str) -> Reply {
+  builder().call_with_bytes("PUT", "/assets/{escaped(name)}", contents)
+}
+
+pub fn fetch(name: Str) -> Reply { anonymous().get("/assets/{escaped(name)}") }
+pub fn is_served(name: Str) -> Bool { fetch(name).status() == 200 }
 
 pub fn hash_of(contents: [u8]) -> Text { codec.hex(sha256.sha256(contents)) }
 
@@ -35,6 +46,12 @@ pub fn declare(id: Str, entries: [Text]) -> Reply {
 pub fn go_live(id: Str) -> Reply {
   builder().put("/live", json.object().put("release", id).finish())
 }
+
+pub fn releases_at(path: Str) -> List<Text> {
+  field_of_each(operator().get(path), "releases", "id")
+}
+
+pub fn rollbacks() -> List<Text> { releases_at("/rollbacks") }
 
 pub fn withdraw(id: Str, reason: Str = "broken") -> Reply {
   signed_in("ops").put("/releases/{id}/withdrawal", json.object().put("reason", reason).finish())

@@ -8,8 +8,9 @@ import server/scenarios {
   set_disk_fault, start, wait,
 }
 import ./clients {
-  builder, declare, go_live, hash_of, operator, pin, report_visits, reuse, run_cleanup, set_policy,
-  signed_in, storefront, token_settings, unpin, upload, withdraw,
+  builder, declare, fetch, field_of_each, go_live, hash_of, is_served, operator, pin, releases_at,
+  report_visits, reuse, rollbacks, run_cleanup, set_policy, signed_in, storefront, token_settings,
+  unpin, upload, withdraw,
 }
 
 with scenarios
@@ -94,7 +95,7 @@ test "a name stands for the bytes that it was first given" {
 
 test "a name that no browser could ask for is refused" {
   with_server(() => {
-    for name in ["", "a/", "a//b", "a/../b", "a%5Cb", "a%0Ab"] {
+    for name in ["", "a/", "a//b", "a/../b", "a\\b", "a\nb"] {
       expect upload(name, "x").status() == 400
     }
   })
@@ -109,7 +110,7 @@ test "when two builds want one name, only one gets it" {
 
 test "a file is served with its type, to any site, and can be cached for good" {
   with_server(() => {
-    expect anonymous().get("/assets/a.js").status() == 404
+    expect fetch("a.js").status() == 404
     sha256 = upload("a.js", "let a").text_at("sha256")
     reply = anonymous().with_header("origin", "https://shop.example").get("/assets/a.js?v=2")
     expect reply.body == "let a"
@@ -125,7 +126,7 @@ test "a file is served with its type, to any site, and can be cached for good" {
 test "a page is served with no policy that stops it from loading its files" {
   with_server(() => {
     _ = upload("a.html", `<object data="sizes.pdf"></object>`)
-    reply = anonymous().get("/assets/a.html")
+    reply = fetch("a.html")
     expect reply.status() == 200 and not reply.contains("'none'") and not reply.contains("sandbox")
   })
 }
@@ -133,19 +134,19 @@ test "a page is served with no policy that stops it from loading its files" {
 test "every kind of file comes back as it was sent" {
   with_server(() => {
     for name in [
-      "a.html", "a.svg", "a.css", "a.xml", "a.wasm", "caf%C3%A9%202x.png", "100%25.png", "LICENSE",
+      "a.html", "a.svg", "a.css", "a.xml", "a.wasm", "café 2x.png", "100%.png", "LICENSE",
     ] {
       expect upload(name, name).status() == 201
-      expect anonymous().get("/assets/{name}").body == name
+      expect fetch(name).body == name
     }
 
     every_byte = List.filled_by(256, i => u8(i))
     _ = builder().call_with_bytes("PUT", "/assets/a.mp4", every_byte)
-    expect anonymous().get("/assets/a.mp4").bytes() == every_byte
+    expect fetch("a.mp4").bytes() == every_byte
     expect anonymous().with_header("range", "bytes=1-2").get("/assets/a.mp4").bytes() == [1, 2]
 
     expect upload("empty.css", "").status() == 201
-    expect anonymous().get("/assets/empty.css").status() == 200
+    expect fetch("empty.css").status() == 200
   })
 }
 
@@ -307,8 +308,7 @@ test "a release can't go live without a file that its script is sure to load" {
 // ## Holds
 
 fn reasons_to_keep(id: Str) -> List<Text> {
-  reply = operator().get("/releases/{id}")
-  List.filled_by(reply.int_at("kept_by.size"), i => reply.text_at("kept_by.{i}.reason"))
+  field_of_each(operator().get("/releases/{id}"), "kept_by", "reason")
 }
 
 test "a replaced release counts as visited, and the last ten are for rollback" {
@@ -437,8 +437,7 @@ test "a policy that leaves out the allowed silence doesn't undo one that races i
 // ## The plan
 
 fn planned(action: Str) -> List<Text> {
-  reply = operator().get("/cleanup?action={action}")
-  List.filled_by(reply.int_at("files.size"), i => reply.text_at("files.{i}.name"))
+  field_of_each(operator().get("/cleanup?action={action}"), "files", "name")
 }
 
 test "the plan gives the strongest reason for each file, and none for a stray cycle" {
@@ -500,8 +499,6 @@ test "one file's explanation has a chain for each release that keeps it" {
 
 // ## Cleaning up
 
-fn is_served(name: Str) -> Bool { anonymous().get("/assets/{name}").status() == 200 }
-
 test "a cleanup keeps live, rollback and visited releases, and takes the rest" {
   with_server(() => {
     _ = set_policy(3600, 1, 60)
@@ -551,11 +548,11 @@ test "a name that was cleaned up only takes its own bytes back" {
     expect report_and_clean_up() == 1
     power_loss()
     start([])
-    gone = anonymous().get("/assets/a.js")
+    gone = fetch("a.js")
     expect gone.status() == 410 and gone.header("cache-control") == "no-store"
     expect upload("a.js", "second").status() == 409 and not is_served("a.js")
     expect upload("a.js", "first").status() == 201
-    expect anonymous().get("/assets/a.js").body == "first"
+    expect fetch("a.js").body == "first"
   })
 }
 
@@ -766,11 +763,6 @@ test "an allowed silence of 0 turns the check off" {
 
 // ## Rolling back
 
-fn listed(path: Str) -> List<Text> {
-  reply = operator().get(path)
-  List.filled_by(reply.int_at("releases.size"), i => reply.text_at("releases.{i}.id"))
-}
-
 test "a release is safe to roll back to just while all of its files are here" {
   with_server(() => {
     _ = set_policy(60, 1, 0)
@@ -780,21 +772,21 @@ test "a release is safe to roll back to just while all of its files are here" {
     }
 
     _ = declare("r0", ["r3.js"])
-    expect listed("/releases") == ["r0", "r3", "r2", "r1"]
-    expect listed("/rollbacks") == ["r2", "r1"] and listed("/rollbacks?limit=1") == ["r2"]
+    expect releases_at("/releases") == ["r0", "r3", "r2", "r1"]
+    expect rollbacks() == ["r2", "r1"] and releases_at("/rollbacks?limit=1") == ["r2"]
     expect operator().get("/rollbacks").json_at("releases.1.kept_by") == "[]"
 
     expect report_and_clean_up() == 2
-    expect listed("/rollbacks") == ["r2"]
+    expect rollbacks() == ["r2"]
     _ = upload("r1.js", "show('/assets/r1.png')")
-    expect listed("/rollbacks") == ["r2"] and go_live("r1").status() == 409
+    expect rollbacks() == ["r2"] and go_live("r1").status() == 409
     _ = upload("r1.png", "r1")
-    expect listed("/rollbacks") == ["r2", "r1"] and go_live("r1").status() == 200
-    expect listed("/rollbacks") == ["r3", "r2"]
+    expect rollbacks() == ["r2", "r1"] and go_live("r1").status() == 200
+    expect rollbacks() == ["r3", "r2"]
   })
 }
 
-fn listed_one_at_a_time() -> List<Text> {
+fn rollbacks_one_at_a_time() -> List<Text> {
   var ids = List<Text>(), cursor = ""
   loop {
     reply = operator().get("/rollbacks?limit=1&from={cursor.percent_encode()}")
@@ -816,11 +808,11 @@ test "rollbacks are listed in the order that they went live, whatever the clock 
     }
 
     expect step != 0s or shown("b").text_at("went_live_at") == shown("d").text_at("went_live_at")
-    expect listed("/rollbacks") == ["a", "c", "b"] and listed_one_at_a_time() == ["a", "c", "b"]
+    expect rollbacks() == ["a", "c", "b"] and rollbacks_one_at_a_time() == ["a", "c", "b"]
     power_loss()
     start([])
-    expect listed("/rollbacks") == ["a", "c", "b"]
-    expect go_live("c").status() == 200 and listed("/rollbacks") == ["d", "a", "b"]
+    expect rollbacks() == ["a", "c", "b"]
+    expect go_live("c").status() == 200 and rollbacks() == ["d", "a", "b"]
   })
 }
 
@@ -855,7 +847,7 @@ test "a pin keeps a release until it's unpinned, whatever the policy" {
       expect shown(id).json_at("kept_by") == `[{"reason":"pinned"}]`
     }
 
-    expect listed("/rollbacks") == ["r2", "r1"]
+    expect rollbacks() == ["r2", "r1"]
 
     _ = set_policy(0, 0, 0)
     power_loss()
@@ -974,7 +966,7 @@ test "a withdrawn release gives up its place for rollback, and never goes live a
     expect reply.text_at("withdrawn.by") == "ops" and reply.is_time_near("withdrawn.at", 0s)
     expect reply.json_at("pinned") == "null" and reply.json_at("kept_by") == "[]"
     expect builder().get("/releases").json_at("releases.2.withdrawn") == reply.json_at("withdrawn")
-    expect listed("/rollbacks") == ["r1"] and reasons_to_keep("r1") == ["rollback"]
+    expect rollbacks() == ["r1"] and reasons_to_keep("r1") == ["rollback"]
     expect builder().get("/rollbacks").json_at("releases.0.withdrawn") == "null"
     expect collected() == `{"files":2,"bytes":10}`
 
@@ -1058,9 +1050,9 @@ test "tabs are told to reload while their release is missing a file, or once it'
     expect shown("r4").is_time_near("visited_at", 0s)
 
     _ = withdraw("r2")
-    expect reasons_to_keep("r1") == ["rollback"] and listed("/rollbacks") == []
+    expect reasons_to_keep("r1") == ["rollback"] and rollbacks() == []
     _ = upload("a.js", "x")
-    expect listed("/rollbacks") == ["r1"]
+    expect rollbacks() == ["r1"]
     expect told_to_reload(["r4", "r2", "r1"]) == ["r4", "r2"]
   })
 }
@@ -1121,8 +1113,6 @@ fn with_one_file(scene: fn()) {
     scene()
   })
 }
-
-fn fetch(name: Str) -> Reply { anonymous().get("/assets/{name}") }
 
 fn needs_bytes(reply: Reply) -> Bool {
   reply.status() == 404 and reply.text_at("error") == "bytes_needed"
@@ -1333,10 +1323,10 @@ test "whatever fails, a withdrawal, a pin and an unpinning that were acknowledge
 
     power_loss()
     start([])
-    if withdrawn.end is :status(200) { expect listed("/rollbacks") == ["r1"] }
+    if withdrawn.end is :status(200) { expect rollbacks() == ["r1"] }
     if pinned.end is :status(200) { expect reasons_to_keep("r4") == ["pinned"] }
     if unpinned.end is :status(200) { expect reasons_to_keep("r3") == ["live"] }
-    expect reasons_to_keep(listed("/rollbacks")[0]) == ["rollback"]
+    expect reasons_to_keep(rollbacks()[0]) == ["rollback"]
   })
 }
 
@@ -1352,7 +1342,7 @@ test "whatever fails, a deploy and a visit that were acknowledged are kept" {
 
     power_loss()
     start([])
-    if sent.end is :status(201) { expect anonymous().get("/assets/r2.js").body == "let a" }
+    if sent.end is :status(201) { expect fetch("r2.js").body == "let a" }
     if deployed.end is :status(200) { expect live() == "r2" }
     if reported.end is :status(200) {
       expect reasons_to_keep("canary").has("visited") and last_report_json() != "null"
@@ -1393,7 +1383,7 @@ test "deploys that race each leave their release live or ready for rollback" {
     statuses = simulate(only: [], () => tasks.map_index(3, n => go_live("r{n}").status()))
     expect statuses == [200, 200, 200]
     expect report_and_clean_up() == 2 and not is_served("r3.js")
-    expect (listed("/rollbacks") + [live()]).sorted() == ["r0", "r1", "r2"]
+    expect (rollbacks() + [live()]).sorted() == ["r0", "r1", "r2"]
   })
 }
 

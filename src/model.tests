@@ -1,9 +1,9 @@
 // Runs generated steps on the server and on a plain model of NOTES.md's rules, and compares them.
 import json
-import server/scenarios { Reply, TestClient, anonymous, move_clock, power_loss, start }
+import server/scenarios { Reply, TestClient, move_clock, power_loss, start }
 import ./clients {
-  builder, declare, go_live, hash_of, operator, pin, report_visits, reuse, run_cleanup, set_policy,
-  storefront, token_settings, unpin, upload, withdraw,
+  builder, declare, escaped, fetch, field_of_each, go_live, hash_of, operator, pin, report_visits,
+  reuse, rollbacks, run_cleanup, set_policy, storefront, token_settings, unpin, upload, withdraw,
 }
 import ./main
 
@@ -43,8 +43,6 @@ table source_of(asset: Asset) -> Str {
   :h             => `["\/assets\/g\/icons.svg", "\/assets\/f\/caf\u00e9.png"]`
   :e or :f or :i => "\u{0} /assets/g/icons.svg"  // These aren't text, so that's no reference.
 }
-
-fn Asset.path(self) -> Text { name_of(self).percent_encode().replace("%2F", "/") }
 
 table Version | entries: [Str] {
   r1          | ["a"]
@@ -149,7 +147,7 @@ fn Model.kept(self) -> List<Asset> {
 }
 
 fn Model.upload(edit self, asset: Asset) {
-  @count_upload(asset, upload(asset.path(), source_of(asset)))
+  @count_upload(asset, upload(name_of(asset), source_of(asset)))
 }
 
 // e, f and i have the same bytes, so each can stand in for the others.
@@ -224,23 +222,15 @@ fn Model.pin(edit self, version: Version) {
   if status == 200 { @pinned.add(version) }
 }
 
-fn listed_in_order(reply: Reply, list: Str, field: Str) -> List<Text> {
-  List.filled_by(reply.int_at("{list}.size"), i => reply.text_at("{list}.{i}.{field}"))
-}
-
-fn listed(reply: Reply, list: Str, field: Str) -> List<Text> {
-  listed_in_order(reply, list, field).sorted()
-}
-
 fn Model.clean_up(edit self) {
   kept = @kept()
   garbage = Asset.all.filter(asset => @uploaded.has(asset) and not kept.has(asset))
   plan = operator().get("/cleanup?action=collect")
-  expect listed(plan, "files", "name") == garbage.map(asset => copy name_of(asset))
+  expect field_of_each(plan, "files", "name").sorted() == garbage.map(asset => copy name_of(asset))
   expect plan.json_at("blocked") == "{@is_silent()}"
   expect (plan.json_at("last_report_at") == "null") == (@last_report_hour is none)
   for asset, _ in @uploaded {
-    expect operator().get("/cleanup/files/{asset.path()}").text_at("action")
+    expect operator().get("/cleanup/files/{escaped(name_of(asset))}").text_at("action")
       == if kept.has(asset) { "keep" } else { "collect" }
   }
 
@@ -257,7 +247,7 @@ fn Model.take_step(edit self, step: Step) {
   match step {
     :upload(asset) => @upload(asset)
     :upload_other_bytes(asset) => if @ever_uploaded.has(asset) {
-      expect upload(asset.path(), "other").status() == 409
+      expect upload(name_of(asset), "other").status() == 409
     }
     :reuse(asset) => @reuse(asset, source_of(asset))
     :reuse_hash_of(asset, other) => if @ever_uploaded.has(asset) { @reuse(asset, source_of(other)) }
@@ -316,13 +306,12 @@ fn Model.send_policy(self, silence_seconds: Int? = none) {
 
 fn Model.check_rollbacks(self) {
   safe = @latest_first().filter(version => @deploys.last() != version and @is_usable(version))
-  expect listed_in_order(operator().get("/rollbacks"), "releases", "id")
-    == safe.map(version => "{version}")
+  expect rollbacks() == safe.map(version => "{version}")
 }
 
 fn Model.check_files(self) {
   for asset in Asset.all {
-    reply = anonymous().get("/assets/{asset.path()}")
+    reply = fetch(name_of(asset))
     if @uploaded.has(asset) {
       expect reply.status() == 200 and reply.body == source_of(asset)
     } else {
@@ -337,7 +326,8 @@ fn Model.check_releases(self) {
   for i in 0..@declared.size {
     version =
       Version.from_name(reply.text_at("releases.{i}.id")) else panic("it was never declared")
-    expect listed(reply, "releases.{i}.kept_by", "reason") == @reasons_to_keep(version)
+    expect field_of_each(reply, "releases.{i}.kept_by", "reason").sorted()
+      == @reasons_to_keep(version)
   }
 }
 

@@ -1,6 +1,9 @@
 // Follows what the scanners find all the way to deploys and cleanups, on the real server.
-import server/scenarios { anonymous }
-import ./clients { declare, go_live, report_visits, run_cleanup, set_policy, token_settings }
+import server/scenarios
+import ./clients {
+  declare, fetch, field_of_each, go_live, report_visits, run_cleanup, set_policy, token_settings,
+  upload,
+}
 import ./main
 
 with scenarios
@@ -13,13 +16,7 @@ fn with_no_holds(scene: fn()) {
   })
 }
 
-fn path_of(name: Str) -> Text { name.percent_encode().replace("%2F", "/") }
-
-fn store(name: Str, contents: Str = "x") {
-  expect clients.upload(path_of(name), contents).status() == 201
-}
-
-fn status_of(name: Str) -> Int { anonymous().get("/assets/{path_of(name)}").status() }
+fn store(name: Str, contents: Str = "x") { expect upload(name, contents).status() == 201 }
 
 fn declare_entry(name: Str, contents: Str) {
   store(name, contents)
@@ -47,7 +44,7 @@ test "an old file with a name like a needed one neither blocks a deploy nor is k
     expect report_visits(["r"]).json_at("reload") == "[]"
     expect go_live("r").status() == 200
     expect run_cleanup() == if is_collected_first { 0 } else { 1 }
-    expect status_of(other) == 410
+    expect fetch(other).status() == 410
   })
 }
 
@@ -63,8 +60,7 @@ test "a second string that names it is still a mention" {
 fn expect_to_need(names: [Str]) {
   refusal = go_live("r")
   expect refusal.status() == 409 and refusal.text_at("error") == "incomplete"
-  expect List.filled_by(refusal.int_at("missing.size"), i => refusal.text_at("missing.{i}.name"))
-    == names.map(name => copy name)
+  expect field_of_each(refusal, "missing", "name") == names.map(name => copy name)
   for name in names { store(name) }
   expect go_live("r").status() == 200 and run_cleanup() == 0
 }
@@ -81,7 +77,7 @@ test "a DASH video needs the segments that it lists, under its BaseURL" {
   with_no_holds(() => {
     declare_entry("v.mpd", video_with(segments))
     expect_to_need(["hd/seg1.mp4"])
-    expect anonymous().get("/assets/v.mpd").header("content-type") == "application/octet-stream"
+    expect fetch("v.mpd").header("content-type") == "application/octet-stream"
   })
 }
 
@@ -89,7 +85,7 @@ test "a cleanup keeps the segments that a DASH video's template yields" {
   with_no_holds(() => {
     for name in ["seg-1.m4s", "seg-2.m4s", "other.m4s"] { store(name) }
     deploy_entry("v.mpd", video_with(`<SegmentTemplate media="seg-$Number$.m4s" duration="4"/>`))
-    expect run_cleanup() == 1 and status_of("other.m4s") == 410
+    expect run_cleanup() == 1 and fetch("other.m4s").status() == 410
   })
 }
 
@@ -124,7 +120,7 @@ test "a release can't go live without a file that it imports or shows" {
 test "a model's free-form notes don't block its release" {
   with_no_holds(() => {
     model = `{"images":[{"uri":"t.png"}],"extras":{"uri":"not a file"}}`
-    expect clients.upload("m.gltf", model).json_at("needs") == `["t.png"]`
+    expect upload("m.gltf", model).json_at("needs") == `["t.png"]`
     _ = declare("r", ["m.gltf"])
     expect_to_need(["t.png"])
   })

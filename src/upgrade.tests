@@ -3,9 +3,9 @@
 import server/rules
 import server/saved_state
 import server/saved_state_disk
-import server/scenarios { anonymous, power_loss, run_command, start }
+import server/scenarios { power_loss, run_command, start }
 import server/store
-import ./clients { go_live, hash_of, operator, reuse, token_settings }
+import ./clients { fetch, go_live, hash_of, operator, reuse, rollbacks, token_settings }
 import ./main
 import ./reach { File, Files }
 import ./references/finder { References }
@@ -95,27 +95,22 @@ test "whatever fails in an upgrade, the older files can be reused, and have gain
     start([])
     for n in [0, old_files - 1] {
       expect reuse("new/{n}.png", hash_of(old_name(n))).status() == 201
-      expect anonymous().get("/assets/new/{n}.png").body == old_name(n)
+      expect fetch("new/{n}.png").body == old_name(n)
     }
 
     expect operator().get("/cleanup?limit=1").int_at("collect.files") == old_files
   })
 }
 
-fn rollbacks() -> Text {
-  reply = operator().get("/rollbacks")
-  List.filled_by(reply.int_at("releases.size"), i => reply.text_at("releases.{i}.id")).join(" ")
-}
-
 test "older deploys are listed in the order of the rollback list, and then by their times" {
   with_old_files(() => {
     expect run_command("BUILD=old-deploys").exit_code == 0
     start(["BUILD=new"])
-    expect rollbacks() == "a c b x y"
-    expect go_live("y").status() == 200 and rollbacks() == "d a c b x"
+    expect rollbacks() == ["a", "c", "b", "x", "y"]
+    expect go_live("y").status() == 200 and rollbacks() == ["d", "a", "c", "b", "x"]
 
     power_loss()
     start([])
-    expect rollbacks() == "d a c b x"
+    expect rollbacks() == ["d", "a", "c", "b", "x"]
   })
 }
