@@ -7,23 +7,16 @@ import server/scenarios {
   Reply, anonymous, checkpoint, count_writes_containing, kill, move_clock, power_loss,
   set_disk_fault, start, wait,
 }
-import ./clients {
-  builder, declare, fetch, field_of_each, go_live, hash_of, is_served, operator, pin, releases_at,
-  report_visits, reuse, rollbacks, run_cleanup, set_policy, signed_in, storefront, token_settings,
-  unpin, upload, withdraw,
+import ./scenes/clients {
+  builder, collected, declare, fetch, go_live, hash_of, is_conflict, is_served, last_report_json,
+  live, operator, pin, planned, reasons_to_keep, releases_at, report_and_clean_up, report_visits,
+  reuse, rollbacks, run_cleanup, set_policy, shown, signed_in, storefront, unpin, upload, withdraw,
+}
+import ./scenes/setups {
+  break_live_release, deploy, set_up_four_releases, with_no_holds, with_server,
 }
 
 with scenarios
-
-fn with_server(scene: fn()) {
-  scenarios.run(main, settings: token_settings + ["ASSET_HOSTS=CDN.example"], scene)
-}
-
-// Sends an empty report first, so that the storefronts aren't silent.
-fn report_and_clean_up() -> Int {
-  expect report_visits([]).status() == 200
-  run_cleanup()
-}
 
 // ## Access
 
@@ -246,16 +239,6 @@ test "a reference that's too long to be a name is missing" {
 
 // ## Going live
 
-fn live() -> Text { storefront().get("/live").text_at("release") }
-
-// Makes a release live that has one script, which needs one picture.
-fn deploy(id: Str) {
-  _ = upload("{id}.js", "show('/assets/{id}.png')")
-  _ = upload("{id}.png", id)
-  _ = declare(id, ["{id}.js"])
-  expect go_live(id).status() == 200
-}
-
 test "a release can't go live while a file is missing, however deep it is" {
   with_server(() => {
     expect storefront().get("/live").status() == 404
@@ -306,10 +289,6 @@ test "a release can't go live without a file that its script is sure to load" {
 }
 
 // ## Holds
-
-fn reasons_to_keep(id: Str) -> List<Text> {
-  field_of_each(operator().get("/releases/{id}"), "kept_by", "reason")
-}
 
 test "a replaced release counts as visited, and the last ten are for rollback" {
   with_server(() => {
@@ -435,10 +414,6 @@ test "a policy that leaves out the allowed silence doesn't undo one that races i
 }
 
 // ## The plan
-
-fn planned(action: Str) -> List<Text> {
-  field_of_each(operator().get("/cleanup?action={action}"), "files", "name")
-}
 
 test "the plan gives the strongest reason for each file, and none for a stray cycle" {
   with_server(() => {
@@ -610,8 +585,6 @@ fn replace_first_release() {
 fn is_blocked() -> Bool {
   json.decode<Bool>(operator().get("/cleanup").json_at("blocked"))
 }
-
-fn last_report_json() -> Text { operator().get("/cleanup").json_at("last_report_at") }
 
 fn expect_refused_cleanup(last_report_at: Str) {
   reply = operator().post("/cleanup", "")
@@ -818,25 +791,6 @@ test "rollbacks are listed in the order that they went live, whatever the clock 
 
 // ## Pinning
 
-// Afterward r3 is live and r2 has the one place for rollback. Nothing keeps r1, which was live
-// before them, or r4, which never was.
-fn set_up_four_releases() {
-  _ = set_policy(0, 1, 0, silence_seconds: 0)
-  for i, name in ["a.js", "b.js", "c.js", "d.js"] {
-    _ = upload(name, "x".repeat(1 << i))
-    _ = declare("r{i + 1}", [name])
-  }
-
-  for id in ["r1", "r2", "r3"] { expect go_live(id).status() == 200 }
-}
-
-fn shown(id: Str) -> Reply { builder().get("/releases/{id}") }
-fn collected() -> Text { operator().post("/cleanup", "").json_at("collected") }
-
-fn is_conflict(reply: Reply, code: Str) -> Bool {
-  reply.status() == 409 and reply.text_at("error") == code
-}
-
 test "a pin keeps a release until it's unpinned, whatever the policy" {
   with_server(() => {
     set_up_four_releases()
@@ -905,14 +859,6 @@ test "a release that's missing a file can't be pinned" {
     expect refusal.json_at("missing") == `[{"name":"a.js","needed_by":null}]`
     expect shown("r1").json_at("pinned") == "null"
   })
-}
-
-// Afterward r5 is live and pinned, but has come to reach a file that was never uploaded.
-fn break_live_release() {
-  _ = upload("e.js", `f("x.1.js")`)
-  _ = declare("r5", ["e.js"])
-  expect go_live("r5").status() == 200 and pin("r5").status() == 200
-  _ = upload("x.1.js", `import "./y.1.js"`)
 }
 
 test "a pinned release can be pinned again after a file has gone missing" {
@@ -1107,8 +1053,7 @@ const abc_hash = "ba7816bf8f01cfea414140de5dae2223b00361a396177a9cb410ff61f20015
 
 // The scene starts with "abc" stored as a.png, which nothing keeps.
 fn with_one_file(scene: fn()) {
-  with_server(() => {
-    _ = set_policy(0, 0, 0, silence_seconds: 0)
+  with_no_holds(() => {
     _ = upload("a.png", "abc")
     scene()
   })

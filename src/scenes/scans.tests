@@ -1,20 +1,9 @@
 // Follows what the scanners find all the way to deploys and cleanups, on the real server.
 import server/scenarios
-import ./clients {
-  declare, fetch, field_of_each, go_live, report_visits, run_cleanup, set_policy, token_settings,
-  upload,
-}
-import ./main
+import ./clients { declare, fetch, field_of_each, go_live, report_visits, run_cleanup, upload }
+import ./setups { with_no_holds }
 
 with scenarios
-
-// Only the live release keeps anything.
-fn with_no_holds(scene: fn()) {
-  scenarios.run(main.main, settings: token_settings, () => {
-    expect set_policy(0, 0, 0, silence_seconds: 0).status() == 200
-    scene()
-  })
-}
 
 fn store(name: Str, contents: Str = "x") { expect upload(name, contents).status() == 201 }
 

@@ -18,10 +18,18 @@ pub fn storefront() -> TestClient { signed_in("storefront") }
 pub fn builder() -> TestClient { signed_in("builder") }
 pub fn operator() -> TestClient { signed_in("operator") }
 
+// ## Replies
+
+pub fn is_conflict(reply: Reply, code: Str) -> Bool {
+  reply.status() == 409 and reply.text_at("error") == code
+}
+
 // Returns one field of each item in one of a reply's lists.
 pub fn field_of_each(reply: Reply, list: Str, field: Str) -> List<Text> {
   List.filled_by(reply.int_at("{list}.size"), i => reply.text_at("{list}.{i}.{field}"))
 }
+
+// ## Files
 
 // Returns a file's name as it's written in a URL.
 pub fn escaped(name: Str) -> Text { name.percent_encode().replace("%2F", "/") }
@@ -39,12 +47,21 @@ pub fn reuse(name: Str, hash: Str, by: TestClient = builder()) -> Reply {
   by.post("/reuse", json.object().put("name", name).put("sha256", hash).finish())
 }
 
+// ## Releases
+
 pub fn declare(id: Str, entries: [Text]) -> Reply {
   builder().put("/releases/{id}", json.object().put("entries", entries).finish())
 }
 
 pub fn go_live(id: Str) -> Reply {
   builder().put("/live", json.object().put("release", id).finish())
+}
+
+pub fn live() -> Text { storefront().get("/live").text_at("release") }
+pub fn shown(id: Str) -> Reply { builder().get("/releases/{id}") }
+
+pub fn reasons_to_keep(id: Str) -> List<Text> {
+  field_of_each(operator().get("/releases/{id}"), "kept_by", "reason")
 }
 
 pub fn releases_at(path: Str) -> List<Text> {
@@ -67,6 +84,8 @@ pub fn report_visits(ids: [Text], by: TestClient = storefront()) -> Reply {
   by.post("/visits", json.object().put("releases", ids).finish())
 }
 
+// ## Cleanups
+
 pub fn set_policy(
   visit_seconds: Int,
   rollbacks: Int,
@@ -87,3 +106,18 @@ pub fn run_cleanup() -> Int {
   expect reply.status() == 200
   reply.int_at("collected.files")
 }
+
+// Sends an empty report first, so that the storefronts aren't silent.
+pub fn report_and_clean_up() -> Int {
+  expect report_visits([]).status() == 200
+  run_cleanup()
+}
+
+// Runs a cleanup, and returns its totals as JSON.
+pub fn collected() -> Text { operator().post("/cleanup", "").json_at("collected") }
+
+pub fn planned(action: Str) -> List<Text> {
+  field_of_each(operator().get("/cleanup?action={action}"), "files", "name")
+}
+
+pub fn last_report_json() -> Text { operator().get("/cleanup").json_at("last_report_at") }

@@ -5,7 +5,7 @@ import ./clients {
   builder, declare, escaped, fetch, field_of_each, go_live, hash_of, operator, pin, report_visits,
   reuse, rollbacks, run_cleanup, set_policy, storefront, token_settings, unpin, upload, withdraw,
 }
-import ./main
+import ../main
 
 with scenarios
 

@@ -6,9 +6,9 @@ import server/saved_state_disk
 import server/scenarios { power_loss, run_command, start }
 import server/store
 import ./clients { fetch, go_live, hash_of, operator, reuse, rollbacks, token_settings }
-import ./main
-import ./reach { File, Files }
-import ./references/finder { References }
+import ../main
+import ../reach { File, Files }
+import ../references/finder { References }
 
 with scenarios
 
