@@ -4,17 +4,15 @@ import tasks
 import server/access_test { Customer }
 import server/request_search
 import server/scenarios {
-  Reply, anonymous, checkpoint, count_writes_containing, kill, move_clock, power_loss,
-  set_disk_fault, start, wait,
+  Reply, anonymous, checkpoint, count_writes_containing, move_clock, power_loss, set_disk_fault,
+  start, wait,
 }
 import ./scenes/clients {
-  builder, collected, declare, fetch, go_live, hash_of, is_conflict, is_served, last_report_json,
-  live, operator, pin, planned, reasons_to_keep, releases_at, report_and_clean_up, report_visits,
-  reuse, rollbacks, run_cleanup, set_policy, shown, signed_in, storefront, unpin, upload, withdraw,
+  builder, collected, declare, fetch, go_live, is_conflict, is_served, last_report_json, live,
+  operator, pin, planned, reasons_to_keep, releases_at, report_and_clean_up, report_visits,
+  rollbacks, run_cleanup, set_policy, shown, signed_in, storefront, unpin, upload, withdraw,
 }
-import ./scenes/setups {
-  break_live_release, deploy, set_up_four_releases, with_no_holds, with_server,
-}
+import ./scenes/setups { break_live_release, deploy, set_up_four_releases, with_server }
 
 with scenarios
 
@@ -70,123 +68,6 @@ test "no token shows in a reply, in the log or on the disk" {
   })
 }
 
-// ## Files
-
-test "a name stands for the bytes that it was first given" {
-  with_server(() => {
-    first = upload("js/a.js", "abc")
-    expect first.status() == 201
-    expect first.text_at("sha256")
-      == "ba7816bf8f01cfea414140de5dae2223b00361a396177a9cb410ff61f20015ad"
-
-    power_loss()
-    start([])
-    expect upload("js/a.js", "abc").status() == 200
-    expect upload("js/a.js", "abd").text_at("error") == "name_taken"
-  })
-}
-
-test "a name that no browser could ask for is refused" {
-  with_server(() => {
-    for name in ["", "a/", "a//b", "a/../b", "a\\b", "a\nb"] {
-      expect upload(name, "x").status() == 400
-    }
-  })
-}
-
-test "when two builds want one name, only one gets it" {
-  with_server(() => {
-    statuses = simulate(only: [], () => tasks.map_index(2, i => upload("a.js", "{i}").status()))
-    expect statuses.sorted() == [201, 409]
-  })
-}
-
-test "a file is served with its type, to any site, and can be cached for good" {
-  with_server(() => {
-    expect fetch("a.js").status() == 404
-    sha256 = upload("a.js", "let a").text_at("sha256")
-    reply = anonymous().with_header("origin", "https://shop.example").get("/assets/a.js?v=2")
-    expect reply.body == "let a"
-    expect reply.header("content-type") == "text/javascript; charset=utf-8"
-    expect reply.header("cache-control") == "public, max-age=31536000, immutable"
-    expect reply.header("access-control-allow-origin") == "*"
-
-    cached = anonymous().with_header("if-none-match", "\"{sha256}\"")
-    expect cached.get("/assets/a.js").status() == 304
-  })
-}
-
-test "a page is served with no policy that stops it from loading its files" {
-  with_server(() => {
-    _ = upload("a.html", `<object data="sizes.pdf"></object>`)
-    reply = fetch("a.html")
-    expect reply.status() == 200 and not reply.contains("'none'") and not reply.contains("sandbox")
-  })
-}
-
-test "every kind of file comes back as it was sent" {
-  with_server(() => {
-    for name in [
-      "a.html", "a.svg", "a.css", "a.xml", "a.wasm", "café 2x.png", "100%.png", "LICENSE",
-    ] {
-      expect upload(name, name).status() == 201
-      expect fetch(name).body == name
-    }
-
-    every_byte = List.filled_by(256, i => u8(i))
-    _ = builder().call_with_bytes("PUT", "/assets/a.mp4", every_byte)
-    expect fetch("a.mp4").bytes() == every_byte
-    expect anonymous().with_header("range", "bytes=1-2").get("/assets/a.mp4").bytes() == [1, 2]
-
-    expect upload("empty.css", "").status() == 201
-    expect fetch("empty.css").status() == 200
-  })
-}
-
-test "text that can't be scanned is refused, and leaves its name free" {
-  with_server(() => {
-    reply = builder().call_with_bytes("PUT", "/assets/a.css", [0xff, 0xfe, 'a', 0])
-    expect reply.status() == 422 and reply.text_at("error") == "not_plain_text"
-    expect upload("a.css", "a").status() == 201
-    expect upload("a.css", "a\u{0}").text_at("error") == "name_taken"
-  })
-}
-
-test "a compressed upload is refused, and leaves its name free" {
-  with_server(() => {
-    compressor = builder().with_header("content-encoding", "br")
-    expect compressor.call_with_bytes("PUT", "/assets/a.js", [0x1b, 0x0e, 0xf8]).status() == 415
-    expect upload("a.js", `import "./b.js"`).status() == 201
-  })
-}
-
-test "a name is only taken by a body that's the whole file, as it's to be served" {
-  (header, value, is_whole_file) = each(
-    ("content-encoding", "gzip", false),
-    ("content-encoding", "identity, zstd", false),
-    ("content-encoding", "Identity", true),
-    ("content-range", "bytes 0-3/8", false),
-    ("content-type", "Multipart/Form-Data; boundary=a", false),
-    ("content-type", "application/x-www-form-urlencoded", true),  // which is curl's default
-    ("content-type", "application/gzip", true),
-  )
-
-  with_server(() => {
-    for name in ["a.js", "a.png", "a.gz"] {
-      reply = builder().with_header(header, value).call_with_bytes("PUT", "/assets/{name}", "body")
-      expect reply.status() == if is_whole_file { 201 } else { 415 }
-      expect upload(name, "other").status() == if is_whole_file { 409 } else { 201 }
-    }
-  })
-}
-
-test "an upload's reply lists what the file needs" {
-  with_server(() => {
-    reply = upload("css/a.css", "@import 'b.css'; @import url(https://cdn.example/assets/c.css);")
-    expect reply.json_at("needs") == `["c.css","css/b.css"]`
-  })
-}
-
 // ## Releases
 
 test "a release lists its missing files until they're uploaded" {
@@ -230,13 +111,6 @@ test "a bad declaration is refused" {
   })
 }
 
-test "a reference that's too long to be a name is missing" {
-  with_server(() => {
-    _ = upload("a.css", "@import '{"x".repeat(70_000)}';")
-    expect declare("r1", ["a.css"]).int_at("missing.size") == 1
-  })
-}
-
 // ## Going live
 
 test "a release can't go live while a file is missing, however deep it is" {
@@ -259,32 +133,6 @@ test "a release can't go live while a file is missing, however deep it is" {
     power_loss()
     start([])
     expect live() == "r2"
-  })
-}
-
-test "a file that's sent again counts the references that only the new scan finds" {
-  with_server(() => {
-    css = "@import 'https://new.example/assets/b.css';"
-    expect upload("a.css", css).json_at("needs") == "[]"
-    start(["ASSET_HOSTS=new.example"])
-    expect upload("a.css", css).status() == 200
-    _ = declare("r1", ["a.css"])
-    expect go_live("r1").status() == 409
-  })
-}
-
-test "a release can't go live without a file that its script is sure to load" {
-  script = each(
-    `importScripts("b.js")`,
-    `picture.src = "/assets/Summer%20Sale.png"`,
-    `import("./b.js?v=" + version)`,
-    `var of=4,half=of/2;import("./b.js")`,
-  )
-
-  with_server(() => {
-    _ = upload("a.js", script)
-    _ = declare("r1", ["a.js"])
-    expect go_live("r1").status() == 409
   })
 }
 
@@ -490,29 +338,6 @@ test "a cleanup keeps live, rollback and visited releases, and takes the rest" {
     expect not ["old.js", "old.png", "x.css", "y.css"].any(name => is_served(name))
     expect ["visited", "rollback", "live"].all(id => is_served("{id}.js") and is_served("{id}.png"))
     expect run_cleanup() == 0
-  })
-}
-
-test "a cleanup keeps the parts of a live model and a live video" {
-  with_server(() => {
-    _ = upload("shoe.gltf", `{"buffers": [{"uri": "shoe.bin"}]}`)
-    _ = upload("show.m3u8", "#EXTM3U\n#EXTINF:4,\nintro.ts\n")
-    for name in ["shoe.bin", "intro.ts"] { _ = upload(name, "part") }
-    _ = declare("r1", ["shoe.gltf", "show.m3u8"])
-    expect go_live("r1").status() == 200
-    move_clock(6h)
-    expect report_and_clean_up() == 0
-  })
-}
-
-test "a cleanup keeps a download that the live page links to" {
-  with_server(() => {
-    _ = upload("index.html", `<a href="sizes.xlsx">Sizes</a>`)
-    _ = upload("sizes.xlsx", "table")
-    _ = declare("r1", ["index.html"])
-    expect go_live("r1").status() == 200
-    move_clock(6h)
-    expect report_and_clean_up() == 0
   })
 }
 
@@ -1047,217 +872,7 @@ test "two copies of a report that race a withdrawal get the same reply" {
   })
 }
 
-// ## Reusing
-
-const abc_hash = "ba7816bf8f01cfea414140de5dae2223b00361a396177a9cb410ff61f20015ad"
-
-// The scene starts with "abc" stored as a.png, which nothing keeps.
-fn with_one_file(scene: fn()) {
-  with_no_holds(() => {
-    _ = upload("a.png", "abc")
-    scene()
-  })
-}
-
-fn needs_bytes(reply: Reply) -> Bool {
-  reply.status() == 404 and reply.text_at("error") == "bytes_needed"
-}
-
-test "a name that's sent a stored file's hash gets those bytes for good" {
-  with_one_file(() => {
-    same = reuse("a.png", abc_hash)
-    expect same.status() == 200 and same.int_at("size") == 3 and same.json_at("needs") == "[]"
-    renamed = reuse("b.png", abc_hash.upper_ascii())
-    expect renamed.status() == 201 and renamed.text_at("sha256") == abc_hash
-
-    kill()
-    start([])
-    expect fetch("b.png").body == "abc"
-    sent = upload("b.png", "abc")
-    expect sent.status() == 200 and sent.body == renamed.body
-    expect is_conflict(upload("b.png", "xyz"), "name_taken")
-  })
-}
-
-test "a hash that no file has asks for the bytes, and leaves the name free" {
-  with_one_file(() => {
-    expect needs_bytes(reuse("c.png", hash_of("xyz")))
-    expect fetch("c.png").status() == 404 and upload("c.png", "other").status() == 201
-  })
-}
-
-test "a name that has had other bytes is taken, whichever of them are stored" {
-  with_one_file(() => {
-    expect is_conflict(reuse("a.png", hash_of("xyz")), "name_taken")
-    _ = upload("x.png", "xyz")
-    expect is_conflict(reuse("a.png", hash_of("xyz")), "name_taken")
-    expect fetch("a.png").body == "abc" and run_cleanup() == 2
-    expect is_conflict(reuse("a.png", hash_of("xyz")), "name_taken")
-  })
-}
-
-test "a file that was cleaned up can be reused once another name has its bytes" {
-  with_one_file(() => {
-    expect run_cleanup() == 1
-    expect needs_bytes(reuse("a.png", abc_hash)) and fetch("a.png").status() == 410
-    _ = upload("b.png", "abc")
-    expect reuse("a.png", abc_hash).status() == 201 and fetch("a.png").body == "abc"
-  })
-}
-
-test "a reused file counts for its full size, and outlives the one that it came from" {
-  with_one_file(() => {
-    _ = reuse("b.png", abc_hash)
-    _ = declare("r1", ["b.png"])
-    expect go_live("r1").status() == 200
-    plan = operator().get("/cleanup")
-    for total in ["keep", "collect"] { expect plan.json_at(total) == `{"files":1,"bytes":3}` }
-    expect collected() == `{"files":1,"bytes":3}` and fetch("a.png").status() == 410
-    expect reuse("c.png", abc_hash).status() == 201
-    for name in ["b.png", "c.png"] { expect fetch(name).body == "abc" }
-  })
-}
-
-test "a reuse starts the grace period of its own name alone, unless it's refused" {
-  until = "kept_by.0.holds.0.until"
-  with_one_file(() => {
-    _ = set_policy(0, 0, 3600)
-    before = operator().get("/cleanup/files/a.png").json_at(until)
-    wait(1s)
-    _ = reuse("b.png", abc_hash)
-    reused = operator().get("/cleanup/files/b.png")
-    expect reused.text_at("kept_by.0.holds.0.reason") == "uploaded"
-    expect reused.is_time_near(until, 1h) and reused.json_at(until) > before
-
-    move_clock(30m)
-    expect is_conflict(reuse("a.png", hash_of("xyz")), "name_taken")
-    expect operator().get("/cleanup/files/a.png").json_at(until) == before
-    _ = reuse("a.png", abc_hash)
-    expect operator().get("/cleanup/files/a.png").is_time_near(until, 1h)
-  })
-}
-
-test "a reuse needs a builder, a file's name and 64 hexadecimal digits" {
-  with_one_file(() => {
-    expect reuse("b.png", abc_hash, by: storefront()).status() == 403
-    expect reuse("b.png", abc_hash, by: anonymous()).status() == 401
-    for reply in [
-      reuse("a//b.png", abc_hash),
-      reuse("a//b.png", "g"),
-      builder().post("/reuse", `{"name": "a//b.png"}`),
-    ] {
-      expect reply.status() == 400 and reply.text_at("error") == "bad_name"
-    }
-
-    for hash in ["", "{abc_hash[1..]}", "g{abc_hash[1..]}", "{abc_hash}00", " {abc_hash} "] {
-      expect reuse("b.png", hash).status() == 400
-    }
-
-    for (field, value) in [("name", "b.png"), ("sha256", abc_hash)] {
-      expect builder().post("/reuse", json.object().put(field, value).finish()).status() == 400
-    }
-
-    expect fetch("b.png").status() == 404
-  })
-}
-
-test "an empty file can be reused" {
-  with_server(() => {
-    _ = upload("a.css", "")
-    expect reuse("b.css", hash_of("")).int_at("size") == 0 and is_served("b.css")
-  })
-}
-
-test "a reused file has the references that its new name gives it" {
-  css = "@import 'b.css'; @import url(https://cdn.example/assets/c.css);"
-  with_server(() => {
-    _ = upload("v1/a.css", css)
-    expect reuse("a.png", hash_of(css)).json_at("needs") == "[]"
-    expect reuse("v2/a.css", hash_of(css)).json_at("needs") == `["c.css","v2/b.css"]`
-    for name in ["c.css", "v1/b.css"] { _ = upload(name, "") }
-    _ = declare("r2", ["v2/a.css"])
-    expect go_live("r2").json_at("missing") == `[{"name":"v2/b.css","needed_by":"v2/a.css"}]`
-  })
-}
-
-test "a file that's reused under its own name is scanned again" {
-  css = "@import 'https://new.example/assets/b.css';"
-  with_server(() => {
-    _ = upload("a.css", css)
-    start(["ASSET_HOSTS=new.example"])
-    expect reuse("a.css", hash_of(css)).json_at("needs") == `["b.css"]`
-  })
-}
-
-test "bytes that can't be scanned under the new name are refused, and leave it free" {
-  gzipped: List<u8> = [0x1f, 0x8b, 8]
-  with_server(() => {
-    _ = builder().call_with_bytes("PUT", "/assets/a.gz", gzipped)
-    reply = reuse("a.js", hash_of(gzipped))
-    expect reply.status() == 422 and reply.text_at("error") == "not_plain_text"
-    expect upload("a.js", "other").status() == 201
-    expect is_conflict(reuse("a.js", hash_of(gzipped)), "name_taken")
-  })
-}
-
-test "a reuse that repeats an idempotency key gets the first reply, even after a cleanup" {
-  with_one_file(() => {
-    repeater = builder().with_header("idempotency-key", "always-the-same")
-    expect needs_bytes(reuse("b.png", hash_of("xyz"), by: repeater))
-    first = reuse("b.png", abc_hash, by: repeater)
-    expect first.status() == 201 and run_cleanup() == 2
-    expect reuse("b.png", abc_hash, by: repeater).body == first.body and not is_served("b.png")
-  })
-}
-
-test "when a reuse and an upload want one name, only one gets it" {
-  with_one_file(() => {
-    statuses = simulate(only: [], () => {
-      tasks.all(() => reuse("b.png", abc_hash).status(), () => upload("b.png", "xyz").status())
-    })
-
-    expect (statuses, fetch("b.png").body) is ((201, 409), "abc") | ((409, 201), "xyz")
-  })
-}
-
-test "a reuse that races a cleanup either comes first or is asked for the bytes" {
-  with_one_file(() => {
-    outcome =
-      simulate(only: [], () => tasks.all(() => reuse("b.png", abc_hash).status(), run_cleanup))
-    expect (outcome, fetch("b.png").status()) is ((201, 2), 410) | ((404, 1), 404)
-  })
-}
-
-test "a reuse that races the upload of its bytes is either scanned or asked for them" {
-  css = "@import 'b.css';"
-  with_server(() => {
-    (_, reused) = simulate(only: [], () => {
-      tasks.all(() => upload("v1/a.css", css), () => reuse("v2/a.css", hash_of(css)))
-    })
-
-    expect needs_bytes(reused) or reused.json_at("needs") == `["v2/b.css"]`
-    expect is_served("v2/a.css") != needs_bytes(reused)
-  })
-}
-
 // ## Failures
-
-test "whatever fails, a reuse serves its bytes or leaves its name free" {
-  set_time_limit(120s)
-  with_one_file(() => {
-    reused = simulate(() => reuse("b.png", abc_hash))
-
-    power_loss()
-    start([])
-    if reused.end is :status(201) or is_served("b.png") {
-      expect fetch("b.png").body == "abc"
-    } else {
-      expect upload("b.png", "other").status() == 201
-    }
-
-    expect reuse("c.png", abc_hash).status() == 201 and fetch("c.png").body == "abc"
-  })
-}
 
 test "whatever fails, a withdrawal, a pin and an unpinning that were acknowledged are kept" {
   set_time_limit(120s)

@@ -1,7 +1,9 @@
 // Follows what the scanners find all the way to deploys and cleanups, on the real server.
-import server/scenarios
-import ./clients { declare, fetch, field_of_each, go_live, report_visits, run_cleanup, upload }
-import ./setups { with_no_holds }
+import server/scenarios { move_clock, start }
+import ./clients {
+  declare, fetch, field_of_each, go_live, report_and_clean_up, report_visits, run_cleanup, upload,
+}
+import ./setups { with_no_holds, with_server }
 
 with scenarios
 
@@ -112,5 +114,68 @@ test "a model's free-form notes don't block its release" {
     expect upload("m.gltf", model).json_at("needs") == `["t.png"]`
     _ = declare("r", ["m.gltf"])
     expect_to_need(["t.png"])
+  })
+}
+
+test "an upload's reply lists what the file needs" {
+  with_server(() => {
+    reply = upload("css/a.css", "@import 'b.css'; @import url(https://cdn.example/assets/c.css);")
+    expect reply.json_at("needs") == `["c.css","css/b.css"]`
+  })
+}
+
+test "a reference that's too long to be a name is missing" {
+  with_server(() => {
+    _ = upload("a.css", "@import '{"x".repeat(70_000)}';")
+    expect declare("r1", ["a.css"]).int_at("missing.size") == 1
+  })
+}
+
+test "a file that's sent again counts the references that only the new scan finds" {
+  with_server(() => {
+    css = "@import 'https://new.example/assets/b.css';"
+    expect upload("a.css", css).json_at("needs") == "[]"
+    start(["ASSET_HOSTS=new.example"])
+    expect upload("a.css", css).status() == 200
+    _ = declare("r1", ["a.css"])
+    expect go_live("r1").status() == 409
+  })
+}
+
+test "a release can't go live without a file that its script is sure to load" {
+  script = each(
+    `importScripts("b.js")`,
+    `picture.src = "/assets/Summer%20Sale.png"`,
+    `import("./b.js?v=" + version)`,
+    `var of=4,half=of/2;import("./b.js")`,
+  )
+
+  with_server(() => {
+    _ = upload("a.js", script)
+    _ = declare("r1", ["a.js"])
+    expect go_live("r1").status() == 409
+  })
+}
+
+test "a cleanup keeps the parts of a live model and a live video" {
+  with_server(() => {
+    _ = upload("shoe.gltf", `{"buffers": [{"uri": "shoe.bin"}]}`)
+    _ = upload("show.m3u8", "#EXTM3U\n#EXTINF:4,\nintro.ts\n")
+    for name in ["shoe.bin", "intro.ts"] { _ = upload(name, "part") }
+    _ = declare("r1", ["shoe.gltf", "show.m3u8"])
+    expect go_live("r1").status() == 200
+    move_clock(6h)
+    expect report_and_clean_up() == 0
+  })
+}
+
+test "a cleanup keeps a download that the live page links to" {
+  with_server(() => {
+    _ = upload("index.html", `<a href="sizes.xlsx">Sizes</a>`)
+    _ = upload("sizes.xlsx", "table")
+    _ = declare("r1", ["index.html"])
+    expect go_live("r1").status() == 200
+    move_clock(6h)
+    expect report_and_clean_up() == 0
   })
 }
