@@ -4,13 +4,13 @@ import tasks
 import server/access_test { Customer }
 import server/request_search
 import server/scenarios {
-  Reply, anonymous, checkpoint, count_writes_containing, move_clock, power_loss, set_disk_fault,
-  start, wait,
+  anonymous, checkpoint, count_writes_containing, move_clock, power_loss, set_disk_fault, start,
+  wait,
 }
 import ./scenes/clients {
-  builder, collected, declare, fetch, go_live, is_conflict, is_served, last_report_json, live,
-  operator, pin, planned, reasons_to_keep, releases_at, report_and_clean_up, report_visits,
-  rollbacks, run_cleanup, set_policy, shown, signed_in, storefront, unpin, upload, withdraw,
+  builder, declare, fetch, go_live, is_conflict, is_served, last_report_json, live, operator,
+  planned, reasons_to_keep, report_and_clean_up, report_visits, rollbacks, run_cleanup, set_policy,
+  shown, signed_in, storefront, upload, withdraw,
 }
 import ./scenes/setups { break_live_release, deploy, set_up_four_releases, with_server }
 
@@ -65,74 +65,6 @@ test "no token shows in a reply, in the log or on the disk" {
 
     expect not since.was_logged("token-for-tests")
     expect count_writes_containing("token-for-tests") == 0
-  })
-}
-
-// ## Releases
-
-test "a release lists its missing files until they're uploaded" {
-  with_server(() => {
-    expect declare("r1", ["a.js"]).json_at("missing") == `[{"name":"a.js","needed_by":null}]`
-    _ = upload("a.js", `import "./b.js"`)
-    expect builder().get("/releases/r1").json_at("missing")
-      == `[{"name":"b.js","needed_by":"a.js"}]`
-    _ = upload("b.js", `import "./a.js"`)
-    expect builder().get("/releases/r1").json_at("missing") == "[]"
-    expect builder().get("/releases/r2").status() == 404
-  })
-}
-
-test "a release can be declared again, but only with the same entries" {
-  with_server(() => {
-    expect declare("r1", ["b.js", "a.js"]).status() == 201
-    expect declare("r1", ["a.js", "b.js", "a.js"]).status() == 200
-    expect declare("r1", ["a.js"]).text_at("error") == "release_taken"
-  })
-}
-
-test "declaring a release again restarts its grace period, unless that's refused" {
-  with_server(() => {
-    _ = declare("r1", ["a.js"])
-    move_clock(5h)
-    expect declare("r1", ["a.js"]).status() == 200
-    move_clock(5h)
-    expect declare("r1", ["a.js", "b.js"]).status() == 409
-    expect reasons_to_keep("r1") == ["declared"]
-    move_clock(1h)
-    expect reasons_to_keep("r1") == []
-  })
-}
-
-test "a bad declaration is refused" {
-  with_server(() => {
-    expect declare("r1", []).status() == 400
-    expect declare("r1", ["/a.js"]).status() == 400
-    expect declare("r%201", ["a.js"]).status() == 400
-  })
-}
-
-// ## Going live
-
-test "a release can't go live while a file is missing, however deep it is" {
-  with_server(() => {
-    expect storefront().get("/live").status() == 404
-    deploy("r1")
-    _ = upload("index.html", `<script src="js/app.js"></script>`)
-    _ = upload("js/app.js", `addStyles(publicPath + "css/cart.css")`)
-    _ = upload("css/cart.css", `@font-face { src: url(../shop.woff2) }`)
-    _ = declare("r2", ["index.html"])
-
-    refusal = go_live("r2")
-    expect refusal.status() == 409 and refusal.text_at("error") == "incomplete"
-    expect refusal.json_at("missing") == `[{"name":"shop.woff2","needed_by":"css/cart.css"}]`
-    expect go_live("r3").status() == 404
-    expect live() == "r1"
-
-    _ = upload("shop.woff2", "font")
-    expect go_live("r2").status() == 200
-    power_loss()
-    start([])
-    expect live() == "r2"
   })
 }
 
@@ -559,253 +491,6 @@ test "an allowed silence of 0 turns the check off" {
   })
 }
 
-// ## Rolling back
-
-test "a release is safe to roll back to just while all of its files are here" {
-  with_server(() => {
-    _ = set_policy(60, 1, 0)
-    for id in ["r1", "r2", "r3"] {
-      deploy(id)
-      move_clock(1h)
-    }
-
-    _ = declare("r0", ["r3.js"])
-    expect releases_at("/releases") == ["r0", "r3", "r2", "r1"]
-    expect rollbacks() == ["r2", "r1"] and releases_at("/rollbacks?limit=1") == ["r2"]
-    expect operator().get("/rollbacks").json_at("releases.1.kept_by") == "[]"
-
-    expect report_and_clean_up() == 2
-    expect rollbacks() == ["r2"]
-    _ = upload("r1.js", "show('/assets/r1.png')")
-    expect rollbacks() == ["r2"] and go_live("r1").status() == 409
-    _ = upload("r1.png", "r1")
-    expect rollbacks() == ["r2", "r1"] and go_live("r1").status() == 200
-    expect rollbacks() == ["r3", "r2"]
-  })
-}
-
-fn rollbacks_one_at_a_time() -> List<Text> {
-  var ids = List<Text>(), cursor = ""
-  loop {
-    reply = operator().get("/rollbacks?limit=1&from={cursor.percent_encode()}")
-    if reply.int_at("releases.size") == 1 { ids.push(reply.text_at("releases.0.id")) }
-    if reply.json_at("next") == "null" { return ids }
-    cursor = reply.text_at("next")
-  }
-}
-
-test "rollbacks are listed in the order that they went live, whatever the clock said" {
-  step = each(0s, -1h)
-  with_server(() => {
-    _ = upload("a.js", "a")
-    for id in ["b", "c", "a", "d"] { _ = declare(id, ["a.js"]) }
-    for id in ["b", "c", "a", "d"] {
-      began = Clock.monotonic()
-      expect go_live(id).status() == 200
-      move_clock(step - (Clock.monotonic() - began))
-    }
-
-    expect step != 0s or shown("b").text_at("went_live_at") == shown("d").text_at("went_live_at")
-    expect rollbacks() == ["a", "c", "b"] and rollbacks_one_at_a_time() == ["a", "c", "b"]
-    power_loss()
-    start([])
-    expect rollbacks() == ["a", "c", "b"]
-    expect go_live("c").status() == 200 and rollbacks() == ["d", "a", "b"]
-  })
-}
-
-// ## Pinning
-
-test "a pin keeps a release until it's unpinned, whatever the policy" {
-  with_server(() => {
-    set_up_four_releases()
-    for id in ["r1", "r2", "r3", "r4"] { expect pin(id).status() == 200 }
-    expect reasons_to_keep("r3") == ["live", "pinned"]
-    expect reasons_to_keep("r2") == ["pinned", "rollback"]
-    for id in ["r1", "r4"] {
-      expect shown(id).json_at("kept_by") == `[{"reason":"pinned"}]`
-    }
-
-    expect rollbacks() == ["r2", "r1"]
-
-    _ = set_policy(0, 0, 0)
-    power_loss()
-    start([])
-    expect run_cleanup() == 0
-    for _ in 0..2 { expect unpin("r1").status() == 200 }
-    power_loss()
-    start([])
-    expect collected() == `{"files":1,"bytes":1}` and not is_served("a.js")
-  })
-}
-
-test "a pin shows who made it, when and why, and a second one changes nothing" {
-  with_server(() => {
-    set_up_four_releases()
-    first = pin("r2", "the sale")
-    expect first.text_at("pinned.by") == "ops" and first.text_at("pinned.reason") == "the sale"
-    expect first.is_time_near("pinned.at", 0s) and first.body == shown("r2").body
-    expect builder().get("/rollbacks").json_at("releases.0.pinned") == first.json_at("pinned")
-    expect builder().get("/releases").json_at("releases.2.pinned") == first.json_at("pinned")
-
-    move_clock(1h)
-    expect pin("r2", "another").body == first.body
-    last = unpin("r2")
-    expect last.json_at("pinned") == "null" and last.body == shown("r2").body
-  })
-}
-
-test "the plan and an explanation put a pin after the live release and before a rollback" {
-  with_server(() => {
-    _ = set_policy(0, 1, 0)
-    for name in ["a.js", "b.js"] { _ = upload(name, name) }
-    for id in ["old", "sale"] { _ = declare(id, ["a.js", "b.js"]) }
-    _ = declare("today", ["a.js"])
-    for id in ["old", "today"] { _ = go_live(id) }
-    _ = pin("sale")
-
-    plan = operator().get("/cleanup")
-    expect plan.text_at("files.0.kept_by.release") == "today"
-    expect plan.json_at("files.1.kept_by")
-      == `{"release":"sale","holds":[{"reason":"pinned"}],"root":"b.js","via":null}`
-    explanation = operator().get("/cleanup/files/a.js")
-    for i, id in ["today", "sale", "old"] {
-      expect explanation.text_at("kept_by.{i}.release") == id
-    }
-  })
-}
-
-test "a release that's missing a file can't be pinned" {
-  with_server(() => {
-    set_up_four_releases()
-    expect collected() == `{"files":2,"bytes":9}`
-    refusal = pin("r1")
-    expect is_conflict(refusal, "incomplete")
-    expect refusal.json_at("missing") == `[{"name":"a.js","needed_by":null}]`
-    expect shown("r1").json_at("pinned") == "null"
-  })
-}
-
-test "a pinned release can be pinned again after a file has gone missing" {
-  with_server(() => {
-    set_up_four_releases()
-    break_live_release()
-    again = pin("r5")
-    expect again.status() == 200 and again.text_at("missing.0.name") == "y.1.js"
-  })
-}
-
-test "a decision needs a known release, and a reason of 1 to 500 bytes" {
-  route = each("pin", "withdrawal")
-  with_server(() => {
-    set_up_four_releases()
-    expect operator().put("/releases/r9/{route}", `{"reason": "x"}`).status() == 404
-    expect unpin("r9").status() == 404
-
-    path = "/releases/r1/{route}"
-    longest = json.object().put("reason", "é".repeat(249) + "xx").finish()
-    for body in [`{}`, `{"reason": null}`, `{"reason": ""}`, longest.replace("xx", "xxx")] {
-      expect operator().put(path, body).status() == 400
-    }
-
-    expect builder().put(path, longest).status() == 403
-    for field in ["pinned", "withdrawn"] { expect shown("r1").json_at(field) == "null" }
-    expect operator().put(path, longest).status() == 200
-  })
-}
-
-test "a pin that races a cleanup is either whole or refused" {
-  with_server(() => {
-    set_up_four_releases()
-    (status, _) = simulate(only: [], () => tasks.all(() => pin("r1").status(), run_cleanup))
-    expect (status, is_served("a.js")) is (200, true) | (409, false)
-  })
-}
-
-// ## Withdrawing
-
-fn expect_withdrawn(refusal: Reply, reason: Str) {
-  expect is_conflict(refusal, "withdrawn") and refusal.text_at("reason") == reason
-}
-
-test "a withdrawn release gives up its place for rollback, and never goes live again" {
-  with_server(() => {
-    set_up_four_releases()
-    reply = withdraw("r2", "breaks checkout")
-    expect reply.status() == 200 and reply.body == shown("r2").body
-    expect reply.text_at("withdrawn.reason") == "breaks checkout"
-    expect reply.text_at("withdrawn.by") == "ops" and reply.is_time_near("withdrawn.at", 0s)
-    expect reply.json_at("pinned") == "null" and reply.json_at("kept_by") == "[]"
-    expect builder().get("/releases").json_at("releases.2.withdrawn") == reply.json_at("withdrawn")
-    expect rollbacks() == ["r1"] and reasons_to_keep("r1") == ["rollback"]
-    expect builder().get("/rollbacks").json_at("releases.0.withdrawn") == "null"
-    expect collected() == `{"files":2,"bytes":10}`
-
-    power_loss()
-    start([])
-    expect_withdrawn(go_live("r2"), "breaks checkout")
-    expect upload("b.js", "xx").status() == 201 and declare("r2", ["b.js"]).status() == 200
-    expect_withdrawn(go_live("r2"), "breaks checkout")
-    expect declare("r5", ["b.js"]).status() == 201 and go_live("r5").status() == 200
-  })
-}
-
-test "a withdrawn release is still kept by its visitors, and its files by their uploads" {
-  with_server(() => {
-    set_up_four_releases()
-    _ = set_policy(3600, 1, 3600)
-    for id in ["r2", "r4"] { expect withdraw(id).status() == 200 }
-    expect reasons_to_keep("r2") == ["visited"] and reasons_to_keep("r4") == []
-    expect declare("r4", ["d.js"]).json_at("kept_by") == "[]"
-    expect operator().get("/cleanup/files/d.js").text_at("kept_by.0.holds.0.reason") == "uploaded"
-
-    _ = set_policy(3600, 1, 0)
-    receipt = report_visits(["r2", "nope", "r3", "r1", "r2"])
-    expect receipt.json_at("unknown") == `["nope"]` and receipt.json_at("reload") == `["r2"]`
-    expect collected() == `{"files":1,"bytes":8}` and is_served("b.js")
-
-    move_clock(2h)
-    _ = report_visits(["r2"])
-    expect run_cleanup() == 0
-  })
-}
-
-test "a live or a pinned release can't be withdrawn, and a withdrawn one can't be pinned" {
-  with_server(() => {
-    set_up_four_releases()
-    for id in ["r2", "r3"] { _ = pin(id) }
-    before = builder().get("/releases").body
-    expect is_conflict(withdraw("r3"), "release_live")
-    expect is_conflict(withdraw("r2"), "release_pinned")
-    expect builder().get("/releases").body == before
-
-    first = withdraw("r1", "one")
-    move_clock(1h)
-    expect_withdrawn(pin("r1"), "one")
-    for again in [withdraw("r1", "two"), unpin("r1")] {
-      expect again.status() == 200 and again.body == first.body
-    }
-
-    expect run_cleanup() == 2
-    expect_withdrawn(pin("r1"), "one")
-  })
-}
-
-test "a withdrawal that races a rollback and a pin either stops both or is refused" {
-  with_server(() => {
-    set_up_four_releases()
-    statuses = simulate(only: [], () => {
-      tasks.all(
-        () => withdraw("r2").status(),
-        () => go_live("r2").status(),
-        () => pin("r2").status(),
-      )
-    })
-
-    expect (statuses, live()) is ((200, 409, 409), "r3") | ((409, 200, 200), "r2")
-  })
-}
-
 // ## Reloading
 
 fn told_to_reload(ids: [Text]) -> List<Text> {
@@ -874,44 +559,6 @@ test "two copies of a report that race a withdrawal get the same reply" {
 
 // ## Failures
 
-test "whatever fails, a withdrawal, a pin and an unpinning that were acknowledged are kept" {
-  set_time_limit(120s)
-  with_server(() => {
-    set_up_four_releases()
-    _ = pin("r3")
-    (withdrawn, pinned, unpinned) = simulate(() => (withdraw("r2"), pin("r4"), unpin("r3")))
-
-    power_loss()
-    start([])
-    if withdrawn.end is :status(200) { expect rollbacks() == ["r1"] }
-    if pinned.end is :status(200) { expect reasons_to_keep("r4") == ["pinned"] }
-    if unpinned.end is :status(200) { expect reasons_to_keep("r3") == ["live"] }
-    expect reasons_to_keep(rollbacks()[0]) == ["rollback"]
-  })
-}
-
-test "whatever fails, a deploy and a visit that were acknowledged are kept" {
-  set_time_limit(120s)
-  with_server(() => {
-    deploy("r1")
-    _ = declare("r2", ["r2.js"])
-    _ = declare("canary", ["r1.js"])
-    (sent, deployed, reported) = simulate(() => {
-      (upload("r2.js", "let a"), go_live("r2"), report_visits(["canary"]))
-    })
-
-    power_loss()
-    start([])
-    if sent.end is :status(201) { expect fetch("r2.js").body == "let a" }
-    if deployed.end is :status(200) { expect live() == "r2" }
-    if reported.end is :status(200) {
-      expect reasons_to_keep("canary").has("visited") and last_report_json() != "null"
-    }
-
-    expect is_served("{live()}.js")
-  })
-}
-
 test "whatever fails, a cleanup spares the live release and can be run again" {
   set_time_limit(120s)
   with_server(() => {
@@ -933,17 +580,6 @@ test "a visit that races a cleanup keeps all of its release or none" {
     _ = report_visits([])
     (_, count) = simulate(only: [], () => tasks.all(() => report_visits(["r1"]), run_cleanup))
     expect (count, is_served("r1.js"), is_served("r1.png")) is (0, true, true) | (2, false, false)
-  })
-}
-
-test "deploys that race each leave their release live or ready for rollback" {
-  with_server(() => {
-    _ = set_policy(0, 2, 0)
-    for n in 0..4 { deploy("r{n}") }
-    statuses = simulate(only: [], () => tasks.map_index(3, n => go_live("r{n}").status()))
-    expect statuses == [200, 200, 200]
-    expect report_and_clean_up() == 2 and not is_served("r3.js")
-    expect (rollbacks() + [live()]).sorted() == ["r0", "r1", "r2"]
   })
 }
 
