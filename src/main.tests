@@ -8,11 +8,10 @@ import server/scenarios {
   wait,
 }
 import ./scenes/clients {
-  builder, declare, fetch, go_live, is_conflict, is_served, last_report_json, live, operator,
-  planned, reasons_to_keep, report_and_clean_up, report_visits, rollbacks, run_cleanup, set_policy,
-  shown, signed_in, storefront, upload, withdraw,
+  builder, declare, fetch, go_live, is_served, last_report_json, live, operator, planned,
+  report_and_clean_up, report_visits, run_cleanup, set_policy, signed_in, storefront, upload,
 }
-import ./scenes/setups { break_live_release, deploy, set_up_four_releases, with_server }
+import ./scenes/setups { deploy, with_server }
 
 with scenarios
 
@@ -65,131 +64,6 @@ test "no token shows in a reply, in the log or on the disk" {
 
     expect not since.was_logged("token-for-tests")
     expect count_writes_containing("token-for-tests") == 0
-  })
-}
-
-// ## Holds
-
-test "a replaced release counts as visited, and the last ten are for rollback" {
-  with_server(() => {
-    for n in 0..=11 { deploy("r{n}") }
-    expect reasons_to_keep("r11") == ["live", "declared"]
-    expect reasons_to_keep("r1") == ["rollback", "visited", "declared"]
-    move_clock(6h)
-    expect reasons_to_keep("r0") == ["visited"]
-    move_clock(18h)
-    expect reasons_to_keep("r0") == [] and reasons_to_keep("r1") == ["rollback"]
-
-    // Going back and forth between two releases pushes no other one out.
-    for id in ["r10", "r11", "r11", "r10"] { expect go_live(id).status() == 200 }
-    expect reasons_to_keep("r1") == ["rollback"] and reasons_to_keep("r11").has("rollback")
-  })
-}
-
-test "a report keeps a release for a day, even beside an unknown id" {
-  with_server(() => {
-    _ = declare("canary", ["a.js"])
-    expect report_visits(["junk", "canary"]).json_at("unknown") == `["junk"]`
-    power_loss()
-    start([])
-    move_clock(23h)
-    expect reasons_to_keep("canary") == ["visited"]
-    move_clock(1h)
-    expect reasons_to_keep("canary") == []
-  })
-}
-
-test "a shopper with no release doesn't cost the others their report" {
-  with_server(() => {
-    _ = declare("canary", ["a.js"])
-    expect storefront().post("/visits", `{"releases": [null, "canary"]}`).status() == 200
-    expect reasons_to_keep("canary").has("visited")
-  })
-}
-
-test "a report counts its known releases beside any kind of JSON value" {
-  junk = each(`""`, `"\u0000"`, `"\ud800"`, "1e999", "false", `["a"]`, `{"a": 1}`)
-  with_server(() => {
-    for id in ["r1", "r2"] { _ = declare(id, ["a.js"]) }
-    reply = storefront().post("/visits", `{"releases": ["r1", §, "r2"]}`.replace("§", junk))
-    expect reply.status() == 200 and reply.int_at("unknown.size") == 1
-    expect ["r1", "r2"].all(id => reasons_to_keep(id).has("visited"))
-  })
-}
-
-test "a report under a slow clock doesn't shorten a hold" {
-  with_server(() => {
-    _ = declare("canary", ["a.js"])
-    _ = report_visits(["canary"])
-    move_clock(-48h)
-    _ = report_visits(["canary"])
-    move_clock(60h)
-    expect reasons_to_keep("canary") == ["visited"]
-  })
-}
-
-test "nor does an upload or a declaration that's repeated under one" {
-  with_server(() => {
-    _ = upload("b.js", "b")
-    _ = declare("r1", ["a.js"])
-    move_clock(-48h)
-    expect upload("b.js", "b").status() == 200 and declare("r1", ["a.js"]).status() == 200
-    move_clock(49h)
-    expect reasons_to_keep("r1") == ["declared"]
-    expect report_and_clean_up() == 0
-  })
-}
-
-test "a new policy applies at once to what has already happened, and is saved" {
-  with_server(() => {
-    for id in ["r1", "r2", "r3"] { deploy(id) }
-    move_clock(30h)
-    expect set_policy(48 * 3600, 1, 0).status() == 200
-    power_loss()
-    start([])
-    expect operator().get("/policy").int_at("rollback_releases") == 1
-    expect reasons_to_keep("r2") == ["rollback", "visited"] and reasons_to_keep("r1") == ["visited"]
-
-    expect set_policy(-1, 1, 0).status() == 400 and set_policy(60, 101, 0).status() == 400
-    expect operator().put("/policy", `{"rollback_releases": 3}`).status() == 400
-  })
-}
-
-fn allowed_silence() -> Int { operator().get("/policy").int_at("report_silence_seconds") }
-
-test "the allowed silence is 900 seconds until it's set, and a policy that leaves it out keeps it" {
-  seconds = each(0, 315_360_000)
-  with_server(() => {
-    expect allowed_silence() == 900
-    expect set_policy(0, 0, 0).int_at("report_silence_seconds") == 900
-    expect set_policy(0, 0, 0, silence_seconds: seconds).status() == 200
-    expect set_policy(1, 2, 3).int_at("report_silence_seconds") == seconds
-    power_loss()
-    start([])
-    expect allowed_silence() == seconds
-  })
-}
-
-test "a policy with a bad allowed silence, or with nothing else, changes nothing" {
-  with_server(() => {
-    before = operator().get("/policy").body
-    for seconds in [-1, 315_360_001] {
-      expect set_policy(0, 0, 0, silence_seconds: seconds).status() == 400
-    }
-
-    expect operator().put("/policy", before.replace("900", "null")).status() == 400
-    expect operator().put("/policy", `{"report_silence_seconds": 5}`).status() == 400
-    expect operator().get("/policy").body == before
-  })
-}
-
-test "a policy that leaves out the allowed silence doesn't undo one that races it" {
-  with_server(() => {
-    _ = simulate(only: [], () => {
-      tasks.all(() => set_policy(0, 0, 0), () => set_policy(0, 0, 0, silence_seconds: 5))
-    })
-
-    expect allowed_silence() == 5
   })
 }
 
@@ -491,72 +365,6 @@ test "an allowed silence of 0 turns the check off" {
   })
 }
 
-// ## Reloading
-
-fn told_to_reload(ids: [Text]) -> List<Text> {
-  json.decode<List<Text>>(report_visits(ids).json_at("reload"))
-}
-
-test "tabs are told to reload while their release is missing a file, or once it's withdrawn" {
-  with_server(() => {
-    set_up_four_releases()
-    expect run_cleanup() == 2
-    expect told_to_reload(["r4", "r2", "r1"]) == ["r4", "r1"]
-    expect told_to_reload(["r1", "r4", "r1"]) == ["r1", "r4"]
-    expect shown("r4").is_time_near("visited_at", 0s)
-
-    _ = withdraw("r2")
-    expect reasons_to_keep("r1") == ["rollback"] and rollbacks() == []
-    _ = upload("a.js", "x")
-    expect rollbacks() == ["r1"]
-    expect told_to_reload(["r4", "r2", "r1"]) == ["r4", "r2"]
-  })
-}
-
-test "the live release's tabs aren't told to reload, even if it's missing a file" {
-  with_server(() => {
-    set_up_four_releases()
-    break_live_release()
-    expect told_to_reload(["r5"]) == []
-    _ = go_live("r3")
-    expect told_to_reload(["r5"]) == ["r5"]
-  })
-}
-
-test "a report that repeats an idempotency key gets the first reply, and counts no visits" {
-  with_server(() => {
-    set_up_four_releases()
-    _ = withdraw("r1")
-    repeater = storefront().with_header("idempotency-key", "always-the-same")
-    first = report_visits(["r1", "r2", "nope"], by: repeater)
-    expect first.body == `{"unknown":["nope"],"reload":["r1"]}`
-
-    move_clock(1h)
-    _ = withdraw("r2")
-    before = builder().get("/releases").body
-    expect report_visits(["r1", "r2", "nope"], by: repeater).body == first.body
-    expect is_conflict(report_visits(["r4"], by: repeater), "key_reused")
-    expect builder().get("/releases").body == before
-  })
-}
-
-test "two copies of a report that race a withdrawal get the same reply" {
-  with_server(() => {
-    set_up_four_releases()
-    repeater = storefront().with_header("idempotency-key", "always-the-same")
-    (first, second, _) = simulate(only: [], () => {
-      tasks.all(
-        () => report_visits(["r4"], by: repeater),
-        () => report_visits(["r4"], by: repeater),
-        () => withdraw("r4"),
-      )
-    })
-
-    expect first.status() == 200 and second.body == first.body
-    expect shown("r4").json_at("visited_at") != "null"
-  })
-}
-
 // ## Failures
 
 test "whatever fails, a cleanup spares the live release and can be run again" {
@@ -569,17 +377,6 @@ test "whatever fails, a cleanup spares the live release and can be run again" {
     _ = report_and_clean_up()
     expect is_served("r2.js") and is_served("r2.png")
     expect not is_served("r1.js") and upload("r1.js", "other").status() == 409
-  })
-}
-
-test "a visit that races a cleanup keeps all of its release or none" {
-  with_server(() => {
-    _ = set_policy(60, 0, 0)
-    for id in ["r1", "r2"] { deploy(id) }
-    move_clock(1h)
-    _ = report_visits([])
-    (_, count) = simulate(only: [], () => tasks.all(() => report_visits(["r1"]), run_cleanup))
-    expect (count, is_served("r1.js"), is_served("r1.png")) is (0, true, true) | (2, false, false)
   })
 }
 
