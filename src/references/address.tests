@@ -40,6 +40,6 @@ test "some URLs name no file of the store" {
     is none
 }
 
-test "any text can be resolved" (reference: Text) {
+test "any text can be resolved as a URL" (reference: Text) {
   if resolved(reference) is some(address) { expect address.path.starts_with("/") }
 }

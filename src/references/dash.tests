@@ -176,7 +176,7 @@ test "a manifest that yields too many URLs is refused, even if they name no more
   expect found(video(template, "mediaPresentationDuration='P9999D'")) fails TooManyReferences {}
 }
 
-test "any text can be scanned" (text: Text, a: u64, b: u64) {
+test "any text can be scanned as a DASH manifest" (text: Text, a: u64, b: u64) {
   attributes = "duration='{a}' timescale='{b}' presentationTimeOffset='{a}' endNumber='9'"
   _ = found(
     video("<BaseURL>{text}</BaseURL><SegmentTemplate {attributes} media='$Time%{b}d${text}'/>")

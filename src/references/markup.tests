@@ -36,7 +36,7 @@ test "every way that a page loads a file is needed" {
   expect found(source).needs == ["b.png"]
 }
 
-test "so is every way that an SVG does" {
+test "every way that an SVG loads a file is needed" {
   element = each(
     `<image href="b.png"/>`,
     `<svg:image href="b.png"/>`,
@@ -97,7 +97,9 @@ test "a link to a file is a mention" {
   expect found(`<a href="size guide.pdf">`).mentions == ["guide.pdf", "size guide.pdf"]
 }
 
-test "any text can be scanned" (text: Text) { _ = found("<img srcset='{text}'><style>{text}") }
+test "any text can be scanned as a page" (text: Text) {
+  _ = found("<img srcset='{text}'><style>{text}")
+}
 
 fn quoted(text: Str) -> Text { "\"{text.replace("&", "&amp;").replace(`"`, "&quot;")}\"" }
 
@@ -123,7 +125,7 @@ test "a frame starts with its page's base, and a base of its own stays inside it
   expect found("<base href=p/>{frames}<img src=c.png>").needs == ["p/a.png", "p/c.png", "p/f/b.png"]
 }
 
-test "nothing is needed for a placeholder in such code, or for code in any other attribute" {
+test "nothing is needed for a placeholder in a handler or a frame, or for code in other attributes" {
   source = each(
     `<button onclick="import('./{{lang}}.js')">`,
     `<iframe srcdoc="<style>a{b:url(${picture})}</style>"></iframe>`,

@@ -35,7 +35,7 @@ test "a style sheet's first import is needed, whatever it begins with" {
   expect found("a.css", "{mark}{opening}{rule}").needs == ["d.css"]
 }
 
-test "so is a script's" {
+test "a script's first import is needed, whatever it begins with" {
   mark = each("", "\u{feff}")
   opening = each("", "#!/bin/run `\n", "// a\r", "// a\u{2028}", "// a\u{2029}", "f();\u{feff}")
   space = each("", " ", "\u{b}", "\u{a0}", "\u{feff}", "/**/", "//\r")
@@ -43,7 +43,7 @@ test "so is a script's" {
   expect found("a.js", "{mark}{opening}{statement}").needs == ["d.js"]
 }
 
-test "so is the first URL of any other file" {
+test "the first URL of a page, an SVG or a web manifest is needed, whatever the file begins with" {
   mark = each("", "\u{feff}")
   (name, text) = each(
     ("a.html", "<img src=d>"),
@@ -160,7 +160,7 @@ test "a needed URL adds its own file to what the rest of the text refers to, and
   }
 }
 
-test "so does one that's a whole string, or has escapes" {
+test "a needed URL that's a whole string, or has escapes, refers to just its own file" {
   (file, source) = each(
     ("a.js", `show("/assets/v3/red%20b.png")`),
     ("a.json", `["\/assets\/v3\/red%20\u0062.png"]`),

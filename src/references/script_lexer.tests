@@ -33,9 +33,11 @@ test "code inside a template is read, and its text isn't" {
     == ["a", "b", "c", "d"]
 }
 
-test "escapes are decoded" {
+test "the escapes in a script's strings are decoded" {
   expect strings_in(`"\x41\u0042\u{43}\/\"\ud83d\ude00" '\'\\'`) == [`ABC/"😀`, `'\`]
   expect strings_in("'a\\\r\nb' '\\ud800'") == ["ab", "\u{fffd}"]
 }
 
-test "any text can be split" (source: Text) { _ = strings_in("{source}'\\u{source}`$\{{source}") }
+test "any text can be split into a script's tokens" (source: Text) {
+  _ = strings_in("{source}'\\u{source}`$\{{source}")
+}

@@ -6,7 +6,7 @@ fn found(css: Str) -> References {
   finder.references()
 }
 
-test "every way of writing a URL is needed" {
+test "every way of writing a URL in CSS is needed" {
   css = each(
     `p{background:url(b.png)}`,
     `p { background: URL( "b.png" ) }`,
@@ -29,12 +29,12 @@ test "every way of writing a URL is needed" {
   expect found(css).needs == ["b.png"]
 }
 
-test "any one space or line break ends an escape" {
+test "any one space or line break ends a CSS escape" {
   space = each(" ", "\t", "\n", "\r", "\r\n", "\u{c}")
   expect found("@import '\\62{space}.css';").needs == ["b.css"]
 }
 
-test "comments, strings and other sites aren't needed" {
+test "a URL in a CSS comment or string, or on another site, isn't needed" {
   css = each(
     `/* url(b.png) */`,
     `p::after { content: "url(b.png)" }`,
@@ -57,4 +57,4 @@ test "a URL may have brackets and a comment's marks in it" {
     == ["a/*b).png", "c (1).png"]
 }
 
-test "any text can be scanned" (css: Text) { _ = found("{css}url({css}'\\{css}") }
+test "any text can be scanned as CSS" (css: Text) { _ = found("{css}url({css}'\\{css}") }

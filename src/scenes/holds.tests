@@ -38,7 +38,7 @@ test "a report under a slow clock doesn't shorten a hold" {
   })
 }
 
-test "nor does an upload or a declaration that's repeated under one" {
+test "an upload or a declaration that's repeated under a slow clock doesn't shorten a hold" {
   with_server(() => {
     _ = upload("b.js", "b")
     _ = declare("r1", ["a.js"])

@@ -351,7 +351,7 @@ test "the server agrees with a plain model" (steps: Steps) {
 }
 
 // Few generated runs make enough deploys to fill the rollback list by themselves.
-test "it also agrees once every release has been live" (steps: Steps) {
+test "the server agrees with a plain model once every release has been live" (steps: Steps) {
   set_time_limit(120s)
   compare(Version.all.map(version => Step.deploy(version)) + steps)
 }

@@ -39,7 +39,7 @@ test "an old file with a name like a needed one neither blocks a deploy nor is k
   })
 }
 
-test "a second string that names it is still a mention" {
+test "a string with the same name as an import is still tried from the folders above" {
   with_no_holds(() => {
     for name in ["util.js", "v3/util.js"] { store(name) }
     deploy_entry("v3/app.js", `import "./util.js";load("util.js")`)
