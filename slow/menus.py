@@ -8,7 +8,7 @@ from concurrent.futures import ThreadPoolExecutor
 
 sys.dont_write_bytecode = True
 sys.path.insert(0, os.path.join(os.path.dirname(os.path.abspath(__file__)), "..", "test"))
-from server import STOREFRONT_TOKEN, ask, call, menu, set_policy, start, upload_pages
+from server import STOREFRONT_TOKEN, ask, call, menu, running_server, set_policy, upload_pages
 
 MAX_SECONDS = 10
 
@@ -57,10 +57,6 @@ for case in [collect_many_pictures, collect_among_many_releases, deploy_a_large_
     print(case.__name__, flush=True)
     with tempfile.TemporaryDirectory() as folder:
         os.chdir(folder)
-        server = start()
-        try:
+        with running_server():
             set_policy(86_400, 10)
             case()
-        finally:
-            server.kill()
-            server.wait()

@@ -2,7 +2,7 @@
 """Runs the largest files and a large release through each route of the built server."""
 import hashlib, json, os, statistics, time
 from concurrent.futures import ThreadPoolExecutor
-from server import MAX_FILE_BYTES, STOREFRONT_TOKEN, ask, call, largest_texts, offer, start, timed
+from server import MAX_FILE_BYTES, STOREFRONT_TOKEN, ask, call, largest_texts, offer, running_server, timed
 
 FILES = int(os.environ.get("FILES", 6000))  # more than one batch of a cleanup
 MAX_DECLARATION_BYTES = 8 << 20
@@ -106,8 +106,7 @@ def pin_and_withdraw_largest_releases():
         assert ask("PUT", f"/releases/{release}/withdrawal", reason)["withdrawn"]
 
 
-server = start()
-try:
+with running_server():
     large_files = upload_largest_files() + upload_largest_videos()
     for release in ["r1", "r2"]:
         upload_ring(release)
@@ -121,9 +120,7 @@ try:
     assert ask("POST", "/cleanup", status=409)["error"] == "storefronts_silent"
     ask("POST", "/visits", {"releases": ["r2"] * 10_000}, token=STOREFRONT_TOKEN)
 
-    server.kill()
-    server.wait()
-    server = start()
+with running_server():
     assert [release["id"] for release in ask("GET", "/rollbacks")["releases"]] == ["r1"]
     assert len(ask("GET", f"/cleanup/files/r2/{FILES - 1}.js")["kept_by"][0]["path"]) == FILES
     assert ask("GET", "/cleanup?limit=10000")["collect"]["files"] == 0
@@ -135,6 +132,3 @@ try:
     assert ask("POST", "/cleanup")["collected"] == planned
     assert ask("GET", "/releases/r2")["missing"] == [] and ask("GET", "/rollbacks")["releases"] == []
     call("GET", "/assets/big.mp4", status=410)
-finally:
-    server.kill()
-    server.wait()

@@ -2,7 +2,7 @@
 """Sends the largest files to the built server by their hashes."""
 import os
 from concurrent.futures import ThreadPoolExecutor
-from server import MAX_FILE_BYTES, ask, call, largest_texts, offer, start, timed
+from server import MAX_FILE_BYTES, ask, call, largest_texts, offer, running_server, timed
 
 
 def reuse_largest_texts():
@@ -22,19 +22,13 @@ def reuse_at_once(names, contents, status):
         list(builders.map(lambda body: call("POST", "/reuse", body, status), offers))
 
 
-server = start()
-try:
+with running_server():
     reuse_largest_texts()
     video = os.urandom(MAX_FILE_BYTES)
     call("PUT", "/assets/big.mp4", video, 201)
     copies = [f"copy{n}.mp4" for n in range(8)]
     reuse_at_once(copies, video, 201)
 
-    server.kill()
-    server.wait()
-    server = start(STET_MEMORY="1G")
+with running_server(STET_MEMORY="1G"):
     assert all(call("GET", f"/assets/{name}") == video for name in copies)
     reuse_at_once(["big.mp4"] * 64, video, 200)  # twice what its memory holds
-finally:
-    server.kill()
-    server.wait()

@@ -1,7 +1,7 @@
 #!/usr/bin/env python3
 """Checks that no route takes much longer to follow a menu's mentions than to follow as many needs."""
 import itertools, time
-from server import call, menu, set_policy, start, upload_pages
+from server import call, menu, running_server, set_policy, upload_pages
 
 PAGES = 3000
 counter = itertools.count()
@@ -45,15 +45,11 @@ def time_every_search(release, contents):
 
 
 def in_new_store(release, contents, needed_names):
-    server = start(DATA=release)
-    try:
+    with running_server(DATA=release):
         set_policy(0, 0)
         for name in needed_names:
             call("PUT", f"/assets/{name}", "x", 201)
         return time_every_search(release, contents)
-    finally:
-        server.kill()
-        server.wait()
 
 
 pictures = [f"category/{n}.png" for n in range(200)]

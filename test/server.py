@@ -1,5 +1,5 @@
 """Starts and calls the built server, and makes the largest files, for the scripts beside this."""
-import hashlib, http.client, json, os, subprocess, time
+import contextlib, hashlib, http.client, json, os, subprocess, time
 from concurrent.futures import ThreadPoolExecutor
 
 PORT = int(os.environ["PORT"])
@@ -31,7 +31,19 @@ def ask(method, path, body=None, status=200, token=TOKEN):
     return json.loads(timed(method, path, body, status, token))
 
 
-def start(DATA="data", **more_settings):
+def wait_until_ready():
+    for _ in range(600):
+        try:
+            call("GET", "/healthz")
+            return
+        except ConnectionError:
+            time.sleep(0.1)
+    raise SystemExit("the server didn't start")
+
+
+@contextlib.contextmanager
+def running_server(DATA="data", **more_settings):
+    """Runs the server for a `with` block. It's then killed, so the next start is as after a crash."""
     settings = more_settings | {
         "DATA": DATA,
         "STOREFRONT_TOKENS": f"storefront:{STOREFRONT_TOKEN}",
@@ -40,14 +52,12 @@ def start(DATA="data", **more_settings):
     }
     with open("server.log", "a") as log:
         server = subprocess.Popen([os.environ["PROGRAM"]], env=os.environ | settings, stdout=log, stderr=log)
-    for _ in range(600):
-        try:
-            call("GET", "/healthz")
-            return server
-        except ConnectionError:
-            time.sleep(0.1)
-    server.kill()
-    raise SystemExit("the server didn't start")
+    try:
+        wait_until_ready()
+        yield
+    finally:
+        server.kill()
+        server.wait()
 
 
 def filled(part, end, start=b""):
