@@ -7,7 +7,7 @@ import ./clients {
   reasons_to_keep, report_visits, rollbacks, run_cleanup, set_policy, shown, unpin, upload,
   withdraw,
 }
-import ./setups { break_live_release, set_up_four_releases, with_server }
+import ./setups { break_live_release, deploy, set_up_four_releases, with_no_holds, with_server }
 
 with scenarios
 
@@ -108,6 +108,16 @@ test "a decision needs a known release, and a reason of 1 to 500 bytes" {
     expect builder().put(path, longest).status() == 403
     for field in ["pinned", "withdrawn"] { expect shown("r1").json_at(field) == "null" }
     expect operator().put(path, longest).status() == 200
+  })
+}
+
+test "an empty reason gets 400, even if the release is unknown or already pinned" {
+  with_no_holds(() => {
+    expect pin("nope", "").status() == 400 and withdraw("nope", "").status() == 400
+
+    deploy("r1")
+    expect pin("r1", "good").status() == 200 and pin("r1", "").status() == 400
+    expect shown("r1").text_at("pinned.reason") == "good"
   })
 }
 

@@ -1,8 +1,8 @@
 // Uploading files, and serving them.
 import tasks
 import server/scenarios { anonymous, power_loss, start }
-import ./clients { builder, fetch, upload }
-import ./setups { with_server }
+import ./clients { builder, fetch, hash_of, run_cleanup, upload }
+import ./setups { with_no_holds, with_server }
 
 with scenarios
 
@@ -47,6 +47,34 @@ test "a file is served with its type, to any site, and can be cached for good" {
 
     cached = anonymous().with_header("if-none-match", "\"{sha256}\"")
     expect cached.get("/assets/a.js").status() == 304
+  })
+}
+
+test "a HEAD gives a file's size and etag, and a range past its end is refused" {
+  with_no_holds(() => {
+    _ = upload("a.png", "abc")
+    head = anonymous().call("HEAD", "/assets/a.png", "")
+    expect head.status() == 200 and head.body == "" and head.header("content-length") == "3"
+    expect head.header("etag") == "\"{hash_of("abc")}\""
+    expect anonymous().with_header("range", "bytes=5-9").get("/assets/a.png").status() == 416
+  })
+}
+
+test "a file that was cleaned up gets 410, even for a caller who has its etag" {
+  with_no_holds(() => {
+    _ = upload("a.png", "abc")
+    cached = anonymous().with_header("if-none-match", fetch("a.png").header("etag"))
+    expect run_cleanup() == 1
+    expect cached.get("/assets/a.png").status() == 410
+  })
+}
+
+test "an SVG or an XML file is served in a sandbox" {
+  with_no_holds(() => {
+    for (name, contents) in [("a.svg", "<svg/>"), ("a.xml", "<a/>")] {
+      _ = upload(name, contents)
+      expect fetch(name).header("content-security-policy").contains("sandbox")
+    }
   })
 }
 

@@ -5,7 +5,7 @@ import ./clients {
   builder, declare, fetch, go_live, is_served, last_report_json, live, operator, reasons_to_keep,
   releases_at, report_and_clean_up, report_visits, rollbacks, set_policy, shown, storefront, upload,
 }
-import ./setups { deploy, with_server }
+import ./setups { deploy, with_no_holds, with_server }
 
 with scenarios
 
@@ -49,6 +49,16 @@ test "a bad declaration is refused" {
     expect declare("r1", []).status() == 400
     expect declare("r1", ["/a.js"]).status() == 400
     expect declare("r%201", ["a.js"]).status() == 400
+  })
+}
+
+test "a release's id may have up to 128 letters, digits and -._+:" {
+  with_no_holds(() => {
+    for id in ["a".repeat(128), "v1.2_rc-3+b:4"] {
+      expect declare(id, ["a.js"]).status() == 201 and shown(id).text_at("id") == id
+    }
+
+    expect declare("a".repeat(129), ["a.js"]).status() == 400
   })
 }
 

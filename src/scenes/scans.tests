@@ -47,6 +47,17 @@ test "a string with the same name as an import is still tried from the folders a
   })
 }
 
+test "a path in a needed URL's query isn't needed, but a cleanup keeps its file" {
+  page = `<iframe src="viewer.html?file=guide.pdf"></iframe>`
+  with_no_holds(() => {
+    for name in ["viewer.html", "guide.pdf", "other.pdf"] { store(name, "abc") }
+    expect upload("a.html", page).json_at("needs") == `["viewer.html"]`
+    _ = declare("r", ["a.html"])
+    expect go_live("r").status() == 200
+    expect run_cleanup() == 1 and fetch("other.pdf").status() == 410
+  })
+}
+
 // Expects the release to go live once it has just these files, and a cleanup to keep them.
 fn expect_to_need(names: [Str]) {
   refusal = go_live("r")

@@ -6,7 +6,7 @@ import ./clients {
   builder, declare, go_live, is_conflict, is_served, reasons_to_keep, report_visits, rollbacks,
   run_cleanup, set_policy, shown, storefront, upload, withdraw,
 }
-import ./setups { break_live_release, deploy, set_up_four_releases, with_server }
+import ./setups { break_live_release, deploy, set_up_four_releases, with_no_holds, with_server }
 
 with scenarios
 
@@ -40,6 +40,16 @@ test "a report counts its known releases beside any kind of JSON value" {
     reply = storefront().post("/visits", `{"releases": ["r1", §, "r2"]}`.replace("§", junk))
     expect reply.status() == 200 and reply.int_at("unknown.size") == 1
     expect ["r1", "r2"].all(id => reasons_to_keep(id).has("visited"))
+  })
+}
+
+test "a number in a report stands for the release whose id is written that way" {
+  with_no_holds(() => {
+    _ = upload("a.js", "a")
+    _ = declare("7", ["a.js"])
+    reply = storefront().post("/visits", `{"releases":[7,8]}`)
+    expect reply.status() == 200 and reply.body == `{"unknown":["8"],"reload":[]}`
+    expect shown("7").is_time_near("visited_at", 0s)
   })
 }
 
