@@ -120,7 +120,7 @@ A file's extension decides its type and how it's scanned.
   - Inside a longer text: a name with over 24 spaces and unusual marks, or one with any of those and no extension. If the extension isn't listed, a name that has such marks, or whose extension starts with a digit, needs a folder too. A mark that isn't ASCII, such as a curly quote, is taken as part of a name that it touches.
 
 ## What's proved, and what isn't
-A release *reaches* its entries, the files that they refer to, and so on. A *hold* is a reason to keep a release or an upload, such as a recent visit. The *rollback history* is the store's record of earlier live releases, whose first `rollback_releases` have a `rollback` hold. It isn't what `GET /rollbacks` lists, which also depends on the files that are left.
+A release *reaches* its entries, the files that they refer to, and so on. A *hold* is a reason to keep a release or an upload, such as a recent visit. The *replaced releases* are the store's record of earlier live releases, whose first `rollback_releases` have a `rollback` hold. They aren't what `GET /rollbacks` lists, which also depends on the files that are left.
 
 All of the proofs have these limits:
 - **Finding references is only tested.** The proofs follow those that were recorded at uploads, and leave out a mention of a name that was never uploaded. If a scan misses a reference, a release can go live without that file, and a cleanup can take it.
@@ -137,10 +137,10 @@ Proved for every change that any route can make, and also checked as each is sav
 - The time of the last report is only set with a storefront's token, and only to the present. No other caller's change ends a silence, except a new policy. A clock that's set back can.
 - A release's entries never change.
 - The time of a visit, a declaration or a stored file's upload is never forgotten or moved back, and is only ever set to the present.
-- A withdrawal is never changed or undone, and a withdrawn release is never live, pinned or in the rollback history.
+- A withdrawal is never changed or undone, and a withdrawn release is never live, pinned or among the replaced releases.
 - A pin is never edited. It can only be removed, by a change that leaves the release's times and withdrawal as they were.
 - A deploy gives the incoming release a number above the last one that was given. Once any have been given, nothing else changes a release's number. That `GET /rollbacks` follows those numbers is only tested.
-- Only a deploy changes the rollback history, except to take out a withdrawn release. The outgoing release goes first and counts as visited, the incoming one is taken out, and the others keep their order, up to 100 in all.
+- Only a deploy changes the replaced releases, except to take out a withdrawn release. The outgoing release goes first and counts as visited, the incoming one is taken out, and the others keep their order, up to 100 in all.
 
 Also proved for every change, unless it changes the policy: no release or upload stops being held sooner than it would have. There are three exceptions:
 - Deploying a release that has no `rollback` hold can end the oldest such hold. If `rollback_releases` is 0, it's the outgoing release that loses its hold.
@@ -152,7 +152,7 @@ Proved of the functions that decide:
 - Looking up a hash for a reuse says that the name is taken just if its hash differs. Otherwise, once older files have been indexed, it finds bytes just if a stored file has that hash, and they have that hash.
 - An upload that's accepted, whether its bytes were sent or found, leaves its name with those bytes. It changes no other file's bytes, references or time of upload.
 - An upload or a declaration that's accepted starts its grace period, or starts it again. A withdrawn release has none.
-- A declared release can be withdrawn just if it isn't live or pinned. That only marks it and takes it out of the rollback history. Its visitors keep its files for as long as they would have.
+- A declared release can be withdrawn just if it isn't live or pinned. That only marks it and takes it out of the replaced releases. Its visitors keep its files for as long as they would have.
 - A declared release can be pinned just if it isn't withdrawn, and has all of its files or is already pinned. All that it reaches is then kept for as long as it's pinned. Pinning and unpinning change nothing but the pin.
 - A withdrawal or a pin that's refused or repeated changes nothing.
 - A reported release is to `reload` just if it's known, isn't live, and is withdrawn or missing a file.
@@ -175,7 +175,7 @@ Only tested:
 - The other replies: which refusal is given, the order of holds, the pages and order of `GET /rollbacks`, that `reload` is in order with no repeats, and the plan's totals, pages and explanations.
 - Roles, that tokens don't leak, races, and surviving crashes and bad disks.
 
-src/references/paths.tests hides generated names in each kind of file, the tests beside it draw loaders' arguments, models and DASH manifests, src/model.tests compares the server with a plain model, and the scripts in test/ run the largest inputs through the built program.
+src/references/paths.tests hides generated names in each kind of file, the tests beside it draw loaders' arguments, models and DASH manifests, src/scenes/model.tests compares the server with a plain model, and the scripts in test/ run the largest inputs through the built program.
 
 ## Size
 With 100,000 files in a release, a deploy takes about a second, the plan one or two, and collecting as many again 20 s. Uploading 32 MiB of text takes about a second, or up to five if it's one long string that's full of paths. Reusing a file takes about as long as uploading it from the same machine, which for a small one is under a millisecond with 100,000 stored. Reuses take turns once they have 80 MiB in hand between them. Indexing 100,000 older files adds about a second to one start. Listing rollbacks takes about 0.2 s for each such release. A report of 30 releases with 2,000 files each takes about 0.25 s, and less if they share files. Other writes wait for a deploy, a withdrawal, a pin, an unpinning and each batch of a cleanup, but not for a report's `reload`. A file is read whole even for a range, a HEAD or a 304, and 64 callers who do that to a 32 MiB file delay other shoppers by a second, so put a CDN in front. A cleanup needs memory too: if that has run out and it gets 503, raise `STET_MEMORY`.

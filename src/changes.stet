@@ -206,7 +206,7 @@ pub fn State.go_live(edit self, id: Str, now: Moment) -> Deploy {
   :done
 }
 
-// Numbers the live release and the rollback list, if they're from before there were numbers. Any
+// Numbers the live release and the replaced ones, if they're from before there were numbers. Any
 // release that has dropped off that list went live before all of them.
 fn State.number_old_deploys(edit self) {
   live = @live else return

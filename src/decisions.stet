@@ -10,7 +10,7 @@ pub fn State.withdraw(edit self, id: Str, decision: Decision) -> Withdrawal {
     == ((old self).is_withdrawn(id)
       or ((old @releases).has(id) and @live != id and not (old self).is_pinned(id)))
 
-  // It changes nothing but this one field of the release, and the rollback list.
+  // It changes nothing but this one field of the release, and the replaced releases.
   claim if result is :done
       and (old @releases).row(id) is some(earlier)
       and earlier.withdrawn is none {

@@ -65,8 +65,9 @@ pub type State {
 
   pub readonly live: Text? = none,
 
-  // The other releases that have been live, most recent first, and as many as a policy can keep.
-  // One that's withdrawn is taken out.
+  // The replaced releases: the others that have been live, most recent first, without any that's
+  // withdrawn, and as many as a policy can keep. The first few have a `rollback` hold. It isn't
+  // what `GET /rollbacks` lists, which is each release that passes `can_roll_back_to`.
   replaced: List<Text> = [],
 
   last_deploy_number: Int = 0,
@@ -215,7 +216,7 @@ pub State is saved_state.Stored {
     )
     proved require kept_deploys_are_numbered
 
-    rollbacks_follow_deploys = if live == before.live {
+    replaced_follow_deploys = if live == before.live {
       replaced == before.replaced or before.replaced.any(gone => {
         after.is_withdrawn(gone) and replaced == before.replaced.filter(id => id != gone)
       })
@@ -225,11 +226,11 @@ pub State is saved_state.Stored {
       replaced == others.first_items(max_rollback_releases)
     }
 
-    kept_rollbacks_follow_deploys = tx.keeps_rule(
-      "the rollback list is the other releases that have been live, most recent first",
-      rollbacks_follow_deploys,
+    kept_replaced_follow_deploys = tx.keeps_rule(
+      "the replaced releases are the others that have been live, most recent first",
+      replaced_follow_deploys,
     )
-    proved require kept_rollbacks_follow_deploys
+    proved require kept_replaced_follow_deploys
 
     withdrawals_are_permanent = releases.all_changes(
       before.releases,
@@ -242,13 +243,13 @@ pub State is saved_state.Stored {
       tx.keeps_rule("a withdrawal is never changed or undone", withdrawals_are_permanent)
     proved require kept_withdrawals_are_permanent
 
-    // A release only gets on the rollback list by having been live.
+    // A release only joins the replaced releases by having been live.
     withdrawn_stay_out = releases.all_changes(
       before.releases,
       (id, _, _) => after.is_out_if_withdrawn(id),
     ) and not (live is some(id) and after.is_withdrawn(id))
     tx.guard_rule(
-      "a withdrawn release is never live, pinned or on the rollback list",
+      "a withdrawn release is never live, pinned or among the replaced releases",
       withdrawn_stay_out,
     )
     proved require tx.skips_proof

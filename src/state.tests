@@ -191,8 +191,8 @@ test "a deploy gives the incoming release the highest number yet" {
   expect broken_rule(before, state => state.last_deploy_number = 1) == rule
 }
 
-test "the rollback list is the other releases that have been live, most recent first" {
-  rule = "the rollback list is the other releases that have been live, most recent first"
+test "the replaced releases are the others that have been live, most recent first" {
+  rule = "the replaced releases are the others that have been live, most recent first"
   before = after_deploys(4)
   expect broken_rule(before, state => state.replaced.truncate(2)) == rule
   expect broken_rule(before, state => state.replaced.swap(1, 2)) == rule
@@ -261,8 +261,8 @@ test "a withdrawal is never changed or undone" {
   expect broken_by_operator(before, state => state.releases.put("r1", edited)) == rule
 }
 
-test "a withdrawn release is never live, pinned or on the rollback list" {
-  rule = "a withdrawn release is never live, pinned or on the rollback list"
+test "a withdrawn release is never live, pinned or among the replaced releases" {
+  rule = "a withdrawn release is never live, pinned or among the replaced releases"
   var before = after_deploys(3)
   _ = before.withdraw("r1", decision())
   expect rule == broken_by_operator(before, state => match each(0..3) {
@@ -278,8 +278,8 @@ test "a withdrawn release is never live, pinned or on the rollback list" {
   })
 }
 
-test "a withdrawal takes just its own release off the rollback list" {
-  rule = "the rollback list is the other releases that have been live, most recent first"
+test "a withdrawal takes just its own release out of the replaced releases" {
+  rule = "the replaced releases are the others that have been live, most recent first"
   wrong = each("r3", "r1", "r1 r3", "r3 r2").words().map(id => copy id)
   expect rule == broken_by_operator(after_deploys(4), state => {
     _ = state.withdraw("r2", decision())

@@ -350,7 +350,7 @@ test "the server agrees with a plain model" (steps: Steps) {
   compare(steps)
 }
 
-// Few generated runs make enough deploys to fill the rollback list by themselves.
+// Few generated runs make enough deploys to fill the places for rollback by themselves.
 test "the server agrees with a plain model once every release has been live" (steps: Steps) {
   set_time_limit(120s)
   compare(Version.all.map(version => Step.deploy(version)) + steps)

@@ -52,7 +52,7 @@ fn store_old_files() {
 }
 
 // b, c, a and d went live in that order at one time. y and then x had, under a faster clock, and
-// have dropped off the rollback list.
+// have dropped out of the replaced releases.
 fn deploy_old_releases() {
   with saved_state.Store = saved_state_disk.open(old_database) {
     old_database.change(rules.no_caller(), (state, _) => {
@@ -102,7 +102,7 @@ test "whatever fails in an upgrade, the older files can be reused, and have gain
   })
 }
 
-test "older deploys are listed in the order of the rollback list, and then by their times" {
+test "older deploys are listed in the order of the replaced releases, and then by their times" {
   with_old_files(() => {
     expect run_command("BUILD=old-deploys").exit_code == 0
     start(["BUILD=new"])
