@@ -206,29 +206,6 @@ pub fn State.go_live(edit self, id: Str, now: Moment) -> Deploy {
   :done
 }
 
-// Numbers the live release and the replaced ones, if they're from before there were numbers. Any
-// release that has dropped off that list went live before all of them.
-fn State.number_old_deploys(edit self) {
-  live = @live else return
-  if @last_deploy_number != 0 { return }
-
-  for id in @replaced.reversed() + [live] {
-    number = @last_deploy_number + 1
-    @last_deploy_number = number
-    _ = @releases.update(id, release => { release.deploy_number = number })
-  }
-}
-
-// This has to finish before any request is served.
-pub fn number_old_deploys() {
-  if database.state().live is none or database.state().last_deploy_number != 0 { return }
-
-  database.change(rules.no_caller(), (state, tx) => {
-    tx.allow_when_full()  // since the server has to start before anyone can clean up
-    state.number_old_deploys()
-  })
-}
-
 pub fn State.can_roll_back_to(self, id: Str) -> Bool {
   claim result
     == (@releases.get(id)?.went_live_at is not none

@@ -50,28 +50,3 @@ pub fn State.bytes_for(self, name: Str, sha256: Str) -> Lookup {
   (source, _) = @stored_with(sha256) else return :bytes_needed
   :found(@contents.get(source) else panic("a stored file has its bytes"))
 }
-
-fn State.unindexed_names(self) -> List<Text> {
-  @stored.all_with_key(it => it.sha256, not_indexed).keys()
-}
-
-fn State.index_files(edit self, names: [Text]) {
-  for name in names {
-    sha256 = @files.get(name)?.sha256 else panic("a stored file was once uploaded")
-    _ = @stored.update(name, file => { file.sha256 = sha256 })
-  }
-}
-
-const index_batch_size = 1000
-
-// Indexes the files that were stored before there was an index. It has to finish before any request
-// is served. If it's cut short, the next start does the rest.
-pub fn index_old_files() {
-  names = database.state().unindexed_names()
-  for batch in names.chunks(index_batch_size) {
-    database.change(rules.no_caller(), (state, tx) => {
-      tx.allow_when_full()  // since the server has to start before anyone can clean up
-      state.index_files(batch)
-    })
-  }
-}

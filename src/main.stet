@@ -12,7 +12,7 @@ import ./access
 import ./assets
 import ./cleanup
 import ./releases
-import ./state { database, index_old_files, number_old_deploys }
+import ./state { database, upgrade_old_data }
 import ./visits
 
 fn add_routes(edit router: http.Router<Text>) {
@@ -35,8 +35,7 @@ fn main() {
   http_config.validate(host)
   with saved_state.Store = saved_state_disk.open(database),
       settings.Given = settings.give(own_hosts) {
-    index_old_files()
-    number_old_deploys()
+    upgrade_old_data()
     cores.each(config.core_count(port), _ => {
       http.serve(
         host,

@@ -1,6 +1,6 @@
 // The stored data, and the rules that every change to it has to follow. Only this module and its
 // parts can edit the tables.
-part changes, decisions, hashes, keeping, reloading, proofs/reloading, proofs/state
+part changes, decisions, hashes, keeping, reloading, upgrades, proofs/reloading, proofs/state
 
 import codec
 import json { Json }
@@ -19,7 +19,7 @@ pub type Remark = Text where 1 <= it.size <= 500, "must be 1 to 500 bytes"
 pub data Decision { by: Text, at: Moment, reason: Remark }
 pub Decision is Json
 
-// What a file that an older build stored has for a hash, until `index_old_files` has run.
+// What a file that an older build stored has for a hash, until `upgrade_old_data` has run.
 const not_indexed = ""
 
 // The hash is repeated here so that its index has none of the names that were cleaned up, which a
@@ -199,7 +199,7 @@ pub State is saved_state.Stored {
     )
     proved require kept_deploys_are_recorded
 
-    // Data that has no numbers yet is given them by `number_old_deploys`.
+    // Data that has no numbers yet is given them by `upgrade_old_data`.
     numbers_rise = last_deploy_number >= before.last_deploy_number
       and releases.all_changes(before.releases, (id, old_release, new_release) => {
         number = new_release?.deploy_number else 0
