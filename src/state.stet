@@ -1,6 +1,8 @@
 // The stored data, and the rules that every change to it has to follow. Only this module and its
 // parts can edit the tables.
-part changes, decisions, hashes, keeping, reloading, upgrades, proofs/reloading, proofs/state
+part changes, decisions, hashes, keeping, reloading, upgrades
+part rules/files, rules/releases
+part proofs/reloading, proofs/state
 
 import codec
 import json { Json }
@@ -84,73 +86,10 @@ pub const database = saved_state.Database<State>.new()
 
 pub State is saved_state.Stored {
   fn rules(before: State, after: State, edit tx: Tx) {
-    State {
-      files,
-      stored,
-      contents,
-      releases,
-      entries,
-      live,
-      replaced,
-      last_deploy_number,
-      policy,
-      last_report_at,
-    } = after
+    enforce_file_rules(before, after, edit tx)
+    enforce_release_rules(before, after, edit tx)
 
-    names_are_permanent = files.all_changes(before.files, (_, old_file, new_file) => {
-      earlier = old_file else return true
-      new_file is some(file)
-        and file.sha256 == earlier.sha256
-        and file.size == earlier.size
-        and file.references.includes(earlier.references)
-    })
-
-    kept_names_are_permanent =
-      tx.keeps_rule("a name keeps its bytes and its references for good", names_are_permanent)
-    proved require kept_names_are_permanent
-
-    bytes_match = contents.all_changes(before.contents, (name, _, new_bytes) => {
-      bytes = new_bytes else return true
-      files.get(name)?.sha256 == hash_of(bytes)
-    })
-
-    kept_bytes_match = tx.keeps_rule("a name only holds the bytes that it stands for", bytes_match)
-    proved require kept_bytes_match
-
-    bytes_follow_files = stored.all_changes(before.stored, (name, old_file, new_file) => {
-      (old_file is not none and new_file is not none) or (new_file is none) != contents.has(name)
-    })
-
-    files_follow_bytes = contents.all_changes(before.contents, (name, _, new_bytes) => {
-      (new_bytes is none) != stored.has(name)
-    })
-
-    kept_stored_means_bytes = tx.keeps_rule(
-      "a file counts as stored just when its bytes are here",
-      bytes_follow_files and files_follow_bytes,
-    )
-    proved require kept_stored_means_bytes
-
-    hashes_match = stored.all_changes(before.stored, (name, _, new_file) => {
-      file = new_file else return true
-      files.get(name)?.sha256 == file.sha256
-    })
-
-    kept_hashes_match = tx.keeps_rule("a stored file is indexed by its own hash", hashes_match)
-    proved require kept_hashes_match
-    proved require tx.skips_proof or if before.has_true_hashes() { after.has_true_hashes() }
-    proved require tx.skips_proof
-      or if before.has_true_hashes() and before.is_fully_indexed() { after.is_fully_indexed() }
-
-    releases_are_permanent = entries.all_old_rows(before.entries, _ => false)
-      and releases.all_changes(before.releases, (id, old_release, new_release) => {
-        new_release is not none and (old_release is not none or entries.has(id))
-      })
-
-    kept_releases_are_permanent =
-      tx.keeps_rule("a release is never forgotten or given other entries", releases_are_permanent)
-    proved require kept_releases_are_permanent
-
+    State { stored, releases, live, policy, last_report_at, .. } = after
     upload_times_advance = stored.all_changes(before.stored, (_, old_file, new_file) => {
       new_file is none or stays_or_advances(old_file?.uploaded_at, new_file?.uploaded_at, tx.now)
     })
@@ -166,15 +105,7 @@ pub State is saved_state.Stored {
     )
     proved require kept_times_advance
 
-    // The next two rules need a search. Each is guarded by the code's own search, and is proved in
-    // terms of chains of references, which don't depend on it.
-    goes_live_whole = live == before.live
-      or (live is some(id) and releases.has(id) and after.missing_from(id).is_empty())
-    tx.guard_rule("a release only goes live with all of its files", goes_live_whole)
-    proved require tx.skips_proof
-      or live == before.live
-      or (live is some(id) and releases.has(id) and after.is_whole(id))
-
+    // This is guarded by the code's own search, and is proved in terms of chains of references.
     tx.guard_rule(
       "a file that's kept is never removed",
       after.has_lost_no_kept_file(before, tx.now),
@@ -188,49 +119,6 @@ pub State is saved_state.Stored {
     kept_waits_for_reports =
       tx.keeps_rule("no file is removed while the storefronts are silent", waits_for_reports)
     proved require kept_waits_for_reports
-
-    deploys_are_dated = releases.all_changes(before.releases, (id, old_release, new_release) => {
-      new_release?.went_live_at == old_release?.went_live_at or (live == id and before.live != id)
-    })
-
-    kept_deploys_are_recorded = tx.keeps_rule(
-      "a deploy dates the incoming release, and counts the outgoing one as visited",
-      deploys_are_dated and (live == before.live or after.has_recorded_deploy(before, tx.now)),
-    )
-    proved require kept_deploys_are_recorded
-
-    // Data that has no numbers yet is given them by `upgrade_old_data`.
-    numbers_rise = last_deploy_number >= before.last_deploy_number
-      and releases.all_changes(before.releases, (id, old_release, new_release) => {
-        number = new_release?.deploy_number else 0
-        number == (old_release?.deploy_number else 0)
-          or (before.last_deploy_number < number <= last_deploy_number
-            and ((live == id and before.live != id) or before.last_deploy_number == 0))
-      })
-
-    deploy_is_numbered = live == before.live
-      or (live is some(id) and (releases.get(id)?.deploy_number else 0) > before.last_deploy_number)
-    kept_deploys_are_numbered = tx.keeps_rule(
-      "a deploy gives the incoming release the highest number yet",
-      numbers_rise and deploy_is_numbered,
-    )
-    proved require kept_deploys_are_numbered
-
-    replaced_follow_deploys = if live == before.live {
-      replaced == before.replaced or before.replaced.any(gone => {
-        after.is_withdrawn(gone) and replaced == before.replaced.filter(id => id != gone)
-      })
-    } else {
-      var others = before.replaced.filter(id => live != id)
-      if before.live is some(outgoing) { others.insert(0, outgoing) }
-      replaced == others.first_items(max_rollback_releases)
-    }
-
-    kept_replaced_follow_deploys = tx.keeps_rule(
-      "the replaced releases are the others that have been live, most recent first",
-      replaced_follow_deploys,
-    )
-    proved require kept_replaced_follow_deploys
 
     withdrawals_are_permanent = releases.all_changes(
       before.releases,
@@ -318,14 +206,6 @@ pub State is saved_state.Stored {
 
 fn stays_or_advances(before: Moment?, after: Moment?, now: Moment) -> Bool {
   after == before or (after == now and (before else now) <= now)
-}
-
-fn State.has_recorded_deploy(self, before: State, now: Moment) -> Bool {
-  incoming = @live else return false
-  if @releases.get(incoming)?.went_live_at != now { return false }
-
-  outgoing = @releases.get(before.live else return true) else return true
-  outgoing.visited_at is some(at) and at >= now
 }
 
 fn State.is_out_if_withdrawn(self, id: Str) -> Bool {
