@@ -1,5 +1,5 @@
 // An asset store that keeps each file for as long as a shopper or a rollback may need it. NOTES.md
-// lists the rules that must always hold, and state.stet enforces them.
+// lists the rules that must always hold, and `State.rules` in state.stet enforces them.
 
 import cores
 import settings

@@ -1,4 +1,4 @@
-// Each test breaks a rule in `State.rules` on purpose, so that it's noticed if the rule is
+// Each rule in rules/ has a test that breaks it on purpose, so that it's noticed if the rule is
 // weakened.
 import tasks
 
@@ -29,6 +29,15 @@ fn after_deploys(count: Int) -> State {
   state
 }
 
+fn State.edit_release(edit self, id: Str, change: fn(edit Release)) {
+  expect @releases.update(id, change)
+}
+
+fn State.drop(edit self, name: Str) {
+  @stored.remove(name)
+  @contents.remove(name)
+}
+
 // Returns the name of the rule that a change breaks, or "" if it's allowed.
 fn broken_rule(before: State, change: fn(edit State), now: Moment = dawn, role: Int = 0) -> Text {
   var after = copy before, tx = saved_state.fake_tx("ann", now, role)
@@ -36,6 +45,8 @@ fn broken_rule(before: State, change: fn(edit State), now: Moment = dawn, role: 
   saved_state.run_rules(before, after, edit tx)
   tx.broken_rule?.text() else ""
 }
+
+// ## Files
 
 test "a name keeps its bytes and its references for good" {
   rule = "a name keeps its bytes and its references for good"
@@ -83,44 +94,13 @@ test "indexing an old file gives it its hash, and doesn't restart its grace peri
   expect state.stored.get("a") == shop().stored.get("a") and state.unindexed_names() == []
 }
 
+// ## Releases
+
 test "a release is never forgotten or given other entries" {
   rule = "a release is never forgotten or given other entries"
   expect broken_rule(shop(), state => { _ = state.declare("r2", ["b"], dawn) }) == ""
   expect broken_rule(shop(), state => state.entries.put("r1", ["b"])) == rule
   expect broken_rule(shop(), state => state.releases.remove("r1")) == rule
-}
-
-fn State.edit_release(edit self, id: Str, change: fn(edit Release)) {
-  expect @releases.update(id, change)
-}
-
-test "a time that keeps files only moves forward, to the present" {
-  rule = "a time that keeps files only moves forward, to the present"
-  var before = shop()
-  _ = before.record_visit("r1", dawn)
-  (now, saved, expected) = each(
-    (dawn + 2h, dawn + 2h, ""),
-    (dawn + 2h, dawn + 1h, rule),
-    (dawn + 2h, dawn + 3h, rule),
-    (dawn + 2h, dawn - 1h, rule),
-    (dawn - 1h, dawn - 1h, rule),
-  )
-
-  expect expected == broken_rule(before, now: now, change: state => match each(0..3) {
-    0 => state.edit_release("r1", release => { release.visited_at = saved })
-    1 => state.edit_release("r1", release => { release.declared_at = saved })
-    else => state.stored.put("a", StoredFile { size: 1, uploaded_at: saved, sha256: hash_of("a") })
-  })
-}
-
-test "a visit is never forgotten, and nothing new is backdated" {
-  rule = "a time that keeps files only moves forward, to the present"
-  var before = shop()
-  _ = before.record_visit("r1", dawn)
-  unvisited = Release { declared_at: dawn }
-  expect broken_rule(before, state => state.releases.put("r1", unvisited)) == rule
-  expect broken_rule(before, state => state.add_file("c"), dawn + 1h) == rule
-  expect broken_rule(before, state => { _ = state.declare("r2", ["a"], dawn) }, dawn + 1h) == rule
 }
 
 test "a release only goes live with all of its files" {
@@ -131,32 +111,6 @@ test "a release only goes live with all of its files" {
   expect broken_rule(before, state => state.live = "r2") == rule
   expect broken_rule(before, state => state.live = "r3") == rule
   expect broken_rule(after_deploys(1), state => state.live = none) == rule
-}
-
-fn State.drop(edit self, name: Str) {
-  @stored.remove(name)
-  @contents.remove(name)
-}
-
-test "a file that's kept is never removed" {
-  rule = "a file that's kept is never removed"
-  var before = shop()
-  before.record_storefront_report(dawn + 6h)
-  expect broken_rule(before, state => state.drop("b")) == rule
-  expect broken_rule(before, state => state.drop("b"), dawn + 6h) == ""
-  expect before.go_live("r1", dawn) is :done
-  expect broken_rule(before, state => state.drop("b"), dawn + 6h) == rule
-}
-
-test "no file is removed while the storefronts are silent" {
-  rule = "no file is removed while the storefronts are silent"
-  var before = shop()
-  expect broken_rule(before, state => state.drop("b"), dawn + 6h) == rule
-  before.record_storefront_report(dawn + 6h)
-  expect broken_rule(before, state => state.drop("b"), dawn + 6h) == ""
-  expect broken_rule(before, state => state.drop("b"), dawn + 7h) == rule
-  before.policy.report_silence_seconds = 0
-  expect broken_rule(before, state => state.drop("b"), dawn + 7h) == ""
 }
 
 // Returns the rule that's broken by a deploy an hour after dawn that also makes this slip.
@@ -212,14 +166,7 @@ test "the largest policy keeps a hundred releases for rollback, even if it's set
   expect kept.size == 101 and not kept.has("r1")
 }
 
-test "only an operator changes the policy" {
-  before = shop()
-  role = each(0..=operator_role)
-  var after = copy before, tx = saved_state.fake_tx("ann", dawn, role)
-  after.policy.rollback_releases = 0
-  saved_state.run_rules(before, after, edit tx)
-  expect (tx.broken_rule is none) == (role == operator_role)
-}
+// ## Decisions
 
 fn decision(reason: Remark = "why") -> Decision { Decision { by: "ann", at: dawn, reason } }
 
@@ -295,6 +242,69 @@ test "a withdrawal doesn't bring back a release that dropped out of the last hun
   expect kept.size == 100 and not kept.has("r1") and not kept.has("r50")
 }
 
+// ## Holds
+
+test "a time that keeps files only moves forward, to the present" {
+  rule = "a time that keeps files only moves forward, to the present"
+  var before = shop()
+  _ = before.record_visit("r1", dawn)
+  (now, saved, expected) = each(
+    (dawn + 2h, dawn + 2h, ""),
+    (dawn + 2h, dawn + 1h, rule),
+    (dawn + 2h, dawn + 3h, rule),
+    (dawn + 2h, dawn - 1h, rule),
+    (dawn - 1h, dawn - 1h, rule),
+  )
+
+  expect expected == broken_rule(before, now: now, change: state => match each(0..3) {
+    0 => state.edit_release("r1", release => { release.visited_at = saved })
+    1 => state.edit_release("r1", release => { release.declared_at = saved })
+    else => state.stored.put("a", StoredFile { size: 1, uploaded_at: saved, sha256: hash_of("a") })
+  })
+}
+
+test "a visit is never forgotten, and nothing new is backdated" {
+  rule = "a time that keeps files only moves forward, to the present"
+  var before = shop()
+  _ = before.record_visit("r1", dawn)
+  unvisited = Release { declared_at: dawn }
+  expect broken_rule(before, state => state.releases.put("r1", unvisited)) == rule
+  expect broken_rule(before, state => state.add_file("c"), dawn + 1h) == rule
+  expect broken_rule(before, state => { _ = state.declare("r2", ["a"], dawn) }, dawn + 1h) == rule
+}
+
+test "a file that's kept is never removed" {
+  rule = "a file that's kept is never removed"
+  var before = shop()
+  before.record_storefront_report(dawn + 6h)
+  expect broken_rule(before, state => state.drop("b")) == rule
+  expect broken_rule(before, state => state.drop("b"), dawn + 6h) == ""
+  expect before.go_live("r1", dawn) is :done
+  expect broken_rule(before, state => state.drop("b"), dawn + 6h) == rule
+}
+
+test "only an operator changes the policy" {
+  before = shop()
+  role = each(0..=operator_role)
+  var after = copy before, tx = saved_state.fake_tx("ann", dawn, role)
+  after.policy.rollback_releases = 0
+  saved_state.run_rules(before, after, edit tx)
+  expect (tx.broken_rule is none) == (role == operator_role)
+}
+
+// ## Silence
+
+test "no file is removed while the storefronts are silent" {
+  rule = "no file is removed while the storefronts are silent"
+  var before = shop()
+  expect broken_rule(before, state => state.drop("b"), dawn + 6h) == rule
+  before.record_storefront_report(dawn + 6h)
+  expect broken_rule(before, state => state.drop("b"), dawn + 6h) == ""
+  expect broken_rule(before, state => state.drop("b"), dawn + 7h) == rule
+  before.policy.report_silence_seconds = 0
+  expect broken_rule(before, state => state.drop("b"), dawn + 7h) == ""
+}
+
 test "only a storefront sets the time of the last report, and only to the present" {
   before = State { last_report_at: dawn }
   role = each(0..=operator_role)
@@ -310,6 +320,8 @@ test "a silence begins just when the last report is as old as the policy allows"
   expect not state.is_cleanup_blocked(dawn + 900s - 1ms)
   expect state.is_cleanup_blocked(dawn + 900s)
 }
+
+// ## Cleanups and searches
 
 test "a cleanup goes on from where its last batch stopped" {
   var state = shop()
