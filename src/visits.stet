@@ -17,12 +17,20 @@ pub fn add_routes(edit router: http.Router<Text>) {
 data Report is Json { releases: List<json.RawJson> }
 data Receipt is Json { unknown: List<Text>, reload: List<Text> }
 
-// The ids come from shoppers' browsers, so a bad one mustn't cost the others their report. One
-// that isn't a string is taken as it's written.
+// Other routes leave an idempotency key to `database.write`, which saves a change and its reply
+// together. A report's reply isn't known until after its change, as `record` explains. So the key
+// is looked up first, and is only used once there's a reply to save.
 fn report(by: Storefront, request: Request, visited: Report) -> Response {
-  has_key = request.header("idempotency-key") is not none
-  if has_key and earlier_reply(by, request) is some(reply) { return reply }
+  if request.header("idempotency-key") is none {
+    return http.json_of(200, record(by, request, visited))
+  }
 
+  saved_reply(by, request) else save_reply(by, request, record(by, request, visited))
+}
+
+fn record(by: Storefront, request: Request, visited: Report) -> Receipt {
+  // The ids come from shoppers' browsers, so a bad one mustn't cost the others their report. One
+  // that isn't a string is taken as it's written.
   ids = visited.releases.map(id => id.decode<Text>() catch _ { id.json() })
   unknown = database.change(by.caller, (state, tx) => {
     tx.allow_when_full()  // since a full disk is when operators clean up
@@ -31,22 +39,25 @@ fn report(by: Storefront, request: Request, visited: Report) -> Response {
   })
 
   // The search comes after the save, so it can't lose the report or hold up other writers.
-  receipt = Receipt { unknown, reload: database.read(request, state => state.stale_releases(ids)) }
-  if not has_key { return http.json_of(200, receipt) }
+  Receipt { unknown, reload: database.read(request, state => state.stale_releases(ids)) }
+}
 
-  // This only stores the reply under its key.
+// Returns the reply that the request's key already has, if any. The store can only be asked by a
+// write, which skips its closure for a key that's been used. For a new key, the closure rolls back
+// and rejects the request, since only that leaves the key unused and allows a second write.
+fn saved_reply(by: Storefront, request: Request) -> Response? {
+  reply = database.write(request, by.caller, (_, tx) => {
+    tx.rollback()
+    http.empty(404)  // Any 4xx would do, and it's never sent.
+  })
+
+  if reply.is_repeat { reply } else { none }
+}
+
+// If another copy of the report has used the key meanwhile, this returns that one's reply.
+fn save_reply(by: Storefront, request: Request, receipt: Receipt) -> Response {
   database.write(request, by.caller, (_, tx) => {
     tx.allow_when_full()
     http.json_of(200, receipt)
   })
-}
-
-// Looks up a request's idempotency key, and leaves a new one unused.
-fn earlier_reply(by: Storefront, request: Request) -> Response? {
-  reply = database.write(request, by.caller, (_, tx) => {
-    tx.rollback()
-    http.empty(404)
-  })
-
-  if reply.is_repeat { reply } else { none }
 }
