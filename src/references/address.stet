@@ -13,16 +13,22 @@ pub fn Address.of_file(name: Str) -> Address {
   Address { path: "{mount}{name.replace("%", "%25")}" }
 }
 
+// Here a URL's query includes its fragment, since neither changes which file it names.
+const query_marks = ascii_set("?#")
+
+pub fn has_query(reference: Str) -> Bool { reference.find_in(query_marks) is not none }
+pub fn without_query(reference: Str) -> Str { reference.cut_in(query_marks).0 }
+pub fn query_of(reference: Str) -> Str { reference[reference.find_in_or_end(query_marks)..] }
+
 const padding = ascii_set_where(byte => byte <= ' ')
 const line_breaks_and_tabs = ascii_set("\t\r\n")
-pub const query_or_fragment = ascii_set("?#")
 
 const scheme_bytes =
   ascii_set_where(byte => byte.is_letter() or byte.is_digit() or byte is '+' | '-' | '.')
 
 // Returns none if `reference` fetches nothing over HTTP, as with `data:…` or `#top`.
 pub fn Address.resolve(self, reference: Str) -> Address? {
-  (before_query, _) = reference.trim_chars(padding).cut_in(query_or_fragment)
+  before_query = without_query(reference.trim_chars(padding))
   cleaned = before_query.split_in(line_breaks_and_tabs).join("").replace("\\", "/")
   target = try without_web_scheme(cleaned)
   if target == "" { return none }

@@ -40,6 +40,13 @@ test "some URLs name no file of the store" {
     is none
 }
 
+test "a URL's query begins at its first ? or #" {
+  query = each("", "?", "?a#b", "#a?b")
+  reference = "b.png{query}"
+  expect without_query(reference) == "b.png" and query_of(reference) == query
+  expect has_query(reference) == (query != "")
+}
+
 test "any text can be resolved as a URL" (reference: Text) {
   if resolved(reference) is some(address) { expect address.path.starts_with("/") }
 }

@@ -1,8 +1,8 @@
 // Finds the files that a DASH manifest has a player fetch.
-import ./address { Address, query_or_fragment }
+import ./address { Address, query_of, without_query }
 import ./finder { Finder, max_references, TooManyReferences }
 import ./mpd { Element, is_segment_info, read_mpd }
-import ./needed { Needed, query_of }
+import ./needed { Needed }
 import ./paths { find_in_text }
 import ./segments {
   differs_by_segment, filled_in, is_spelled_out, period_lengths, Segment, SegmentInfo,
@@ -111,7 +111,7 @@ fn Search.find_in_representation(
 
   for attribute in ["media", "index", "initialization", "bitstreamswitching"] {
     element = scope.info.with_attribute(attribute) else continue
-    template = (element.tag.get(attribute) else continue).cut_in(query_or_fragment).0
+    template = without_query(element.tag.get(attribute) else continue)
     if differs_by_segment(template) {
       scope.info.for_each_segment(scope.length, segment => {
         @mention(edit finder, base, filled_in(template, representation, segment))

@@ -1,7 +1,7 @@
 // Collects the names that one file refers to. The scanners say how sure they are of each URL.
 import /src/formats { extension_of, has_known_extension }
 import /src/names { is_name }
-import ./address { Address, is_absolute, mount, query_or_fragment }
+import ./address { Address, is_absolute, mount, without_query }
 
 // A file's references, sorted. A browser is sure to fetch those in `needs`. Those in `mentions` are
 // guesses, which only count if a file has been uploaded under that name.
@@ -108,7 +108,7 @@ pub fn Finder.note_string(edit self, text: Str) -> Bool {
 // Notes text that may be a URL. A script can join it to any prefix, and a browser takes it from the
 // page's folder and not the script's. So it's tried from this file's folder and each one above it.
 pub fn Finder.mention(edit self, text: Str) {
-  if not could_name_a_file(text.trim().cut_in(query_or_fragment).0) { return }
+  if not could_name_a_file(without_query(text.trim())) { return }
 
   if @base.resolve(text)?.file_name() is some(name) { @add_mention(name) }
   from_top = Address { path: "/" }.resolve(text) else return

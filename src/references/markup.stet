@@ -1,8 +1,9 @@
 // Finds the URLs in HTML and SVG.
 import html { Tag }
 import scan
+import ./address { query_of }
 import ./finder { Finder, has_placeholder }
-import ./needed { Needed, query_of }
+import ./needed { Needed }
 import ./paths { find_around, find_in_source, find_in_text }
 import ./script { find_in_script }
 import ./style { find_in_style }

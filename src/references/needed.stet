@@ -1,7 +1,7 @@
 // Records where a text's needed URLs are, so that no guesses are made from them.
 import bitset { BitSet }
 import scan
-import ./address { query_or_fragment }
+import ./address { without_query }
 
 // A set of offsets in one text. A list of ranges could be many times the size of a large file.
 pub type Needed { offsets: BitSet = BitSet.new() }
@@ -15,10 +15,8 @@ pub fn Needed.add(edit self, start: Int, end: Int) { _ = @offsets.add_range(star
 // Adds a URL that's written at `start`, but not its query or fragment. Those may name another file,
 // as in `viewer.html?file=guide.pdf`.
 pub fn Needed.add_url(edit self, start: Int, written: Str) {
-  @add(start, start + written.find_in_or_end(query_or_fragment))
+  @add(start, start + without_query(written).size)
 }
-
-pub fn query_of(url: Str) -> Str { url[url.find_in_or_end(query_or_fragment)..] }
 
 // Calls `visit` with each stretch of the text that isn't needed.
 pub fn Needed.for_each_gap<E>(self, text: Str, visit: fn(Str) fails E) fails E {

@@ -1,5 +1,5 @@
 // Finds the URLs in an HLS playlist.
-import ./address { query_or_fragment }
+import ./address { without_query }
 import ./finder { Finder }
 import ./needed { Needed }
 
@@ -26,4 +26,4 @@ fn url_in(line: Str) -> (Int, Str)? {
 }
 
 // A variable, as in `{$folder}/a.ts`, is filled in by the player.
-fn has_variable(url: Str) -> Bool { url.cut_in(query_or_fragment).0.contains(`{$`) }
+fn has_variable(url: Str) -> Bool { without_query(url).contains(`{$`) }

@@ -1,9 +1,9 @@
 // Finds the URLs in JavaScript and JSON.
 import /src/formats { extension_of }
-import ./address { is_absolute, query_or_fragment }
+import ./address { has_query, is_absolute, query_of, without_query }
 import ./arguments { Arguments, is_at_end_of_value, Loader }
 import ./finder { Finder }
-import ./needed { Needed, query_of }
+import ./needed { Needed }
 import ./paths { find_in_text }
 import ./script_lexer { Lexer }
 import ./source_map { find_source_maps }
@@ -78,7 +78,7 @@ fn note(edit finder: Finder, edit needed: Needed, string: Quoted, loader: Loader
     :module => if is_url_specifier(text) { finder.need(text) } else { finder.only_mention(text) }
 
     // Without an extension it may be a folder, for other URLs to start from.
-    :url_or_folder if extension_of(text.cut_in(query_or_fragment).0) is none => finder.link(text)
+    :url_or_folder if extension_of(without_query(text)) is none => finder.link(text)
     :url | :url_or_folder => finder.need(text)
     :whole_string => finder.note_string(text)
     :part_of_string => finder.only_mention(text)
@@ -87,9 +87,6 @@ fn note(edit finder: Finder, edit needed: Needed, string: Quoted, loader: Loader
   if is_needed { needed.add_url(string.start, string.written) }
   find_in_text(edit finder, if is_needed { query_of(text) } else { text })
 }
-
-// Nothing that's added after a `?` or a `#` can change which file a URL names.
-fn has_query(text: Str) -> Bool { text.find_in(query_or_fragment) is not none }
 
 fn use_of(text: Str, before: [Str; 3], lexer: Lexer, dialect: Dialect, loader: Loader?) -> Use {
   is_continued = lexer.is_before(["+"]) and not lexer.is_before(["++"]) and not has_query(text)

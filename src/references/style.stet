@@ -1,7 +1,8 @@
 // Finds the URLs in CSS.
 import scan { Scanner }
+import ./address { query_of }
 import ./finder { Finder }
-import ./needed { Needed, query_of }
+import ./needed { Needed }
 import ./paths { find_in_text }
 import ./source_map { find_source_maps }
 
