@@ -1,12 +1,13 @@
 // Finds the files that a DASH manifest has a player fetch.
 import ./address { Address, query_of, without_query }
+import ./attributes { add_value_spans }
 import ./finder { Finder, max_references, TooManyReferences }
 import ./mpd { Element, is_segment_info, read_mpd }
-import ./needed { Needed }
 import ./paths { find_in_text }
 import ./segments {
   differs_by_segment, filled_in, is_spelled_out, period_lengths, Segment, SegmentInfo,
 }
+import ./spans { Spans }
 
 // A place that segments are fetched from, and the BaseURL that gave it.
 data Base { address: Address, written_in: read Element? = none }
@@ -17,9 +18,9 @@ data Scope { bases: List<Base>, info: SegmentInfo = SegmentInfo {}, length: Dura
 // A short manifest can yield any number of URLs, and they needn't have different names.
 const max_urls = 5 * max_references
 
-type Search { needed: Needed = Needed(), url_count: Int = 0 }
+type Search { spans: Spans = Spans(), url_count: Int = 0 }
 
-pub fn find_in_dash(edit finder: Finder, source: Str) -> Needed {
+pub fn find_in_dash(edit finder: Finder, source: Str) -> Spans {
   var search = Search {}
   if read_mpd(source) is some(mpd) {
     var scope = search.scope_in(mpd, Scope { bases: [Base { address: finder.base }] })
@@ -34,8 +35,8 @@ pub fn find_in_dash(edit finder: Finder, source: Str) -> Needed {
     }
   }
 
-  search.needed.for_each_gap(source, gap => find_in_text(edit finder, gap))
-  search.needed
+  search.spans.for_each_gap(source, gap => find_in_text(edit finder, gap))
+  search.spans
 }
 
 fn Search.resolve(edit self, base: Base, url: Str) -> Address? {
@@ -104,7 +105,7 @@ fn Search.find_in_representation(
     if has_segment_urls and not has_range {
       finder.mention_at(base.address)
     } else if finder.need_at(base.address) {
-      @needed.add(base_url.start, base_url.start + base_url.written.size)
+      @spans.add(base_url.start, base_url.start + base_url.written.size)
       find_in_text(edit finder, query_of(base_url.text))
     }
   }
@@ -147,7 +148,7 @@ fn Search.need_url(
 ) {
   if not finder.need_at(@resolve(base, url) else return) { return }
 
-  @needed.add_values(element.start, element.written, Set<Text>.of([attribute]))
+  add_value_spans(edit @spans, element.start, element.written, Set<Text>.of([attribute]))
   find_in_text(edit finder, query_of(element.tag.get(attribute) else return))
 }
 

@@ -2,10 +2,11 @@
 import html { Tag }
 import scan
 import ./address { query_of }
+import ./attributes { add_value_spans }
 import ./finder { Finder, has_placeholder }
-import ./needed { Needed }
 import ./paths { find_around, find_in_source, find_in_text }
 import ./script { find_in_script }
+import ./spans { Spans }
 import ./style { find_in_style }
 
 type Use = url | url_list | link | css | page | other
@@ -49,8 +50,8 @@ fn add_xlink_hrefs(edit hrefs: Set<Text>, tag: Tag) {
 data Code { tag: Tag, text: Text = "", parts: List<(Int, Int)> = [] }
 
 // allow(may-not-terminate): it only calls itself for a frame, up to `max_attribute_depth`.
-pub fn find_in_markup(edit finder: Finder, source: Str) -> Needed {
-  var tokenizer = html.tokenizer(source), needed = Needed()
+pub fn find_in_markup(edit finder: Finder, source: Str) -> Spans {
+  var tokenizer = html.tokenizer(source), spans = Spans()
   var has_base = false
   var xlink_hrefs = Set<Text>.of(["xlink:href"])
   var open_code: Code? = none
@@ -67,7 +68,10 @@ pub fn find_in_markup(edit finder: Finder, source: Str) -> Needed {
 
         add_xlink_hrefs(edit xlink_hrefs, tag)
         with_needs = find_in_tag(edit finder, tag, xlink_hrefs)
-        if not with_needs.is_empty() { needed.add_values(start, source[start..end], with_needs) }
+        if not with_needs.is_empty() {
+          add_value_spans(edit spans, start, source[start..end], with_needs)
+        }
+
         is_empty = tag.is_self_closing and (tag.foreign or tag.name.has(':'))
         if element_of(tag) is "script" | "style" and not is_empty {
           if edit open_code is some(code) { code.tag = tag } else { open_code = Code { tag } }
@@ -79,29 +83,29 @@ pub fn find_in_markup(edit finder: Finder, source: Str) -> Needed {
       } else {
         find_in_text(edit finder, text)
       }
-      :end(_) => if open_code.take() is some(code) { find_in_code(edit finder, code, edit needed) }
+      :end(_) => if open_code.take() is some(code) { find_in_code(edit finder, code, edit spans) }
       :comment(text) => if find_around(edit finder, text, find_in_instruction(edit finder, text)) {
-        needed.add(start, end)
+        spans.add(start, end)
       }
     }
   }
 
-  if open_code is some(code) { find_in_code(edit finder, code, edit needed) }
-  needed
+  if open_code is some(code) { find_in_code(edit finder, code, edit spans) }
+  spans
 }
 
 // An SVG may begin with `<?xml-stylesheet href="a.css"?>`, which HTML takes for a comment.
-fn find_in_instruction(edit finder: Finder, comment: Str) -> Needed {
-  var needed = Needed()
+fn find_in_instruction(edit finder: Finder, comment: Str) -> Spans {
+  var spans = Spans()
   if comment.strip_prefix("?xml-stylesheet") is some(attributes)
       and html.tokens("<link{attributes}>") is [:start(tag), ..]
       and tag.get("href") is some(href)
       and finder.need(href) {
-    needed.add_values(0, comment, Set<Text>.of(["href"]))
+    add_value_spans(edit spans, 0, comment, Set<Text>.of(["href"]))
     find_in_text(edit finder, query_of(href))
   }
 
-  needed
+  spans
 }
 
 // Returns the attributes that have a needed URL.
@@ -117,15 +121,15 @@ fn find_in_tag(edit finder: Finder, tag: Tag, xlink_hrefs: Set<Text>) -> Set<Tex
       use_of(element_of(tag), if xlink_hrefs.has(attribute) { "href" } else { attribute })
     }
 
-    needed = find_in_value(edit finder, attribute, value, use)
-    if find_around(edit finder, value, needed) { with_needs.add(attribute) }
+    spans = find_in_value(edit finder, attribute, value, use)
+    if find_around(edit finder, value, spans) { with_needs.add(attribute) }
   }
 
   with_needs
 }
 
-fn find_in_value(edit finder: Finder, attribute: Str, value: Str, use: Use) -> Needed {
-  var needed = Needed()
+fn find_in_value(edit finder: Finder, attribute: Str, value: Str, use: Use) -> Spans {
+  var spans = Spans()
   if not has_placeholder(value) {
     is_needed = match use {
       :url => finder.need(value)
@@ -136,20 +140,20 @@ fn find_in_value(edit finder: Finder, attribute: Str, value: Str, use: Use) -> N
     }
 
     if is_needed {
-      needed.add_url(0, value)
-      return needed
+      spans.add_url(0, value)
+      return spans
     }
   }
 
   is_script = is_event_handler(attribute) or (use == :link and is_script_url(value))
   if not (is_script or use == :page) or finder.attribute_depth == max_attribute_depth {
-    return needed
+    return spans
   }
 
   // A frame starts with its page's base, and may have one of its own.
   base = copy finder.base
   finder.attribute_depth += 1
-  needed = if is_script {
+  spans = if is_script {
     find_in_script(edit finder, value, :code)
   } else {
     find_in_markup(edit finder, value)
@@ -157,7 +161,7 @@ fn find_in_value(edit finder: Finder, attribute: Str, value: Str, use: Use) -> N
 
   finder.attribute_depth -= 1
   finder.base = base
-  needed
+  spans
 }
 
 // Each frame in a frame is another copy of nearly all of the text.
@@ -176,22 +180,22 @@ fn is_script_url(url: Str) -> Bool {
 const srcset_separators = ascii_set(", \t\r\n\u{c}")
 
 // A URL in a srcset may have commas in it, so only a space ends one.
-fn find_in_srcset(edit finder: Finder, srcset: Str) -> Needed {
-  var scanner = scan.new(srcset), needed = Needed()
+fn find_in_srcset(edit finder: Finder, srcset: Str) -> Spans {
+  var scanner = scan.new(srcset), spans = Spans()
   while not scanner.is_at_end() {
     scanner.skip_while(srcset_separators)
     start = scanner.offset()
     candidate = scanner.eat_until_one_of(srcset_separators.without(","))
-    if finder.need(candidate.trim_end_chars(",")) { needed.add_url(start, candidate) }
+    if finder.need(candidate.trim_end_chars(",")) { spans.add_url(start, candidate) }
     if not candidate.ends_with(",") { _ = scanner.eat_until(',') }  // its width or density
   }
 
-  needed
+  spans
 }
 
-fn find_in_code(edit finder: Finder, code: Code, edit needed_in_page: Needed) {
+fn find_in_code(edit finder: Finder, code: Code, edit page_spans: Spans) {
   kind = (code.tag.get("type") else "").trim().lower_ascii()
-  needed = if element_of(code.tag) == "style" {
+  spans = if element_of(code.tag) == "style" {
     find_in_style(edit finder, code.text)
   } else if kind == "importmap" {
     find_in_script(edit finder, code.text, :import_map)
@@ -201,9 +205,9 @@ fn find_in_code(edit finder: Finder, code: Code, edit needed_in_page: Needed) {
     return find_in_text(edit finder, code.text)
   }
 
-  if needed.is_empty() { return }
+  if spans.is_empty() { return }
 
   // An SVG's code may have had escapes, so its offsets aren't the page's.
-  find_in_source(edit finder, code.text, except: needed)
-  for (start, end) in code.parts { needed_in_page.add(start, end) }
+  find_in_source(edit finder, code.text, except: spans)
+  for (start, end) in code.parts { page_spans.add(start, end) }
 }

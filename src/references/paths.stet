@@ -5,8 +5,8 @@ import /src/formats { extension_of, has_known_extension }
 import /src/names { max_name_bytes }
 import ./address { Address, mount }
 import ./finder { Finder }
-import ./needed { Needed }
 import ./script_lexer
+import ./spans { Spans }
 
 const separators = ascii_set_where(byte => {
   not (byte.is_letter() or byte.is_digit() or "-._~/@%".has(byte))
@@ -31,7 +31,7 @@ fn is_call(text: Str, word_end: Int) -> Bool { text.get(word_end) == '(' }
 
 // For a whole file. Code is full of words such as `a/b.length`, so this takes only the clear cases.
 // It doesn't trust a page's `<base>`, which may have been misread.
-pub fn find_in_source(edit finder: Finder, source: Str, except: Needed) {
+pub fn find_in_source(edit finder: Finder, source: Str, except: Spans) {
   base = replace(edit finder.base, Address.of_file(finder.name))
   except.for_each_gap(source, gap => for_each_word(gap, (start, end) => {
     if is_call(gap, end) { return }
@@ -46,11 +46,11 @@ pub fn find_in_source(edit finder: Finder, source: Str, except: Needed) {
 // For text such as an attribute's value, which may have had escapes in the file. Its offsets aren't
 // the file's, so if any of it is needed, the search of the source has to skip all of it. This then
 // does that search's job for the rest, and returns true.
-pub fn find_around(edit finder: Finder, text: Str, needed: Needed) -> Bool {
-  needed.for_each_gap(text, gap => find_in_text(edit finder, gap))
-  if needed.is_empty() { return false }
+pub fn find_around(edit finder: Finder, text: Str, spans: Spans) -> Bool {
+  spans.for_each_gap(text, gap => find_in_text(edit finder, gap))
+  if spans.is_empty() { return false }
 
-  find_in_source(edit finder, text, except: needed)
+  find_in_source(edit finder, text, except: spans)
   true
 }
 

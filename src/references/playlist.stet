@@ -1,19 +1,19 @@
 // Finds the URLs in an HLS playlist.
 import ./address { without_query }
 import ./finder { Finder }
-import ./needed { Needed }
+import ./spans { Spans }
 
-pub fn find_in_playlist(edit finder: Finder, playlist: Str) -> Needed {
-  var needed = Needed(), line_start = 0
+pub fn find_in_playlist(edit finder: Finder, playlist: Str) -> Spans {
+  var spans = Spans(), line_start = 0
   for line in playlist.split('\n') {
     if url_in(line) is some((offset, url)) and not has_variable(url) and finder.need(url) {
-      needed.add_url(line_start + offset, url)
+      spans.add_url(line_start + offset, url)
     }
 
     line_start += line.size + 1
   }
 
-  needed
+  spans
 }
 
 // Returns it with its offset in the line.

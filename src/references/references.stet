@@ -3,10 +3,10 @@ import /src/formats { format_of, Format }
 import ./dash { find_in_dash }
 import ./finder { Finder, References }
 import ./markup { find_in_markup }
-import ./needed { Needed }
 import ./paths { find_in_source, find_in_text }
 import ./playlist { find_in_playlist }
 import ./script { find_in_script }
+import ./spans { Spans }
 import ./style { find_in_style }
 
 // The file's name says that it's text, but its bytes would hide any references.
@@ -34,7 +34,7 @@ pub fn find(name: Str, bytes: [u8], own_hosts: [Text]) -> References {
 
   text = (bytes.strip_prefix("\u{feff}") else bytes).utf8_lossy()
   var finder = Finder(name, own_hosts)
-  needed = match format {
+  spans = match format {
     :style_sheet => find_in_style(edit finder, text)
     :script | :json => find_in_script(edit finder, text, :code)
     :web_manifest => find_in_script(edit finder, text, :web_manifest)
@@ -42,13 +42,13 @@ pub fn find(name: Str, bytes: [u8], own_hosts: [Text]) -> References {
     :model => find_in_script(edit finder, text, :model)
     :playlist => find_in_playlist(edit finder, text)
     :dash => find_in_dash(edit finder, text)
-    :unknown => Needed()  // It may be a table of dates and prices, which would look like paths.
+    :unknown => Spans()  // It may be a table of dates and prices, which would look like paths.
     else => {
       find_in_text(edit finder, text)
-      Needed()
+      Spans()
     }
   }
 
-  find_in_source(edit finder, text, except: needed)
+  find_in_source(edit finder, text, except: spans)
   finder.references()
 }

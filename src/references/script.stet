@@ -3,10 +3,10 @@ import /src/formats { extension_of }
 import ./address { has_query, is_absolute, query_of, without_query }
 import ./arguments { Arguments, is_at_end_of_value, Loader }
 import ./finder { Finder }
-import ./needed { Needed }
 import ./paths { find_in_text }
 import ./script_lexer { Lexer }
 import ./source_map { find_source_maps }
+import ./spans { Spans }
 
 // `code` also covers any JSON whose fields have no known meaning.
 pub type Dialect = code | import_map | web_manifest | model
@@ -23,10 +23,10 @@ table use_by(loader: Loader) -> Use {
 // A string that's `written` at `start`. `use` is what it is unless a loader turns out to load it.
 data Quoted { text: Text, start: Int, written: Str, use: Use }
 
-pub fn find_in_script(edit finder: Finder, source: Str, dialect: Dialect) -> Needed {
+pub fn find_in_script(edit finder: Finder, source: Str, dialect: Dialect) -> Spans {
   if dialect == :code { find_source_maps(edit finder, source) }
 
-  var lexer = Lexer(source), needed = Needed(), arguments = Arguments<Quoted>()
+  var lexer = Lexer(source), spans = Spans(), arguments = Arguments<Quoted>()
   var before = ["", "", ""]      // the last three tokens, with the latest last
   var extras_depth: Int? = none  // inside a model's free-form notes, the depth at which they began
   while lexer.next() is some(token) {
@@ -37,7 +37,7 @@ pub fn find_in_script(edit finder: Finder, source: Str, dialect: Dialect) -> Nee
       if loader is not none and (has_query(text) or is_at_end_of_value(lexer)) {
         arguments.hold(string)
       } else {
-        note(edit finder, edit needed, string, none)
+        note(edit finder, edit spans, string, none)
       }
     } else if token is :template_start(text) | :template_part(text) {
       find_in_text(edit finder, text)
@@ -45,7 +45,7 @@ pub fn find_in_script(edit finder: Finder, source: Str, dialect: Dialect) -> Nee
 
     if dialect == :code {
       arguments.read(token, before, lexer, (string, loader) => {
-        note(edit finder, edit needed, string, loader)
+        note(edit finder, edit spans, string, loader)
       })
     }
 
@@ -68,11 +68,11 @@ pub fn find_in_script(edit finder: Finder, source: Str, dialect: Dialect) -> Nee
     ]
   }
 
-  for string in arguments.finish() { note(edit finder, edit needed, string, none) }
-  needed
+  for string in arguments.finish() { note(edit finder, edit spans, string, none) }
+  spans
 }
 
-fn note(edit finder: Finder, edit needed: Needed, string: Quoted, loader: Loader?) {
+fn note(edit finder: Finder, edit spans: Spans, string: Quoted, loader: Loader?) {
   text = string.text
   is_needed = match loader.map(use_by) else string.use {
     :module => if is_url_specifier(text) { finder.need(text) } else { finder.only_mention(text) }
@@ -84,7 +84,7 @@ fn note(edit finder: Finder, edit needed: Needed, string: Quoted, loader: Loader
     :part_of_string => finder.only_mention(text)
   }
 
-  if is_needed { needed.add_url(string.start, string.written) }
+  if is_needed { spans.add_url(string.start, string.written) }
   find_in_text(edit finder, if is_needed { query_of(text) } else { text })
 }
 

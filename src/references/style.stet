@@ -2,9 +2,9 @@
 import scan { Scanner }
 import ./address { query_of }
 import ./finder { Finder }
-import ./needed { Needed }
 import ./paths { find_in_text }
 import ./source_map { find_source_maps }
+import ./spans { Spans }
 
 const spaces = ascii_set(" \t\r\n\u{c}")
 
@@ -17,10 +17,10 @@ fn takes_urls(function: Str) -> Bool {
   function is "url" | "src" | "image-set" | "-webkit-image-set"
 }
 
-pub fn find_in_style(edit finder: Finder, css: Str) -> Needed {
+pub fn find_in_style(edit finder: Finder, css: Str) -> Spans {
   find_source_maps(edit finder, css)
 
-  var needed = Needed()
+  var spans = Spans()
   var scanner = scan.new(css, scan.Comments { open: "/*", close: "*/" })
   var open_functions = List<Bool>()  // whether each takes URLs, with the innermost last
   var follows_import = false
@@ -31,7 +31,7 @@ pub fn find_in_style(edit finder: Finder, css: Str) -> Needed {
       if word == "url" and not is_at_string(edit scanner) {
         start = scanner.offset()
         if finder.need(read_until(edit scanner, ')')) {
-          needed.add_url(start, scanner.text_since(start))
+          spans.add_url(start, scanner.text_since(start))
         }
       } else {
         open_functions.push(takes_urls(word))
@@ -43,7 +43,7 @@ pub fn find_in_style(edit finder: Finder, css: Str) -> Needed {
           text = read_until(edit scanner, quote)
           is_url = follows_import or open_functions.last() == true
           is_needed = if is_url { finder.need(text) } else { finder.only_mention(text) }
-          if is_needed { needed.add_url(start, scanner.text_since(start)) }
+          if is_needed { spans.add_url(start, scanner.text_since(start)) }
           find_in_text(edit finder, if is_needed { query_of(text) } else { text })
         }
         some(')') => _ = open_functions.pop()
@@ -54,7 +54,7 @@ pub fn find_in_style(edit finder: Finder, css: Str) -> Needed {
     follows_import = is_at_rule and word == "import"
   }
 
-  needed
+  spans
 }
 
 // Returns it in lower case. It may have escapes, as in the class name `w-1\/2` or `before\'`.
