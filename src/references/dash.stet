@@ -1,6 +1,5 @@
 // Finds the files that a DASH manifest has a player fetch.
-import ./address { Address, query_of, without_query }
-import ./attributes { add_value_spans }
+import ./address { Address, without_query }
 import ./finder { Finder, max_references, TooManyReferences }
 import ./mpd { Element, is_segment_info, read_mpd }
 import ./paths { find_in_text }
@@ -8,6 +7,7 @@ import ./segments {
   differs_by_segment, filled_in, is_spelled_out, period_lengths, Segment, SegmentInfo,
 }
 import ./spans { Spans }
+import ./urls { note_url, Place }
 
 // A place that segments are fetched from, and the BaseURL that gave it.
 data Base { address: Address, written_in: read Element? = none }
@@ -104,9 +104,9 @@ fn Search.find_in_representation(
   if base.written_in is some(base_url) {
     if has_segment_urls and not has_range {
       finder.mention_at(base.address)
-    } else if finder.need_at(base.address) {
-      @spans.add(base_url.start, base_url.start + base_url.written.size)
-      find_in_text(edit finder, query_of(base_url.text))
+    } else {
+      place = Place.element(base_url.start, base_url.written)
+      note_url(edit finder, edit @spans, base_url.text, :fetched_at(base.address), place)
     }
   }
 
@@ -146,10 +146,10 @@ fn Search.need_url(
   element: Element,
   attribute: Str,
 ) {
-  if not finder.need_at(@resolve(base, url) else return) { return }
-
-  add_value_spans(edit @spans, element.start, element.written, Set<Text>.of([attribute]))
-  find_in_text(edit finder, query_of(element.tag.get(attribute) else return))
+  address = @resolve(base, url) else return
+  value = element.tag.get(attribute) else return
+  place = Place.attribute(element.start, element.written, attribute)
+  note_url(edit finder, edit @spans, value, :fetched_at(address), place)
 }
 
 // A template that can't be filled in still counts toward `max_urls`.

@@ -47,40 +47,49 @@ pub fn has_placeholder(text: Str) -> Bool {
   text.has('{') and (text.contains("\{\{") or text.contains("$\{"))
 }
 
-// Notes a URL that a browser fetches. Returns whether it's needed, which it is if it leads to a
-// file in this store.
-pub fn Finder.need(edit self, reference: Str) -> Bool {
-  name = @own_file(reference) else return @only_mention(reference)
-  if @attribute_depth > 0 and has_placeholder(name) { return @only_mention(reference) }
+// What a scanner takes a piece of text to be.
+pub type Role =
+  | fetched              // a URL that a browser fetches
+  | fetched_at(Address)  // the same, if the scanner has worked out where it leads
+  | link                 // sure to be a URL, though it may be a folder's or never be followed
+  | whole_string         // a whole string or attribute, whatever it's for
+  | guess                // anything else, such as one part of a longer string
 
-  @add_need(name)
-  true
-}
+// Notes text as a need, or else as a mention. Returns whether it's needed.
+pub fn Finder.note(edit self, text: Str, role: Role) -> Bool {
+  if role is :link and @own_file(text) is some(name) { @add_mention(name) }
+  if @needed_file(text, role) is some(name) {
+    @add_need(name)
+    return true
+  }
 
-// Like `need`, for a URL that has been resolved.
-pub fn Finder.need_at(edit self, address: Address) -> Bool {
-  name = @own_file_at(address)
-  if name is some(own) { @add_need(own) } else { @mention_at(address) }
-  name is not none
-}
-
-// Notes a URL that's sure to be one, though it's no loss if its file was never uploaded.
-pub fn Finder.mention_at(edit self, address: Address) {
-  if @own_file_at(address) is some(name) { return @add_mention(name) }
-  for name in address.possible_names() { @add_mention(name) }
-}
-
-// Like `mention`, for a caller that has to say whether the text is needed.
-pub fn Finder.only_mention(edit self, text: Str) -> Bool {
-  @mention(text)
+  if role is :fetched_at(address) { @mention_at(address) } else { @mention(text) }
   false
 }
 
-// Notes what's sure to be a URL, though it may be a folder's or never be followed. Returns whether
-// it's needed.
-pub fn Finder.link(edit self, reference: Str) -> Bool {
-  if @own_file(reference) is some(name) { @add_mention(name) }
-  @note_string(reference)
+fn Finder.needed_file(self, text: Str, role: Role) -> Text? {
+  name = match role {
+    :fetched => try @own_file(text)
+    :fetched_at(address) => try @own_file_at(address)
+    :link | :whole_string => try @spelled_out_file(text)
+    :guess => return none
+  }
+
+  if @attribute_depth > 0 and has_placeholder(name) { none } else { name }
+}
+
+// Text that spells out a path into the store is taken to be fetched, unless it looks like a pattern
+// or a list.
+fn Finder.spelled_out_file(self, text: Str) -> Text? {
+  if not is_absolute(text) { return none }
+
+  address = try @base.resolve(text)
+  name = try @own_file_at(address)
+  if has_known_extension(name) and is_name(name) and not is_pattern(address.path) {
+    name
+  } else {
+    none
+  }
 }
 
 const pattern_marks = ascii_set(" *:$\{}[]()<>|,")
@@ -90,19 +99,10 @@ fn is_pattern(path: Str) -> Bool {
   path.find_in(pattern_marks) is not none or path.percent_decode() is none
 }
 
-// Notes a whole string or attribute, whatever it's for. If it spells out a path into the store,
-// it's taken to be fetched, unless it looks like a pattern or a list. Returns whether it's needed.
-pub fn Finder.note_string(edit self, text: Str) -> Bool {
-  if is_absolute(text)
-      and @own_file(text) is some(name)
-      and has_known_extension(name)
-      and is_name(name)
-      and @base.resolve(text) is some(address)
-      and not is_pattern(address.path) {
-    @need(text)
-  } else {
-    @only_mention(text)
-  }
+// Notes a URL that's sure to be one, though it's no loss if its file was never uploaded.
+pub fn Finder.mention_at(edit self, address: Address) {
+  if @own_file_at(address) is some(name) { return @add_mention(name) }
+  for name in address.possible_names() { @add_mention(name) }
 }
 
 // Notes text that may be a URL. A script can join it to any prefix, and a browser takes it from the

@@ -1,13 +1,13 @@
 // Finds the URLs in HTML and SVG.
 import html { Tag }
 import scan
-import ./address { query_of }
 import ./attributes { add_value_spans }
-import ./finder { Finder, has_placeholder }
+import ./finder { Finder, has_placeholder, Role }
 import ./paths { find_around, find_in_source, find_in_text }
 import ./script { find_in_script }
 import ./spans { Spans }
 import ./style { find_in_style }
+import ./urls { note_url }
 
 type Use = url | url_list | link | css | page | other
 
@@ -99,10 +99,8 @@ fn find_in_instruction(edit finder: Finder, comment: Str) -> Spans {
   var spans = Spans()
   if comment.strip_prefix("?xml-stylesheet") is some(attributes)
       and html.tokens("<link{attributes}>") is [:start(tag), ..]
-      and tag.get("href") is some(href)
-      and finder.need(href) {
-    add_value_spans(edit spans, 0, comment, Set<Text>.of(["href"]))
-    find_in_text(edit finder, query_of(href))
+      and tag.get("href") is some(href) {
+    note_url(edit finder, edit spans, href, :fetched, :attribute(0, comment, "href"))
   }
 
   spans
@@ -131,18 +129,16 @@ fn find_in_tag(edit finder: Finder, tag: Tag, xlink_hrefs: Set<Text>) -> Set<Tex
 fn find_in_value(edit finder: Finder, attribute: Str, value: Str, use: Use) -> Spans {
   var spans = Spans()
   if not has_placeholder(value) {
-    is_needed = match use {
-      :url => finder.need(value)
+    role: Role = match use {
+      :url => :fetched
       :url_list => return find_in_srcset(edit finder, value)
-      :link => finder.link(value)
+      :link => :link
       :css => return find_in_style(edit finder, value)
-      :page | :other => finder.note_string(value)
+      :page | :other => :whole_string
     }
 
-    if is_needed {
-      spans.add_url(0, value)
-      return spans
-    }
+    note_url(edit finder, edit spans, value, role, :bare(0, value))
+    if not spans.is_empty() { return spans }
   }
 
   is_script = is_event_handler(attribute) or (use == :link and is_script_url(value))
@@ -186,7 +182,8 @@ fn find_in_srcset(edit finder: Finder, srcset: Str) -> Spans {
     scanner.skip_while(srcset_separators)
     start = scanner.offset()
     candidate = scanner.eat_until_one_of(srcset_separators.without(","))
-    if finder.need(candidate.trim_end_chars(",")) { spans.add_url(start, candidate) }
+    url = candidate.trim_end_chars(",")
+    note_url(edit finder, edit spans, url, :fetched, :bare(start, candidate))
     if not candidate.ends_with(",") { _ = scanner.eat_until(',') }  // its width or density
   }
 

@@ -2,12 +2,13 @@
 import ./address { without_query }
 import ./finder { Finder }
 import ./spans { Spans }
+import ./urls { note_url }
 
 pub fn find_in_playlist(edit finder: Finder, playlist: Str) -> Spans {
   var spans = Spans(), line_start = 0
   for line in playlist.split('\n') {
-    if url_in(line) is some((offset, url)) and not has_variable(url) and finder.need(url) {
-      spans.add_url(line_start + offset, url)
+    if url_in(line) is some((offset, url)) and not has_variable(url) {
+      note_url(edit finder, edit spans, url, :fetched, :bare(line_start + offset, url))
     }
 
     line_start += line.size + 1

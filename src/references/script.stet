@@ -1,27 +1,19 @@
 // Finds the URLs in JavaScript and JSON.
 import /src/formats { extension_of }
-import ./address { has_query, is_absolute, query_of, without_query }
+import ./address { has_query, is_absolute, without_query }
 import ./arguments { Arguments, is_at_end_of_value, Loader }
-import ./finder { Finder }
+import ./finder { Finder, Role }
 import ./paths { find_in_text }
 import ./script_lexer { Lexer }
 import ./source_map { find_source_maps }
 import ./spans { Spans }
+import ./urls { note_url }
 
 // `code` also covers any JSON whose fields have no known meaning.
 pub type Dialect = code | import_map | web_manifest | model
 
-// What a string is, going by the tokens around it.
-type Use = module | url | url_or_folder | whole_string | part_of_string
-
-table use_by(loader: Loader) -> Use {
-  :dynamic_import => :module
-  :import_scripts => :url
-  :new_url        => :url_or_folder
-}
-
-// A string that's `written` at `start`. `use` is what it is unless a loader turns out to load it.
-data Quoted { text: Text, start: Int, written: Str, use: Use }
+// A string that's `written` at `start`. It has this `role` unless a loader turns out to load it.
+data Quoted { text: Text, start: Int, written: Str, role: Role }
 
 pub fn find_in_script(edit finder: Finder, source: Str, dialect: Dialect) -> Spans {
   if dialect == :code { find_source_maps(edit finder, source) }
@@ -32,8 +24,8 @@ pub fn find_in_script(edit finder: Finder, source: Str, dialect: Dialect) -> Spa
   while lexer.next() is some(token) {
     if token is :string(text) | :template_start(text) and (token is :string(_) or has_query(text)) {
       loader = arguments.loader()
-      use = use_of(text, before, lexer, dialect, loader)
-      string = Quoted { text, start: lexer.token_start, written: lexer.token_source(), use }
+      role = role_of(text, before, lexer, dialect, loader)
+      string = Quoted { text, start: lexer.token_start, written: lexer.token_source(), role }
       if loader is not none and (has_query(text) or is_at_end_of_value(lexer)) {
         arguments.hold(string)
       } else {
@@ -73,40 +65,41 @@ pub fn find_in_script(edit finder: Finder, source: Str, dialect: Dialect) -> Spa
 }
 
 fn note(edit finder: Finder, edit spans: Spans, string: Quoted, loader: Loader?) {
-  text = string.text
-  is_needed = match loader.map(use_by) else string.use {
-    :module => if is_url_specifier(text) { finder.need(text) } else { finder.only_mention(text) }
-
-    // Without an extension it may be a folder, for other URLs to start from.
-    :url_or_folder if extension_of(without_query(text)) is none => finder.link(text)
-    :url | :url_or_folder => finder.need(text)
-    :whole_string => finder.note_string(text)
-    :part_of_string => finder.only_mention(text)
-  }
-
-  if is_needed { spans.add_url(string.start, string.written) }
-  find_in_text(edit finder, if is_needed { query_of(text) } else { text })
+  role = if loader is some(called) { role_in(called, string.text) } else { string.role }
+  note_url(edit finder, edit spans, string.text, role, :string(string.start, string.written))
 }
 
-fn use_of(text: Str, before: [Str; 3], lexer: Lexer, dialect: Dialect, loader: Loader?) -> Use {
+fn role_in(loader: Loader, text: Str) -> Role {
+  match loader {
+    :dynamic_import => role_of_specifier(text)
+    :import_scripts => :fetched
+
+    // Without an extension it may be a folder, for other URLs to start from.
+    :new_url => if extension_of(without_query(text)) is none { :link } else { :fetched }
+  }
+}
+
+// Says what a string is, going by the tokens around it.
+fn role_of(text: Str, before: [Str; 3], lexer: Lexer, dialect: Dialect, loader: Loader?) -> Role {
   is_continued = lexer.is_before(["+"]) and not lexer.is_before(["++"]) and not has_query(text)
-  if before[2] == "+" or is_continued { return :part_of_string }
+  if before[2] == "+" or is_continued { return :guess }
 
   // As in `import("./a.js".replace(…))`.
   if loader is some(:dynamic_import | :import_scripts) and not is_at_end_of_value(lexer) {
-    return :part_of_string
+    return :guess
   }
 
   match (dialect, before) {
-    (:code, [_, _, "import" | "from"]) => :module
-    (:import_map, [_, _, ":"]) => :module
-    (:import_map, _) => :part_of_string  // A key is replaced, and not fetched.
-    (:web_manifest, [_, `"src"`, ":"]) | (:model, [_, `"uri"`, ":"]) => :url
+    (:code, [_, _, "import" | "from"]) => role_of_specifier(text)
+    (:import_map, [_, _, ":"]) => role_of_specifier(text)
+    (:import_map, _) => :guess  // A key is replaced, and not fetched.
+    (:web_manifest, [_, `"src"`, ":"]) | (:model, [_, `"uri"`, ":"]) => :fetched
     else => :whole_string
   }
 }
 
-// Any other specifier, such as "react", is looked up in the page's import map.
-fn is_url_specifier(specifier: Str) -> Bool {
-  is_absolute(specifier) or specifier.starts_with("./") or specifier.starts_with("../")
+// A specifier that isn't a URL, such as "react", is looked up in the page's import map.
+fn role_of_specifier(text: Str) -> Role {
+  is_url = is_absolute(text) or text.starts_with("./") or text.starts_with("../")
+  if is_url { :fetched } else { :guess }
 }

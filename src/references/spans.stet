@@ -1,7 +1,6 @@
 // The stretches of a text that its needed URLs take up. Each scanner returns those, and names are
 // only guessed from the gaps between them.
 import bitset { BitSet }
-import ./address { without_query }
 
 // A set of offsets in one text. A list of ranges could be many times the size of a large file.
 pub type Spans { offsets: BitSet = BitSet.new() }
@@ -11,12 +10,6 @@ pub fn Spans.new() -> Spans { Spans {} }
 pub fn Spans.is_empty(self) -> Bool { @offsets.is_empty() }
 
 pub fn Spans.add(edit self, start: Int, end: Int) { _ = @offsets.add_range(start, end) }
-
-// Adds a URL that's written at `start`, but not its query or fragment. Those may name another file,
-// as in `viewer.html?file=guide.pdf`.
-pub fn Spans.add_url(edit self, start: Int, written: Str) {
-  @add(start, start + without_query(written).size)
-}
 
 // Calls `visit` with each stretch of the text that's outside the spans.
 pub fn Spans.for_each_gap<E>(self, text: Str, visit: fn(Str) fails E) fails E {

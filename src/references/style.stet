@@ -1,10 +1,9 @@
 // Finds the URLs in CSS.
 import scan { Scanner }
-import ./address { query_of }
-import ./finder { Finder }
-import ./paths { find_in_text }
+import ./finder { Finder, Role }
 import ./source_map { find_source_maps }
 import ./spans { Spans }
+import ./urls { note_url }
 
 const spaces = ascii_set(" \t\r\n\u{c}")
 
@@ -30,9 +29,8 @@ pub fn find_in_style(edit finder: Finder, css: Str) -> Spans {
     if scanner.eat("(") {
       if word == "url" and not is_at_string(edit scanner) {
         start = scanner.offset()
-        if finder.need(read_until(edit scanner, ')')) {
-          spans.add_url(start, scanner.text_since(start))
-        }
+        url = read_until(edit scanner, ')')
+        note_url(edit finder, edit spans, url, :fetched, :bare(start, scanner.text_since(start)))
       } else {
         open_functions.push(takes_urls(word))
       }
@@ -42,9 +40,8 @@ pub fn find_in_style(edit finder: Finder, css: Str) -> Spans {
           start = scanner.offset()
           text = read_until(edit scanner, quote)
           is_url = follows_import or open_functions.last() == true
-          is_needed = if is_url { finder.need(text) } else { finder.only_mention(text) }
-          if is_needed { spans.add_url(start, scanner.text_since(start)) }
-          find_in_text(edit finder, if is_needed { query_of(text) } else { text })
+          role: Role = if is_url { :fetched } else { :guess }
+          note_url(edit finder, edit spans, text, role, :string(start, scanner.text_since(start)))
         }
         some(')') => _ = open_functions.pop()
         else => {}
