@@ -2,9 +2,10 @@
 import /src/formats { extension_of }
 import ./address { has_query, is_absolute, without_query }
 import ./arguments { Arguments, is_at_end_of_value, Loader }
+import ./extras { Extras }
 import ./finder { Finder, Role }
 import ./paths { find_in_text }
-import ./script_lexer { Lexer }
+import ./script_lexer { Lexer, Token }
 import ./source_map { find_source_maps }
 import ./spans { Spans }
 import ./urls { note_url }
@@ -18,13 +19,12 @@ data Quoted { text: Text, start: Int, written: Str, role: Role }
 pub fn find_in_script(edit finder: Finder, source: Str, dialect: Dialect) -> Spans {
   if dialect == :code { find_source_maps(edit finder, source) }
 
-  var lexer = Lexer(source), spans = Spans(), arguments = Arguments<Quoted>()
-  var before = ["", "", ""]      // the last three tokens, with the latest last
-  var extras_depth: Int? = none  // inside a model's free-form notes, the depth at which they began
+  var lexer = Lexer(source), spans = Spans(), arguments = Arguments<Quoted>(), extras = Extras()
+  var before = ["", "", ""]  // the last three tokens, with the latest last
   while lexer.next() is some(token) {
     if token is :string(text) | :template_start(text) and (token is :string(_) or has_query(text)) {
       loader = arguments.loader()
-      role = role_of(text, before, lexer, dialect, loader)
+      role = role_of(text, before, lexer, dialect, loader, extras)
       string = Quoted { text, start: lexer.token_start, written: lexer.token_source(), role }
       if loader is not none and (has_query(text) or is_at_end_of_value(lexer)) {
         arguments.hold(string)
@@ -35,33 +35,30 @@ pub fn find_in_script(edit finder: Finder, source: Str, dialect: Dialect) -> Spa
       find_in_text(edit finder, text)
     }
 
-    if dialect == :code {
-      arguments.read(token, before, lexer, (string, loader) => {
+    match dialect {
+      :code => arguments.read(token, before, lexer, (string, loader) => {
         note(edit finder, edit spans, string, loader)
       })
+      :model => extras.read(token, before, lexer)
+      :import_map | :web_manifest => {}
     }
 
-    if extras_depth is some(depth) {
-      if lexer.depth() < depth { extras_depth = none }
-    } else if before is [_, `"extras"`, ":"] and token is :mark("\{" | "[") {
-      extras_depth = lexer.depth()
-    }
-
-    before = [
-      before[1],
-      before[2],
-      match token {
-        :word(text) | :mark(text) => text
-        :string("src") => `"src"`
-        :string("uri") if extras_depth is none => `"uri"`
-        :string("extras") => `"extras"`
-        else => ""
-      },
-    ]
+    before = [before[1], before[2], spelling_of(token)]
   }
 
   for string in arguments.finish() { note(edit finder, edit spans, string, none) }
   spans
+}
+
+// A string's text doesn't outlive its token, so only the keys that matter are spelled out.
+fn spelling_of(take token: Token) -> Str {
+  match token {
+    :word(text) | :mark(text) => text
+    :string("src") => `"src"`
+    :string("uri") => `"uri"`
+    :string("extras") => `"extras"`
+    else => ""
+  }
 }
 
 fn note(edit finder: Finder, edit spans: Spans, string: Quoted, loader: Loader?) {
@@ -80,7 +77,14 @@ fn role_in(loader: Loader, text: Str) -> Role {
 }
 
 // Says what a string is, going by the tokens around it.
-fn role_of(text: Str, before: [Str; 3], lexer: Lexer, dialect: Dialect, loader: Loader?) -> Role {
+fn role_of(
+  text: Str,
+  before: [Str; 3],
+  lexer: Lexer,
+  dialect: Dialect,
+  loader: Loader?,
+  extras: Extras,
+) -> Role {
   is_continued = lexer.is_before(["+"]) and not lexer.is_before(["++"]) and not has_query(text)
   if before[2] == "+" or is_continued { return :guess }
 
@@ -93,7 +97,8 @@ fn role_of(text: Str, before: [Str; 3], lexer: Lexer, dialect: Dialect, loader: 
     (:code, [_, _, "import" | "from"]) => role_of_specifier(text)
     (:import_map, [_, _, ":"]) => role_of_specifier(text)
     (:import_map, _) => :guess  // A key is replaced, and not fetched.
-    (:web_manifest, [_, `"src"`, ":"]) | (:model, [_, `"uri"`, ":"]) => :fetched
+    (:web_manifest, [_, `"src"`, ":"]) => :fetched
+    (:model, [_, `"uri"`, ":"]) if not extras.is_inside() => :fetched
     else => :whole_string
   }
 }
