@@ -2,6 +2,7 @@
 import /src/formats { extension_of, has_known_extension }
 import /src/names { is_name }
 import ./address { Address, is_absolute, mount, without_query }
+import ./spans { Spans }
 
 // A file's references, sorted. A browser is sure to fetch those in `needs`. Those in `mentions` are
 // guesses, which only count if a file has been uploaded under that name.
@@ -30,7 +31,7 @@ pub type Finder {
   pub readonly name: Str,
   own_hosts: [Text],
   pub base: Address,
-  pub attribute_depth: Int = 0,  // how many attributes the code or page that's being read is inside
+  attribute_depth: Int = 0,  // how many attributes the code or page that's being read is inside
   needs: Set<Text> = Set(),
   mentions: Set<Text> = Set(),
 }
@@ -40,6 +41,25 @@ pub type Finder {
 // `own_hosts` are the hosts, in lower case, that serve this store's files.
 pub fn Finder.new(name: Str, own_hosts: [Text]) -> Finder {
   Finder { name, own_hosts, base: Address.of_file(name) }
+}
+
+// Each frame in a frame is another copy of nearly all of the text.
+pub const max_attribute_depth = 16
+
+// Scans the code or the page that's in an attribute, unless it's too deep. A frame starts with its
+// page's base, and any base of its own ends with it.
+pub fn Finder.inside_attribute(
+  edit self,
+  scan: fn(edit Finder) -> Spans fails TooManyReferences,
+) -> Spans {
+  if @attribute_depth == max_attribute_depth { return Spans() }
+
+  base = copy @base
+  @attribute_depth += 1
+  spans = scan(edit self)
+  @attribute_depth -= 1
+  @base = base
+  spans
 }
 
 // A template's placeholder in an attribute is filled in later.

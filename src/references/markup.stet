@@ -9,9 +9,18 @@ import ./spans { Spans }
 import ./style { find_in_style }
 import ./urls { note_url }
 
-type Use = url | url_list | link | css | page | other
+// What an attribute's value is for.
+type Use = url | url_list | link | script_link | handler | css | page | other
 
-table use_of(element: Str, attribute: Str) -> Use {
+fn use_of(element: Str, attribute: Str, value: Str) -> Use {
+  match listed_use(element, attribute) {
+    :link if is_script_url(value) => :script_link
+    :other if is_event_handler(attribute) => :handler
+    use => use
+  }
+}
+
+table listed_use(element: Str, attribute: Str) -> Use {
   "script" or "img" or "source" or "video" or "audio" or "track" | "src" => :url
   "iframe" or "frame" or "embed" or "input" | "src"                      => :url
   "video"                                   | "poster"                   => :url
@@ -25,6 +34,16 @@ table use_of(element: Str, attribute: Str) -> Use {
   _                                         | "marker-start" or "marker-mid" or "marker-end" or "cursor" => :css
   _                                         | "href"                     => :link
   _                                         | _                          => :other
+}
+
+fn is_event_handler(attribute: Str) -> Bool {
+  attribute.strip_prefix("on") is some(event)
+    and event != ""
+    and event.bytes.all(byte => byte.is_letter())
+}
+
+fn is_script_url(url: Str) -> Bool {
+  url.trim().first_bytes(11).equals_no_case_ascii("javascript:")
 }
 
 // Other links, such as `canonical`, only point somewhere.
@@ -116,61 +135,37 @@ fn find_in_tag(edit finder: Finder, tag: Tag, xlink_hrefs: Set<Text>) -> Set<Tex
     use = if is_fetched_link and attribute == "href" {
       Use.url
     } else {
-      use_of(element_of(tag), if xlink_hrefs.has(attribute) { "href" } else { attribute })
+      use_of(element_of(tag), if xlink_hrefs.has(attribute) { "href" } else { attribute }, value)
     }
 
-    spans = find_in_value(edit finder, attribute, value, use)
+    spans = find_in_value(edit finder, value, use)
     if find_around(edit finder, value, spans) { with_needs.add(attribute) }
   }
 
   with_needs
 }
 
-fn find_in_value(edit finder: Finder, attribute: Str, value: Str, use: Use) -> Spans {
+fn find_in_value(edit finder: Finder, value: Str, use: Use) -> Spans {
   var spans = Spans()
   if not has_placeholder(value) {
     role: Role = match use {
       :url => :fetched
       :url_list => return find_in_srcset(edit finder, value)
-      :link => :link
+      :link | :script_link => :link
       :css => return find_in_style(edit finder, value)
-      :page | :other => :whole_string
+      :handler | :page | :other => :whole_string
     }
 
     note_url(edit finder, edit spans, value, role, :bare(0, value))
     if not spans.is_empty() { return spans }
   }
 
-  is_script = is_event_handler(attribute) or (use == :link and is_script_url(value))
-  if not (is_script or use == :page) or finder.attribute_depth == max_attribute_depth {
-    return spans
+  match use {
+    :handler | :script_link =>
+      finder.inside_attribute(inner => find_in_script(edit inner, value, :code))
+    :page => finder.inside_attribute(inner => find_in_markup(edit inner, value))
+    else => spans
   }
-
-  // A frame starts with its page's base, and may have one of its own.
-  base = copy finder.base
-  finder.attribute_depth += 1
-  spans = if is_script {
-    find_in_script(edit finder, value, :code)
-  } else {
-    find_in_markup(edit finder, value)
-  }
-
-  finder.attribute_depth -= 1
-  finder.base = base
-  spans
-}
-
-// Each frame in a frame is another copy of nearly all of the text.
-const max_attribute_depth = 16
-
-fn is_event_handler(attribute: Str) -> Bool {
-  attribute.strip_prefix("on") is some(event)
-    and event != ""
-    and event.bytes.all(byte => byte.is_letter())
-}
-
-fn is_script_url(url: Str) -> Bool {
-  url.trim().first_bytes(11).equals_no_case_ascii("javascript:")
 }
 
 const srcset_separators = ascii_set(", \t\r\n\u{c}")

@@ -1,4 +1,4 @@
-import ./finder { References }
+import ./finder { max_attribute_depth, References }
 
 fn found(source: Str) -> References {
   var finder = Finder("index.html", ["cdn.example"])
