@@ -28,8 +28,7 @@ const scheme_bytes =
 
 // Returns none if `reference` fetches nothing over HTTP, as with `data:…` or `#top`.
 pub fn Address.resolve(self, reference: Str) -> Address? {
-  before_query = without_query(reference.trim_chars(padding))
-  cleaned = before_query.split_in(line_breaks_and_tabs).join("").replace("\\", "/")
+  cleaned = cleaned_up(without_query(reference.trim_chars(padding)))
   target = try without_web_scheme(cleaned)
   if target == "" { return none }
 
@@ -41,6 +40,15 @@ pub fn Address.resolve(self, reference: Str) -> Address? {
   (folder, _) = @path.cut_last('/')
   path = if target.starts_with("/") { copy target } else { "{folder}/{target}" }
   Address { host: @host, path: url.remove_dot_segments(path) }
+}
+
+// A browser drops tabs and line breaks, and takes a backslash for a slash. Few URLs have any.
+fn cleaned_up(reference: Str) -> Text {
+  if reference.find_in(line_breaks_and_tabs) is none and not reference.has('\\') {
+    return reference
+  }
+
+  reference.split_in(line_breaks_and_tabs).join("").replace("\\", "/")
 }
 
 pub fn is_absolute(reference: Str) -> Bool {
