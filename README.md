@@ -1,30 +1,65 @@
 # Storefront assets
 
-An HTTP asset store for frequent deploys. Builds upload files under permanent names and declare each release's entry files. The store finds the references between files, refuses a deploy that's missing one, and keeps old files for as long as open tabs or rollbacks may need them.
+This is an HTTP store for the scripts, styles and pictures of a shop that deploys many times a day, while its shoppers keep old tabs open for hours. Builds upload files under permanent names, and the store finds the references between them. It refuses a deploy that's missing a file, and keeps old files for as long as an open tab or a rollback may need them.
 
-## Running it
+- To use it: [A first deploy](#a-first-deploy), [What keeps a file](#what-keeps-a-file), [Routes](#routes), [Sending only what's new](#sending-only-whats-new) and [References](#references).
+- To operate it: [Settings](#settings), [An incident](#an-incident), [Silent storefronts](#silent-storefronts) and [Upgrading](#upgrading).
+- To judge or change it: [What's proved](#whats-proved-and-whats-only-tested), [Speed](#speed) and [The code](#the-code).
+
+## A first deploy
+Build the server, and start it with a token for each of its three roles:
 
     stet build
-    export STOREFRONT_TOKENS=shop:change-me-storefront BUILDER_TOKENS=ci:change-me-builder OPERATOR_TOKENS=ann:change-me-operator
+    export STOREFRONT_TOKENS=shop:change-me-storefront
+    export BUILDER_TOKENS=ci:change-me-builder
+    export OPERATOR_TOKENS=ann:change-me-operator
     tmp/main
 
-Each of those three is required, and is a list of `name:token` pairs with commas between them. `HOST` and `PORT` default to 127.0.0.1:8080, and `DATA` to the folder `data`. If builds write absolute URLs, list the hosts that serve this store in `ASSET_HOSTS`, as in `cdn.shop.example`, before the first upload.
+Run the examples in another shell, with bash and curl. A line that begins with `#>` shows the reply, and `…` stands for what's left out.
 
-Stored files aren't scanned again. So **after an upgrade or a change to `ASSET_HOSTS`, send the kept releases' text files again** before the next cleanup. Their hashes will do. A name may gain references that way, and never loses one. So **a file that an earlier build stored needs a new name to lose a wrong reference,** such as the `util.js` that those builds took `import "./util.js"` in `v3/app.js` to mention.
+A build uploads its files, and declares a *release* by naming its *entries*, which are the files that pages load directly. The release can't go live until all that they refer to is there too:
 
-The first start after an upgrade from a build that didn't number its deploys puts the last 100 of them in their true order. Any before those stay in the order of their times. **Take a backup before it,** as older builds refuse the data afterward.
+```bash
+api() { curl -sS -H "authorization: Bearer change-me-${role:-operator}" -X "$1" "127.0.0.1:8080$2" "${@:3}"; echo; }
 
-In another shell:
+api PUT /assets/app.1.js --data-binary 'import "./cart.1.js"'
+#> {"name":"app.1.js",…,"needs":["cart.1.js"]}
+api PUT /releases/r1 --json '{"entries": ["app.1.js"]}'
+#> {"id":"r1",…}
+api PUT /live --json '{"release": "r1"}'
+#> {"error":"incomplete",…,"missing":[{"name":"cart.1.js","needed_by":"app.1.js"}]}
+api PUT /assets/cart.1.js --data-binary 'export const cart = []'
+#> {"name":"cart.1.js",…,"needs":[]}
+api PUT /live --json '{"release": "r1"}'
+#> {"release":"r1"}
+curl -sS 127.0.0.1:8080/assets/cart.1.js; echo
+#> export const cart = []
+```
 
-    api() { curl -s -H "authorization: Bearer change-me-${role:-operator}" -X "$1" "127.0.0.1:8080$2" "${@:3}"; echo; }
-    api PUT /assets/app.1.js --data-binary 'import "./cart.1.js"'
-    api PUT /releases/r1 --json '{"entries": ["app.1.js"]}'
-    api PUT /live --json '{"release": "r1"}'      # 409: cart.1.js is missing
-    api PUT /assets/cart.1.js --data-binary 'export const cart = []'
-    api PUT /live --json '{"release": "r1"}'
-    role=storefront api POST /visits --json '{"releases": ["r1"]}'
-    api GET /cleanup/files/cart.1.js              # kept by r1, through app.1.js
-    api POST /cleanup
+The storefronts report which releases still have visitors. An operator can then ask why a file is kept, and clean up the files that aren't. Here there are none yet:
+
+```bash
+role=storefront api POST /visits --json '{"releases": ["r1"]}'
+#> {"unknown":[],"reload":[]}
+api GET /cleanup/files/cart.1.js
+#> {…,"action":"keep","kept_by":[{"release":"r1",…,"path":["app.1.js","cart.1.js"]},…]}
+api POST /cleanup
+#> {"collected":{"files":0,"bytes":0}}
+```
+
+## What keeps a file
+A release *reaches* its entries, the files that they refer to, and so on. A *hold* is a reason to keep a release or an upload, along with all that it reaches. A cleanup removes every other file.
+
+| Hold, strongest first | What has it | Field of the policy, and its default |
+|-|-|-|
+| `live` | The live release | |
+| `pinned` | A release that an operator has pinned | |
+| `rollback` | The first few replaced releases | `rollback_releases`, 10 (at most 100) |
+| `visited` | A release that was reported or replaced within the visit window | `visit_window_seconds`, 86400 |
+| `declared` | A release that was declared within the grace period | `build_grace_seconds`, 21600 |
+| `uploaded` | A file that was uploaded within the grace period | The same |
+
+The *replaced releases* are the last 100 that have been live, most recent first. Each is counted once, and the live one and any that's withdrawn are left out. They aren't what `GET /rollbacks` lists, which goes by the files that are left.
 
 ## Routes
 A builder may also do what a storefront may, and an operator may do everything.
@@ -47,11 +82,9 @@ A builder may also do what a storefront may, and an operator may do everything.
 | `GET /cleanup` | operator | The plan: totals, and each file with its strongest reason to stay. `?action=keep` or `collect` filters it. Every page has `last_report_at`, and is `blocked` if the storefronts are silent |
 | `GET /cleanup/files/NAME` | operator | Every release that keeps one file, each with a chain of references |
 | `POST /cleanup` | operator | Removes what nothing keeps at that moment. Nothing is removed otherwise. 409 while the storefronts are silent |
-| `GET /policy`, `PUT /policy` | operator | `visit_window_seconds` (86400), `rollback_releases` (10, at most 100), `build_grace_seconds` (21600) and `report_silence_seconds` (900). Only the last may be left out, and it then keeps its value |
+| `GET /policy`, `PUT /policy` | operator | Shows or sets the three fields in the table of holds, and `report_silence_seconds`, which starts at 900. Only that one may be left out, and it then keeps its value |
 
 A list takes `?limit=`, and `?from=` with the `next` of the page before. An error is `{"error": CODE, "message": …}`. `GET /healthz` is a readiness check.
-
-A file is kept if it can be reached from a release that's `live`, `pinned`, one of the last few for `rollback`, `visited` within the window or `declared` within the grace period, or from a file `uploaded` within the grace period.
 
 ## Sending only what's new
 A build can offer each file's hash, and send the file only if it's asked to:
@@ -70,36 +103,92 @@ A build can offer each file's hash, and send the file only if it's asked to:
 
 A reuse counts as an upload of that name, and is answered as one: 201 if the file wasn't here and 200 if it was, with `name`, `sha256`, `size` and `needs`. The bytes are scanned under the new name, so text that an upload would be refused for gets the same 422. The file that they came from gains no hold, and may be one that the next cleanup would take. Each name has its own copy, and counts for its full size.
 
-Files from before this route count too, since the first start after the upgrade indexes them by hash. That start needs some room on the disk. **Take a backup before it,** as older builds refuse the data afterward.
+## References
+A file's extension decides its type and how it's scanned. A scan sorts what it finds into needed files and mentioned ones, and there are some references that it can't find. **Declaring all of a build's output as entries is always safe.**
+
+### Needed
+A file is needed if a browser fetches it. A deploy is refused while one is missing.
+
+| In | These are needed |
+|-|-|
+| CSS | `url()`, `@import` and `image-set()` |
+| A script | Imports, `importScripts(…)` and `new URL(…, import.meta.url)`, with each string that their argument may choose, as by `?:`, `\|\|` or `??` |
+| HTML and SVG | `src`, `srcset`, fetched links, import maps and what inline code needs. That includes event handlers, `javascript:` links and up to 16 levels of `srcdoc` |
+| A web manifest | Its pictures |
+| A `.gltf` model | Its parts, outside its `extras` |
+| An `.m3u8` playlist | Its parts |
+| A DASH manifest (`.mpd`) | The files that it spells out, under each of its `BaseURL`s |
+| A script, JSON, HTML or SVG | A whole string or attribute such as `"/assets/logo.png"`, if src/formats.stet lists its extension and any spaces and brackets in it are escaped |
+
+A needed URL refers to just the file that it means. A path in its query or fragment, as in `viewer.html?file=guide.pdf`, is mentioned.
+
+### Mentioned
+A mention counts just as a needed file does, but only once a file has been uploaded under that name. **So a deploy doesn't notice a mentioned file that was never uploaded,** such as a lazy chunk's style sheet or the target of `fetch("a.json")`, unless it's an entry. These are mentioned:
+- Any other text that looks like a file's path, such as a bundler's list of chunks. A relative one is tried from the file's folder and each one above it.
+- A path in some markup, CSS or JSON that's inside a string, under up to four more layers of escapes.
+- The segments that a DASH template yields, and the map in a `sourceMappingURL` comment, whatever their names look like.
+
+### Not found
+**Declare these files as entries, or they'll be cleaned up:**
+- A name that a script puts together, as in `"chunk." + hash + ".js"`, or takes from a folder that isn't above its own. Webpack names its lazy chunks the first way, and an import map's prefix can do the second.
+- A DASH segment past **the first 1,000** of a series whose end the manifest doesn't settle, as for a live stream. They're counted from its `startNumber`, or from its entry in a timeline.
+- A name in a source map, or in a file that isn't text, such as a `.glb` model. In text that has no format in src/formats.stet, such as a `.csv`, only plain paths are found: with no spaces, unusual marks or escaped slashes, and with a listed extension or `/assets/`.
+- A name whose extension isn't in src/formats.stet, if it's written with no folder and no digit. One with no extension has to be written with `/assets/`. A needed name or a link's `href` is found whatever it looks like.
+- Inside a longer text: a name with over 24 spaces and unusual marks, or one with any of those and no extension. If the extension isn't listed, a name that has such marks, or whose extension starts with a digit, needs a folder too. A mark that isn't ASCII, such as a curly quote, is taken as part of a name that it touches.
+
+## Settings
+| Variable | What it sets |
+|-|-|
+| `STOREFRONT_TOKENS`, `BUILDER_TOKENS`, `OPERATOR_TOKENS` | Each is required, and is a list of `name:token` pairs with commas between them |
+| `HOST`, `PORT` | Where it listens, which is 127.0.0.1:8080 by default |
+| `DATA` | The folder for its data, which is `data` by default |
+| `ASSET_HOSTS` | The hosts that serve this store, as in `cdn.shop.example`. If builds write absolute URLs, set it before the first upload. To change it later, see [Upgrading](#upgrading) |
 
 ## An incident
 Going on from the first example, r2 goes live and breaks the checkout:
 
-    api PUT /assets/app.2.js --data-binary 'throw "oops"'
-    api PUT /releases/r2 --json '{"entries": ["app.2.js"]}'
-    api PUT /live --json '{"release": "r2"}'
+```bash
+api PUT /assets/app.2.js --data-binary 'throw "oops"'
+#> {"name":"app.2.js",…}
+api PUT /releases/r2 --json '{"entries": ["app.2.js"]}'
+#> {"id":"r2",…}
+api PUT /live --json '{"release": "r2"}'
+#> {"release":"r2"}
+```
 
-Roll back first, since the live release can't be withdrawn. Pin the good release, so that attempts at a fix can't push it out, and withdraw the bad one:
+Roll back first, since the live release can't be withdrawn. Pin the good release, so that attempts at a fix can't push it out. Then withdraw the bad one, so that a retried deploy is refused:
 
-    api PUT /live --json '{"release": "r1"}'
-    api PUT /releases/r1/pin --json '{"reason": "last good checkout"}'
-    api PUT /releases/r2/withdrawal --json '{"reason": "breaks checkout"}'
-    api PUT /live --json '{"release": "r2"}'      # 409: a retried deploy is refused
+```bash
+api PUT /live --json '{"release": "r1"}'
+#> {"release":"r1"}
+api PUT /releases/r1/pin --json '{"reason": "last good checkout"}'
+#> {"id":"r1",…,"pinned":{"by":"ann",…},…}
+api PUT /releases/r2/withdrawal --json '{"reason": "breaks checkout"}'
+#> {"id":"r2",…,"withdrawn":{"by":"ann",…},…}
+api PUT /live --json '{"release": "r2"}'
+#> {"error":"withdrawn",…,"reason":"breaks checkout"}
+```
 
 Each storefront's next report tells it which tabs to reload. Once a fix has proved itself, unpin:
 
-    role=storefront api POST /visits --json '{"releases": ["r1", "r2"]}'      # "reload": ["r2"]
-    api DELETE /releases/r1/pin
+```bash
+role=storefront api POST /visits --json '{"releases": ["r1", "r2"]}'
+#> {"unknown":[],"reload":["r2"]}
+api DELETE /releases/r1/pin
+#> {"id":"r1",…,"pinned":null,…}
+```
 
 **Withdrawing doesn't stop files from being served.** They stay until a cleanup finds that nothing keeps them, and other releases may still use them.
 
 - **A withdrawn release** loses its `rollback` and `declared` holds, and each older release moves up a place. Its visitors, earlier or later, still keep it, and its files keep their own grace periods.
 - **A pin** never runs out, and neither uses nor frees a place for rollback. A release that has never been live can have one, such as a sale that's prepared weeks ahead.
-- A release's `withdrawn` and `pinned` are each null or `{"by": the token's name, "at": …, "reason": …}`. The three routes reply with the release, and doing the same again changes nothing.
+- A release's `withdrawn` and `pinned` are each null or `{"by": the token's name, "at": …, "reason": …}`. The three routes reply with the release, and doing the same again changes nothing. To change a pin's reason, unpin the release first.
 - **`reload`** has each known release in the report that's withdrawn or is missing files, once, in the report's order. It never has the live release, whose tabs would reload forever. The report is saved first, and those releases count as visited too.
 
 ## Silent storefronts
-If reports stop arriving, the store can't tell which releases still have visitors. The storefronts are *silent* if no `POST /visits` with a storefront's token has been accepted in the last `report_silence_seconds`. A new store starts out that way, as does one that's upgraded from before this check. An empty report counts, so send one even when nobody is shopping. A builder's or an operator's report keeps its releases, but doesn't end a silence. Setting `report_silence_seconds` to 0 turns the check off.
+If reports stop arriving, the store can't tell which releases still have visitors. The storefronts are *silent* if no `POST /visits` with a storefront's token has been accepted in the last `report_silence_seconds`. A new store starts out that way.
+
+An empty report counts, so send one even when nobody is shopping. A builder's or an operator's report keeps its releases, but doesn't end a silence. Setting `report_silence_seconds` to 0 turns the check off.
 
 During a silence, `POST /cleanup` gets 409 `storefronts_silent`, and one that's under way stops before its next batch. The reply has `last_report_at`, which is a time or null, and the files and bytes that this call had already `collected`.
 
@@ -108,65 +197,83 @@ The check has three limits:
 - If `report_silence_seconds` is more than `visit_window_seconds`, a visit can run out before a silence begins.
 - Setting the server's clock back can make an old report recent again, and so end a silence.
 
-## References
-A file's extension decides its type and how it's scanned.
-- **Needed:** what a browser fetches. That's `url()`, `@import` and `image-set()` in CSS; imports, `importScripts(…)` and `new URL(…, import.meta.url)` in scripts, with each string that their argument may choose, as by `?:`, `||` or `??`; `src`, `srcset`, fetched links, import maps and inline code in HTML and SVG, including event handlers, `javascript:` links and up to 16 levels of `srcdoc`; a web manifest's pictures; the parts of a `.gltf` model, outside its `extras`, or of an `.m3u8` playlist; the files that a DASH manifest (`.mpd`) spells out, under each of its `BaseURL`s; and a whole string or attribute such as `"/assets/logo.png"`, if src/formats.stet lists its extension and any spaces and brackets in it are escaped. A needed URL refers to just the file that it means, though a path in its query or fragment, as in `viewer.html?file=guide.pdf`, is mentioned.
-- **Mentioned:** any other text that looks like a file's path, such as a bundler's list of chunks, or a path in some markup, CSS or JSON that's inside a string, under up to four more layers of escapes. A relative one is tried from the file's folder and each one above it. The segments that a DASH template yields are mentioned too, and so is the map in a `sourceMappingURL` comment, whatever their names look like. A mention counts just as a needed file does, once a file has been uploaded under that name. **So a deploy doesn't notice a mentioned file that was never uploaded,** such as a lazy chunk's style sheet or the target of `fetch("a.json")`, unless it's an entry.
-- **Not found:** the cases below. **Declare those files as entries,** or they'll be cleaned up. Declaring all of a build's output is always safe.
-  - A name that a script puts together, as in `"chunk." + hash + ".js"`, or takes from a folder that isn't above its own. Webpack names its lazy chunks the first way, and an import map's prefix can do the second.
-  - A DASH segment past **the first 1,000** of a series whose end the manifest doesn't settle, as for a live stream. They're counted from its `startNumber`, or from its entry in a timeline.
-  - A name in a source map, or in a file that isn't text, such as a `.glb` model. In text that has no format in src/formats.stet, such as a `.csv`, only plain paths are found: with no spaces, unusual marks or escaped slashes, and with a listed extension or `/assets/`.
-  - A name whose extension isn't in src/formats.stet, if it's written with no folder and no digit. One with no extension has to be written with `/assets/`. A needed name or a link's `href` is found whatever it looks like.
-  - Inside a longer text: a name with over 24 spaces and unusual marks, or one with any of those and no extension. If the extension isn't listed, a name that has such marks, or whose extension starts with a digit, needs a folder too. A mark that isn't ASCII, such as a curly quote, is taken as part of a name that it touches.
+## Upgrading
+1. **Take a backup.** Older builds refuse the data once it has been upgraded.
+2. Start the new build, with some room on the disk. Before it serves requests, it does whichever of these the data needs:
+   - It indexes older files by hash, so that they can be reused. That takes about a second for 100,000.
+   - It numbers older deploys, which puts the last 100 in their true order. Any before those stay in the order of their times.
+3. **Send the kept releases' text files again before the next cleanup,** since a file is only scanned when it's sent. Their hashes will do. Do this after a change to `ASSET_HOSTS` too, or a stored style sheet can go live without a picture that it needs from the new host.
 
-## What's proved, and what isn't
-A release *reaches* its entries, the files that they refer to, and so on. A *hold* is a reason to keep a release or an upload, such as a recent visit. The *replaced releases* are the store's record of earlier live releases, whose first `rollback_releases` have a `rollback` hold. They aren't what `GET /rollbacks` lists, which also depends on the files that are left.
+A name may gain references when it's sent again, but never loses one. So a file that an earlier build stored needs a new name to lose a wrong reference, such as the `util.js` that those builds took `import "./util.js"` in `v3/app.js` to mention.
 
-All of the proofs have these limits:
-- **Finding references is only tested.** The proofs follow those that were recorded at uploads, and leave out a mention of a name that was never uploaded. If a scan misses a reference, a release can go live without that file, and a cleanup can take it.
-- **That a request finishes isn't proved.** One that the rules allow can still fail for lack of time, memory or disk. REVIEWS.md has cases of both this and missed references.
+A store from before the check for silence starts out silent, as a new one does.
+
+## What's proved, and what's only tested
+The rules on deploys, names and cleanups are proved, for the references that the scans recorded. **Finding those references is only tested.** If a scan misses one, a release can go live without that file, and a cleanup can take it.
+
+All of the proofs have these limits too:
+- They leave out a mention of a name that was never uploaded.
+- They don't show that a request finishes. One that the rules allow can still fail for lack of time, memory or disk.
 - Times are by the server's clock, so one that jumps ahead ends holds early.
 - They assume that the store's tables work as documented, that data from older builds followed the same rules, and that two contents with one SHA-256 are the same.
 
-Proved for every change that any route can make, and also checked as each is saved:
-- A release only goes live if every file that it reaches at that moment is stored. A later upload can make it reach a missing file, even while it's live or pinned (see NOTES.md).
+### Proved for every change
+These hold for every change that any route can make, and are also checked as each is saved.
+
+Files:
 - A name's hash never changes and is never forgotten, and only bytes with that hash are stored under it. It never loses a reference.
 - A file is indexed by its own hash whenever it's stored or sent again.
 - No file is removed while a kept release or a recent upload reaches it.
-- No file is removed by a change that begins while the storefronts are silent.
-- The time of the last report is only set with a storefront's token, and only to the present. No other caller's change ends a silence, except a new policy. A clock that's set back can.
+
+Releases and deploys:
 - A release's entries never change.
-- The time of a visit, a declaration or a stored file's upload is never forgotten or moved back, and is only ever set to the present.
-- A withdrawal is never changed or undone, and a withdrawn release is never live, pinned or among the replaced releases.
-- A pin is never edited. It can only be removed, by a change that leaves the release's times and withdrawal as they were.
+- A release only goes live if every file that it reaches at that moment is stored. A later upload can make it reach a missing file, even while it's live or pinned (see NOTES.md).
 - A deploy gives the incoming release a number above the last one that was given. Once any have been given, nothing else changes a release's number. That `GET /rollbacks` follows those numbers is only tested.
 - Only a deploy changes the replaced releases, except to take out a withdrawn release. The outgoing release goes first and counts as visited, the incoming one is taken out, and the others keep their order, up to 100 in all.
 
-Also proved for every change, unless it changes the policy: no release or upload stops being held sooner than it would have. There are three exceptions:
+Withdrawals and pins:
+- A withdrawal is never changed or undone, and a withdrawn release is never live, pinned or among the replaced releases.
+- A pin is never edited. It can only be removed, by a change that leaves the release's times and withdrawal as they were.
+
+Times and silence:
+- The time of a visit, a declaration or a stored file's upload is never forgotten or moved back, and is only ever set to the present.
+- No file is removed by a change that begins while the storefronts are silent.
+- The time of the last report is only set with a storefront's token, and only to the present. No other caller's change ends a silence, except a new policy. A clock that's set back can.
+
+It's also proved that no change but a new policy makes a release or an upload stop being held sooner than it would have. There are three exceptions:
 - Deploying a release that has no `rollback` hold can end the oldest such hold. If `rollback_releases` is 0, it's the outgoing release that loses its hold.
 - A release that's unpinned may stop being held.
 - So may one that's withdrawn, but not until its visits have run out.
 
-Proved of the functions that decide:
-- A declared release is allowed to go live just if it has all of its files and isn't withdrawn. An upload is refused as taken just if its name has had another hash, and a declaration just if its id has another set of entries. Those refusals change nothing.
+### Proved of the functions that decide
+Uploads and declarations:
+- An upload is refused as taken just if its name has had another hash, and a declaration just if its id has another set of entries. Those refusals change nothing.
 - Looking up a hash for a reuse says that the name is taken just if its hash differs. Otherwise, once older files have been indexed, it finds bytes just if a stored file has that hash, and they have that hash.
 - An upload that's accepted, whether its bytes were sent or found, leaves its name with those bytes. It changes no other file's bytes, references or time of upload.
+- An upload that's accepted adds just the references that its scan found, even to an old name.
 - An upload or a declaration that's accepted starts its grace period, or starts it again. A withdrawn release has none.
+
+Deploys, withdrawals and pins:
+- A declared release is allowed to go live just if it has all of its files and isn't withdrawn. A refusal changes nothing.
+- A release is judged safe to roll back to just if it was once live, isn't now, isn't withdrawn, and has all of its files.
 - A declared release can be withdrawn just if it isn't live or pinned. That only marks it and takes it out of the replaced releases. Its visitors keep its files for as long as they would have.
 - A declared release can be pinned just if it isn't withdrawn, and has all of its files or is already pinned. All that it reaches is then kept for as long as it's pinned. Pinning and unpinning change nothing but the pin.
 - A withdrawal or a pin that's refused or repeated changes nothing.
-- A reported release is to `reload` just if it's known, isn't live, and is withdrawn or missing a file.
-- An upload that's accepted adds just the references that its scan found, even to an old name.
+
+Reports:
 - Every known release in a report counts as visited from that moment, and just the others are returned as unknown. No other release's times change.
+- A reported release is to `reload` just if it's known, isn't live, and is withdrawn or missing a file.
+
+Cleanups:
 - A batch of a cleanup is refused, and the plan is `blocked`, just if the storefronts are silent.
 - However long reports stop for, a release that has all of its files loses none if it was visited at or after the very last report from any storefront. That doesn't cover one that only another storefront's earlier report named. `report_silence_seconds` has to be above 0, and no more than the visit window.
 - When a cleanup finishes, no file is left that nothing kept reaches, so stray cycles are gone. Each batch before its last removes a file.
 - A file that's listed in the plan is marked `keep` just if something kept reaches it.
-- A release is judged safe to roll back to just if it was once live, isn't now, isn't withdrawn, and has all of its files.
 
-Checked as each change is saved, but not proved: only an operator changes the policy, or withdraws, pins or unpins a release.
+### Checked as each change is saved, but not proved
+Only an operator changes the policy, or withdraws, pins or unpins a release.
 
-Only tested:
+### Only tested
 - The scanners, and that a hash is the SHA-256 of the whole file.
 - That each route reads its request and passes it to those functions. That includes a reuse uploading the bytes that it found or else changing nothing, and a cleanup going on to its last batch.
 - That a start indexes all older files, and numbers older deploys in their order.
@@ -175,10 +282,16 @@ Only tested:
 - The other replies: which refusal is given, the order of holds, the pages and order of `GET /rollbacks`, that `reload` is in order with no repeats, and the plan's totals, pages and explanations.
 - Roles, that tokens don't leak, races, and surviving crashes and bad disks.
 
-src/references/paths.tests hides generated names in each kind of file, the tests beside it draw loaders' arguments, models and DASH manifests, src/scenes/model.tests compares the server with a plain model, and the scripts in test/ run the largest inputs through the built program.
-
-## Size
-With 100,000 files in a release, a deploy takes about a second, the plan one or two, and collecting as many again 20 s. Uploading 32 MiB of text takes about a second, or up to five if it's one long string that's full of paths. Reusing a file takes about as long as uploading it from the same machine, which for a small one is under a millisecond with 100,000 stored. Reuses take turns once they have 80 MiB in hand between them. Indexing 100,000 older files adds about a second to one start. Listing rollbacks takes about 0.2 s for each such release. A report of 30 releases with 2,000 files each takes about 0.25 s, and less if they share files. Other writes wait for a deploy, a withdrawal, a pin, an unpinning and each batch of a cleanup, but not for a report's `reload`. A file is read whole even for a range, a HEAD or a 304, and 64 callers who do that to a 32 MiB file delay other shoppers by a second, so put a CDN in front. A cleanup needs memory too: if that has run out and it gets 503, raise `STET_MEMORY`.
+## Speed
+| Job | Rough time |
+|-|-|
+| Deploying a release of 100,000 files | 1 s |
+| The plan, with that release | 1 or 2 s |
+| Collecting as many files again | 20 s |
+| Listing rollbacks | 0.2 s for each such release |
+| Uploading 32 MiB of text | 1 s, or up to 5 s if it's one long string that's full of paths |
+| Reusing a file | As long as uploading it from the same machine, which for a small one is under 1 ms with 100,000 stored |
+| A report of 30 releases with 2,000 files each | 0.25 s, and less if they share files |
 
 slow/menus.py times pages that each have the same 200 links, on 4 cores:
 
@@ -191,4 +304,21 @@ slow/menus.py times pages that each have the same 200 links, on 4 cores:
 
 Each batch of a cleanup, which is 5,000 files or 64 MiB, reads the references of all kept files twice. That takes about 2.3 s for each 100,000 such pages. A name that only one file mentions costs more, about 0.15 s for each 100,000.
 
-Start reading at src/state.stet, which has the data and its rules.
+Under load:
+- Other writes wait for a deploy, a withdrawal, a pin, an unpinning and each batch of a cleanup, but not for a report's `reload`.
+- Reuses take turns once they have 80 MiB in hand between them.
+- A file is read whole even for a range, a HEAD or a 304. If 64 callers do that to a 32 MiB file, they delay other shoppers by a second, so put a CDN in front.
+- A cleanup needs memory too. If that has run out and it gets 503, raise `STET_MEMORY`.
+
+## The code
+| Where | What's there |
+|-|-|
+| src/state.stet | The stored data, and the list of the parts that may change it. Start reading here |
+| src/rules/ | The rules that every change has to follow, by subject. src/state.tests breaks each on purpose |
+| src/assets.stet, releases.stet, visits.stet and cleanup.stet | The routes |
+| src/references/ | The scanners, starting at references.stet. Their tests hide generated names in each kind of file |
+| src/upgrades.stet | What a start does to older data |
+| src/scenes/ | Tests of the whole server, by subject. model.tests compares it with a plain model |
+| test/ and slow/ | Scripts that run the largest inputs through the built program |
+
+To check a change, run `stet prove --thorough` and `stet test --thorough --scripts`.

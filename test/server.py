@@ -44,12 +44,12 @@ def wait_until_ready():
 @contextlib.contextmanager
 def running_server(DATA="data", **more_settings):
     """Runs the server for a `with` block. It's then killed, so the next start is as after a crash."""
-    settings = more_settings | {
+    settings = {
         "DATA": DATA,
         "STOREFRONT_TOKENS": f"storefront:{STOREFRONT_TOKEN}",
         "BUILDER_TOKENS": "builder:builder-token-for-tests",
         "OPERATOR_TOKENS": f"operator:{TOKEN}",
-    }
+    } | more_settings
     with open("server.log", "a") as log:
         server = subprocess.Popen([os.environ["PROGRAM"]], env=os.environ | settings, stdout=log, stderr=log)
     try:
