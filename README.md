@@ -87,19 +87,41 @@ A builder may also do what a storefront may, and an operator may do everything.
 A list takes `?limit=`, and `?from=` with the `next` of the page before. An error is `{"error": CODE, "message": …}`. `GET /healthz` is a readiness check.
 
 ## Sending only what's new
-A build can offer each file's hash, and send the file only if it's asked to:
+A build can offer each file's hash, and send the file only if it's asked to. A name may have spaces and marks such as `#`, so it has to be escaped in one way for JSON, and in another for a URL:
 
-    send() {      # NAME FILE
-      hash=$(sha256sum < "$2" | cut -c1-64)
-      reply=$(role=builder api POST /reuse --json "{\"name\": \"$1\", \"sha256\": \"$hash\"}")
-      case $reply in
-        *'"error":"bytes_needed"'*) role=builder api PUT "/assets/$1" --data-binary "@$2" ;;
-        *) echo "$reply" ;;
-      esac
-    }
-    printf abc > logo.png
-    send v1/logo.png logo.png      # 404 bytes_needed, so the file is sent
-    send v2/logo.png logo.png      # 201 from the hash alone
+```bash
+escape_for_url() {
+  local LC_ALL=C i byte
+  for ((i = 0; i < ${#1}; i++)); do
+    byte=${1:i:1}
+    case $byte in
+      [A-Za-z0-9/._~-]) printf %s "$byte" ;;
+      *) printf %%%02X "'$byte" ;;
+    esac
+  done
+}
+
+send() {      # NAME FILE
+  local name hash reply
+  name=$(printf %s "$1" | sed 's/["\\]/\\&/g')
+  hash=$(sha256sum < "$2" | cut -c1-64)
+  reply=$(role=builder api POST /reuse --json "{\"name\": \"$name\", \"sha256\": \"$hash\"}")
+  case $reply in
+    *'"error":"bytes_needed"'*) role=builder api PUT "/assets/$(escape_for_url "$1")" --data-binary "@$2" ;;
+    *) echo "$reply" ;;
+  esac
+}
+```
+
+The first call here is asked for the bytes, and the second gets 201 from the hash alone:
+
+```bash
+printf abc > logo.png
+send 'v1/shop logo.png' logo.png
+#> {"name":"v1/shop logo.png",…,"size":3,"needs":[]}
+send 'v2/shop logo.png' logo.png
+#> {"name":"v2/shop logo.png",…,"size":3,"needs":[]}
+```
 
 A reuse counts as an upload of that name, and is answered as one: 201 if the file wasn't here and 200 if it was, with `name`, `sha256`, `size` and `needs`. The bytes are scanned under the new name, so text that an upload would be refused for gets the same 422. The file that they came from gains no hold, and may be one that the next cleanup would take. Each name has its own copy, and counts for its full size.
 
@@ -319,6 +341,6 @@ Under load:
 | src/references/ | The scanners, starting at references.stet. Their tests hide generated names in each kind of file |
 | src/upgrades.stet | What a start does to older data |
 | src/scenes/ | Tests of the whole server, by subject. model.tests compares it with a plain model |
-| test/ and slow/ | Scripts that run the largest inputs through the built program |
+| test/ and slow/ | Scripts that run the largest inputs, and this page's examples, through the built program |
 
 To check a change, run `stet prove --thorough` and `stet test --thorough --scripts`.
