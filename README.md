@@ -4,7 +4,7 @@ This is an HTTP store for the scripts, styles and pictures of a shop that deploy
 
 - To use it: [A first deploy](#a-first-deploy), [What keeps a file](#what-keeps-a-file), [Routes](#routes), [Sending only what's new](#sending-only-whats-new) and [References](#references).
 - To operate it: [Settings](#settings), [An incident](#an-incident), [Silent storefronts](#silent-storefronts) and [Upgrading](#upgrading).
-- To judge or change it: [What's proved](#whats-proved-and-whats-only-tested), [Speed](#speed) and [The code](#the-code).
+- To judge or change it: [Limits](#limits), [What's proved](#whats-proved-and-whats-only-tested), [Speed](#speed) and [The code](#the-code).
 
 ## A first deploy
 Build the server, and start it with a token for each of its three roles:
@@ -71,7 +71,7 @@ A builder may also do what a storefront may, and an operator may do everything.
 | `POST /reuse` | builder | Uploads `{"name": NAME, "sha256": HASH}` from any stored file with that hash. 409 `name_taken` if the name has ever had other bytes, or else 404 `bytes_needed` if there's no such file |
 | `PUT /releases/ID` | builder | Declares `{"entries": […]}`, in up to 8 MiB. 409 if the id has other entries |
 | `GET /releases/ID` | builder | Shows its entries, its `missing` files, the holds that it's `kept_by`, and whether it's `withdrawn` or `pinned` |
-| `GET /releases` | builder | Lists releases, most recently declared first |
+| `GET /releases` | builder | Lists releases, most recently declared first. It goes by the clock, so quick declarations can be out of order |
 | `PUT /releases/ID/withdrawal` | operator | Withdraws it for good, with `{"reason": TEXT}` of 1 to 500 bytes. 409 `release_live` or `release_pinned` |
 | `PUT /releases/ID/pin` | operator | Pins it, with the same body. 409 as for a deploy, unless it's already pinned |
 | `DELETE /releases/ID/pin` | operator | Unpins it |
@@ -129,7 +129,7 @@ A reuse counts as an upload of that name, and is answered as one: 201 if the fil
 A file's extension decides its type and how it's scanned. A scan sorts what it finds into needed files and mentioned ones, and there are some references that it can't find. **Declaring all of a build's output as entries is always safe.**
 
 ### Needed
-A file is needed if a browser fetches it. A deploy is refused while one is missing.
+A file is needed if a browser fetches it. A deploy is refused while one is missing. [Limits](#limits) has a few exceptions.
 
 | In | These are needed |
 |-|-|
@@ -152,10 +152,10 @@ A mention counts just as a needed file does, but only once a file has been uploa
 
 ### Not found
 **Declare these files as entries, or they'll be cleaned up:**
-- A name that a script puts together, as in `"chunk." + hash + ".js"`, or takes from a folder that isn't above its own. Webpack names its lazy chunks the first way, and an import map's prefix can do the second.
+- A name that a script puts together, as in `"chunk." + hash + ".js"`, or takes from a folder that isn't above its own. Webpack names its lazy chunks the first way, as a Lottie animation does its pictures. An import map's prefix, such as `"ui/"`, can do the second.
 - A DASH segment past **the first 1,000** of a series whose end the manifest doesn't settle, as for a live stream. They're counted from its `startNumber`, or from its entry in a timeline.
-- A name in a source map, or in a file that isn't text, such as a `.glb` model. In text that has no format in src/formats.stet, such as a `.csv`, only plain paths are found: with no spaces, unusual marks or escaped slashes, and with a listed extension or `/assets/`.
-- A name whose extension isn't in src/formats.stet, if it's written with no folder and no digit. One with no extension has to be written with `/assets/`. A needed name or a link's `href` is found whatever it looks like.
+- A name in a source map, or in a file that isn't text, such as a `.glb` model. In text that has no format in src/formats.stet, such as a `.csv` or an `.m3u`, only plain paths are found: with no spaces, unusual marks or escaped slashes, and with a listed extension or `/assets/`.
+- A name whose extension isn't in src/formats.stet, if it's written with no folder and no digit, as in `"viewer.data"` or `sitemap.xsl`. One with no extension, such as a service worker's `"./workbox-3f9a"`, has to be written with `/assets/`. A needed name or a link's `href` is found whatever it looks like.
 - Inside a longer text: a name with over 24 spaces and unusual marks, or one with any of those and no extension. If the extension isn't listed, a name that has such marks, or whose extension starts with a digit, needs a folder too. A mark that isn't ASCII, such as a curly quote, is taken as part of a name that it touches.
 
 ## Settings
@@ -216,7 +216,7 @@ During a silence, `POST /cleanup` gets 409 `storefronts_silent`, and one that's 
 
 The check has three limits:
 - Any one storefront's report ends a silence. So **after an outage, wait for all of them to report before cleaning up.**
-- If `report_silence_seconds` is more than `visit_window_seconds`, a visit can run out before a silence begins.
+- If `report_silence_seconds` is more than `visit_window_seconds`, a visit can run out before a silence begins, and an open tab can then lose its files.
 - Setting the server's clock back can make an old report recent again, and so end a silence.
 
 ## Upgrading
@@ -229,6 +229,36 @@ The check has three limits:
 A name may gain references when it's sent again, but never loses one. So a file that an earlier build stored needs a new name to lose a wrong reference, such as the `util.js` that those builds took `import "./util.js"` in `v3/app.js` to mention.
 
 A store from before the check for silence starts out silent, as a new one does.
+
+## Limits
+These are known, and aren't fixed. Other gaps are under [Mentioned](#mentioned), [Not found](#not-found), [Silent storefronts](#silent-storefronts) and [Upgrading](#upgrading).
+
+A scan can miss a file that's needed. Declare such a file as an entry.
+- **HLS variables aren't filled in.** A release can go live without the segment `{$q}/seg1.ts`, and a cleanup can take it.
+- **Some imports and URLs are only mentioned,** so a release can go live without them:
+  - `import "./t.js"` with no semicolon, if the next line begins with `+`.
+  - Any URL in an `.xhtml` page.
+  - A URL in an attribute that has a placeholder anywhere in it, as in `src="t.png?v={{v}}"` or `style="background:url(t.png);width:{{w}}px"`.
+
+A scan can block a good release, and nobody can overrule a reference.
+- **A whole path is needed even if no browser would fetch it.** A `.json` manifest with `"/assets/app.js": "/assets/app.3f.js"` needs `app.js`. So does an import of that name, even if an import map replaces it.
+- **A chance mention counts.** A script that mentions a name that was cleaned up can't go live until that file is uploaded again.
+- **A failed build can block a rollback, even to a pinned release.** If it uploads a mentioned name without what that needs, every release that mentions it is incomplete until the rest is uploaded.
+
+Some files can't be stored or fetched.
+- **Large text that isn't UTF-8 can get 500,** for lack of memory, whether it's uploaded or reused. A feed in Windows-1251 is accepted at 24 MiB, but not at 28 MiB.
+- **Many quoted numbers or times can get 422 `too_many_references`,** since each may be taken for a name. That happens to 34,000 places such as `{"lat":"50.000010","lng":"8.000010"}` in `v1/data/pickup.json`, or to 70,000 times there. Unquoted numbers don't count.
+- **A reuse accepts a name that has `..;` as a part,** as in `..;/b.png`, though fetching or uploading it gets 400 `odd_path`.
+- **The URL `100%.png` counts as a reference to that name,** so its page goes live, but only `100%25.png` fetches it.
+
+One odd id can lose a whole report, and the ids come from shoppers' browsers.
+- **An id that's an object with a repeated key,** such as `{"a":1,"a":2}`, gets 400.
+- **An id that takes the report over 64 KiB** gets 413.
+
+History and the clock matter too.
+- **Listing rollbacks slows with every deploy,** since no release is ever forgotten. With 100,000 entries in each, it took 2 s after 12 deploys and 25 s after 1,500, and it gets 504 at 30 s. It stays quick if `?limit=` is less than the number of releases that it has to show.
+- **`GET /releases` goes by the clock,** so quick declarations can be out of order.
+- **A clock that's briefly far ahead does lasting harm.** A cleanup at that time can take the files of a build in progress. The later times also stand once it's set back, so what was uploaded, declared or visited meanwhile is held for that much longer.
 
 ## What's proved, and what's only tested
 The rules on deploys, names and cleanups are proved, for the references that the scans recorded. **Finding those references is only tested.** If a scan misses one, a release can go live without that file, and a cleanup can take it.
@@ -249,7 +279,7 @@ Files:
 
 Releases and deploys:
 - A release's entries never change.
-- A release only goes live if every file that it reaches at that moment is stored. A later upload can make it reach a missing file, even while it's live or pinned (see NOTES.md).
+- A release only goes live if every file that it reaches at that moment is stored. A later upload can make it reach a missing file, even while it's live or pinned (see [Limits](#limits)).
 - A deploy gives the incoming release a number above the last one that was given. Once any have been given, nothing else changes a release's number. That `GET /rollbacks` follows those numbers is only tested.
 - Only a deploy changes the replaced releases, except to take out a withdrawn release. The outgoing release goes first and counts as visited, the incoming one is taken out, and the others keep their order, up to 100 in all.
 
@@ -343,4 +373,4 @@ Under load:
 | src/scenes/ | Tests of the whole server, by subject. model.tests compares it with a plain model |
 | test/ and slow/ | Scripts that run the largest inputs, and this page's examples, through the built program |
 
-To check a change, run `stet prove --thorough` and `stet test --thorough --scripts`.
+NOTES.md lists the rules that must always hold, and the smaller ones that this page leaves out. To check a change, run `stet prove --thorough` and `stet test --thorough --scripts`.
