@@ -22,6 +22,7 @@ pub fn find_in_script(edit finder: Finder, source: Str, dialect: Dialect) -> Spa
   var lexer = Lexer(source), spans = Spans(), arguments = Arguments<Quoted>(), extras = Extras()
   var before = ["", "", ""]  // the last three tokens, with the latest last
   while lexer.next() is some(token) {
+    // Nothing that's added after a `?` or a `#` can change which file a URL names.
     if token is :string(text) | :template_start(text) and (token is :string(_) or has_query(text)) {
       loader = arguments.loader()
       role = role_of(text, before, lexer, dialect, loader, extras)
